@@ -1,0 +1,16 @@
+# Notes
+
+## Open questions about the spec
+- **Which scale?** The spec names none. Grades are I to XII, as on the MCS scale that Italian catalogues use. I means that a chronicle says nothing was felt.
+- **What is a band when a grade has no curve?** A curve only says "at least this hard inside, and less outside". So between a VI and a VIII the band is VI-VII, inside the strongest curve it runs up to XII, and outside the weakest it runs down to I.
+- **May one grade have several curves?** Yes, as islands that lie apart. Each stronger curve then has to lie inside one curve of every weaker grade that is drawn. A pocket of weaker shaking can't be drawn, so its towns stay exceptions.
+- **How near is "nearby"?** 15 km at first. Each interpretation keeps its own distance, which she can change. Any graded town counts, whatever its grade.
+- **Where do the towns come from?** She has graded them already, so they're read from a CSV file, which the program never changes.
+
+## Rules that must always hold
+1. My curves never cross or touch, neither each other nor themselves.
+2. A stronger curve always lies inside a weaker one, and never the other way round.
+3. A town that I graded with a range agrees with any band in that range, and is marked only if no grade in the range fits.
+4. A town with no surviving report is never treated as undamaged. It neither agrees nor disagrees, and it's no evidence for a curve.
+5. Working on one interpretation never changes a rival.
+6. What I saved comes back as I drew it, with the areas, centers and exceptions of those very curves. A file that can't be read, or that someone else has changed, is never overwritten.
