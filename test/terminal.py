@@ -1,0 +1,44 @@
+"""Runs the built program on a pseudo-terminal, for the scripts beside this file."""
+import fcntl
+import os
+import pty
+import re
+import select
+import struct
+import termios
+import time
+
+ESCAPE_SEQUENCE = re.compile(r"\x1b\[[0-9;?<>=]*[ -/]*[@-~]")
+
+
+class Desk:
+    def __init__(self, *arguments, columns=120, rows=40):
+        program = os.environ["PROGRAM"]
+        self.pid, self.terminal = pty.fork()
+        if self.pid == 0:
+            fcntl.ioctl(0, termios.TIOCSWINSZ, struct.pack("HHHH", rows, columns, 0, 0))
+            os.execve(program, [program, *arguments], {"TERM": "xterm-256color", "LANG": "C.UTF-8"})
+
+    def read(self, deadline):
+        """Returns the next output, which is empty once the program has ended."""
+        ready, _, _ = select.select([self.terminal], [], [], max(deadline - time.monotonic(), 0))
+        assert ready, "the program stopped drawing"
+        try:
+            return os.read(self.terminal, 1 << 16)
+        except OSError:
+            return b""
+
+    def press(self, keys, expected):
+        """Types the keys, and waits for the text. Ctrl-L has the whole screen drawn again."""
+        os.write(self.terminal, keys.encode() + (b"\x0c" if keys else b""))
+        output, deadline = b"", time.monotonic() + 40
+        while expected not in ESCAPE_SEQUENCE.sub("", output.decode(errors="replace")):
+            more = self.read(deadline)
+            assert more, f"the program ended before it showed {expected!r}: {output[-500:]!r}"
+            output += more
+
+    def quit(self):
+        os.write(self.terminal, b"q")
+        while self.read(time.monotonic() + 40):
+            pass
+        assert os.waitpid(self.pid, 0)[1] == 0, "the program didn't end cleanly"
