@@ -16,3 +16,69 @@ pub data Point { x: Longitude, y: Latitude }
 pub fn point_at(x: Int, y: Int) -> Point? {
   Point { x: try Longitude.of(x), y: try Latitude.of(y) }
 }
+
+// A closed line of straight edges, whose last point is its first again.
+pub type Ring = List<Point> where it.size >= 5 and it[0] == it[it.size - 1]
+
+// Positive if `point` is left of the line from a to b, negative if it's right, and 0 if it's on it.
+fn side(a: Point, b: Point, point: Point) -> Int {
+  (b.x - a.x) * (point.y - a.y) - (b.y - a.y) * (point.x - a.x)
+}
+
+fn boxes_overlap(a: Point, b: Point, c: Point, d: Point) -> Bool {
+  min(a.x, b.x) <= max(c.x, d.x)
+    and min(c.x, d.x) <= max(a.x, b.x)
+    and min(a.y, b.y) <= max(c.y, d.y)
+    and min(c.y, d.y) <= max(a.y, b.y)
+}
+
+// Whether c and d are both strictly on one side of the line through a and b.
+fn are_on_one_side(a: Point, b: Point, c: Point, d: Point) -> Bool {
+  (side(a, b, c) > 0 and side(a, b, d) > 0) or (side(a, b, c) < 0 and side(a, b, d) < 0)
+}
+
+// Whether the edge from a to b crosses or touches the one from c to d.
+fn edges_meet(a: Point, b: Point, c: Point, d: Point) -> Bool {
+  boxes_overlap(a, b, c, d) and not are_on_one_side(a, b, c, d) and not are_on_one_side(c, d, a, b)
+}
+
+pub fn rings_meet(first: Ring, second: Ring) -> Bool {
+  for i in 1..first.size {
+    for j in 1..second.size {
+      if edges_meet(first[i - 1], first[i], second[j - 1], second[j]) { return true }
+    }
+  }
+
+  false
+}
+
+// Neighboring edges always share a corner, so they aren't compared. If one doubles back along the
+// other, then the edge before or after them touches one of the two, and that is found.
+pub fn meets_itself(ring: Ring) -> Bool {
+  for i in 3..ring.size {
+    first = if i == ring.size - 1 { 2 } else { 1 }
+    for j in first..i - 1 {
+      if edges_meet(ring[i - 1], ring[i], ring[j - 1], ring[j]) { return true }
+    }
+  }
+
+  false
+}
+
+// Whether a ray that goes east from `point` crosses the edge from a to b. An edge has its southern
+// end and not its northern one, so a ray through a corner isn't counted twice.
+fn ray_crosses(point: Point, a: Point, b: Point) -> Bool {
+  (a.y <= point.y < b.y and side(a, b, point) > 0)
+    or (b.y <= point.y < a.y and side(a, b, point) < 0)
+}
+
+// A place on the line itself is enclosed.
+pub fn encloses(ring: Ring, point: Point) -> Bool {
+  var is_inside = false
+  for i in 1..ring.size {
+    if edges_meet(point, point, ring[i - 1], ring[i]) { return true }
+    if ray_crosses(point, ring[i - 1], ring[i]) { is_inside = not is_inside }
+  }
+
+  is_inside
+}
