@@ -1,0 +1,15 @@
+// Places and curves for tests. Distances are in hundredths of a degree, which is about 1.1 km, and
+// are counted from where the equator meets the prime meridian.
+import ./curves { Curve, CurveGrade }
+import ./plane { Point }
+
+pub fn at(x: Int, y: Int) -> Point { Point { x: x * 1000, y: y * 1000 } }
+
+pub fn diamond(x: Int, y: Int, radius: Int) -> List<Point> {
+  [at(x + radius, y), at(x, y + radius), at(x - radius, y), at(x, y - radius)]
+}
+
+// The outline through a diamond's corners is nearly a circle.
+pub fn circle(grade: CurveGrade, radius: Int, x: Int = 0, y: Int = 0) -> Curve {
+  Curve(grade, diamond(x, y, radius))
+}
