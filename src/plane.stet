@@ -42,14 +42,28 @@ fn edges_meet(a: Point, b: Point, c: Point, d: Point) -> Bool {
   boxes_overlap(a, b, c, d) and not are_on_one_side(a, b, c, d) and not are_on_one_side(c, d, a, b)
 }
 
-pub fn rings_meet(first: Ring, second: Ring) -> Bool {
-  for i in 1..first.size {
-    for j in 1..second.size {
-      if edges_meet(first[i - 1], first[i], second[j - 1], second[j]) { return true }
-    }
+fn ring_meets_edge(ring: Ring, a: Point, b: Point) -> Bool {
+  claim result == any j in 1..ring.size { edges_meet(a, b, ring[j - 1], ring[j]) }
+
+  for j in 1..ring.size {
+    if edges_meet(a, b, ring[j - 1], ring[j]) { return true }
   }
 
   false
+}
+
+pub fn rings_meet(first: Ring, second: Ring) -> Bool {
+  claim result == any i in 1..first.size { ring_meets_edge(second, first[i - 1], first[i]) }
+
+  for i in 1..first.size {
+    if ring_meets_edge(second, first[i - 1], first[i]) { return true }
+  }
+
+  false
+}
+
+pub proof fn meeting_is_mutual(first: Ring, second: Ring) {
+  claim rings_meet(first, second) == rings_meet(second, first)
 }
 
 // Neighboring edges always share a corner, so they aren't compared. If one doubles back along the

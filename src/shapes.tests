@@ -1,5 +1,6 @@
 // Places and curves for tests. Distances are in hundredths of a degree, which is about 1.1 km, and
 // are counted from where the equator meets the prime meridian.
+import ./contours { Contours }
 import ./curves { Curve, CurveGrade }
 import ./plane { Point }
 
@@ -12,4 +13,10 @@ pub fn diamond(x: Int, y: Int, radius: Int) -> List<Point> {
 // The outline through a diamond's corners is nearly a circle.
 pub fn circle(grade: CurveGrade, radius: Int, x: Int = 0, y: Int = 0) -> Curve {
   Curve(grade, diamond(x, y, radius))
+}
+
+pub fn contours_of(all: [Curve]) -> Contours {
+  var drawn = Contours.new()
+  for curve in all { drawn.add(curve) }
+  drawn
 }

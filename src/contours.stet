@@ -1,0 +1,125 @@
+// The curves of one interpretation. Every change goes through this module, which refuses any that
+// would make curves cross or put them in the wrong order.
+import ./curves { Curve, Fault }
+import ./plane
+
+// The curves are shared, so that a copy for undo or for a rival is cheap.
+pub type Contours { pub readonly curves: List<Frozen<Curve>> = [] }
+  claim never_cross(@curves)
+  claim lie_only_in_weaker(@curves)
+  claim lie_in_each_weaker(@curves)
+
+// No two curves cross or touch.
+spec fn never_cross(all: [Frozen<Curve>]) -> Bool {
+  every i in 0..all.size {
+    every j in 0..all.size {
+      i == j or not plane.rings_meet(all[i].outline, all[j].outline)
+    }
+  }
+}
+
+// No curve lies inside one that's as strong as it is, or stronger.
+spec fn lie_only_in_weaker(all: [Frozen<Curve>]) -> Bool {
+  every i, inner in all {
+    every j, outer in all {
+      i == j or outer.grade < inner.grade or not holds(outer, inner)
+    }
+  }
+}
+
+// Each curve lies inside a curve of every weaker grade that's drawn.
+spec fn lie_in_each_weaker(all: [Frozen<Curve>]) -> Bool {
+  every inner in all {
+    every weaker in all {
+      if weaker.grade < inner.grade {
+        any host in all { host.grade == weaker.grade and holds(host, inner) }
+      }
+    }
+  }
+}
+
+// Curves don't cross, so one place on `inner` decides for all of it.
+fn holds(outer: Curve, inner: Curve) -> Bool { plane.encloses(outer.outline, inner.outline[0]) }
+
+pub fn Contours.new() -> Contours { Contours {} }
+
+fn check_crossing(others: [Frozen<Curve>], curve: Curve) {
+  claim succeeds == every other in others {
+    not plane.rings_meet(curve.outline, other.outline)
+      and not plane.rings_meet(other.outline, curve.outline)
+  }
+
+  for other in others {
+    proof plane.meeting_is_mutual(curve.outline, other.outline)
+    if plane.rings_meet(curve.outline, other.outline) { fail Fault.crosses(other.grade) }
+  }
+}
+
+fn check_order(all: [Frozen<Curve>]) {
+  claim succeeds == lie_only_in_weaker(all)
+
+  for i, inner in all {
+    for j, outer in all {
+      if i != j and outer.grade >= inner.grade and holds(outer, inner) {
+        fail Fault.misplaced(inner: inner.grade, outer: outer.grade)
+      }
+    }
+  }
+}
+
+fn check_hosts(all: [Frozen<Curve>]) {
+  claim succeeds == lie_in_each_weaker(all)
+
+  for inner in all {
+    for weaker in all {
+      if weaker.grade < inner.grade
+          and not all.any(host => host.grade == weaker.grade and holds(host, inner)) {
+        fail Fault.unenclosed(stronger: inner.grade, weaker: weaker.grade)
+      }
+    }
+  }
+}
+
+pub fn Contours.add(edit self, take curve: Curve) {
+  claim @curves == if succeeds { old @curves + [Frozen.of(old curve)] } else { old @curves }
+
+  check_crossing(@curves, curve)
+  var changed = @curves
+  changed.push(Frozen.of(curve))
+  check_order(changed)
+  check_hosts(changed)
+  @curves = changed
+}
+
+pub fn Contours.replace(edit self, index: Size, take curve: Curve) {
+  require index < @curves.size
+
+  claim if fails { @curves == old @curves }
+  claim @curves.size == old @curves.size
+  claim every i, kept in old @curves { i == index or @curves[i] == kept }
+  claim if succeeds { @curves[index].value == old curve }
+
+  check_crossing(@curves[..index], curve)
+  check_crossing(@curves[index + 1..], curve)
+  var changed = @curves
+  changed[index] = Frozen.of(curve)
+  check_order(changed)
+  check_hosts(changed)
+  @curves = changed
+}
+
+// This is refused if it would strand a stronger curve outside the other curves of this one's grade.
+pub fn Contours.remove(edit self, index: Size) {
+  require index < @curves.size
+
+  claim if fails { @curves == old @curves }
+  claim if succeeds {
+    @curves == (old @curves)[..index] + (old @curves)[index + 1..]
+  }
+
+  var changed = @curves
+  changed.remove(index)
+  check_order(changed)
+  check_hosts(changed)
+  @curves = changed
+}
