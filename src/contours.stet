@@ -41,6 +41,22 @@ spec fn lie_in_each_weaker(all: [Frozen<Curve>]) -> Bool {
 // Curves don't cross, so one place on `inner` decides for all of it.
 fn holds(outer: Curve, inner: Curve) -> Bool { plane.encloses(outer.outline, inner.outline[0]) }
 
+// No part of a stronger curve pokes out: one curve of each weaker grade encloses all its corners.
+pub proof fn stronger_lies_wholly_inside(drawn: Contours, strong: Size, weak: Size) {
+  require strong < drawn.curves.size, weak < drawn.curves.size
+  require drawn.curves[weak].grade < drawn.curves[strong].grade
+  claim any host in drawn.curves {
+    host.grade == drawn.curves[weak].grade
+      and every corner in drawn.curves[strong].outline { plane.encloses(host.outline, corner) }
+  }
+
+  inner = drawn.curves[strong]
+  grade = drawn.curves[weak].grade
+  if drawn.curves.find_where(host => host.grade == grade and holds(host, inner)) is some(index) {
+    plane.one_corner_decides(inner.outline, drawn.curves[index].outline)
+  }
+}
+
 pub fn Contours.new() -> Contours { Contours {} }
 
 fn check_crossing(others: [Frozen<Curve>], curve: Curve) {

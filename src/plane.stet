@@ -1,5 +1,6 @@
 // Places on the map. They're whole numbers, so that questions of crossing and enclosing have exact
 // answers.
+part proofs/plane
 
 // A unit is about a meter on the ground.
 pub const units_per_degree = 100_000
@@ -62,10 +63,6 @@ pub fn rings_meet(first: Ring, second: Ring) -> Bool {
   false
 }
 
-pub proof fn meeting_is_mutual(first: Ring, second: Ring) {
-  claim rings_meet(first, second) == rings_meet(second, first)
-}
-
 // Neighboring edges always share a corner, so they aren't compared. If one doubles back along the
 // other, then the edge before or after them touches one of the two, and that is found.
 pub fn meets_itself(ring: Ring) -> Bool {
@@ -86,10 +83,20 @@ fn ray_crosses(point: Point, a: Point, b: Point) -> Bool {
     or (b.y <= point.y < a.y and side(a, b, point) < 0)
 }
 
+// Whether that ray crosses an odd number of the edges between the ring's first `count` points.
+spec fn has_odd_crossings(ring: [Point], point: Point, count: Int) -> Bool {
+  if count <= 1 or count > ring.size { return false }
+  has_odd_crossings(ring, point, count - 1) != ray_crosses(point, ring[count - 2], ring[count - 1])
+}
+
 // A place on the line itself is enclosed.
 pub fn encloses(ring: Ring, point: Point) -> Bool {
+  claim result == (ring_meets_edge(ring, point, point) or has_odd_crossings(ring, point, ring.size))
+
   var is_inside = false
   for i in 1..ring.size {
+    invariant is_inside == has_odd_crossings(ring, point, i)
+
     if edges_meet(point, point, ring[i - 1], ring[i]) { return true }
     if ray_crosses(point, ring[i - 1], ring[i]) { is_inside = not is_inside }
   }

@@ -1,0 +1,81 @@
+// Why the tests in plane.stet mean what their names say.
+part of plane
+
+pub proof fn meeting_is_mutual(first: Ring, second: Ring) {
+  claim rings_meet(first, second) == rings_meet(second, first)
+}
+
+// No crossing is missed: if the place s/n of the way from a to b is also t/n of the way from c to
+// d, then `edges_meet` says so.
+pub proof fn shared_place_is_found(a: Point, b: Point, c: Point, d: Point, s: Int, t: Int, n: Int) {
+  require n > 0, 0 <= s <= n, 0 <= t <= n
+  require a.x * (n - s) + b.x * s == c.x * (n - t) + d.x * t
+  require a.y * (n - s) + b.y * s == c.y * (n - t) + d.y * t
+  claim edges_meet(a, b, c, d)
+
+  prove side(a, b, c) * (n - t) + side(a, b, d) * t == 0
+  prove side(c, d, a) * (n - s) + side(c, d, b) * s == 0
+  prove boxes_overlap(a, b, c, d)
+}
+
+// Whether a corner lies between the eastward rays from p and from q.
+spec fn is_between_rays(p: Point, q: Point, corner: Point) -> Bool {
+  (p.y < corner.y <= q.y and side(p, q, corner) < 0)
+    or (q.y < corner.y <= p.y and side(p, q, corner) > 0)
+}
+
+// An edge that misses pq can only enter or leave the strip between the rays by crossing one.
+proof fn edge_enters_by_a_ray(p: Point, q: Point, a: Point, b: Point) {
+  require not edges_meet(p, q, a, b)
+  claim (ray_crosses(p, a, b) != ray_crosses(q, a, b))
+    == (is_between_rays(p, q, a) != is_between_rays(p, q, b))
+}
+
+proof fn crossings_differ_by_strip(ring: Ring, p: Point, q: Point, count: Int) {
+  require not ring_meets_edge(ring, p, q), 1 <= count <= ring.size
+  claim (has_odd_crossings(ring, p, count) != has_odd_crossings(ring, q, count))
+    == (is_between_rays(p, q, ring[0]) != is_between_rays(p, q, ring[count - 1]))
+
+  if count > 1 {
+    crossings_differ_by_strip(ring, p, q, count - 1)
+    edge_enters_by_a_ray(p, q, ring[count - 2], ring[count - 1])
+  }
+}
+
+proof fn ends_miss_too(p: Point, q: Point, a: Point, b: Point) {
+  require not edges_meet(p, q, a, b)
+  claim not edges_meet(p, p, a, b) and not edges_meet(q, q, a, b)
+}
+
+// A ring ends where it began, so it leaves the strip as often as it enters.
+proof fn edge_stays_on_one_side(ring: Ring, p: Point, q: Point) {
+  require not ring_meets_edge(ring, p, q)
+  claim encloses(ring, p) == encloses(ring, q)
+
+  crossings_differ_by_strip(ring, p, q, ring.size)
+  prove every j in 1..ring.size {
+    not edges_meet(p, p, ring[j - 1], ring[j]) and not edges_meet(q, q, ring[j - 1], ring[j])
+  } by {
+    ends_miss_too(p, q, ring[j - 1], ring[j])
+  }
+}
+
+proof fn corner_is_with_first(inner: Ring, outer: Ring, index: Int) {
+  require not rings_meet(inner, outer), 0 <= index < inner.size
+  claim encloses(outer, inner[index]) == encloses(outer, inner[0])
+
+  if index > 0 {
+    corner_is_with_first(inner, outer, index - 1)
+    edge_stays_on_one_side(outer, inner[index - 1], inner[index])
+  }
+}
+
+// Of two rings that don't meet, each is wholly inside the other or wholly outside it.
+pub proof fn one_corner_decides(inner: Ring, outer: Ring) {
+  require not rings_meet(inner, outer)
+  claim every corner in inner { encloses(outer, corner) == encloses(outer, inner[0]) }
+
+  prove every i in 0..inner.size { encloses(outer, inner[i]) == encloses(outer, inner[0]) } by {
+    corner_is_with_first(inner, outer, i)
+  }
+}
