@@ -2,7 +2,9 @@
 // are counted from where the equator meets the prime meridian.
 import ./contours { Contours }
 import ./curves { Curve, CurveGrade }
+import ./grades
 import ./plane { Point }
+import ./towns { Town }
 
 pub fn at(x: Int, y: Int) -> Point { Point { x: x * 1000, y: y * 1000 } }
 
@@ -19,4 +21,11 @@ pub fn contours_of(all: [Curve]) -> Contours {
   var drawn = Contours.new()
   for curve in all { drawn.add(curve) }
   drawn
+}
+
+// A grade of ? makes a town with no report.
+pub fn town(name: Str, grade: Str, x: Int, y: Int = 0) -> Town {
+  if grade == "?" { return Town { name, place: at(x, y), report: :lost } }
+  range = grades.parse_range(grade) else panic("{grade} isn't a grade")
+  Town { name, place: at(x, y), report: :graded(range) }
 }
