@@ -1,0 +1,98 @@
+// Which stretches of an outline have a graded town nearby, and which are guesswork.
+import ./earth
+import ./plane { Point, Ring }
+import ./towns { Town }
+
+// How near a town has to be to count as evidence, in kilometers.
+pub type Reach = Int where it >= 1
+
+pub const usual_reach = 15
+
+// A straight piece of an outline.
+pub data Stretch { from: Point, to: Point, km: F64, has_evidence: Bool }
+
+// The places that can support a curve. Only `Witnesses.new` makes one.
+pub type Witnesses { places: List<Point> }
+
+pub fn Witnesses.new(all: [Town]) -> Witnesses {
+  // A town with no report is no evidence, and every other town is.
+  claim every place in result.places {
+    any town in all { town.place == place and town.report is not :lost }
+  }
+
+  claim every town in all { town.report is :lost or result.places.has(town.place) }
+
+  Witnesses { places: all.filter(town => town.report is :graded(_)).map(town => town.place) }
+}
+
+// A part of an edge, in fractions of the way along it.
+data Part { start: F64, end: F64 }
+
+// Returns the edge's length, and its parts that are within reach of each witness, by their starts.
+// The ground is taken to be flat around the edge.
+fn parts_in_reach(a: Point, b: Point, witnesses: Witnesses, reach: Reach) -> (F64, List<Part>) {
+  km_per_x = earth.km_per_unit * earth.narrowing((a.y + b.y) / 2)
+  (edge_x, edge_y) = (F64(b.x - a.x) * km_per_x, F64(b.y - a.y) * earth.km_per_unit)
+  length = (edge_x * edge_x + edge_y * edge_y).sqrt()
+  var parts = List<Part>()
+  for place in witnesses.places {
+    (x, y) = (F64(place.x - a.x) * km_per_x, F64(place.y - a.y) * earth.km_per_unit)
+    (along, across) = ((x * edge_x + y * edge_y) / length, (x * edge_y - y * edge_x) / length)
+    spare = F64(reach) * F64(reach) - across * across
+    if spare > 0.0 {
+      (start, end) = ((along - spare.sqrt()) / length, (along + spare.sqrt()) / length)
+      if start < 1.0 and end > 0.0 { parts.push(Part { start, end: min(end, 1.0) }) }
+    }
+  }
+
+  parts.sort_by(part => part.start)
+  (length, parts)
+}
+
+fn between(a: Point, b: Point, fraction: F64) -> Point {
+  x = (F64(b.x - a.x) * fraction).to_int() else panic("a fraction is from 0 to 1")
+  y = (F64(b.y - a.y) * fraction).to_int() else panic("a fraction is from 0 to 1")
+  Point { x: a.x + x, y: a.y + y }
+}
+
+fn stretch(a: Point, b: Point, length: F64, part: Part, has_evidence: Bool) -> Stretch {
+  Stretch {
+    from: between(a, b, part.start),
+    to: between(a, b, part.end),
+    km: length * (part.end - part.start),
+    has_evidence,
+  }
+}
+
+// Cuts the outline wherever it comes into or goes out of reach of the witnesses.
+pub fn stretches(outline: Ring, witnesses: Witnesses, reach: Reach) -> List<Stretch> {
+  var pieces = List<Stretch>()
+  for i in 1..outline.size {
+    (a, b) = (outline[i - 1], outline[i])
+    (length, parts) = parts_in_reach(a, b, witnesses, reach)
+    var done = 0.0
+    for part in parts {
+      if part.end <= done { continue }
+      start = max(part.start, done)
+      if start > done {
+        pieces.push(stretch(a, b, length, Part { start: done, end: start }, false))
+      }
+
+      pieces.push(stretch(a, b, length, Part { start, end: part.end }, true))
+      done = part.end
+    }
+
+    if done < 1.0 {
+      pieces.push(stretch(a, b, length, Part { start: done, end: 1.0 }, false))
+    }
+  }
+
+  pieces
+}
+
+// How much of an outline has no evidence. It's rounded up, so that 0 means none of it.
+pub fn percent_unsupported(pieces: [Stretch]) -> Int {
+  unsupported = pieces.sum(piece => if piece.has_evidence { 0.0 } else { piece.km })
+  share = unsupported / pieces.sum(piece => piece.km)
+  (100.0 * share).ceil().to_int(0, 100) else panic("an outline has a length")
+}
