@@ -1,0 +1,78 @@
+// All that follows from a set of curves: each town's verdict, and each curve's measurements and
+// exceptions.
+import ./contours { Contours }
+import ./curves { Curve }
+import ./earth
+import ./evidence { Reach, Stretch, Witnesses }
+import ./grades { Range }
+import ./plane { Point }
+import ./towns { Town }
+import ./verdicts { Verdict }
+
+pub data TownFinding { band: Range, verdict: Verdict }
+
+pub data CurveFinding {
+  area_km2: F64,
+  center: Point,
+  stretches: List<Stretch>,
+  percent_unsupported: Int,
+  // The towns that this curve contradicts, by their positions in the list of towns.
+  exceptions: List<Size>,
+}
+
+// The lists are in the order of the towns and the curves that they're about.
+pub data Findings { towns: List<TownFinding>, curves: List<CurveFinding> }
+
+fn assess_town(town: Town, drawn: Contours) -> TownFinding {
+  band = verdicts.band_at(drawn, town.place)
+  TownFinding { band, verdict: verdicts.judge(town.report, band) }
+}
+
+fn exceptions_to(curve: Curve, all: [Town], judged: [TownFinding]) -> List<Size> {
+  require judged.size == all.size
+
+  claim every index in result { index < all.size }
+  claim every index, town in all {
+    result.has(index) == verdicts.contradicts(curve, town, judged[index].band)
+  }
+
+  var exceptions = List<Size>()
+  for index, town in all {
+    if verdicts.contradicts(curve, town, judged[index].band) { exceptions.push(index) }
+  }
+
+  exceptions
+}
+
+pub fn assess(all: [Town], drawn: Contours, reach: Reach) -> Findings {
+  claim result.towns.size == all.size and result.curves.size == drawn.curves.size
+  claim every index, town in all {
+    result.towns[index].band == verdicts.band_at(drawn, town.place)
+      and result.towns[index].verdict == verdicts.judge(town.report, result.towns[index].band)
+  }
+
+  claim every index, curve in drawn.curves {
+    result.curves[index].exceptions == exceptions_to(curve, all, result.towns)
+  }
+
+  judged = all.map(town => assess_town(town, drawn))
+  witnesses = Witnesses(all)
+  measured = drawn.curves.map(curve => {
+    stretches = evidence.stretches(curve.outline, witnesses, reach)
+    CurveFinding {
+      area_km2: earth.area_km2(curve.outline),
+      center: earth.center(curve.outline),
+      percent_unsupported: evidence.percent_unsupported(stretches),
+      stretches,
+      exceptions: exceptions_to(curve, all, judged),
+    }
+  })
+
+  Findings { towns: judged, curves: measured }
+}
+
+pub fn Findings.count(self, verdict: Verdict) -> Size {
+  @towns.count(town => town.verdict == verdict)
+}
+
+pub fn Findings.disagreeing(self) -> Size { @towns.count(town => town.verdict.disagrees) }

@@ -1,0 +1,28 @@
+import ./shapes { at, circle, contours_of, town }
+
+fn nest() -> Contours { contours_of([circle(6, 30), circle(8, 10, x: 5)]) }
+
+fn reports() -> List<Town> {
+  [town("A", "IX", 5), town("B", "V", 8), town("C", "VIII", 20), town("D", "VII-VIII", -20)]
+}
+
+test "each curve has its own area, center and exceptions" {
+  found = assess(reports(), nest(), 15)
+  expect found.curves.map(curve => curve.exceptions) == [[1], [1, 2]]
+  expect found.curves.map(curve => curve.center) == [at(0, 0), at(5, 0)]
+  expect found.count(:agrees) == 2 and found.disagreeing() == 2
+
+  // A true circle of 11.12 km would enclose 388 km².
+  expect 380.0 < found.curves[1].area_km2 < 388.0
+}
+
+type Offset = Int where -40 <= it <= 40
+
+test "towns with no report change nothing about any curve" (places: List<(Offset, Offset)>) {
+  without = assess(reports(), nest(), 15)
+  found = assess(reports() + places.map(((x, y)) => town("Lost", "?", x, y)), nest(), 15)
+  expect found.curves == without.curves
+  expect found.count(:agrees) == without.count(:agrees)
+  expect found.disagreeing() == without.disagreeing()
+  expect found.count(:no_report) == places.size
+}
