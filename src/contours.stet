@@ -96,6 +96,16 @@ fn check_hosts(all: [Frozen<Curve>]) {
   }
 }
 
+// Checks the curves as a whole, since islands can't be added one by one in every order.
+pub fn Contours.of(take all: List<Frozen<Curve>>) -> Contours {
+  claim if succeeds { result.curves == old all }
+
+  for index, curve in all { check_crossing(all[..index], curve) }
+  check_order(all)
+  check_hosts(all)
+  Contours { curves: all }
+}
+
 pub fn Contours.add(edit self, take curve: Curve) {
   claim @curves == if succeeds { old @curves + [Frozen.of(old curve)] } else { old @curves }
 

@@ -1,0 +1,112 @@
+// The JSON file that holds a study. Beside each curve's points, it has the area, the center and the
+// exceptions for other readers. Those are worked out afresh when it's opened.
+import json { Json }
+import ./contours { Contours }
+import ./curves { Curve, CurveGrade, Fault }
+import ./evidence { Reach }
+import ./findings { CurveFinding, Findings, TownFinding }
+import ./plane { Point }
+import ./study { Interpretation, Study }
+import ./towns { Town }
+
+// The last place is one unit of the map, so nothing is rounded.
+type Degrees = Decimal(5)
+type Area = Decimal(2)
+
+data SavedPlace { latitude: Degrees, longitude: Degrees }
+data SavedException { town: Text, place: SavedPlace, report: Text, band: Text }
+
+data SavedCurve {
+  grade: CurveGrade,
+  area_km2: Area? = none,
+  center: SavedPlace? = none,
+  percent_without_evidence: Int? = none,
+  exceptions: List<SavedException> = [],
+  points: List<SavedPlace>,
+}
+
+data SavedInterpretation { name: Text, evidence_km: Reach, curves: List<SavedCurve> }
+
+data SavedStudy { open: Size, interpretations: List<SavedInterpretation> }
+  where open < interpretations.size, "open has to be the position of an interpretation, from 0"
+
+SavedStudy is Json { is_saved = true }
+
+pub data BadCurves { interpretation: Text, fault: Fault }
+
+fn saved_place(point: Point) -> SavedPlace {
+  claim result.longitude.units == point.x and result.latitude.units == point.y
+
+  SavedPlace { latitude: Degrees.units(point.y), longitude: Degrees.units(point.x) }
+}
+
+fn saved_exception(town: Town, found: TownFinding) -> SavedException {
+  SavedException {
+    town: town.name,
+    place: saved_place(town.place),
+    report: town.report.label(),
+    band: found.band.label(),
+  }
+}
+
+fn saved_curve(
+  curve: Curve,
+  found: CurveFinding,
+  all: [Town],
+  judged: [TownFinding],
+) -> SavedCurve {
+  SavedCurve {
+    grade: curve.grade,
+    area_km2: Area.from_float(found.area_km2, :half_even) else panic("the earth is finite"),
+    center: saved_place(found.center),
+    percent_without_evidence: found.percent_unsupported,
+    exceptions: found.exceptions.map(index => saved_exception(all[index], judged[index])),
+    points: curve.points.map(saved_place),
+  }
+}
+
+fn saved_interpretation(
+  rival: Interpretation,
+  found: Findings,
+  all: [Town],
+) -> SavedInterpretation {
+  var saved = SavedInterpretation { name: rival.name, evidence_km: rival.reach, curves: [] }
+  for index, curve in rival.contours.curves {
+    saved.curves.push(saved_curve(curve, found.curves[index], all, found.towns))
+  }
+
+  saved
+}
+
+pub fn encode(current: Study) -> Text {
+  var interpretations = List<SavedInterpretation>()
+  for index, rival in current.rivals {
+    interpretations.push(saved_interpretation(rival, current.findings[index], current.towns))
+  }
+
+  json.pretty(json.encode(SavedStudy { open: current.open, interpretations })) + "\n"
+}
+
+fn read_curve(saved: SavedCurve) -> Frozen<Curve> {
+  var points = List<Point>()
+  for place in saved.points {
+    point = plane.point_at(place.longitude.units, place.latitude.units) else fail Fault.off_the_map
+    points.push(point)
+  }
+
+  Frozen.of(Curve(saved.grade, points))
+}
+
+fn read_interpretation(saved: SavedInterpretation) -> Interpretation {
+  drawn = Contours.of(saved.curves.map(curve => read_curve(curve))) catch fault {
+    fail BadCurves { interpretation: saved.name, fault }
+  }
+
+  Interpretation { name: saved.name, reach: saved.evidence_km, contours: drawn }
+}
+
+// A file may have been edited by hand, so its curves are checked as if they'd just been drawn.
+pub fn decode(bytes: [u8], take all: List<Town>) -> Study {
+  saved = json.decode_saved<SavedStudy>(bytes)
+  Study.of(all, saved.interpretations.map(rival => read_interpretation(rival)), saved.open)
+}
