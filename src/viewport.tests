@@ -1,0 +1,41 @@
+import ./shapes { at }
+
+fn umbria() -> Viewport { Viewport.around([at(1240, 4220), at(1390, 4320)], 60, 20) }
+
+fn shows(view: Viewport, place: Point) -> Bool {
+  (column, row) = view.cell_of(place)
+  0 <= column < view.columns and 0 <= row < view.rows
+}
+
+test "every place that it's made around is shown" (first: Point, others: List<Point>) {
+  view = Viewport.around(others + [first], 60, 20)
+  expect (others + [first]).all(place => shows(view, place))
+}
+
+test "north is up, and a kilometer is as long across as it is down" {
+  (x, y) = umbria().dot_of(at(1315, 4270))
+
+  // At this latitude, 0.68° of longitude is as long as 0.5° of latitude.
+  (east, north) = umbria().dot_of(at(1383, 4320))
+  expect north < y and ((east - x) - (y - north)).abs() < 0.2
+}
+
+test "a cell's place is in that cell" {
+  (column, row) = (each(0, 29, 59), each(0, 10, 19))
+  expect umbria().cell_of(umbria().place_of(column, row)) == (column, row)
+}
+
+test "zooming keeps its anchor still" {
+  var view = umbria()
+  is_closer = each(true, false)
+  for _ in 0..5 { view.zoom(is_closer, at(1250, 4300)) }
+  expect view.cell_of(at(1250, 4300)) == umbria().cell_of(at(1250, 4300))
+  expect (view.scale < umbria().scale) == is_closer
+}
+
+test "a place that's followed is shown at any zoom" (zooms: List<Bool>, place: Point) {
+  var view = umbria()
+  for is_closer in zooms { view.zoom(is_closer, place) }
+  view.follow(place)
+  expect shows(view, place)
+}
