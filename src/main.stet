@@ -7,6 +7,8 @@ import io
 import screen_io { ScreenIo }
 import terminal
 import extra/term_ui as ui
+import ./desk { Desk }
+import ./study { Study }
 import ./towns { Town }
 import ./view
 
@@ -35,10 +37,10 @@ fn load_towns(path: Path) -> List<Town> {
 }
 
 fn run(options: Options) -> ui.Ending {
-  var listed = load_towns(options.towns.path())
+  var state = Desk(Study(load_towns(options.towns.path())))
   (ending, received) = terminal.full_screen(time_to_stop, screen => with ScreenIo = screen.io() {
-    ui.run(edit listed, (edit draft, edit provider) => with ui.View = edit provider {
-      view.show(draft)
+    ui.run(edit state, (edit draft, edit provider) => with ui.View = edit provider {
+      view.show(edit draft)
     })
   }) catch e {
     fail Failure { message: "can't use the terminal: {e}" }

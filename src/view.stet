@@ -1,12 +1,69 @@
-// What the screen shows, and what each key does.
+// The main screen, and what each key does there.
 import extra/term_ui as ui
-import ./towns { Town }
+import extra/tui { Key, Run }
+import ./desk { Desk }
+import ./earth
+import ./map
+import ./palette
+import ./verdicts
 
-pub fn show(towns: [Town]) {
-  ui.scroll_list("towns", towns.size, index => {
-    ui.label("{towns[index].name} {towns[index].report.label()}")
+// Each direction has an arrow and a letter. With Shift, either takes a stride.
+data Direction { arrow: Key, letter: Char, capital: Char, right: Int, down: Int }
+
+const directions = [
+  Direction { arrow: :left, letter: 'h', capital: 'H', right: -1, down: 0 },
+  Direction { arrow: :down, letter: 'j', capital: 'J', right: 0, down: 1 },
+  Direction { arrow: :up, letter: 'k', capital: 'K', right: 0, down: -1 },
+  Direction { arrow: :right, letter: 'l', capital: 'L', right: 1, down: 0 },
+]
+
+// A cell is twice as tall as it's wide, so a stride is as long either way.
+const stride_columns = 6
+const stride_rows = 3
+
+pub fn show(edit state: Desk) {
+  ui.with_size((columns, rows) => {
+    state.resize(columns, rows)
+    ui.canvas((edit frame) => map.draw(edit frame, state))
   })
 
+  cursor_line(state)
+  movement_keys(edit state)
   if ui.is_pressed(:char('q'), help: "quit") { ui.quit() }
   ui.key_help()
+}
+
+fn movement_keys(edit state: Desk) {
+  for way in directions {
+    if ui.is_pressed(way.arrow) or ui.is_pressed(:char(way.letter)) {
+      state.move_by(way.right, way.down)
+    }
+
+    if ui.is_pressed(way.arrow, mods: :shift) or ui.is_pressed(:char(way.capital)) {
+      state.move_by(way.right * stride_columns, way.down * stride_rows)
+    }
+  }
+
+  if ui.is_pressed(:char('+')) or ui.is_pressed(:char('=')) { state.zoom(true) }
+  if ui.is_pressed(:char('-')) { state.zoom(false) }
+  if ui.is_pressed(:char('f')) { state.fit() }
+}
+
+// Describes the town under the cursor, or else the place.
+fn cursor_line(state: Desk) {
+  index = state.town_at_cursor() else {
+    band = verdicts.band_at(state.study.current().contours, state.cursor)
+    return ui.label("{earth.place_label(state.cursor)} · band {band.label()}")
+  }
+
+  (town, found) = (state.study.towns[index], state.study.current_findings().towns[index])
+  verdict = "band {found.band.label()}: {palette.meaning(found.verdict)}"
+  ui.styled_text(
+    runs: [
+      Run { text: "{town.name} {town.report.label()}", style: palette.strong },
+      Run { text: " · {verdict}  " },
+      Run { text: town.source, style: palette.muted },
+    ],
+    wraps: false,
+  )
 }

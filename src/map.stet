@@ -1,0 +1,82 @@
+// Draws the map.
+import extra/tui { Frame, Style }
+import ./desk { Desk }
+import ./palette
+import ./sheet { Sheet }
+import ./verdicts { Verdict }
+import ./viewport { Viewport }
+
+// A town that's on the screen.
+data Pin { column: Int, row: Int, name: Text, grade: Text, verdict: Verdict }
+
+// Where towns crowd together, those that come first get the room.
+table precedence(verdict: Verdict) -> Int {
+  :stronger or :weaker => 0
+  :agrees              => 1
+  :no_report           => 2
+}
+
+fn visible_pins(state: Desk, page: Sheet) -> List<Pin> {
+  var pins = List<Pin>()
+  for index, town in state.study.towns.value {
+    (column, row) = state.viewport.cell_of(town.place)
+    grade = if town.report is :graded(range) { range.label() } else { "" }
+    verdict = state.study.current_findings().towns[index].verdict
+    if page.has_cell(column, row) {
+      pins.push(Pin { column, row, name: town.name, grade, verdict })
+    }
+  }
+
+  pins.sort_by(pin => precedence(pin.verdict))
+  pins
+}
+
+fn draw_grade(edit page: Sheet, pin: Pin) {
+  width = pin.grade.size
+  for column in [pin.column + 1, pin.column - width] {
+    if page.has_room(column, pin.row, width) {
+      return page.write(column, pin.row, pin.grade, palette.town_style(pin.verdict))
+    }
+  }
+}
+
+// A name goes wherever it has a clear cell at each end, and is left out if there's no such place.
+fn draw_name(edit page: Sheet, pin: Pin) {
+  width = tui.display_width(pin.name)
+  style = Style { color: if pin.verdict.disagrees { palette.bright } else { palette.faint } }
+  for (right, down) in [(0, 1), (0, -1), (1 - width, 1), (1 - width, -1)] {
+    (column, row) = (pin.column + right, pin.row + down)
+    if page.has_room(column - 1, row, width + 2) { return page.write(column, row, pin.name, style) }
+  }
+}
+
+// Draws the longest bar of a round length that takes at most 16 columns.
+fn draw_scale(edit page: Sheet, view: Viewport) {
+  for km in [
+    5000.0, 2000.0, 1000.0, 500.0, 200.0, 100.0, 50.0, 20.0, 10.0, 5.0, 2.0, 1.0, 0.5, 0.2, 0.1,
+  ] {
+    if (km / view.km_per_column()).round().to_int(2, 16) is some(width) {
+      bar = "├{"─".repeat(width - 1)}┤ {km} km"
+      return page.write(1, page.rows - 1, bar, Style { color: palette.faint })
+    }
+  }
+}
+
+pub fn draw(edit frame: Frame, state: Desk) {
+  var page = Sheet(frame.columns, frame.rows)
+  draw_scale(edit page, state.viewport)
+
+  pins = visible_pins(state, page)
+  for _, pin in reverse pins {
+    page.write(pin.column, pin.row, palette.mark(pin.verdict), palette.town_style(pin.verdict))
+  }
+
+  for pin in pins { draw_grade(edit page, pin) }
+  for pin in pins { draw_name(edit page, pin) }
+
+  (column, row) = state.viewport.cell_of(state.cursor)
+  under = pins.first_where(pin => (pin.column, pin.row) == (column, row))
+  glyph = if under is some(pin) { palette.mark(pin.verdict) } else { "+" }
+  page.write(column, row, glyph, Style { color: palette.bright, reverse: true, bold: true })
+  page.paint(edit frame)
+}

@@ -1,0 +1,35 @@
+// The colors and marks. Every verdict has its own mark, so that none depends on color.
+import extra/tui { Color, Style }
+import ./verdicts { Verdict }
+
+// The map has a dark ground of its own, so that it reads the same on a light terminal.
+pub const ground: Color = :rgb(18, 18, 18)
+pub const bright: Color = :rgb(255, 255, 255)
+pub const faint: Color = :rgb(138, 138, 138)
+const quiet: Color = :rgb(208, 208, 208)
+
+pub const muted = Style { dim: true }
+pub const strong = Style { bold: true }
+pub const warning = Style { color: :red, bold: true }
+
+pub table mark(verdict: Verdict) -> Str {
+  :agrees    => "●"
+  :stronger  => "▲"
+  :weaker    => "▼"
+  :no_report => "?"
+}
+
+pub table meaning(verdict: Verdict) -> Str {
+  :agrees    => "agrees"
+  :stronger  => "stronger than drawn"
+  :weaker    => "weaker than drawn"
+  :no_report => "not judged"
+}
+
+pub fn town_style(verdict: Verdict) -> Style {
+  match verdict {
+    :agrees => Style { color: quiet }
+    :stronger | :weaker => Style { color: bright, background: :rgb(205, 0, 0), bold: true }
+    :no_report => Style { color: faint }
+  }
+}

@@ -1,0 +1,34 @@
+// A desk on a screen with no terminal, for tests of the keys.
+import extra/term_ui as ui
+import ./desk { Desk }
+import ./shapes { town }
+import ./study { Study }
+import ./view
+
+pub data Sitting { state: Desk, session: ui.Session }
+
+// The cursor starts on Norcia, in the middle.
+pub fn Sitting.new(size: (Int, Int) = (100, 30)) -> Sitting {
+  all = [
+    town("Norcia", "IX-X", 0),
+    town("Posta", "V", 3, -4),
+    town("Sellano", "?", -9, 4),
+    town("Terni", "VI-VII", -40, -40),
+    town("Fermo", "IV", 40, 40),
+  ]
+  var sitting = Sitting { state: Desk(Study(all)), session: ui.Session.new(size) }
+  _ = sitting.screen()
+  sitting
+}
+
+pub fn Sitting.screen(edit self) -> Text {
+  frame =
+    @session.render((edit provider) => with ui.View = edit provider { view.show(edit @state) })
+  frame.text()
+}
+
+// Types the keys, and returns what the screen then shows.
+pub fn Sitting.press(edit self, keys: Str) -> Text {
+  @session.send_keys(keys)
+  @screen()
+}
