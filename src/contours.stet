@@ -1,6 +1,7 @@
 // The curves of one interpretation. Every change goes through this module, which refuses any that
 // would make curves cross or put them in the wrong order.
 import ./curves { Curve, Fault }
+import ./grades
 import ./plane
 
 // The curves are shared, so that a copy for undo or for a rival is cheap.
@@ -148,4 +149,18 @@ pub fn Contours.remove(edit self, index: Size) {
   check_order(changed)
   check_hosts(changed)
   @curves = changed
+}
+
+// The positions of the curves, from the outermost grade inward.
+pub fn Contours.weakest_first(self) -> List<Size> {
+  List.filled_by(@curves.size, index => Size(index)).sorted_by(index => @curves[index].grade)
+}
+
+// A curve goes by its grade, and by a number too if that grade has several.
+pub fn Contours.name_of(self, index: Size) -> Text {
+  require index < @curves.size
+
+  grade = @curves[index].grade
+  if @curves.count(curve => curve.grade == grade) == 1 { return grades.roman(grade) }
+  "{grades.roman(grade)}#{@curves[..index].count(curve => curve.grade == grade) + 1}"
 }

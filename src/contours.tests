@@ -68,3 +68,8 @@ test "after any changes, a place in a curve is in one curve of each weaker grade
     }
   }
 }
+
+test "islands are numbered, and listed after weaker curves" {
+  drawn = contours_of([circle(8, 5, x: -10), circle(6, 30), circle(8, 5, x: 10)])
+  expect drawn.weakest_first().map(index => drawn.name_of(index)) == ["VI", "VIII#1", "VIII#2"]
+}

@@ -33,9 +33,11 @@ fn visible_pins(state: Desk, page: Sheet) -> List<Pin> {
 
 fn draw_grade(edit page: Sheet, pin: Pin) {
   width = pin.grade.size
-  for column in [pin.column + 1, pin.column - width] {
-    if page.has_room(column, pin.row, width) {
-      return page.write(column, pin.row, pin.grade, palette.town_style(pin.verdict))
+  for may_hide_lines in [false, true] {
+    for column in [pin.column + 1, pin.column - width] {
+      if page.has_room(column, pin.row, width, may_hide_lines) {
+        return page.write(column, pin.row, pin.grade, palette.town_style(pin.verdict))
+      }
     }
   }
 }
@@ -62,8 +64,22 @@ fn draw_scale(edit page: Sheet, view: Viewport) {
   }
 }
 
+fn draw_curves(edit page: Sheet, state: Desk) {
+  (view, drawn) = (state.viewport, state.study.current().contours)
+  for index in drawn.weakest_first() {
+    curve = drawn.curves[index]
+    page.fill(curve.outline.map(corner => view.dot_of(corner)), palette.shade(curve.grade))
+    var travelled = 0.0
+    for piece in state.study.current_findings().curves[index].stretches {
+      (from, to) = (view.dot_of(piece.from), view.dot_of(piece.to))
+      page.line(from, to, palette.line(curve.grade), not piece.has_evidence, edit travelled)
+    }
+  }
+}
+
 pub fn draw(edit frame: Frame, state: Desk) {
   var page = Sheet(frame.columns, frame.rows)
+  draw_curves(edit page, state)
   draw_scale(edit page, state.viewport)
 
   pins = visible_pins(state, page)

@@ -1,5 +1,6 @@
 // The colors and marks. Every verdict has its own mark, so that none depends on color.
 import extra/tui { Color, Style }
+import ./curves { CurveGrade }
 import ./verdicts { Verdict }
 
 // The map has a dark ground of its own, so that it reads the same on a light terminal.
@@ -11,6 +12,31 @@ const quiet: Color = :rgb(208, 208, 208)
 pub const muted = Style { dim: true }
 pub const strong = Style { bold: true }
 pub const warning = Style { color: :red, bold: true }
+
+table hue(grade: CurveGrade) -> (u8, u8, u8) {
+  2  => (175, 175, 255)
+  3  => (135, 175, 255)
+  4  => (95, 215, 255)
+  5  => (95, 215, 175)
+  6  => (135, 215, 95)
+  7  => (255, 235, 95)
+  8  => (255, 175, 55)
+  9  => (255, 115, 75)
+  10 => (255, 95, 155)
+  11 => (225, 115, 255)
+  12 => (255, 215, 255)
+}
+
+pub fn line(grade: CurveGrade) -> Color {
+  (red, green, blue) = hue(grade)
+  :rgb(red, green, blue)
+}
+
+// The ground inside a curve.
+pub fn shade(grade: CurveGrade) -> Color {
+  (red, green, blue) = hue(grade)
+  :rgb(12 + red / 7, 12 + green / 7, 12 + blue / 7)
+}
 
 pub table mark(verdict: Verdict) -> Str {
   :agrees    => "●"

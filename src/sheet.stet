@@ -2,8 +2,22 @@
 import unicode
 import extra/tui { Color, Frame, Style }
 import ./palette
+import ./viewport { dots_across, dots_down }
 
-data Cell { shade: Color = palette.ground, has_text: Bool = false }
+data Cell {
+  shade: Color = palette.ground,
+  // The bits of a braille pattern. All of a cell's dots have the color of the last to be drawn.
+  dots: u8 = 0,
+  ink: Color = :usual,
+  has_text: Bool = false,
+}
+
+const blank_braille = 0x2800
+const dot_bits: [[u8; 2]; 4] = [[0x01, 0x08], [0x02, 0x10], [0x04, 0x20], [0x40, 0x80]]
+
+// The length of a dash, and of the gap after it, in dots.
+const dash_dots = 4.0
+
 data Label { column: Int, row: Int, text: Text, style: Style }
 
 pub type Sheet {
@@ -23,11 +37,18 @@ fn Sheet.index_of(self, column: Int, row: Int) -> Size? {
 
 pub fn Sheet.has_cell(self, column: Int, row: Int) -> Bool { @index_of(column, row) is not none }
 
-// Whether these cells are all on the sheet, with no text in them.
-pub fn Sheet.has_room(self, column: Int, row: Int, width: Size) -> Bool {
+// Whether these cells are all on the sheet, with no text in them, and no line unless that may be
+// hidden.
+pub fn Sheet.has_room(
+  self,
+  column: Int,
+  row: Int,
+  width: Size,
+  may_hide_lines: Bool = false,
+) -> Bool {
   for offset in 0..width {
     index = @index_of(column + offset, row) else return false
-    if @cells[index].has_text { return false }
+    if @cells[index].has_text or (@cells[index].dots != 0 and not may_hide_lines) { return false }
   }
 
   true
@@ -42,9 +63,72 @@ pub fn Sheet.write(edit self, column: Int, row: Int, text: Str, style: Style) {
   @labels.push(Label { column, row, text, style })
 }
 
+// Shades the cells whose middles are inside a closed line, which is given in dots.
+pub fn Sheet.fill(edit self, corners: [(F64, F64)], shade: Color) {
+  for row in 0..@rows {
+    y = (F64(row) + 0.5) * F64(dots_down)
+    var crossings = List<Int>()
+    for i in 1..corners.size {
+      (a, b) = (corners[i - 1], corners[i])
+      if (a.1 <= y) != (b.1 <= y) {
+        x = a.0 + (b.0 - a.0) * (y - a.1) / (b.1 - a.1)
+        crossings.push((x / F64(dots_across)).round().to_int_clamped(0, @columns))
+      }
+    }
+
+    crossings.sort()
+    for pair in crossings.chunks(2) {
+      for column in pair[0]..pair[1] { @cells[row * @columns + column].shade = shade }
+    }
+  }
+}
+
+fn Sheet.plot(edit self, x: F64, y: F64, ink: Color) {
+  across = x.floor().to_int(0, Size.largest()) else return
+  down = y.floor().to_int(0, Size.largest()) else return
+  index = @index_of(across / dots_across, down / dots_down) else return
+  edit cell = @cells[index]
+  cell.dots |= dot_bits[down % dots_down][across % dots_across]
+  cell.ink = ink
+}
+
+// Draws a line between two dots, which may be far off the sheet. `travelled` is the length of the
+// outline so far, so that the dashes carry on from one line to the next.
+pub fn Sheet.line(
+  edit self,
+  from: (F64, F64),
+  to: (F64, F64),
+  ink: Color,
+  is_dashed: Bool,
+  edit travelled: F64,
+) {
+  (run, rise) = (to.0 - from.0, to.1 - from.1)
+  length = (run * run + rise * rise).sqrt()
+
+  // The line gets one dot for each column or row of dots that it passes, along its longer side.
+  (start, end, limit) = if run.abs() >= rise.abs() {
+    (from.0, to.0, @columns * dots_across)
+  } else {
+    (from.1, to.1, @rows * dots_down)
+  }
+
+  first = min(start, end).round().to_int_clamped(0, limit)
+  last = max(start, end).round().to_int_clamped(0, limit)
+  for step in first..last {
+    t = (F64(step) + 0.5 - start) / (end - start)
+    is_gap = is_dashed and (travelled + t * length) % (2.0 * dash_dots) >= dash_dots
+    if not is_gap { @plot(from.0 + t * run, from.1 + t * rise, ink) }
+  }
+
+  travelled += length
+}
+
 pub fn Sheet.paint(self, edit frame: Frame) {
   for index, cell in @cells {
-    frame.put(index % @columns, index / @columns, " ", Style { background: cell.shade })
+    pattern = Char.of(blank_braille + u32(cell.dots)) else panic("every pattern is a character")
+    glyph = if cell.dots == 0 { " " } else { "{pattern}" }
+    style = Style { color: cell.ink, background: cell.shade }
+    frame.put(index % @columns, index / @columns, glyph, style)
   }
 
   for label in @labels {

@@ -1,14 +1,15 @@
 // A desk on a screen with no terminal, for tests of the keys.
 import extra/term_ui as ui
+import ./curves { Curve }
 import ./desk { Desk }
-import ./shapes { town }
-import ./study { Study }
+import ./shapes { contours_of, town }
+import ./study { Interpretation, Study }
 import ./view
 
 pub data Sitting { state: Desk, session: ui.Session }
 
 // The cursor starts on Norcia, in the middle.
-pub fn Sitting.new(size: (Int, Int) = (100, 30)) -> Sitting {
+pub fn Sitting.new(curves: [Curve] = [], size: (Int, Int) = (100, 30)) -> Sitting {
   all = [
     town("Norcia", "IX-X", 0),
     town("Posta", "V", 3, -4),
@@ -16,7 +17,8 @@ pub fn Sitting.new(size: (Int, Int) = (100, 30)) -> Sitting {
     town("Terni", "VI-VII", -40, -40),
     town("Fermo", "IV", 40, 40),
   ]
-  var sitting = Sitting { state: Desk(Study(all)), session: ui.Session.new(size) }
+  first = Interpretation { name: "First", contours: contours_of(curves) }
+  var sitting = Sitting { state: Desk(Study.of(all, [first], 0)), session: ui.Session.new(size) }
   _ = sitting.screen()
   sitting
 }

@@ -1,0 +1,23 @@
+fn drawn_line(from: (F64, F64), to: (F64, F64), is_dashed: Bool) -> Text {
+  var page = Sheet(8, 1), frame = Frame.new((8, 1)), travelled = 0.0
+  page.line(from, to, :red, is_dashed, edit travelled)
+  page.paint(edit frame)
+  frame.text().trim()
+}
+
+test "a line is solid or dashed" {
+  expect drawn_line((0.0, 0.5), (16.0, 0.5), false) == "⠉⠉⠉⠉⠉⠉⠉⠉"
+  expect drawn_line((0.0, 0.5), (16.0, 0.5), true) == "⠉⠉  ⠉⠉"
+  expect drawn_line((0.5, 4.0), (0.5, 0.0), false) == "⡇"
+}
+
+test "a line from far off the sheet is cut to it" {
+  expect drawn_line((-1e12, 3.5), (1e12, 3.5), false) == "⣀⣀⣀⣀⣀⣀⣀⣀"
+}
+
+test "only the cells inside a line are shaded" {
+  var page = Sheet(4, 2)
+  page.fill([(2.0, -9.0), (6.0, -9.0), (6.0, 4.0), (2.0, 4.0), (2.0, -9.0)], :red)
+  expect page.cells.map(cell => cell.shade == :red)
+    == [false, true, true, false, false, false, false, false]
+}
