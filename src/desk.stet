@@ -1,12 +1,27 @@
 // The state of the interface, and what the archivist can do to it. It uses no ports.
+import ./contours { Contours }
+import ./curves { Curve, CurveGrade, Fault }
 import ./plane { Point }
-import ./study { Study }
+import ./study { Interpretation, Study }
 import ./viewport { Viewport }
+
+// A curve that's being drawn. It's no part of the study until it's closed and accepted.
+pub data Draft { grade: CurveGrade, points: List<Point> = [] }
+
+pub type Mode = browsing | drawing(Draft)
+
+// The grade that's offered for the first curve, at which damage begins.
+const first_grade = 6
 
 pub type Desk {
   pub readonly study: Study,
   pub readonly viewport: Viewport,
   pub readonly cursor: Point,
+  pub readonly mode: Mode = :browsing,
+  // The position of a curve in the open interpretation.
+  pub readonly selected: Size? = none,
+  // Why the last key did nothing.
+  pub notice: Text = "",
   // Until she pans or zooms, the map is fitted again whenever the screen changes size.
   is_fitted: Bool = true,
 }
@@ -20,7 +35,19 @@ fn landmarks(shown: Study) -> List<Point> {
 pub fn Desk.new(take opened: Study) -> Desk {
   // The size is a stand-in until the screen gives its own.
   fitted = Viewport.around(landmarks(opened), 80, 24)
-  Desk { study: opened, viewport: fitted, cursor: fitted.center }
+  var state = Desk { study: opened, viewport: fitted, cursor: fitted.center }
+  state.select_strongest()
+  state
+}
+
+pub fn Desk.contours(self) -> read Contours { @study.current().contours }
+
+fn Desk.select_strongest(edit self) { @selected = @contours().weakest_first().last() }
+
+fn Desk.refuse(edit self, fault: Fault) { @notice = "Refused: {fault.message()}." }
+
+fn Desk.set_contours(edit self, take drawn: Contours) {
+  @study.revise(Interpretation { ..@study.current(), contours: drawn })
 }
 
 pub fn Desk.fit(edit self) {
@@ -55,4 +82,67 @@ pub fn Desk.town_at_cursor(self) -> Size? {
   index = try @study.towns.find_min_by(town => @viewport.gap(town.place, @cursor))
   is_here = @viewport.cell_of(@study.towns[index].place) == @viewport.cell_of(@cursor)
   if is_here { index } else { none }
+}
+
+// Offers the grade after the strongest that's drawn, since curves are mostly drawn from the
+// outside.
+pub fn Desk.start_curve(edit self) {
+  strongest = @contours().curves.map(curve => curve.grade).max()
+  grade = if strongest is some(drawn) { min(drawn + 1, 12) } else { first_grade }
+  @mode = :drawing(Draft { grade })
+}
+
+pub fn Desk.place_point(edit self) {
+  if edit @mode is :drawing(draft) and draft.points.last() != some(@cursor) {
+    draft.points.push(@cursor)
+  }
+}
+
+pub fn Desk.take_back_point(edit self) {
+  if edit @mode is :drawing(draft) { _ = draft.points.pop() }
+}
+
+// A draft that's refused stays open, so that it can be mended.
+pub fn Desk.close_curve(edit self) {
+  :drawing(draft) = @mode else return
+  var drawn = copy @contours()
+  drawn.add(Curve(draft.grade, draft.points)) catch fault { return @refuse(fault) }
+  @selected = drawn.curves.size - 1
+  @set_contours(drawn)
+  @mode = :browsing
+}
+
+pub fn Desk.cancel(edit self) { @mode = :browsing }
+
+// Changes the grade of the draft, or else of the selected curve.
+pub fn Desk.regrade(edit self, change: Int) {
+  if edit @mode is :drawing(draft) {
+    draft.grade = CurveGrade.of(draft.grade + change) else return
+    return
+  }
+
+  index = @selected else return
+  curve = @contours().curves[index]
+  grade = CurveGrade.of(curve.grade + change) else return
+  @reshape(index, grade, curve.points) catch fault { @refuse(fault) }
+}
+
+fn Desk.reshape(edit self, index: Size, grade: CurveGrade, take points: List<Point>) {
+  var drawn = copy @contours()
+  drawn.replace(index, Curve(grade, points))
+  @set_contours(drawn)
+}
+
+// Selects the next curve inward, or outward if `step` is -1.
+pub fn Desk.select_next(edit self, step: Int) {
+  order = @contours().weakest_first()
+  position = order.find(@selected else return) else panic("the selected curve is drawn")
+  @selected = order[(position + step).floor_mod(order.size)]
+}
+
+pub fn Desk.remove_curve(edit self) {
+  var drawn = copy @contours()
+  drawn.remove(@selected else return) catch fault { return @refuse(fault) }
+  @set_contours(drawn)
+  @select_strongest()
 }

@@ -1,7 +1,9 @@
 // Draws the map.
-import extra/tui { Frame, Style }
-import ./desk { Desk }
+import extra/tui { Color, Frame, Style }
+import ./curves
+import ./desk { Desk, Draft }
 import ./palette
+import ./plane { Point }
 import ./sheet { Sheet }
 import ./verdicts { Verdict }
 import ./viewport { Viewport }
@@ -65,7 +67,7 @@ fn draw_scale(edit page: Sheet, view: Viewport) {
 }
 
 fn draw_curves(edit page: Sheet, state: Desk) {
-  (view, drawn) = (state.viewport, state.study.current().contours)
+  (view, drawn) = (state.viewport, state.contours())
   for index in drawn.weakest_first() {
     curve = drawn.curves[index]
     page.fill(curve.outline.map(corner => view.dot_of(corner)), palette.shade(curve.grade))
@@ -77,14 +79,53 @@ fn draw_curves(edit page: Sheet, state: Desk) {
   }
 }
 
+fn draw_outline(edit page: Sheet, view: Viewport, outline: [Point], ink: Color) {
+  var travelled = 0.0
+  for i in 1..outline.size {
+    page.line(view.dot_of(outline[i - 1]), view.dot_of(outline[i]), ink, false, edit travelled)
+  }
+}
+
+// Shows the curve that she'd get by placing a point at the cursor and closing it.
+fn draw_draft(edit page: Sheet, state: Desk, draft: Draft) {
+  var points = draft.points
+  if points.last() != some(state.cursor) { points.push(state.cursor) }
+  if curves.smooth(points) is some(outline) {
+    draw_outline(edit page, state.viewport, outline, palette.bright)
+  }
+}
+
+// Draws the points of the draft, or else of the selected curve.
+fn draw_points(edit page: Sheet, state: Desk) {
+  (grade, points) = if state.mode is :drawing(draft) {
+    (draft.grade, draft.points)
+  } else {
+    curve = state.contours().curves[state.selected else return]
+    (curve.grade, curve.points)
+  }
+
+  for point in points {
+    (column, row) = state.viewport.cell_of(point)
+    page.write(column, row, "◆", Style { color: palette.line(grade) })
+  }
+}
+
+fn draw_mark(edit page: Sheet, pin: Pin) {
+  page.write(pin.column, pin.row, palette.mark(pin.verdict), palette.town_style(pin.verdict))
+}
+
 pub fn draw(edit frame: Frame, state: Desk) {
   var page = Sheet(frame.columns, frame.rows)
   draw_curves(edit page, state)
+  if state.mode is :drawing(draft) { draw_draft(edit page, state, draft) }
   draw_scale(edit page, state.viewport)
 
+  // A curve's point may hide a town, but not one that disagrees.
   pins = visible_pins(state, page)
+  for _, pin in reverse pins { draw_mark(edit page, pin) }
+  draw_points(edit page, state)
   for _, pin in reverse pins {
-    page.write(pin.column, pin.row, palette.mark(pin.verdict), palette.town_style(pin.verdict))
+    if pin.verdict.disagrees { draw_mark(edit page, pin) }
   }
 
   for pin in pins { draw_grade(edit page, pin) }

@@ -38,6 +38,11 @@ pub fn shade(grade: CurveGrade) -> Color {
   :rgb(12 + red / 7, 12 + green / 7, 12 + blue / 7)
 }
 
+// A curve's name on its own color.
+pub fn chip(grade: CurveGrade) -> Style {
+  Style { color: ground, background: line(grade), bold: true }
+}
+
 pub table mark(verdict: Verdict) -> Str {
   :agrees    => "●"
   :stronger  => "▲"

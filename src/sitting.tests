@@ -6,6 +6,12 @@ import ./shapes { contours_of, town }
 import ./study { Interpretation, Study }
 import ./view
 
+pub const escape = "\x1b"
+
+// From the middle, these keys place four points around Norcia and Posta, and come back.
+pub const small_ring = "L hhhhhhK HJ LJ K"
+pub const large_ring = "LLL HHHKKK HHHJJJ LLLJJJ KKK"
+
 pub data Sitting { state: Desk, session: ui.Session }
 
 // The cursor starts on Norcia, in the middle.
@@ -34,3 +40,5 @@ pub fn Sitting.press(edit self, keys: Str) -> Text {
   @session.send_keys(keys)
   @screen()
 }
+
+pub fn Sitting.grades(self) -> List<Int> { @state.contours().curves.map(curve => Int(curve.grade)) }

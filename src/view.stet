@@ -3,6 +3,7 @@ import extra/term_ui as ui
 import extra/tui { Key, Run }
 import ./desk { Desk }
 import ./earth
+import ./grades
 import ./map
 import ./palette
 import ./verdicts
@@ -22,15 +23,57 @@ const stride_columns = 6
 const stride_rows = 3
 
 pub fn show(edit state: Desk) {
+  ui.intercept_keys(_ => {
+    state.notice.clear()
+    false
+  })
+
   ui.with_size((columns, rows) => {
     state.resize(columns, rows)
     ui.canvas((edit frame) => map.draw(edit frame, state))
   })
 
-  cursor_line(state)
+  status_line(state)
   movement_keys(edit state)
-  if ui.is_pressed(:char('q'), help: "quit") { ui.quit() }
+  match state.mode {
+    :browsing => browsing_keys(edit state)
+    :drawing(_) => drawing_keys(edit state)
+  }
+
   ui.key_help()
+}
+
+fn browsing_keys(edit state: Desk) {
+  if ui.is_pressed(:char('d'), help: "draw") { state.start_curve() }
+  if ui.is_pressed(:tab, help: "next curve") { state.select_next(1) }
+  if ui.is_pressed(:tab, mods: :shift) { state.select_next(-1) }
+  if ui.is_pressed(:char('<')) { state.regrade(-1) }
+  if ui.is_pressed(:char('>')) { state.regrade(1) }
+  if ui.is_pressed(:char('X')) { state.remove_curve() }
+  if ui.is_pressed(:char('q'), help: "quit") { ui.quit() }
+}
+
+fn drawing_keys(edit state: Desk) {
+  if ui.is_pressed(:char(' '), help: "point") { state.place_point() }
+  if ui.is_pressed(:enter, help: "close") { state.close_curve() }
+  if ui.is_pressed(:char('<'), help: "weaker") { state.regrade(-1) }
+  if ui.is_pressed(:char('>'), help: "stronger") { state.regrade(1) }
+  if ui.is_pressed(:backspace, help: "back") { state.take_back_point() }
+  if ui.is_pressed(:escape, help: "cancel") { state.cancel() }
+}
+
+fn status_line(state: Desk) {
+  ui.row(gap: 1, () => {
+    if state.mode is :drawing(draft) {
+      ui.label(" Drawing {grades.roman(draft.grade)} ", style: palette.chip(draft.grade))
+    }
+
+    if state.notice.is_empty() {
+      cursor_line(state)
+    } else {
+      ui.label(state.notice, style: palette.warning, width: :fill)
+    }
+  })
 }
 
 fn movement_keys(edit state: Desk) {
@@ -52,8 +95,8 @@ fn movement_keys(edit state: Desk) {
 // Describes the town under the cursor, or else the place.
 fn cursor_line(state: Desk) {
   index = state.town_at_cursor() else {
-    band = verdicts.band_at(state.study.current().contours, state.cursor)
-    return ui.label("{earth.place_label(state.cursor)} · band {band.label()}")
+    band = verdicts.band_at(state.contours(), state.cursor)
+    return ui.label("{earth.place_label(state.cursor)} · band {band.label()}", width: :fill)
   }
 
   (town, found) = (state.study.towns[index], state.study.current_findings().towns[index])
@@ -65,5 +108,6 @@ fn cursor_line(state: Desk) {
       Run { text: town.source, style: palette.muted },
     ],
     wraps: false,
+    width: :fill,
   )
 }

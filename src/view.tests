@@ -1,5 +1,5 @@
 import ./shapes { circle }
-import ./sitting { Sitting }
+import ./sitting { Sitting, escape, large_ring, small_ring }
 
 test "the map shows each town with its grade, and a lost report as a question" {
   var desk = Sitting()
@@ -45,4 +45,38 @@ fn dots_on(screen: Str) -> Int {
 test "a curve with no evidence nearby has half the dots of one that has some" {
   var near = Sitting([circle(6, 10, x: 40, y: 40)]), far = Sitting([circle(6, 10, x: -40, y: 40)])
   expect 35 < 100 * dots_on(far.screen()) / dots_on(near.screen()) < 65
+}
+
+test "a curve is drawn point by point, and the next is offered a grade stronger" {
+  var desk = Sitting()
+  expect desk.press("d{large_ring}").contains("Drawing VI ")
+  expect desk.press("\r").contains("▼V ") and desk.grades() == [6]
+  _ = desk.press("d>>{small_ring}\r")
+  expect desk.grades() == [6, 9]
+}
+
+test "a draft that's refused says why, and can be mended" {
+  var desk = Sitting([circle(7, 30)])
+  expect desk.press("d<<{small_ring}\r").contains("Refused: a VI can't lie inside a VII.")
+  expect not desk.press(">>").contains("Refused")
+  expect desk.press("LLLLLLLJ \r").contains("would cross a curve of grade VII")
+  _ = desk.press("\x7f\r")
+  expect desk.grades() == [7, 8]
+}
+
+test "a draft needs three points, and Esc drops it" {
+  var desk = Sitting()
+  expect desk.press("d  L \r").contains("at least three points")
+  expect not desk.press(escape).contains("Drawing") and desk.grades().is_empty()
+}
+
+test "the selected curve can be regraded within its neighbors, or removed" {
+  var desk = Sitting([circle(6, 30), circle(8, 10)])
+  expect desk.press("<<").contains("Refused") and desk.grades() == [6, 7]
+  _ = desk.press("\t<")
+  expect desk.grades() == [5, 7]
+  _ = desk.press("X")
+  expect desk.grades() == [7]
+  _ = desk.press("XX\t>")
+  expect desk.grades().is_empty()
 }
