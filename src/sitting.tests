@@ -1,5 +1,6 @@
 // A desk on a screen with no terminal, for tests of the keys.
 import extra/term_ui as ui
+import extra/tui
 import ./curves { Curve }
 import ./desk { Desk }
 import ./shapes { contours_of, town }
@@ -15,7 +16,7 @@ pub const large_ring = "LLL HHHKKK HHHJJJ LLLJJJ KKK"
 pub data Sitting { state: Desk, session: ui.Session }
 
 // The cursor starts on Norcia, in the middle.
-pub fn Sitting.new(curves: [Curve] = [], size: (Int, Int) = (100, 30)) -> Sitting {
+pub fn Sitting.new(curves: [Curve] = [], size: (Int, Int) = (130, 30)) -> Sitting {
   all = [
     town("Norcia", "IX-X", 0),
     town("Posta", "V", 3, -4),
@@ -42,3 +43,9 @@ pub fn Sitting.press(edit self, keys: Str) -> Text {
 }
 
 pub fn Sitting.grades(self) -> List<Int> { @state.contours().curves.map(curve => Int(curve.grade)) }
+
+// The screen without the panel, which has marks of its own.
+pub fn Sitting.map_text(edit self) -> Text {
+  columns = @state.viewport.columns
+  @screen().lines().map(line => tui.truncate(line, columns)).join("\n")
+}

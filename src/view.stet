@@ -6,6 +6,7 @@ import ./earth
 import ./grades
 import ./map
 import ./palette
+import ./panel
 import ./verdicts
 
 // Each direction has an arrow and a letter. With Shift, either takes a stride.
@@ -28,9 +29,13 @@ pub fn show(edit state: Desk) {
     false
   })
 
-  ui.with_size((columns, rows) => {
-    state.resize(columns, rows)
-    ui.canvas((edit frame) => map.draw(edit frame, state))
+  ui.row(height: :fill, () => {
+    ui.with_size((columns, rows) => {
+      state.resize(columns, rows)
+      ui.canvas((edit frame) => map.draw(edit frame, state))
+    })
+
+    panel.show(state)
   })
 
   status_line(state)

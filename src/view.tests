@@ -3,7 +3,7 @@ import ./sitting { Sitting, escape, large_ring, small_ring }
 
 test "the map shows each town with its grade, and a lost report as a question" {
   var desk = Sitting()
-  screen = desk.screen()
+  screen = desk.map_text()
   expect screen.contains("●VI-VII") and screen.contains("Terni")
   expect screen.contains(" ? ") and screen.contains("Sellano")
 }
@@ -29,7 +29,7 @@ test "a screen with no columns can be drawn" { _ = Sitting([circle(6, 30)], (0, 
 
 test "disagreeing towns are marked, and a town with no report isn't" {
   var desk = Sitting([circle(7, 20), circle(11, 2, x: 10)])
-  screen = desk.screen()
+  screen = desk.map_text()
   expect screen.contains("▼V ") and screen.contains("●VI-VII") and screen.contains(" ? ")
   expect screen.count("▼") == 1 and not screen.contains("▲")
 

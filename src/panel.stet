@@ -1,0 +1,96 @@
+// The panel beside the map: the curves, and what the selected one contradicts.
+import extra/term_ui as ui
+import extra/tui { Run }
+import ./contours { Contours }
+import ./desk { Desk }
+import ./earth
+import ./findings { CurveFinding, Findings }
+import ./palette
+
+const width = 30
+
+pub fn area_label(km2: F64) -> Text {
+  if km2 < 10.0 { return "{km2.to_fixed(2)} km²" }
+  "{(km2.round().to_int() else panic("the earth is finite")).with_commas()} km²"
+}
+
+pub fn curve_chip(drawn: Contours, index: Size) -> Run {
+  Run {
+    text: " {drawn.name_of(index)} ".pad_end(7),
+    style: palette.chip(drawn.curves[index].grade),
+  }
+}
+
+pub fn tally(found: Findings) -> Text {
+  "{found.count(:agrees)} agree, {found.disagreeing()} disagree"
+}
+
+fn curve_row(state: Desk, index: Size) {
+  found = state.study.current_findings().curves[index]
+  is_selected = state.selected == some(index)
+  figures = area_label(found.area_km2).pad_start(14) + "{found.exceptions.size}".pad_start(5)
+  ui.styled_text(
+    [
+      Run { text: if is_selected { "▸" } else { " " } },
+      curve_chip(state.contours(), index),
+      Run { text: figures, style: tui.Style { bold: is_selected } },
+    ],
+    wraps: false,
+  )
+}
+
+// With many curves, this shows those around the selected one.
+fn curve_rows(state: Desk, selected: Size, max_rows: Size) {
+  order = state.contours().weakest_first()
+  position = order.find(selected) else panic("the selected curve is drawn")
+  first = (position - max_rows / 2).clamp(0, max(order.size - max_rows, 0))
+  ui.label("  curve           area   ▲▼", style: palette.muted)
+  for index in order[first..].first_items(max_rows) { curve_row(state, index) }
+}
+
+fn exception_rows(state: Desk, found: CurveFinding, max_rows: Int) {
+  count = found.exceptions.size
+  ui.label("Contradicts {count.with_noun("report", "reports")}", style: palette.strong)
+  shown = if count <= max_rows { count } else { max(max_rows - 1, 0) }
+  for index in found.exceptions.first_items(shown) {
+    (town, verdict) =
+      (state.study.towns[index], state.study.current_findings().towns[index].verdict)
+    ui.row(gap: 1, () => {
+      ui.label(palette.mark(verdict), style: palette.town_style(verdict))
+      ui.label(town.name, width: :fill)
+      ui.label(town.report.label())
+    })
+  }
+
+  if shown < count { ui.label("and {count - shown} more", style: palette.muted) }
+}
+
+fn curve_details(state: Desk, index: Size) {
+  found = state.study.current_findings().curves[index]
+  ui.label("Center {earth.place_label(found.center)}")
+  ui.label("{found.percent_unsupported}% has no report in {state.study.current().reach} km")
+  ui.with_size((_, rows) => exception_rows(state, found, rows - 1))
+}
+
+pub fn show(state: Desk) {
+  found = state.study.current_findings()
+  ui.with_size(width: :fixed(width), (_, rows) => ui.column(height: :fill, padding: (1, 0), () => {
+    ui.label(state.study.current().name, style: palette.strong)
+    ui.label(tally(found))
+    ui.label("{found.count(:no_report)} with no report", style: palette.muted)
+    ui.separator()
+    if state.selected is some(index) {
+      curve_rows(state, index, max(rows / 3, 1))
+      ui.separator()
+      curve_details(state, index)
+    } else {
+      ui.text(
+        "No curves yet. Press d, and place points with Space around the towns that were shaken at least so hard."
+      )
+      ui.spacer()
+    }
+
+    ui.label("● agrees    ? no report", style: palette.muted)
+    ui.label("▲ stronger  ▼ weaker", style: palette.muted)
+  }))
+}

@@ -1,0 +1,25 @@
+import ./shapes { circle }
+import ./sitting { Sitting }
+
+test "the panel counts the towns, and measures the selected curve" {
+  var desk = Sitting([circle(4, 30), circle(8, 10, x: 2)])
+  screen = desk.screen()
+  expect screen.contains("1 agree, 3 disagree") and screen.contains("1 with no report")
+  expect screen.contains("▸ VIII         383 km²    1")
+  expect screen.contains("Center 0.00°N 0.02°E") and screen.contains("0% has no report in 15 km")
+  expect screen.contains("Contradicts 1 report") and screen.contains("▼ Posta")
+}
+
+test "Tab shows what the next curve contradicts" {
+  var desk = Sitting([circle(4, 30), circle(8, 10, x: 2)])
+  screen = desk.press("\t")
+  expect screen.contains("▲ Terni")
+    and screen.contains("▲ Fermo")
+    and not screen.contains("▼ Posta")
+  expect screen.contains("100% has no report")
+}
+
+test "exceptions that don't fit are counted" {
+  var desk = Sitting([circle(4, 2, x: 20)], (80, 16))
+  expect desk.screen().contains("Contradicts 4 reports") and desk.screen().contains("and 3 more")
+}
