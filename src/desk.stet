@@ -1,4 +1,6 @@
 // The state of the interface, and what the archivist can do to it. It uses no ports.
+part desk_points
+
 import ./contours { Contours }
 import ./curves { Curve, CurveGrade, Fault }
 import ./plane { Point }
@@ -8,7 +10,10 @@ import ./viewport { Viewport }
 // A curve that's being drawn. It's no part of the study until it's closed and accepted.
 pub data Draft { grade: CurveGrade, points: List<Point> = [] }
 
-pub type Mode = browsing | drawing(Draft)
+// A point that has been picked up, and the study as it was before that.
+pub data Grip { curve: Size, point: Size, before: Frozen<Study> }
+
+pub type Mode = browsing | drawing(Draft) | dragging(Grip)
 
 // The grade that's offered for the first curve, at which damage begins.
 const first_grade = 6
@@ -73,8 +78,20 @@ fn Desk.put_cursor(edit self, place: Point) {
   if @viewport.center != center { @is_fitted = false }
 }
 
+// A point that's held moves with the cursor, and stops it if the curve can't follow.
+pub fn Desk.move_to(edit self, place: Point) {
+  if @mode is :dragging(grip) {
+    curve = @contours().curves[grip.curve]
+    var points = curve.points
+    points[grip.point] = place
+    @reshape(grip.curve, curve.grade, points) catch fault { return @refuse(fault) }
+  }
+
+  @put_cursor(place)
+}
+
 pub fn Desk.move_by(edit self, right: Int, down: Int) {
-  @put_cursor(@viewport.step(@cursor, right, down))
+  @move_to(@viewport.step(@cursor, right, down))
 }
 
 // The position of the town in the cursor's cell, or of the nearest if there are several.
@@ -112,7 +129,11 @@ pub fn Desk.close_curve(edit self) {
   @mode = :browsing
 }
 
-pub fn Desk.cancel(edit self) { @mode = :browsing }
+// Drops the draft, or puts back the point that's held.
+pub fn Desk.cancel(edit self) {
+  if @mode is :dragging(grip) { @study = grip.before.value }
+  @mode = :browsing
+}
 
 // Changes the grade of the draft, or else of the selected curve.
 pub fn Desk.regrade(edit self, change: Int) {

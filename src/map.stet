@@ -133,7 +133,14 @@ pub fn draw(edit frame: Frame, state: Desk) {
 
   (column, row) = state.viewport.cell_of(state.cursor)
   under = pins.first_where(pin => (pin.column, pin.row) == (column, row))
-  glyph = if under is some(pin) { palette.mark(pin.verdict) } else { "+" }
+  glyph = if state.mode is :dragging(_) {
+    "◆"
+  } else if under is some(pin) {
+    palette.mark(pin.verdict)
+  } else {
+    "+"
+  }
+
   page.write(column, row, glyph, Style { color: palette.bright, reverse: true, bold: true })
   page.paint(edit frame)
 }

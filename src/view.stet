@@ -1,6 +1,7 @@
 // The main screen, and what each key does there.
 import extra/term_ui as ui
 import extra/tui { Key, Run }
+import ./curves { CurveGrade }
 import ./desk { Desk }
 import ./earth
 import ./grades
@@ -43,6 +44,7 @@ pub fn show(edit state: Desk) {
   match state.mode {
     :browsing => browsing_keys(edit state)
     :drawing(_) => drawing_keys(edit state)
+    :dragging(_) => dragging_keys(edit state)
   }
 
   ui.key_help()
@@ -50,6 +52,11 @@ pub fn show(edit state: Desk) {
 
 fn browsing_keys(edit state: Desk) {
   if ui.is_pressed(:char('d'), help: "draw") { state.start_curve() }
+  if ui.is_pressed(:char(' '), help: "drag") or ui.is_pressed(:enter) { state.pick_up() }
+  if ui.is_pressed(:char('a'), help: "add point") { state.add_point() }
+  if ui.is_pressed(:char('x')) { state.remove_point() }
+  if ui.is_pressed(:char('.')) { state.visit_point(1) }
+  if ui.is_pressed(:char(',')) { state.visit_point(-1) }
   if ui.is_pressed(:tab, help: "next curve") { state.select_next(1) }
   if ui.is_pressed(:tab, mods: :shift) { state.select_next(-1) }
   if ui.is_pressed(:char('<')) { state.regrade(-1) }
@@ -67,10 +74,22 @@ fn drawing_keys(edit state: Desk) {
   if ui.is_pressed(:escape, help: "cancel") { state.cancel() }
 }
 
+fn dragging_keys(edit state: Desk) {
+  if ui.is_pressed(:char(' '), help: "drop") or ui.is_pressed(:enter) { state.drop_point() }
+  if ui.is_pressed(:char('x'), help: "remove the point") { state.remove_point() }
+  if ui.is_pressed(:escape, help: "put it back") { state.cancel() }
+}
+
+fn mode_label(activity: Str, grade: CurveGrade) {
+  ui.label(" {activity} {grades.roman(grade)} ", style: palette.chip(grade))
+}
+
 fn status_line(state: Desk) {
   ui.row(gap: 1, () => {
-    if state.mode is :drawing(draft) {
-      ui.label(" Drawing {grades.roman(draft.grade)} ", style: palette.chip(draft.grade))
+    match state.mode {
+      :browsing => {}
+      :drawing(draft) => mode_label("Drawing", draft.grade)
+      :dragging(grip) => mode_label("Dragging", state.contours().curves[grip.curve].grade)
     }
 
     if state.notice.is_empty() {

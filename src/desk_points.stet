@@ -1,0 +1,82 @@
+// Picking up, adding and removing the points of curves that are already drawn.
+part of desk
+
+// A point of a curve, by their positions.
+data Handle { curve: Size, point: Size, place: Point }
+
+// In a tie, the selected curve's points come first.
+fn Desk.nearest_handle(self, place: Point) -> Handle? {
+  var handles = List<Handle>()
+  for curve, drawn in @contours().curves {
+    for point, at in drawn.points { handles.push(Handle { curve, point, place: at }) }
+  }
+
+  copy handles.min_by(
+    handle => (@viewport.gap(handle.place, place), @selected != some(handle.curve))
+  )
+}
+
+fn Desk.hold(edit self, handle: Handle, take before: Frozen<Study>) {
+  @selected = handle.curve
+  @put_cursor(handle.place)
+  @mode = :dragging(Grip { curve: handle.curve, point: handle.point, before })
+}
+
+// Picks up the point that's nearest to the cursor.
+pub fn Desk.pick_up(edit self) {
+  handle =
+    @nearest_handle(@cursor) else return @notice.add("There's no curve yet. Press d to draw one.")
+  @hold(handle, Frozen.of(@study))
+}
+
+pub fn Desk.drop_point(edit self) { @mode = :browsing }
+
+// Adds a point where the selected curve comes nearest to the cursor, and picks it up.
+pub fn Desk.add_point(edit self) {
+  index = @selected else return
+  curve = @contours().curves[index]
+  var candidates = List<Handle>()
+  for corner, place in curve.outline {
+    // The corners at each end of a span are points already, and those beside them are too close.
+    if 1 < corner % curves.edges_per_span < curves.edges_per_span - 1 {
+      candidates.push(Handle { curve: index, point: corner / curves.edges_per_span + 1, place })
+    }
+  }
+
+  added = candidates.min_by(handle => @viewport.gap(handle.place, @cursor))
+    else panic("an outline has corners between its points")
+  before = Frozen.of(@study)
+  var points = curve.points
+  points.insert(added.point, added.place)
+  @reshape(index, curve.grade, points) catch fault { return @refuse(fault) }
+  @hold(added, before)
+}
+
+// Removes the point that's held, or else the one under the cursor.
+pub fn Desk.remove_point(edit self) {
+  handle = if @mode is :dragging(grip) {
+    Handle { curve: grip.curve, point: grip.point, place: @cursor }
+  } else {
+    @nearest_handle(@cursor) else return
+  }
+
+  if @viewport.cell_of(handle.place) != @viewport.cell_of(@cursor) {
+    return @notice.add("There's no point here. Press . to go to one.")
+  }
+
+  curve = @contours().curves[handle.curve]
+  var points = curve.points
+  points.remove(handle.point)
+  @reshape(handle.curve, curve.grade, points) catch fault { return @refuse(fault) }
+  @selected = handle.curve
+  @drop_point()
+}
+
+// Goes to the selected curve's nearest point, or from one of its points to the next.
+pub fn Desk.visit_point(edit self, step: Int) {
+  points = @contours().curves[@selected else return].points
+  nearest =
+    points.find_min_by(point => @viewport.gap(point, @cursor)) else panic("a curve has points")
+  next = if points[nearest] == @cursor { (nearest + step).floor_mod(points.size) } else { nearest }
+  @put_cursor(points[next])
+}
