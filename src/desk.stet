@@ -10,8 +10,8 @@ import ./viewport { Viewport }
 // A curve that's being drawn. It's no part of the study until it's closed and accepted.
 pub data Draft { grade: CurveGrade, points: List<Point> = [] }
 
-// A point that has been picked up, and the study as it was before that.
-pub data Grip { curve: Size, point: Size, before: Frozen<Study> }
+// A point that has been picked up.
+pub data Grip { curve: Size, point: Size }
 
 pub type Mode = browsing | drawing(Draft) | dragging(Grip)
 
@@ -20,6 +20,10 @@ const first_grade = 6
 
 pub type Desk {
   pub readonly study: Study,
+  // The study after the last finished change. It differs from `study` only during a drag.
+  pub readonly settled: Frozen<Study>,
+  past: List<Frozen<Study>> = [],
+  future: List<Frozen<Study>> = [],
   pub readonly viewport: Viewport,
   pub readonly cursor: Point,
   pub readonly mode: Mode = :browsing,
@@ -40,7 +44,13 @@ fn landmarks(shown: Study) -> List<Point> {
 pub fn Desk.new(take opened: Study) -> Desk {
   // The size is a stand-in until the screen gives its own.
   fitted = Viewport.around(landmarks(opened), 80, 24)
-  var state = Desk { study: opened, viewport: fitted, cursor: fitted.center }
+  var state = Desk {
+    settled: Frozen.of(opened),
+    study: opened,
+    viewport: fitted,
+    cursor: fitted.center,
+  }
+
   state.select_strongest()
   state
 }
@@ -53,6 +63,33 @@ fn Desk.refuse(edit self, fault: Fault) { @notice = "Refused: {fault.message()}.
 
 fn Desk.set_contours(edit self, take drawn: Contours) {
   @study.revise(Interpretation { ..@study.current(), contours: drawn })
+}
+
+// Ends a change, which is then one step for undo.
+fn Desk.settle(edit self) {
+  @mode = :browsing
+  if @study.rivals == @settled.rivals { return }
+  @past.push(replace(edit @settled, Frozen.of(@study)))
+  @future.clear()
+}
+
+fn Desk.restore(edit self, take version: Frozen<Study>) {
+  count = @contours().curves.size
+  @study = version.value
+  @settled = version
+  if @contours().curves.size != count { @select_strongest() }
+}
+
+pub fn Desk.undo(edit self) {
+  version = @past.pop() else return @notice.add("There's nothing to undo.")
+  @future.push(@settled)
+  @restore(version)
+}
+
+pub fn Desk.redo(edit self) {
+  version = @future.pop() else return @notice.add("There's nothing to redo.")
+  @past.push(@settled)
+  @restore(version)
 }
 
 pub fn Desk.fit(edit self) {
@@ -126,12 +163,12 @@ pub fn Desk.close_curve(edit self) {
   drawn.add(Curve(draft.grade, draft.points)) catch fault { return @refuse(fault) }
   @selected = drawn.curves.size - 1
   @set_contours(drawn)
-  @mode = :browsing
+  @settle()
 }
 
 // Drops the draft, or puts back the point that's held.
 pub fn Desk.cancel(edit self) {
-  if @mode is :dragging(grip) { @study = grip.before.value }
+  @study = @settled.value
   @mode = :browsing
 }
 
@@ -145,7 +182,8 @@ pub fn Desk.regrade(edit self, change: Int) {
   index = @selected else return
   curve = @contours().curves[index]
   grade = CurveGrade.of(curve.grade + change) else return
-  @reshape(index, grade, curve.points) catch fault { @refuse(fault) }
+  @reshape(index, grade, curve.points) catch fault { return @refuse(fault) }
+  @settle()
 }
 
 fn Desk.reshape(edit self, index: Size, grade: CurveGrade, take points: List<Point>) {
@@ -166,4 +204,5 @@ pub fn Desk.remove_curve(edit self) {
   drawn.remove(@selected else return) catch fault { return @refuse(fault) }
   @set_contours(drawn)
   @select_strongest()
+  @settle()
 }

@@ -1,5 +1,5 @@
 import ./shapes { at, circle, diamond }
-import ./sitting { Sitting, escape }
+import ./sitting { Sitting, escape, small_ring }
 
 fn points_of(seat: Sitting, curve: Size) -> List<Point> {
   seat.state.contours().curves[curve].points
@@ -42,4 +42,25 @@ test "only a point under the cursor is removed, and three have to stay" {
   _ = seat.press("..x")
   expect points_of(seat, 0) == [at(10, 0), at(-10, 0), at(0, -10)]
   expect seat.press(" x").contains("at least three points") and points_of(seat, 0).size == 3
+}
+
+test "each change is one step to undo and redo" {
+  var seat = Sitting([circle(7, 30)])
+  before = seat.state.study
+  _ = seat.press(each("d{small_ring}\r", " lllk ", "alk ", ".x", "alx.x", ">", "X"))
+  after = seat.state.study
+  expect after != before
+
+  _ = seat.press("u")
+  expect seat.state.study == before
+  expect seat.press("u").contains("nothing to undo")
+  _ = seat.press("U")
+  expect seat.state.study == after
+}
+
+test "a new change ends what can be redone, but a point that wasn't moved doesn't" {
+  var seat = Sitting([circle(7, 30)])
+  _ = seat.press(">u  U")
+  expect seat.grades() == [8]
+  expect seat.press("u<U").contains("nothing to redo") and seat.grades() == [6]
 }

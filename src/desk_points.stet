@@ -16,20 +16,20 @@ fn Desk.nearest_handle(self, place: Point) -> Handle? {
   )
 }
 
-fn Desk.hold(edit self, handle: Handle, take before: Frozen<Study>) {
+fn Desk.hold(edit self, handle: Handle) {
   @selected = handle.curve
   @put_cursor(handle.place)
-  @mode = :dragging(Grip { curve: handle.curve, point: handle.point, before })
+  @mode = :dragging(Grip { curve: handle.curve, point: handle.point })
 }
 
 // Picks up the point that's nearest to the cursor.
 pub fn Desk.pick_up(edit self) {
   handle =
     @nearest_handle(@cursor) else return @notice.add("There's no curve yet. Press d to draw one.")
-  @hold(handle, Frozen.of(@study))
+  @hold(handle)
 }
 
-pub fn Desk.drop_point(edit self) { @mode = :browsing }
+pub fn Desk.drop_point(edit self) { @settle() }
 
 // Adds a point where the selected curve comes nearest to the cursor, and picks it up.
 pub fn Desk.add_point(edit self) {
@@ -45,11 +45,10 @@ pub fn Desk.add_point(edit self) {
 
   added = candidates.min_by(handle => @viewport.gap(handle.place, @cursor))
     else panic("an outline has corners between its points")
-  before = Frozen.of(@study)
   var points = curve.points
   points.insert(added.point, added.place)
   @reshape(index, curve.grade, points) catch fault { return @refuse(fault) }
-  @hold(added, before)
+  @hold(added)
 }
 
 // Removes the point that's held, or else the one under the cursor.
@@ -69,7 +68,7 @@ pub fn Desk.remove_point(edit self) {
   points.remove(handle.point)
   @reshape(handle.curve, curve.grade, points) catch fault { return @refuse(fault) }
   @selected = handle.curve
-  @drop_point()
+  @settle()
 }
 
 // Goes to the selected curve's nearest point, or from one of its points to the next.

@@ -62,6 +62,8 @@ fn browsing_keys(edit state: Desk) {
   if ui.is_pressed(:char('<')) { state.regrade(-1) }
   if ui.is_pressed(:char('>')) { state.regrade(1) }
   if ui.is_pressed(:char('X')) { state.remove_curve() }
+  if ui.is_pressed(:char('u'), help: "undo") { state.undo() }
+  if ui.is_pressed(:char('U')) { state.redo() }
   if ui.is_pressed(:char('q'), help: "quit") { ui.quit() }
 }
 
