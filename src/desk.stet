@@ -22,6 +22,8 @@ pub type Desk {
   pub readonly study: Study,
   // The study after the last finished change. It differs from `study` only during a drag.
   pub readonly settled: Frozen<Study>,
+  // This goes up whenever `settled` changes.
+  pub readonly revision: Int = 0,
   past: List<Frozen<Study>> = [],
   future: List<Frozen<Study>> = [],
   pub readonly viewport: Viewport,
@@ -71,12 +73,14 @@ fn Desk.settle(edit self) {
   if @study.rivals == @settled.rivals { return }
   @past.push(replace(edit @settled, Frozen.of(@study)))
   @future.clear()
+  @revision += 1
 }
 
 fn Desk.restore(edit self, take version: Frozen<Study>) {
   count = @contours().curves.size
   @study = version.value
   @settled = version
+  @revision += 1
   if @contours().curves.size != count { @select_strongest() }
 }
 

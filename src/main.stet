@@ -1,28 +1,40 @@
-// contour_desk TOWNS
+// contour_desk TOWNS STUDY
 //
-// Reads the towns, and runs the desk on the terminal until the user quits.
+// Reads the towns, and runs the desk on the terminal until the user quits. The interpretations
+// are saved in STUDY as they change.
 import cli
 import csv
 import io
+import json
 import screen_io { ScreenIo }
+import system
 import terminal
 import extra/term_ui as ui
 import ./desk { Desk }
-import ./study { Study }
+import ./keeper { Keeper }
+import ./palette
+import ./study_file
 import ./towns { Town }
 import ./view
 
 // Draws outlines of shaking strength around the towns of old chronicles.
 data Options {
   towns: cli.File,  // a CSV file with the columns town, latitude, longitude and grade
+  study: cli.File,  // the JSON file that holds the interpretations, which is made if it's missing
 }
 
-Options is cli.Cli { towns as "TOWNS" }
+Options is cli.Cli { towns as "TOWNS", study as "STUDY" }
 
 type Failure { message: LogLine }
 
 // How long the program has to finish after a signal such as SIGTERM.
 const time_to_stop = 5s
+
+const save_delay = 200ms
+const retry_delay = 2s
+
+// `saved` is the desk's revision at the last save that worked.
+type State { desk: Desk, keeper: Keeper, saved: Int? = none }
 
 fn load_towns(path: Path) -> List<Town> {
   towns.parse(io.read_text(path)) catch e {
@@ -36,11 +48,44 @@ fn load_towns(path: Path) -> List<Town> {
   }
 }
 
+fn open_study(path: Path, take all: List<Town>) -> State {
+  (opened, file) = keeper.open(path, all) catch e {
+    reason: LogLine = match e {
+      io.Error(problem) => "{problem}"
+      json.Error(problem) => "{problem}"
+      study_file.BadCurves(bad) =>
+        "in {bad.interpretation}, {system.unquoted_line(bad.fault.message())}"
+    }
+
+    fail Failure { message: "can't open the study: {reason}" }
+  }
+
+  State { desk: Desk(opened), keeper: file }
+}
+
+fn State.is_saved(self) -> Bool { @saved == some(@desk.revision) }
+
+fn save(path: Path, edit state: State) {
+  state.keeper.save(path, state.desk.settled)
+  if state.keeper.problem is none { state.saved = state.desk.revision }
+}
+
+// She can go on working after a failure, and the save is tried again.
+fn autosave(path: Path, edit state: State) {
+  delay = if state.keeper.problem is none { save_delay } else { retry_delay }
+  if not state.is_saved() and ui.every("save", delay) { save(path, edit state) }
+  if state.keeper.problem is some(problem) {
+    ui.label("Not saved: {problem}", style: palette.warning)
+  }
+}
+
 fn run(options: Options) -> ui.Ending {
-  var state = Desk(Study(load_towns(options.towns.path())))
+  path = options.study.path()
+  var state = open_study(path, load_towns(options.towns.path()))
   (ending, received) = terminal.full_screen(time_to_stop, screen => with ScreenIo = screen.io() {
     ui.run(edit state, (edit draft, edit provider) => with ui.View = edit provider {
-      view.show(edit draft)
+      autosave(path, edit draft)
+      view.show(edit draft.desk)
     })
   }) catch e {
     fail Failure { message: "can't use the terminal: {e}" }
@@ -48,6 +93,15 @@ fn run(options: Options) -> ui.Ending {
 
   // If a signal stopped the program, it exits by that signal once main has returned.
   if received is some(signal) { Signals.exit_with_signal(signal) }
+
+  if not state.is_saved() { save(path, edit state) }
+  if state.keeper.problem is some(problem) {
+    Console.print(study_file.encode(state.desk.settled))
+    fail Failure {
+      message: "can't save the study, so it's printed above: {system.unquoted_line(problem)}",
+    }
+  }
+
   ending
 }
 

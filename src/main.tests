@@ -1,6 +1,7 @@
 // These tests run the real main on a fake terminal. Time is simulated, so waiting takes no time.
 import sockets { FakeSignals }
 import system { FakeDisk, FakeEnv, FakeLog, FakeStdin, FakeStdout }
+import tasks
 import unix { FakeTerminal }
 
 const towns_csv = """
@@ -16,13 +17,21 @@ fn disk_with_towns() -> FakeDisk {
   disk
 }
 
-with Env = FakeEnv { vars: Map(), arguments: ["towns.csv"] },
+with Env = FakeEnv { vars: Map(), arguments: ["towns.csv", "study.json"] },
   Fs, Disk = disk_with_towns(),
   Log = FakeLog.new(),
   Signals = FakeSignals.new(),
   Stdin = FakeStdin { input: [], stays_open: true },
   Stdout, Console = FakeStdout.new(),
   Terminal = FakeTerminal.new()
+
+// Draws a triangle around the middle of the map.
+const triangle = "dKK LLJJJJ HHHH \r"
+
+fn saved_grades() -> List<Int> {
+  state = open_study("study.json", load_towns("towns.csv"))
+  state.desk.contours().curves.map(curve => Int(curve.grade))
+}
 
 fn has_logged(text: Str) -> Bool { Log.lines.any(line => line.contains(text)) }
 
@@ -54,4 +63,52 @@ test "it says so if there's no terminal" {
 test "a mistake in the towns is reported with its line" {
   Fs.files["towns.csv"] = copy towns_csv.replace("VII", "VIIII").bytes
   expect main() == 1 and has_logged("line 3: expected a grade")
+}
+
+test "a curve is saved however the program ends, and is there the next time" {
+  run_as_written()
+  Stdin.after(1s, triangle)
+  match each("quit", "interrupt", "signal") {
+    "quit" => Stdin.after(1010ms, "q")
+    "interrupt" => Stdin.after(1010ms, "\x03")
+    else => Signals.after(1010ms, :term)
+  }
+
+  _ = main()
+  expect saved_grades() == [6]
+
+  Stdin.after(1s, ">q")
+  expect main() == 0 and saved_grades() == [7]
+}
+
+test "a file that isn't a study is left alone" {
+  run_as_written()
+  Fs.files["study.json"] = copy "shopping list".bytes
+  expect main() == 1 and has_logged("can't open the study")
+  expect Fs.files["study.json"] == "shopping list"
+}
+
+test "a study that can't be saved is printed at the end" {
+  run_as_written()
+  Fs.free_bytes = 0
+  Stdin.after(1s, triangle)
+  Stdin.after(2s, "q")
+  expect main() == 1 and Stdout.out.contains("Not saved") and Stdout.out.contains(`"grade": 6`)
+}
+
+test "saving carries on after a sync has failed" {
+  run_as_written()
+  Fs.syncs_before_failure = each(0..4)
+  Stdin.after(1s, triangle)
+  Stdin.after(3s, ">")
+  Stdin.after(9s, "q")
+  (code, _) = tasks.all(
+    () => main(),
+    () => {
+      _ = tasks.sleep(2s)
+      Fs.syncs_before_failure = none
+    },
+  )
+
+  expect code == 0 and saved_grades() == [7]
 }
