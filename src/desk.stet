@@ -1,8 +1,10 @@
 // The state of the interface, and what the archivist can do to it. It uses no ports.
-part desk_points
+part desk_points, desk_rivals
 
+import unicode
 import ./contours { Contours }
 import ./curves { Curve, CurveGrade, Fault }
+import ./evidence { Reach }
 import ./plane { Point }
 import ./study { Interpretation, Study }
 import ./viewport { Viewport }
@@ -14,6 +16,8 @@ pub data Draft { grade: CurveGrade, points: List<Point> = [] }
 pub data Grip { curve: Size, point: Size }
 
 pub type Mode = browsing | drawing(Draft) | dragging(Grip)
+
+pub type Page = map | rivals
 
 // The grade that's offered for the first curve, at which damage begins.
 const first_grade = 6
@@ -31,7 +35,12 @@ pub type Desk {
   pub readonly mode: Mode = :browsing,
   // The position of a curve in the open interpretation.
   pub readonly selected: Size? = none,
-  // Why the last key did nothing.
+  // The position of a rival whose curves are traced over the map.
+  pub readonly traced: Size? = none,
+  pub page: Page = :map,
+  // The new name of the open interpretation, while it's being typed.
+  pub typed_name: Text? = none,
+  // What she should know about the last key, such as why it did nothing.
   pub notice: Text = "",
   // Until she pans or zooms, the map is fitted again whenever the screen changes size.
   is_fitted: Bool = true,
@@ -77,11 +86,12 @@ fn Desk.settle(edit self) {
 }
 
 fn Desk.restore(edit self, take version: Frozen<Study>) {
-  count = @contours().curves.size
+  before = (@study.open, @study.rivals.size, @contours().curves.size)
   @study = version.value
   @settled = version
   @revision += 1
-  if @contours().curves.size != count { @select_strongest() }
+  if (@study.open, @study.rivals.size) != (before.0, before.1) { @traced = none }
+  if (@study.open, @contours().curves.size) != (before.0, before.2) { @select_strongest() }
 }
 
 pub fn Desk.undo(edit self) {

@@ -5,6 +5,7 @@ import ./desk { Desk, Draft }
 import ./palette
 import ./plane { Point }
 import ./sheet { Sheet }
+import ./study { Interpretation }
 import ./verdicts { Verdict }
 import ./viewport { Viewport }
 
@@ -86,6 +87,12 @@ fn draw_outline(edit page: Sheet, view: Viewport, outline: [Point], ink: Color) 
   }
 }
 
+// Draws a rival's curves in gray, under those of the open interpretation.
+fn draw_traced(edit page: Sheet, view: Viewport, rival: Interpretation) {
+  for curve in rival.contours.curves { draw_outline(edit page, view, curve.outline, palette.faint) }
+  page.write(1, 0, "Gray: {rival.name}", Style { color: palette.faint })
+}
+
 // Shows the curve that she'd get by placing a point at the cursor and closing it.
 fn draw_draft(edit page: Sheet, state: Desk, draft: Draft) {
   var points = draft.points
@@ -116,6 +123,10 @@ fn draw_mark(edit page: Sheet, pin: Pin) {
 
 pub fn draw(edit frame: Frame, state: Desk) {
   var page = Sheet(frame.columns, frame.rows)
+  if state.traced is some(index) {
+    draw_traced(edit page, state.viewport, state.study.rivals[index])
+  }
+
   draw_curves(edit page, state)
   if state.mode is :drawing(draft) { draw_draft(edit page, state, draft) }
   draw_scale(edit page, state.viewport)

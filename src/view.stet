@@ -8,6 +8,7 @@ import ./grades
 import ./map
 import ./palette
 import ./panel
+import ./rivals_page
 import ./verdicts
 
 // Each direction has an arrow and a letter. With Shift, either takes a stride.
@@ -30,6 +31,16 @@ pub fn show(edit state: Desk) {
     false
   })
 
+  match state.page {
+    :map => map_page(edit state)
+    :rivals => rivals_page.show(edit state)
+  }
+
+  if state.mode is :browsing and ui.is_pressed(:char('q'), help: "quit") { ui.quit() }
+  ui.key_help()
+}
+
+fn map_page(edit state: Desk) {
   ui.row(height: :fill, () => {
     ui.with_size((columns, rows) => {
       state.resize(columns, rows)
@@ -46,8 +57,6 @@ pub fn show(edit state: Desk) {
     :drawing(_) => drawing_keys(edit state)
     :dragging(_) => dragging_keys(edit state)
   }
-
-  ui.key_help()
 }
 
 fn browsing_keys(edit state: Desk) {
@@ -64,7 +73,10 @@ fn browsing_keys(edit state: Desk) {
   if ui.is_pressed(:char('X')) { state.remove_curve() }
   if ui.is_pressed(:char('u'), help: "undo") { state.undo() }
   if ui.is_pressed(:char('U')) { state.redo() }
-  if ui.is_pressed(:char('q'), help: "quit") { ui.quit() }
+  if ui.is_pressed(:char('w')) { state.widen_reach(1) }
+  if ui.is_pressed(:char('W')) { state.widen_reach(-1) }
+  if ui.is_pressed(:char('o')) { state.trace_next() }
+  if ui.is_pressed(:char('r'), help: "rivals") { state.page = :rivals }
 }
 
 fn drawing_keys(edit state: Desk) {

@@ -1,0 +1,59 @@
+// Making, naming and choosing interpretations.
+part of desk
+
+// Looking at another interpretation is saved, but isn't a step to undo.
+pub fn Desk.open_rival(edit self, index: Size) {
+  if index == @study.open { return }
+  var switched = @study
+  switched.switch_to(index)
+  @restore(Frozen.of(switched))
+}
+
+// Adds an interpretation, which is either blank or a copy of the open one.
+pub fn Desk.add_rival(edit self, is_copy: Bool) {
+  name = @study.unused_name()
+  @study.add(
+    if is_copy { Interpretation { ..@study.current(), name } } else { Interpretation { name } }
+  )
+  @select_strongest()
+  @settle()
+}
+
+pub fn Desk.remove_rival(edit self) {
+  if @study.rivals.size == 1 {
+    return @notice.add("The only interpretation can't be removed.")
+  }
+
+  @notice = "Removed {@study.current().name}. Press u to undo."
+  @study.remove()
+  @traced = none
+  @select_strongest()
+  @settle()
+}
+
+// Gives the open interpretation the name that was typed, unless that's blank.
+pub fn Desk.rename(edit self) {
+  typed = @typed_name.take() else return
+  name = unicode.trim(typed)
+  if name.is_empty() { return }
+  @study.revise(Interpretation { ..@study.current(), name })
+  @settle()
+}
+
+// Changes how near a town has to be to count as evidence.
+pub fn Desk.widen_reach(edit self, km: Int) {
+  reach = Reach.of(@study.current().reach.checked_add(km) else return) else return
+  @study.revise(Interpretation { ..@study.current(), reach })
+  @settle()
+}
+
+// Traces each of the other interpretations in turn, and then none.
+pub fn Desk.trace_next(edit self) {
+  if @study.rivals.size == 1 {
+    return @notice.add("There's no rival yet. Press r to make one.")
+  }
+
+  var next = if @traced is some(index) { index + 1 } else { 0 }
+  if next == @study.open { next += 1 }
+  @traced = if next < @study.rivals.size { next } else { none }
+}

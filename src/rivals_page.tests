@@ -1,0 +1,44 @@
+import ./shapes { circle }
+import ./sitting { Sitting, escape }
+
+const up = "\x1b[A"
+
+fn names(seat: Sitting) -> List<Text> { seat.state.study.rivals.map(rival => rival.name) }
+
+test "a copy is changed by itself, and both are listed with their figures" {
+  var seat = Sitting([circle(7, 10)])
+  screen = seat.press("rc\rj kkk wwr")
+  expect screen.contains("First · 3 agree, 1 disagree · evidence within 15 km")
+  expect screen.contains("383 km²  0.00°N 0.00°E       0%  1: Posta")
+  expect screen.contains("▸ Interpretation 2 · 4 agree, 0 disagree · evidence within 17 km")
+  expect seat.press("{up}\r").contains("▼ Posta")
+}
+
+test "a name is typed, and its letters aren't taken as commands" {
+  var seat = Sitting()
+  _ = seat.press("rbn Baratta's quake \r")
+  expect names(seat) == ["First", "Baratta's quake"] and not seat.session.has_quit()
+  _ = seat.press("n  \rnOther{escape}")
+  expect names(seat) == ["First", "Baratta's quake"] and seat.state.page == :rivals
+}
+
+test "a removal can be undone, and the last interpretation stays" {
+  var seat = Sitting([circle(7, 10)])
+  expect seat.press("rb{up}X").contains("Removed First") and seat.grades().is_empty()
+  expect seat.press("X").contains("can't be removed")
+  _ = seat.press("u")
+  expect names(seat) == ["First", "Interpretation 2"] and seat.grades() == [7]
+}
+
+test "each rival can be traced over the map in turn" {
+  var seat = Sitting([circle(7, 10)])
+  expect seat.press("o").contains("There's no rival yet")
+  expect seat.press("rbb{up}\ro").contains("Gray: First")
+  expect seat.press("o").contains("Gray: Interpretation 3")
+  expect not seat.press("o").contains("Gray")
+}
+
+test "the reach of evidence stops at 1 km" {
+  var seat = Sitting([circle(7, 10)])
+  expect seat.press("W".repeat(20)).contains("100% has no report in 1 km")
+}
