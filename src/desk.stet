@@ -17,7 +17,7 @@ pub data Grip { curve: Size, point: Size }
 
 pub type Mode = browsing | drawing(Draft) | dragging(Grip)
 
-pub type Page = map | rivals
+pub type Page = map | rivals | towns(row: Size)
 
 // The grade that's offered for the first curve, at which damage begins.
 const first_grade = 6
@@ -42,6 +42,8 @@ pub type Desk {
   pub typed_name: Text? = none,
   // What she should know about the last key, such as why it did nothing.
   pub notice: Text = "",
+  // The position of the last town that she went to, which may share its place with others.
+  visited: Size? = none,
   // Until she pans or zooms, the map is fitted again whenever the screen changes size.
   is_fitted: Bool = true,
 }
@@ -147,9 +149,33 @@ pub fn Desk.move_by(edit self, right: Int, down: Int) {
 
 // The position of the town in the cursor's cell, or of the nearest if there are several.
 pub fn Desk.town_at_cursor(self) -> Size? {
+  if @visited is some(last) and @study.towns[last].place == @cursor { return last }
   index = try @study.towns.find_min_by(town => @viewport.gap(town.place, @cursor))
   is_here = @viewport.cell_of(@study.towns[index].place) == @viewport.cell_of(@cursor)
   if is_here { index } else { none }
+}
+
+// Goes to a town, and selects a curve that contradicts it if the selected one doesn't.
+pub fn Desk.visit_town(edit self, index: Size) {
+  @page = :map
+  @put_cursor(@study.towns[index].place)
+  @visited = index
+  found = @study.current_findings().curves
+  if @selected is some(curve) and found[curve].exceptions.has(index) { return }
+  if found.find_where(curve => curve.exceptions.has(index)) is some(curve) { @selected = curve }
+}
+
+// Goes to each town that disagrees in turn.
+pub fn Desk.visit_exception(edit self) {
+  count = @study.towns.size
+  first = if @visited is some(index) { index + 1 } else { 0 }
+  for step in first..first + count {
+    if @study.current_findings().towns[step % count].verdict.disagrees {
+      return @visit_town(step % count)
+    }
+  }
+
+  @notice = "No town disagrees."
 }
 
 // Offers the grade after the strongest that's drawn, since curves are mostly drawn from the

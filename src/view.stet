@@ -9,6 +9,7 @@ import ./map
 import ./palette
 import ./panel
 import ./rivals_page
+import ./towns_page
 import ./verdicts
 
 // Each direction has an arrow and a letter. With Shift, either takes a stride.
@@ -34,6 +35,7 @@ pub fn show(edit state: Desk) {
   match state.page {
     :map => map_page(edit state)
     :rivals => rivals_page.show(edit state)
+    :towns(row) => towns_page.show(edit state, row)
   }
 
   if state.mode is :browsing and ui.is_pressed(:char('q'), help: "quit") { ui.quit() }
@@ -66,7 +68,7 @@ fn browsing_keys(edit state: Desk) {
   if ui.is_pressed(:char('x')) { state.remove_point() }
   if ui.is_pressed(:char('.')) { state.visit_point(1) }
   if ui.is_pressed(:char(',')) { state.visit_point(-1) }
-  if ui.is_pressed(:tab, help: "next curve") { state.select_next(1) }
+  if ui.is_pressed(:tab) { state.select_next(1) }
   if ui.is_pressed(:tab, mods: :shift) { state.select_next(-1) }
   if ui.is_pressed(:char('<')) { state.regrade(-1) }
   if ui.is_pressed(:char('>')) { state.regrade(1) }
@@ -76,6 +78,8 @@ fn browsing_keys(edit state: Desk) {
   if ui.is_pressed(:char('w')) { state.widen_reach(1) }
   if ui.is_pressed(:char('W')) { state.widen_reach(-1) }
   if ui.is_pressed(:char('o')) { state.trace_next() }
+  if ui.is_pressed(:char('e')) { state.visit_exception() }
+  if ui.is_pressed(:char('t'), help: "towns") { state.page = :towns(0) }
   if ui.is_pressed(:char('r'), help: "rivals") { state.page = :rivals }
 }
 

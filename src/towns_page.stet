@@ -1,0 +1,56 @@
+// The page that lists every report, with the curves that contradict it.
+import extra/term_ui as ui
+import ./desk { Desk }
+import ./palette
+import ./study { Study }
+
+const columns = [
+  ui.TableColumn { title: "Town" },
+  ui.TableColumn { title: "Report", width: :fixed(9) },
+  ui.TableColumn { title: "Band", width: :fixed(8) },
+  ui.TableColumn { title: "Verdict", width: :fixed(21) },
+  ui.TableColumn { title: "Contradicted by" },
+]
+
+// The towns that disagree come first, and otherwise they're in the order of their file.
+fn listed_towns(shown: Study) -> List<Size> {
+  found = shown.current_findings().towns
+  List
+    .filled_by(found.size, index => Size(index))
+    .sorted_by(index => not found[index].verdict.disagrees)
+}
+
+fn contradicting_curves(shown: Study, town: Size) -> Text {
+  drawn = shown.current().contours
+  drawn.weakest_first()
+    .filter(curve => shown.current_findings().curves[curve].exceptions.has(town))
+    .map(curve => drawn.name_of(curve))
+    .join(", ")
+}
+
+fn cell_text(shown: Study, town: Size, column: Size) -> Text {
+  found = shown.current_findings().towns[town]
+  match column {
+    0 => shown.towns[town].name
+    1 => shown.towns[town].report.label()
+    2 => found.band.label()
+    3 => "{palette.mark(found.verdict)} {palette.meaning(found.verdict)}"
+    else => contradicting_curves(shown, town)
+  }
+}
+
+pub fn show(edit state: Desk, row: Size) {
+  listed = listed_towns(state.study)
+  chosen = ui.table_list("towns", columns, listed.size, row, (at, column) => {
+    ui.label(cell_text(state.study, listed[at], column))
+  })
+
+  state.page = :towns(chosen)
+  ui.column(height: :fixed(3), () => {
+    ui.separator()
+    ui.text(state.study.towns[listed[chosen]].source)
+  })
+
+  if ui.is_pressed(:enter, help: "go to the town") { state.visit_town(listed[chosen]) }
+  if ui.is_pressed(:escape, help: "map") or ui.is_pressed(:char('t')) { state.page = :map }
+}
