@@ -1,5 +1,7 @@
+import extra/tui
 import ./shapes { at, circle, diamond }
 import ./sitting { Sitting, escape, small_ring }
+import ./study_file
 
 fn points_of(seat: Sitting, curve: Size) -> List<Point> {
   seat.state.contours().curves[curve].points
@@ -63,4 +65,63 @@ test "a new change ends what can be redone, but a point that wasn't moved doesn'
   _ = seat.press(">u  U")
   expect seat.grades() == [8]
   expect seat.press("u<U").contains("nothing to redo") and seat.grades() == [6]
+}
+
+test "a point is dragged with the mouse, and stays at its last good place" {
+  var seat = Sitting([circle(6, 20), circle(7, 10)])
+  _ = seat.point(:press(:left), at(10, 0))
+  _ = seat.point(:drag(:left), at(15, 0))
+  expect seat.point(:drag(:left), at(30, 0)).contains("would cross")
+  expect not seat.point(:release(:left), at(30, 0)).contains("Dragging")
+  expect (points_of(seat, 1)[0].x - 15_000).abs() < 1000
+
+  _ = seat.press("u")
+  expect points_of(seat, 1) == diamond(0, 0, 10)
+}
+
+test "a click on a point selects its curve without moving it" {
+  var seat = Sitting([circle(6, 20), circle(7, 10)])
+  for act in [tui.MouseAction.press(:left), :release(:left)] { _ = seat.point(act, at(20, 0)) }
+  expect seat.state.selected == 0 and seat.state.revision == 0
+}
+
+test "a curve can be drawn by clicks" {
+  var seat = Sitting()
+  _ = seat.press("d")
+  for corner in diamond(0, 0, 20) {
+    for act in [tui.MouseAction.press(:left), :release(:left)] { _ = seat.point(act, corner) }
+  }
+
+  expect seat.press("\r").contains("▼ Posta") and points_of(seat, 0).size == 4
+}
+
+type Offset = Int where -60 <= it <= 60
+type Input = key(u8) | draw_ring | mouse(u8, Offset, Offset)
+
+const mouse_acts: [tui.MouseAction; 4] = [:press(:left), :drag(:left), :release(:left), :scroll_up]
+
+fn send(edit seat: Sitting, input: Input) {
+  match input {
+    :key(choice) => {
+      events = seat.session.active_events().filter(event => event != :key(:char('q'), :plain))
+      seat.session.send_event(events[choice % events.size])
+      _ = seat.screen()
+    }
+    :draw_ring => _ = seat.press("dl hk hj lj \r")
+    :mouse(choice, x, y) => _ = seat.point(mouse_acts[choice % 4], at(x, y))
+  }
+}
+
+test "whatever she does, the study can be read back, and undo leads to where she began" (
+  inputs: List<Input>,
+) {
+  var seat = Sitting([circle(6, 30), circle(7, 15)], (70, 16))
+  start = seat.state.study
+  for input in inputs { send(edit seat, input) }
+
+  var state = seat.state
+  state.cancel()
+  expect study_file.decode(study_file.encode(state.study), state.study.towns.value) == state.study
+  while not state.past.is_empty() { state.undo() }
+  expect state.study == start
 }

@@ -79,3 +79,23 @@ pub fn Desk.visit_point(edit self, step: Int) {
   next = if points[nearest] == @cursor { (nearest + step).floor_mod(points.size) } else { nearest }
   @put_cursor(points[next])
 }
+
+// A click places a draft's point, picks up a point that's in or beside its cell, or else just moves
+// the cursor.
+pub fn Desk.click(edit self, column: Int, row: Int) {
+  place = @viewport.place_of(column, row)
+  @move_to(place)
+  match @mode {
+    :drawing(_) => @place_point()
+    :dragging(_) => {}
+    :browsing => if @nearest_handle(place) is some(handle) {
+      (its_column, its_row) = @viewport.cell_of(handle.place)
+      if (its_column - column).abs() <= 1 and (its_row - row).abs() <= 1 { @hold(handle) }
+    }
+  }
+}
+
+// The map would run away under a pointer that has left it, so the cursor stops at its edge.
+pub fn Desk.drag_to(edit self, column: Int, row: Int) {
+  if @viewport.has_cell(column, row) { @move_to(@viewport.place_of(column, row)) }
+}

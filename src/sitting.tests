@@ -3,6 +3,7 @@ import extra/term_ui as ui
 import extra/tui
 import ./curves { Curve }
 import ./desk { Desk }
+import ./plane { Point }
 import ./shapes { contours_of, town }
 import ./study { Interpretation, Study }
 import ./view
@@ -48,4 +49,11 @@ pub fn Sitting.grades(self) -> List<Int> { @state.contours().curves.map(curve =>
 pub fn Sitting.map_text(edit self) -> Text {
   columns = @state.viewport.columns
   @screen().lines().map(line => tui.truncate(line, columns)).join("\n")
+}
+
+// Uses the mouse at the cell of a place, and returns what the screen then shows.
+pub fn Sitting.point(edit self, act: tui.MouseAction, place: Point) -> Text {
+  (column, row) = @state.viewport.cell_of(place)
+  @session.send_event(:mouse(tui.MouseEvent { act, column, row, mods: :plain }))
+  @screen()
 }

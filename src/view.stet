@@ -1,6 +1,6 @@
 // The main screen, and what each key does there.
 import extra/term_ui as ui
-import extra/tui { Key, Run }
+import extra/tui { Key, MouseEvent, Run }
 import ./curves { CurveGrade }
 import ./desk { Desk }
 import ./earth
@@ -47,6 +47,7 @@ fn map_page(edit state: Desk) {
     ui.with_size((columns, rows) => {
       state.resize(columns, rows)
       ui.canvas((edit frame) => map.draw(edit frame, state))
+      ui.on_event(event => event is :mouse(mouse) and use_mouse(edit state, mouse))
     })
 
     panel.show(state)
@@ -59,6 +60,21 @@ fn map_page(edit state: Desk) {
     :drawing(_) => drawing_keys(edit state)
     :dragging(_) => dragging_keys(edit state)
   }
+}
+
+// Returns whether the map has a use for this event.
+fn use_mouse(edit state: Desk, mouse: MouseEvent) -> Bool {
+  state.notice.clear()
+  match mouse.act {
+    :press(:left) => state.click(mouse.column, mouse.row)
+    :drag(:left) => state.drag_to(mouse.column, mouse.row)
+    :release(_) => if state.mode is :dragging(_) { state.drop_point() }
+    :scroll_up => state.zoom(true)
+    :scroll_down => state.zoom(false)
+    else => return false
+  }
+
+  true
 }
 
 fn browsing_keys(edit state: Desk) {

@@ -68,6 +68,10 @@ pub fn Viewport.step(self, from: Point, right: Int, down: Int) -> Point {
   }
 }
 
+pub fn Viewport.has_cell(self, column: Int, row: Int) -> Bool {
+  0 <= column < @columns and 0 <= row < @rows
+}
+
 // The place in the middle of a cell.
 pub fn Viewport.place_of(self, column: Int, row: Int) -> Point {
   @step(@center, column - @columns / 2, row - @rows / 2)
