@@ -17,7 +17,7 @@ pub data Grip { curve: Size, point: Size }
 
 pub type Mode = browsing | drawing(Draft) | dragging(Grip)
 
-pub type Page = map | rivals | towns(row: Size)
+pub type Page = map | rivals | towns(row: Size) | help
 
 // The grade that's offered for the first curve, at which damage begins.
 const first_grade = 6

@@ -5,6 +5,7 @@ import ./curves { CurveGrade }
 import ./desk { Desk }
 import ./earth
 import ./grades
+import ./help_page
 import ./map
 import ./palette
 import ./panel
@@ -36,6 +37,7 @@ pub fn show(edit state: Desk) {
     :map => map_page(edit state)
     :rivals => rivals_page.show(edit state)
     :towns(row) => towns_page.show(edit state, row)
+    :help => help_page.show(edit state)
   }
 
   if state.mode is :browsing and ui.is_pressed(:char('q'), help: "quit") { ui.quit() }
@@ -97,6 +99,7 @@ fn browsing_keys(edit state: Desk) {
   if ui.is_pressed(:char('e')) { state.visit_exception() }
   if ui.is_pressed(:char('t'), help: "towns") { state.page = :towns(0) }
   if ui.is_pressed(:char('r'), help: "rivals") { state.page = :rivals }
+  if ui.is_pressed(:char('?'), help: "help") { state.page = :help }
 }
 
 fn drawing_keys(edit state: Desk) {

@@ -80,3 +80,12 @@ test "the selected curve can be regraded within its neighbors, or removed" {
   _ = desk.press("XX\t>")
   expect desk.grades().is_empty()
 }
+
+test "the keys fit on one row of a small terminal, and ? explains the rest" {
+  var desk = Sitting([], (80, 24))
+  expect desk.screen().lines().last() is some(keys)
+    and keys.starts_with("d draw")
+    and keys.contains("q quit")
+  expect desk.press("?").contains("Pick up the nearest point")
+  expect desk.press(escape).contains("Norcia")
+}
