@@ -34,11 +34,17 @@ fn visible_pins(state: Desk, page: Sheet) -> List<Pin> {
   pins
 }
 
+// A grade has a clear cell at its far end, or X beside I would read as XI. Only a town that
+// disagrees may hide a line, since a gap in a line looks like a dash.
 fn draw_grade(edit page: Sheet, pin: Pin) {
   width = pin.grade.size
-  for may_hide_lines in [false, true] {
-    for column in [pin.column + 1, pin.column - width] {
-      if page.has_room(column, pin.row, width, may_hide_lines) {
+  for may_hide_lines in [false, pin.verdict.disagrees] {
+    for (column, far_end) in [
+      (pin.column + 1, pin.column + width + 1),
+      (pin.column - width, pin.column - width - 1),
+    ] {
+      if page.has_room(column, pin.row, width, may_hide_lines)
+          and page.has_room(far_end, pin.row, 1, true) {
         return page.write(column, pin.row, pin.grade, palette.town_style(pin.verdict))
       }
     }
@@ -75,7 +81,8 @@ fn draw_curves(edit page: Sheet, state: Desk) {
     var travelled = 0.0
     for piece in state.study.current_findings().curves[index].stretches {
       (from, to) = (view.dot_of(piece.from), view.dot_of(piece.to))
-      page.line(from, to, palette.line(curve.grade), not piece.has_evidence, edit travelled)
+      ink = if piece.has_evidence { palette.line(curve.grade) } else { palette.dashes(curve.grade) }
+      page.line(from, to, ink, not piece.has_evidence, edit travelled)
     }
   }
 }

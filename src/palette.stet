@@ -32,6 +32,11 @@ pub fn line(grade: CurveGrade) -> Color {
   :rgb(red, green, blue)
 }
 
+pub fn dashes(grade: CurveGrade) -> Color {
+  (red, green, blue) = hue(grade)
+  :rgb(red - red / 4, green - green / 4, blue - blue / 4)
+}
+
 // The ground inside a curve.
 pub fn shade(grade: CurveGrade) -> Color {
   (red, green, blue) = hue(grade)

@@ -16,7 +16,7 @@ const blank_braille = 0x2800
 const dot_bits: [[u8; 2]; 4] = [[0x01, 0x08], [0x02, 0x10], [0x04, 0x20], [0x40, 0x80]]
 
 // The length of a dash, and of the gap after it, in dots.
-const dash_dots = 4.0
+const dash_dots = 3.0
 
 data Label { column: Int, row: Int, text: Text, style: Style }
 

@@ -7,7 +7,7 @@ fn drawn_line(from: (F64, F64), to: (F64, F64), is_dashed: Bool) -> Text {
 
 test "a line is solid or dashed" {
   expect drawn_line((0.0, 0.5), (16.0, 0.5), false) == "⠉⠉⠉⠉⠉⠉⠉⠉"
-  expect drawn_line((0.0, 0.5), (16.0, 0.5), true) == "⠉⠉  ⠉⠉"
+  expect drawn_line((0.0, 0.5), (16.0, 0.5), true) == "⠉⠁ ⠉⠁ ⠉⠁"
   expect drawn_line((0.5, 4.0), (0.5, 0.0), false) == "⡇"
 }
 
