@@ -39,6 +39,10 @@ spec fn lie_in_each_weaker(all: [Frozen<Curve>]) -> Bool {
   }
 }
 
+spec fn is_allowed(all: [Frozen<Curve>]) -> Bool {
+  never_cross(all) and lie_only_in_weaker(all) and lie_in_each_weaker(all)
+}
+
 // Curves don't cross, so one place on `inner` decides for all of it.
 fn holds(outer: Curve, inner: Curve) -> Bool { plane.encloses(outer.outline, inner.outline[0]) }
 
@@ -99,6 +103,7 @@ fn check_hosts(all: [Frozen<Curve>]) {
 
 // Checks the curves as a whole, since islands can't be added one by one in every order.
 pub fn Contours.of(take all: List<Frozen<Curve>>) -> Contours {
+  claim succeeds == is_allowed(old all)
   claim if succeeds { result.curves == old all }
 
   for index, curve in all { check_crossing(all[..index], curve) }
@@ -108,6 +113,7 @@ pub fn Contours.of(take all: List<Frozen<Curve>>) -> Contours {
 }
 
 pub fn Contours.add(edit self, take curve: Curve) {
+  claim succeeds == is_allowed(old @curves + [Frozen.of(old curve)])
   claim @curves == if succeeds { old @curves + [Frozen.of(old curve)] } else { old @curves }
 
   check_crossing(@curves, curve)
@@ -121,6 +127,8 @@ pub fn Contours.add(edit self, take curve: Curve) {
 pub fn Contours.replace(edit self, index: Size, take curve: Curve) {
   require index < @curves.size
 
+  claim succeeds
+    == is_allowed((old @curves)[..index] + [Frozen.of(old curve)] + (old @curves)[index + 1..])
   claim if fails { @curves == old @curves }
   claim @curves.size == old @curves.size
   claim every i, kept in old @curves { i == index or @curves[i] == kept }
@@ -139,6 +147,7 @@ pub fn Contours.replace(edit self, index: Size, take curve: Curve) {
 pub fn Contours.remove(edit self, index: Size) {
   require index < @curves.size
 
+  claim succeeds == is_allowed((old @curves)[..index] + (old @curves)[index + 1..])
   claim if fails { @curves == old @curves }
   claim if succeeds {
     @curves == (old @curves)[..index] + (old @curves)[index + 1..]

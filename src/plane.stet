@@ -63,14 +63,33 @@ pub fn rings_meet(first: Ring, second: Ring) -> Bool {
   false
 }
 
+// Edges go by the position of their second point. The first edge and the last are neighbors.
+spec fn are_neighbors(ring: [Point], earlier: Int, later: Int) -> Bool {
+  later == earlier + 1 or (earlier == 1 and later == ring.size - 1)
+}
+
+fn meets_earlier_edge(ring: Ring, i: Int) -> Bool {
+  require 1 <= i < ring.size
+
+  claim result == any j in 1..i {
+    not are_neighbors(ring, j, i) and edges_meet(ring[i - 1], ring[i], ring[j - 1], ring[j])
+  }
+
+  first = if i == ring.size - 1 { 2 } else { 1 }
+  for j in first..i - 1 {
+    if edges_meet(ring[i - 1], ring[i], ring[j - 1], ring[j]) { return true }
+  }
+
+  false
+}
+
 // Neighboring edges always share a corner, so they aren't compared. If one doubles back along the
 // other, then the edge before or after them touches one of the two, and that is found.
 pub fn meets_itself(ring: Ring) -> Bool {
-  for i in 3..ring.size {
-    first = if i == ring.size - 1 { 2 } else { 1 }
-    for j in first..i - 1 {
-      if edges_meet(ring[i - 1], ring[i], ring[j - 1], ring[j]) { return true }
-    }
+  claim result == any i in 1..ring.size { meets_earlier_edge(ring, i) }
+
+  for i in 1..ring.size {
+    if meets_earlier_edge(ring, i) { return true }
   }
 
   false
