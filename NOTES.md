@@ -14,3 +14,16 @@
 4. A town with no surviving report is never treated as undamaged. It neither agrees nor disagrees, and it's no evidence for a curve.
 5. Working on one interpretation never changes a rival.
 6. What I saved comes back as I drew it, with the areas, centers and exceptions of those very curves. A file that can't be read, or that someone else has changed, is never overwritten.
+
+## Other rules
+- A town exactly on a curve is inside it.
+- A curve contradicts a town inside it whose whole range is weaker, and a town outside every curve of its grade whose whole range is at least that grade. The second kind is listed under each island of that grade.
+- Curves are graded II to XII, and need at least three points.
+- A point that's dragged stops at its last allowed place. Removing or regrading a curve is refused too if it would break the nesting, so islands are drawn from the outside in.
+- Placing a point on a draft's first point closes the curve. A draft isn't saved, and nor is a drag until the point is dropped.
+- An area is all that a curve encloses, stronger curves included. The center is that area's center of gravity on the map.
+- A place is kept to 0.00001°. A curve can't cross the 180th meridian or a pole.
+- On a crowded map, a label with no room is left out, and towns that disagree get the room first.
+- Undo goes back to the start of the sitting, across all interpretations.
+- Opening a study works its figures out again from the towns as they are now, and saves them if they differ.
+- If a save fails, the screen says so and it's tried again. If it still fails at the end, the study is printed and the exit code is 1.

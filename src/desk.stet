@@ -186,10 +186,16 @@ pub fn Desk.start_curve(edit self) {
   @mode = :drawing(Draft { grade })
 }
 
+// Coming back to the first point closes the curve.
 pub fn Desk.place_point(edit self) {
-  if edit @mode is :drawing(draft) and draft.points.last() != some(@cursor) {
-    draft.points.push(@cursor)
+  :drawing(draft) = edit @mode else return
+  if draft.points.last() == some(@cursor) { return }
+  if draft.points.first() is some(first)
+      and @viewport.cell_of(first) == @viewport.cell_of(@cursor) {
+    return @close_curve()
   }
+
+  draft.points.push(@cursor)
 }
 
 pub fn Desk.take_back_point(edit self) {

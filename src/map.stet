@@ -100,11 +100,15 @@ fn draw_traced(edit page: Sheet, view: Viewport, rival: Interpretation) {
   page.write(1, 0, "Gray: {rival.name}", Style { color: palette.faint })
 }
 
-// Shows the curve that she'd get by placing a point at the cursor and closing it.
+// Shows in white the curve that closing the draft would give, and in gray what another point at the
+// cursor would make of it.
 fn draw_draft(edit page: Sheet, state: Desk, draft: Draft) {
-  var points = draft.points
-  if points.last() != some(state.cursor) { points.push(state.cursor) }
-  if curves.smooth(points) is some(outline) {
+  last = draft.points.last() else return
+  if last != state.cursor and curves.smooth(draft.points + [state.cursor]) is some(outline) {
+    draw_outline(edit page, state.viewport, outline, palette.faint)
+  }
+
+  if curves.smooth(draft.points) is some(outline) {
     draw_outline(edit page, state.viewport, outline, palette.bright)
   }
 }

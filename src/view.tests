@@ -89,3 +89,9 @@ test "the keys fit on one row of a small terminal, and ? explains the rest" {
   expect desk.press("?").contains("Pick up the nearest point")
   expect desk.press(escape).contains("Norcia")
 }
+
+test "coming back to the first point closes the curve" {
+  var desk = Sitting()
+  _ = desk.press("d{large_ring}LLL ")
+  expect desk.grades() == [6] and desk.state.contours().curves[0].points.size == 4
+}
