@@ -71,6 +71,7 @@ fn check_crossing(others: [Frozen<Curve>], curve: Curve) {
   }
 
   for other in others {
+    // One test settles both orders of the pair.
     proof plane.meeting_is_mutual(curve.outline, other.outline)
     if plane.rings_meet(curve.outline, other.outline) { fail Fault.crosses(other.grade) }
   }
