@@ -1,6 +1,6 @@
 // Draws the map.
 import extra/tui { Color, Frame, Style }
-import ./curves
+import ./curves { CurveGrade }
 import ./desk { Desk, Draft }
 import ./palette
 import ./plane { Point }
@@ -113,18 +113,20 @@ fn draw_draft(edit page: Sheet, state: Desk, draft: Draft) {
   }
 }
 
-// Draws the points of the draft, or else of the selected curve.
-fn draw_points(edit page: Sheet, state: Desk) {
-  (grade, points) = if state.mode is :drawing(draft) {
-    (draft.grade, draft.points)
-  } else {
-    curve = state.contours().curves[state.selected else return]
-    (curve.grade, curve.points)
-  }
-
+fn draw_points(edit page: Sheet, view: Viewport, grade: CurveGrade, points: [Point]) {
   for point in points {
-    (column, row) = state.viewport.cell_of(point)
+    (column, row) = view.cell_of(point)
     page.write(column, row, "◆", Style { color: palette.line(grade) })
+  }
+}
+
+// Draws the points of the draft, or else of the selected curve.
+fn draw_active_points(edit page: Sheet, state: Desk) {
+  if state.mode is :drawing(draft) {
+    draw_points(edit page, state.viewport, draft.grade, draft.points)
+  } else if state.selected is some(index) {
+    curve = state.contours().curves[index]
+    draw_points(edit page, state.viewport, curve.grade, curve.points)
   }
 }
 
@@ -145,7 +147,7 @@ pub fn draw(edit frame: Frame, state: Desk) {
   // A curve's point may hide a town, but not one that disagrees.
   pins = visible_pins(state, page)
   for _, pin in reverse pins { draw_mark(edit page, pin) }
-  draw_points(edit page, state)
+  draw_active_points(edit page, state)
   for _, pin in reverse pins {
     if pin.verdict.disagrees { draw_mark(edit page, pin) }
   }
