@@ -14,7 +14,13 @@ pub data Stretch { from: Point, to: Point, km: F64, has_evidence: Bool }
 // The places that can support a curve. Only `Witnesses.new` makes one.
 pub type Witnesses { places: List<Point> }
 
+pub spec fn graded_places(all: [Town]) -> [Point] {
+  all.filter(town => town.report is not :lost).map(town => town.place)
+}
+
 pub fn Witnesses.new(all: [Town]) -> Witnesses {
+  claim result.places == graded_places(all)
+
   // A town with no report is no evidence, and every other town is.
   claim every place in result.places {
     any town in all { town.place == place and town.report is not :lost }
@@ -66,6 +72,11 @@ fn stretch(a: Point, b: Point, length: F64, part: Part, has_evidence: Bool) -> S
 
 // Cuts the outline wherever it comes into or goes out of reach of the witnesses.
 pub fn stretches(outline: Ring, witnesses: Witnesses, reach: Reach) -> List<Stretch> {
+  // With no graded town at all, nothing is drawn solid.
+  claim if witnesses.places.is_empty() {
+    every piece in result { not piece.has_evidence }
+  }
+
   var pieces = List<Stretch>()
   for i in 1..outline.size {
     (a, b) = (outline[i - 1], outline[i])

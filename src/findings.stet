@@ -44,6 +44,14 @@ fn exceptions_to(curve: Curve, all: [Town], judged: [TownFinding]) -> List<Size>
   exceptions
 }
 
+// Whether these are the area, the center and the stretches of this very curve.
+spec fn measures(found: CurveFinding, curve: Curve, witnesses: Witnesses, reach: Reach) -> Bool {
+  identical(found.area_km2, earth.area_km2(curve.outline))
+    and found.center == earth.center(curve.outline)
+    and identical(found.stretches, evidence.stretches(curve.outline, witnesses, reach))
+    and found.percent_unsupported == evidence.percent_unsupported(found.stretches)
+}
+
 pub fn assess(all: [Town], drawn: Contours, reach: Reach) -> Findings {
   claim result.towns.size == all.size and result.curves.size == drawn.curves.size
   claim every index, town in all {
@@ -53,6 +61,10 @@ pub fn assess(all: [Town], drawn: Contours, reach: Reach) -> Findings {
 
   claim every index, curve in drawn.curves {
     result.curves[index].exceptions == exceptions_to(curve, all, result.towns)
+  }
+
+  claim every index, curve in drawn.curves {
+    measures(result.curves[index], curve, Witnesses(all), reach)
   }
 
   judged = all.map(town => assess_town(town, drawn))
@@ -69,6 +81,23 @@ pub fn assess(all: [Town], drawn: Contours, reach: Reach) -> Findings {
   })
 
   Findings { towns: judged, curves: measured }
+}
+
+// Adding, moving or removing towns with no report never changes what's dashed.
+pub proof fn dashes_ignore_lost_reports(
+  all: [Town],
+  others: [Town],
+  drawn: Contours,
+  reach: Reach,
+) {
+  require evidence.graded_places(all) == evidence.graded_places(others)
+
+  claim if assess(all, drawn, reach) returns found and assess(others, drawn, reach) returns again {
+    every index, curve in found.curves {
+      identical(curve.stretches, again.curves[index].stretches)
+        and curve.percent_unsupported == again.curves[index].percent_unsupported
+    }
+  }
 }
 
 pub fn Findings.count(self, verdict: Verdict) -> Size {

@@ -26,3 +26,13 @@ test "towns with no report change nothing about any curve" (places: List<(Offset
   expect found.disagreeing() == without.disagreeing()
   expect found.count(:no_report) == places.size
 }
+
+test "each curve has its own stretches, by the reach that's given" {
+  // The graded town is 11 km from the inner curve, and from 28 to 39 km from the outer one.
+  all = [town("A", "IX", 5), town("Lost", "?", -30)]
+  (reach, shares) = each((10, [100, 100]), (15, [100, 0]), (40, [0, 0]))
+  for index, found in assess(all, nest(), reach).curves {
+    expect found.percent_unsupported == shares[index]
+    expect found.stretches.map(piece => piece.to) == nest().curves[index].outline[1..]
+  }
+}
