@@ -1,5 +1,7 @@
 // The JSON file that holds a study. Beside each curve's points, it has the area, the center and the
 // exceptions for other readers. Those are worked out afresh when it's opened.
+part proofs/study_file
+
 import json { Json }
 import ./contours { Contours }
 import ./curves { Curve, CurveGrade, Fault }
@@ -35,7 +37,7 @@ SavedStudy is Json { is_saved = true }
 pub data BadCurves { interpretation: Text, fault: Fault }
 
 fn saved_place(point: Point) -> SavedPlace {
-  claim result.longitude.units == point.x and result.latitude.units == point.y
+  claim is_at(result, point)
 
   SavedPlace { latitude: Degrees.units(point.y), longitude: Degrees.units(point.x) }
 }
@@ -55,6 +57,8 @@ fn saved_curve(
   all: [Town],
   judged: [TownFinding],
 ) -> SavedCurve {
+  claim draws_curve(result, curve) and has_figures(result, found, all, judged)
+
   SavedCurve {
     grade: curve.grade,
     area_km2: Area.from_float(found.area_km2, :half_even) else panic("the earth is finite"),
@@ -70,6 +74,8 @@ fn saved_interpretation(
   found: Findings,
   all: [Town],
 ) -> SavedInterpretation {
+  claim draws(result, rival) and has_findings(result, found, all)
+
   var saved = SavedInterpretation { name: rival.name, evidence_km: rival.reach, curves: [] }
   for index, curve in rival.contours.curves {
     saved.curves.push(saved_curve(curve, found.curves[index], all, found.towns))
@@ -78,13 +84,21 @@ fn saved_interpretation(
   saved
 }
 
-pub fn encode(current: Study) -> Text {
+fn saved_study(current: Study) -> SavedStudy {
+  claim records(result, current)
+
   var interpretations = List<SavedInterpretation>()
   for index, rival in current.rivals {
     interpretations.push(saved_interpretation(rival, current.findings[index], current.towns))
   }
 
-  json.pretty(json.encode(SavedStudy { open: current.open, interpretations })) + "\n"
+  SavedStudy { open: current.open, interpretations }
+}
+
+pub fn encode(current: Study) -> Text {
+  claim records(json.decode_saved<SavedStudy>(result), current)
+
+  json.pretty(json.encode(saved_study(current))) + "\n"
 }
 
 fn read_curve(saved: SavedCurve) -> Frozen<Curve> {

@@ -27,6 +27,51 @@ test "a curve is saved with its area, center and exceptions" {
   ]
 }
 
+fn SavedPlace.words(self) -> Text { "{@latitude.text()} {@longitude.text()}" }
+
+// A line for the curve's figures, and one for each of its exceptions.
+fn SavedCurve.lines(self) -> List<Text> {
+  (some(area), some(center), some(percent)) =
+    (@area_km2, @center, @percent_without_evidence) else panic("a figure is missing")
+  ["{@grade}: {area.text()} km² around {center.words()}, {percent}% dashed"]
+    + @exceptions.map(odd => "{odd.town} at {odd.place.words()} is {odd.report} in {odd.band}")
+}
+
+// The areas and the shares were worked out separately, by small steps along each outline on a
+// sphere.
+test "every curve of every interpretation is saved with its own figures" {
+  all = [
+    town("Lost", "?", 1270, 4200),
+    town("Posta", "V", 1308, 4203),
+    town("Cascia", "VIII-IX", 1325, 4200),
+    town("Faraway", "VII", -7000, -3300),
+  ]
+  nest = contours_of([circle(6, 30, 1300, 4200), circle(8, 10, 1305, 4202)])
+  rivals = [
+    Interpretation { name: "Nest", contours: nest },
+    Interpretation {
+      name: "West",
+      reach: 30,
+      contours: contours_of([circle(9, 20, -7000, -3300)]),
+    },
+  ]
+
+  saved = json.decode_saved<SavedStudy>(encode(Study.of(all, rivals, each(0, 1))))
+  expect saved.interpretations[0].curves.flat_map(curve => curve.lines()) == [
+    "6: 2560.68 km² around 42.00000 13.00000, 84% dashed",
+    "Posta at 42.03000 13.08000 is V in VIII-XII",
+    "Faraway at -33.00000 -70.00000 is VII in I-V",
+    "8: 284.43 km² around 42.02000 13.05000, 0% dashed",
+    "Posta at 42.03000 13.08000 is V in VIII-XII",
+    "Cascia at 42.00000 13.25000 is VIII-IX in VI-VII",
+  ]
+
+  expect saved.interpretations[1].curves.flat_map(curve => curve.lines()) == [
+    "9: 1284.34 km² around -33.00000 -70.00000, 0% dashed",
+    "Faraway at -33.00000 -70.00000 is VII in IX-XII",
+  ]
+}
+
 test "a study reads back as it was" (name: Text, reach: Reach, points: List<Point>) {
   var current = study_of(contours_of([circle(7, 10), circle(6, 20)]))
   var rival = Interpretation { name, reach }
