@@ -12,6 +12,7 @@ pub type Curve {
   pub readonly outline: Ring,
 }
   claim @points.size >= min_points
+  claim smooth(@points) == some(@outline)
   claim not plane.meets_itself(@outline)
 
 // Why a curve can't be drawn or changed.
@@ -46,6 +47,11 @@ const tension = 0.38
 
 pub fn Curve.new(grade: CurveGrade, take points: List<Point>) -> Curve {
   claim if succeeds { result.grade == grade and result.points == old points }
+
+  // Its grade and its points are all that it takes to make a curve again.
+  claim every curve: Curve {
+    if curve.grade == grade and curve.points == old points { succeeds and result == curve }
+  }
 
   if points.size < min_points { fail Fault.too_few_points }
   outline = smooth(points) else fail Fault.off_the_map

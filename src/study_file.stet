@@ -102,6 +102,11 @@ pub fn encode(current: Study) -> Text {
 }
 
 fn read_curve(saved: SavedCurve) -> Frozen<Curve> {
+  claim if succeeds { draws_curve(saved, result) }
+  claim every curve: Curve {
+    if draws_curve(saved, curve) { succeeds and result.value == curve }
+  }
+
   var points = List<Point>()
   for place in saved.points {
     point = plane.point_at(place.longitude.units, place.latitude.units) else fail Fault.off_the_map
@@ -112,6 +117,11 @@ fn read_curve(saved: SavedCurve) -> Frozen<Curve> {
 }
 
 fn read_interpretation(saved: SavedInterpretation) -> Interpretation {
+  claim if succeeds { draws(saved, result) }
+  claim every rival: Interpretation {
+    if draws(saved, rival) { succeeds and result == rival }
+  }
+
   drawn = Contours.of(saved.curves.map(curve => read_curve(curve))) catch fault {
     fail BadCurves { interpretation: saved.name, fault }
   }
@@ -121,6 +131,26 @@ fn read_interpretation(saved: SavedInterpretation) -> Interpretation {
 
 // A file may have been edited by hand, so its curves are checked as if they'd just been drawn.
 pub fn decode(bytes: [u8], take all: List<Town>) -> Study {
+  claim if succeeds { result.towns.value == old all }
+
+  // A file that records a study, as all that `encode` writes do, is never refused.
+  claim if json.decode_saved<SavedStudy>(bytes) returns held {
+    every written: Study {
+      if records(held, written) {
+        succeeds and result.rivals == written.rivals and result.open == written.open
+      }
+    }
+  }
+
   saved = json.decode_saved<SavedStudy>(bytes)
   Study.of(all, saved.interpretations.map(rival => read_interpretation(rival)), saved.open)
+}
+
+// What she saved comes back as she drew it, even if the towns have changed.
+pub proof fn reads_back(current: Study, all: List<Town>) {
+  claim if encode(current) returns text {
+    if decode(text, all) returns opened {
+      opened.rivals == current.rivals and opened.open == current.open
+    }
+  }
 }
