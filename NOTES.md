@@ -6,6 +6,7 @@
 - **May one grade have several curves?** Yes, as islands that lie apart. Each stronger curve then has to lie inside one curve of every weaker grade that is drawn. A pocket of weaker shaking can't be drawn, so its towns stay exceptions.
 - **How near is "nearby"?** 15 km at first. Each interpretation keeps its own distance, which she can change. Any graded town counts, whatever its grade.
 - **Where do the towns come from?** She has graded them already, so they're read from a CSV file, which the program never changes.
+- **What does undo do after she opens a rival?** There's one history for the whole sitting, so it takes back her last change wherever that was. To keep rule 5, undo and redo open the interpretation that they change. One that they take away, such as a copy whose making is undone, needn't be the open one.
 
 ## Rules that must always hold
 1. My curves never cross or touch, neither each other nor themselves.
@@ -24,6 +25,5 @@
 - An area is all that a curve encloses, stronger curves included. The center is that area's center of gravity on the map.
 - A place is kept to 0.00001°. A curve can't cross the 180th meridian or a pole.
 - On a crowded map, a label with no room is left out, and towns that disagree get the room first.
-- Undo goes back to the start of the sitting, across all interpretations.
 - Opening a study works its figures out again from the towns as they are now, and saves them if they differ.
 - If a save fails, the screen says so and it's tried again. If it still fails at the end, the study is printed and the exit code is 1.

@@ -22,14 +22,18 @@ pub type Page = map | rivals | towns(row: Size) | help
 // The grade that's offered for the first curve, at which damage begins.
 const first_grade = 6
 
+// One finished change. Each side has the interpretation open that she was working on then, so undo
+// and redo show her what they change, whichever rival she has opened since.
+type Step { before: Frozen<Study>, after: Frozen<Study> }
+
 pub type Desk {
   pub readonly study: Study,
   // The study after the last finished change. It differs from `study` only during a drag.
   pub readonly settled: Frozen<Study>,
   // This goes up whenever `settled` changes.
   pub readonly revision: Int = 0,
-  past: List<Frozen<Study>> = [],
-  future: List<Frozen<Study>> = [],
+  past: List<Step> = [],
+  future: List<Step> = [],
   pub readonly viewport: Viewport,
   pub readonly cursor: Point,
   pub readonly mode: Mode = :browsing,
@@ -82,7 +86,8 @@ fn Desk.set_contours(edit self, take drawn: Contours) {
 fn Desk.settle(edit self) {
   @mode = :browsing
   if @study.rivals == @settled.rivals { return }
-  @past.push(replace(edit @settled, Frozen.of(@study)))
+  before = replace(edit @settled, Frozen.of(@study))
+  @past.push(Step { before, after: @settled })
   @future.clear()
   @revision += 1
 }
@@ -97,15 +102,15 @@ fn Desk.restore(edit self, take version: Frozen<Study>) {
 }
 
 pub fn Desk.undo(edit self) {
-  version = @past.pop() else return @notice.add("There's nothing to undo.")
-  @future.push(@settled)
-  @restore(version)
+  step = @past.pop() else return @notice.add("There's nothing to undo.")
+  @future.push(step)
+  @restore(step.before)
 }
 
 pub fn Desk.redo(edit self) {
-  version = @future.pop() else return @notice.add("There's nothing to redo.")
-  @past.push(@settled)
-  @restore(version)
+  step = @future.pop() else return @notice.add("There's nothing to redo.")
+  @past.push(step)
+  @restore(step.after)
 }
 
 pub fn Desk.fit(edit self) {

@@ -2,6 +2,7 @@ import ./shapes { circle }
 import ./sitting { Sitting, escape }
 
 const up = "\x1b[A"
+const down = "\x1b[B"
 
 fn names(seat: Sitting) -> List<Text> { seat.state.study.rivals.map(rival => rival.name) }
 
@@ -28,6 +29,25 @@ test "a removal can be undone, and the last interpretation stays" {
   expect seat.press("X").contains("can't be removed")
   _ = seat.press("u")
   expect names(seat) == ["First", "Interpretation 2"] and seat.grades() == [7]
+}
+
+test "undo and redo open the interpretation that they change, whichever she was looking at" {
+  var seat = Sitting([circle(7, 10)])
+  _ = seat.press("rc{up}\r>")
+  for (key, grade) in [("u", 7), ("U", 8), ("u", 7), ("U", 8)] {
+    _ = seat.press("r{down}\r")
+    expect seat.state.study.open == 1 and seat.grades() == [7]
+    _ = seat.press(key)
+    expect seat.state.study.open == 0 and seat.grades() == [grade]
+  }
+}
+
+test "Esc stays in the interpretation that she has just opened" {
+  var seat = Sitting([circle(7, 10)])
+  _ = seat.press("rc\r>r{up}\r")
+  before = seat.state.study
+  _ = seat.press("{each(" ll", "al", "d L ")}{escape}")
+  expect seat.state.study == before and before.open == 0
 }
 
 test "each rival can be traced over the map in turn" {
