@@ -6,7 +6,7 @@ import ./contours { Contours }
 import ./curves { Curve, CurveGrade, Fault }
 import ./evidence { Reach }
 import ./plane { Point }
-import ./study { Interpretation, Study }
+import ./study { Interpretation, Study, keeps_rivals, lacks_open }
 import ./viewport { Viewport }
 
 // A curve that's being drawn. It's no part of the study until it's closed and accepted.
@@ -25,6 +25,8 @@ const first_grade = 6
 // One finished change. Each side has the interpretation open that she was working on then, so undo
 // and redo show her what they change, whichever rival she has opened since.
 type Step { before: Frozen<Study>, after: Frozen<Study> }
+  // It revised, removed or added one interpretation.
+  claim keeps_rivals(@before, @after) or lacks_open(@before, @after) or lacks_open(@after, @before)
 
 pub type Desk {
   pub readonly study: Study,
@@ -51,6 +53,44 @@ pub type Desk {
   // Until she pans or zooms, the map is fitted again whenever the screen changes size.
   is_fitted: Bool = true,
 }
+  // No action changes a rival. Those that are left out here each claim what they do.
+  claim every pub method except [open_rival, add_rival, remove_rival, undo, redo] {
+    keeps_rivals(old @study, @study)
+  }
+
+  claim keeps_rivals(@settled, @study)
+  claim every pub method {
+    if shows_settled(old @mode, old @study, old @settled) { shows_settled(@mode, @study, @settled) }
+  }
+
+  // Each step of the history starts where the one before it ended.
+  claim every index, step in @past {
+    step.after.rivals
+      == if index + 1 < @past.size { @past[index + 1].before.rivals } else { @settled.rivals }
+  }
+
+  claim every index, step in @future {
+    step.before.rivals
+      == if index + 1 < @future.size { @future[index + 1].after.rivals } else { @settled.rivals }
+  }
+
+// Unless she's in the middle of a change, what she sees is the settled study.
+spec fn shows_settled(mode: Mode, shown: Study, settled: Study) -> Bool {
+  mode is not :browsing or shown.rivals == settled.rivals
+}
+
+// Whether every interpretation that isn't open afterward is as it was. One may have gone.
+spec fn hides_no_change(before: Study, after: Study) -> Bool {
+  if after.rivals.size == before.rivals.size {
+    every index, rival in before.rivals { index == after.open or after.rivals[index] == rival }
+  } else if after.rivals.size > before.rivals.size {
+    lacks_open(after, before)
+  } else {
+    any gone in 0..before.rivals.size {
+      after.rivals == before.rivals[..gone] + before.rivals[gone + 1..]
+    }
+  }
+}
 
 // The places that a fitted map shows.
 fn landmarks(shown: Study) -> List<Point> {
@@ -59,6 +99,8 @@ fn landmarks(shown: Study) -> List<Point> {
 }
 
 pub fn Desk.new(take opened: Study) -> Desk {
+  claim identical(result.study, old opened) and identical(result.settled.value, old opened)
+
   // The size is a stand-in until the screen gives its own.
   fitted = Viewport.around(landmarks(opened), 80, 24)
   var state = Desk {
@@ -82,9 +124,17 @@ fn Desk.set_contours(edit self, take drawn: Contours) {
   @study.revise(Interpretation { ..@study.current(), contours: drawn })
 }
 
+// Ends a change to the open interpretation.
+fn Desk.settle(edit self) { @settle_on(@study) }
+
 // Ends a change, which is then one step for undo.
-fn Desk.settle(edit self) {
+fn Desk.settle_on(edit self, take changed: Study) {
+  proved require keeps_rivals(@settled, changed)
+    or lacks_open(@settled, changed)
+    or lacks_open(changed, @settled)
+
   @mode = :browsing
+  @study = changed
   if @study.rivals == @settled.rivals { return }
   before = replace(edit @settled, Frozen.of(@study))
   @past.push(Step { before, after: @settled })
@@ -92,25 +142,53 @@ fn Desk.settle(edit self) {
   @revision += 1
 }
 
-fn Desk.restore(edit self, take version: Frozen<Study>) {
+// A way to a study that's settled already.
+type Move = back | forward | to_rival(Size)
+
+// The history and the study move in one method, since the desk's claims tie them together.
+fn Desk.restore(edit self, move: Move) {
   before = (@study.open, @study.rivals.size, @contours().curves.size)
-  @study = version.value
-  @settled = version
+  match move {
+    :back => {
+      step = @past.pop() else return @notice.add("There's nothing to undo.")
+      @settled = step.before
+      @future.push(step)
+    }
+    :forward => {
+      step = @future.pop() else return @notice.add("There's nothing to redo.")
+      @settled = step.after
+      @past.push(step)
+    }
+    :to_rival(index) => {
+      var switched = @settled.value
+      switched.switch_to(index)
+      @settled = Frozen.of(switched)
+    }
+  }
+
+  @study = @settled.value
+  @mode = :browsing
   @revision += 1
   if (@study.open, @study.rivals.size) != (before.0, before.1) { @traced = none }
   if (@study.open, @contours().curves.size) != (before.0, before.2) { @select_strongest() }
 }
 
 pub fn Desk.undo(edit self) {
-  step = @past.pop() else return @notice.add("There's nothing to undo.")
-  @future.push(step)
-  @restore(step.before)
+  claim hides_no_change(old @settled, @settled)
+  claim if (old @past).last() is some(step) {
+    identical(@study, step.before.value) and identical(@future, old @future + [step])
+  }
+
+  @restore(:back)
 }
 
 pub fn Desk.redo(edit self) {
-  step = @future.pop() else return @notice.add("There's nothing to redo.")
-  @past.push(step)
-  @restore(step.after)
+  claim hides_no_change(old @settled, @settled)
+  claim if (old @future).last() is some(step) {
+    identical(@study, step.after.value) and identical(@past, old @past + [step])
+  }
+
+  @restore(:forward)
 }
 
 pub fn Desk.fit(edit self) {

@@ -1,5 +1,5 @@
 import extra/tui
-import ./shapes { at, circle, diamond }
+import ./shapes { at, circle, contours_of, diamond, town }
 import ./sitting { Sitting, escape, small_ring }
 import ./study_file
 
@@ -93,6 +93,65 @@ test "a curve can be drawn by clicks" {
   }
 
   expect seat.press("\r").contains("▼ Posta") and points_of(seat, 0).size == 4
+}
+
+type Position = Int where 0 <= it <= 3
+type Work = widen | duplicate | remove | look_at(Position) | drag_and_cancel | undo | redo
+
+// The model tells interpretations apart by their reach.
+data Model { reaches: List<Int>, open: Int }
+
+test "undo and redo among rivals agree with a plain list of her changes" (works: List<Work>) {
+  first = Interpretation { name: "First", contours: contours_of([circle(7, 10)]) }
+  var state = Desk(Study.of([town("A", "V", 0)], [first, Interpretation { ..first, reach: 50 }], 0))
+  var model = Model { reaches: [15, 50], open: 0 }, changes = List<(Model, Model)>(), done = 0
+  for work in works {
+    before = model
+    match work {
+      :widen => {
+        state.widen_reach(1)
+        model.reaches[model.open] += 1
+      }
+      :duplicate => {
+        state.add_rival(true)
+        model = Model {
+          reaches: model.reaches + [model.reaches[model.open]],
+          open: model.reaches.size,
+        }
+      }
+      :remove => {
+        state.remove_rival()
+        if model.reaches.size > 1 { model.reaches.remove(model.open) }
+        model.open = max(model.open - 1, 0)
+      }
+      :look_at(position) => {
+        model.open = position % model.reaches.size
+        state.open_rival(model.open)
+      }
+      :drag_and_cancel => {
+        state.pick_up()
+        state.move_by(1, 0)
+        state.cancel()
+      }
+      :undo => {
+        state.undo()
+        if done > 0 { (model, done) = (changes[done - 1].0, done - 1) }
+      }
+      :redo => {
+        state.redo()
+        if done < changes.size { (model, done) = (changes[done].1, done + 1) }
+      }
+    }
+
+    if work is :widen | :duplicate | :remove and model != before {
+      changes = changes[..done] + [(before, model)]
+      done += 1
+    }
+
+    expect state.study.rivals.map(rival => Int(rival.reach)) == model.reaches
+    expect state.study.open == model.open and state.settled.value == state.study
+    expect state.study.rivals.all(rival => rival.contours == first.contours)
+  }
 }
 
 type Offset = Int where -60 <= it <= 60

@@ -3,32 +3,41 @@ part of desk
 
 // Looking at another interpretation is saved, but isn't a step to undo.
 pub fn Desk.open_rival(edit self, index: Size) {
-  if index == @study.open { return }
-  var switched = @study
-  switched.switch_to(index)
-  @restore(Frozen.of(switched))
+  claim @study.open == index and @settled.rivals == old @settled.rivals
+
+  if index != @study.open { @restore(:to_rival(index)) }
 }
 
 // Adds an interpretation, which is either blank or a copy of the open one.
 pub fn Desk.add_rival(edit self, is_copy: Bool) {
-  name = @study.unused_name()
-  @study.add(
-    if is_copy { Interpretation { ..@study.current(), name } } else { Interpretation { name } }
+  claim lacks_open(@study, old @settled)
+
+  var grown = @settled.value
+  name = grown.unused_name()
+  grown.add(
+    if is_copy { Interpretation { ..grown.current(), name } } else { Interpretation { name } }
   )
+  @settle_on(grown)
   @select_strongest()
-  @settle()
 }
 
 pub fn Desk.remove_rival(edit self) {
+  claim if old @study.rivals.size == 1 {
+    identical(@study, old @study)
+  } else {
+    lacks_open(old @settled, @study)
+  }
+
   if @study.rivals.size == 1 {
     return @notice.add("The only interpretation can't be removed.")
   }
 
   @notice = "Removed {@study.current().name}. Press u to undo."
-  @study.remove()
+  var rest = @settled.value
+  rest.remove()
+  @settle_on(rest)
   @traced = none
   @select_strongest()
-  @settle()
 }
 
 // Gives the open interpretation the name that was typed, unless that's blank.

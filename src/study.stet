@@ -23,6 +23,20 @@ pub type Study {
     identical(@findings[index], findings_for(@towns, rival.contours, rival.reach))
   }
 
+  claim every method { @towns == old @towns }
+
+// Nothing but the open interpretation has changed, and it's still the open one.
+pub spec fn keeps_rivals(before: Study, after: Study) -> Bool {
+  after.open == before.open
+    and after.rivals.size == before.rivals.size
+    and every index, rival in before.rivals { index == before.open or after.rivals[index] == rival }
+}
+
+// `smaller` has all of `larger`'s interpretations as they are, but for the open one.
+pub spec fn lacks_open(larger: Study, smaller: Study) -> Bool {
+  smaller.rivals == larger.rivals[..larger.open] + larger.rivals[larger.open + 1..]
+}
+
 fn findings_for(all: [Town], drawn: Contours, reach: Reach) -> Frozen<Findings> {
   Frozen.of(findings.assess(all, drawn, reach))
 }
