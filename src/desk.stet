@@ -63,6 +63,16 @@ pub type Desk {
     if shows_settled(old @mode, old @study, old @settled) { shows_settled(@mode, @study, @settled) }
   }
 
+  // Nothing is settled, and so nothing is saved, while a point is held or a draft is open.
+  claim every method {
+    if @mode is not :browsing { identical(@settled, old @settled) }
+  }
+
+  // No change goes unseen by whoever saves.
+  claim every method {
+    @revision > old @revision or (@revision == old @revision and identical(@settled, old @settled))
+  }
+
   // Each step of the history starts where the one before it ended.
   claim every index, step in @past {
     step.after.rivals
@@ -216,6 +226,8 @@ fn Desk.put_cursor(edit self, place: Point) {
 
 // A point that's held moves with the cursor, and stops it if the curve can't follow.
 pub fn Desk.move_to(edit self, place: Point) {
+  claim @mode == old @mode and identical(@settled, old @settled)
+
   if @mode is :dragging(grip) {
     curve = @contours().curves[grip.curve]
     var points = curve.points
@@ -297,6 +309,8 @@ pub fn Desk.close_curve(edit self) {
 
 // Drops the draft, or puts back the point that's held.
 pub fn Desk.cancel(edit self) {
+  claim identical(@settled, old @settled) and identical(@study, @settled.value)
+
   @study = @settled.value
   @mode = :browsing
 }

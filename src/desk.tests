@@ -72,6 +72,7 @@ test "a point is dragged with the mouse, and stays at its last good place" {
   _ = seat.point(:press(:left), at(10, 0))
   _ = seat.point(:drag(:left), at(15, 0))
   expect seat.point(:drag(:left), at(30, 0)).contains("would cross")
+  expect seat.state.settled.current().contours.curves[1].points == diamond(0, 0, 10)
   expect not seat.point(:release(:left), at(30, 0)).contains("Dragging")
   expect (points_of(seat, 1)[0].x - 15_000).abs() < 1000
 

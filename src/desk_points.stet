@@ -29,7 +29,11 @@ pub fn Desk.pick_up(edit self) {
   @hold(handle)
 }
 
-pub fn Desk.drop_point(edit self) { @settle() }
+pub fn Desk.drop_point(edit self) {
+  claim @mode is :browsing and @settled.rivals == old @study.rivals
+
+  @settle()
+}
 
 // Adds a point where the selected curve comes nearest to the cursor, and picks it up.
 pub fn Desk.add_point(edit self) {

@@ -17,6 +17,10 @@ import ./study_file
 import ./towns { Town }
 import ./view
 
+// The only way to write a file is by `save`.
+claim never uses files except [files.read, Keeper.save]
+claim never uses Keeper.save except [save]
+
 // Draws outlines of shaking strength around the towns of old chronicles.
 data Options {
   towns: cli.File,  // a CSV file with the columns town, latitude, longitude and grade
@@ -66,6 +70,9 @@ fn open_study(path: Path, take all: List<Town>) -> State {
 fn State.is_saved(self) -> Bool { @saved == some(@desk.revision) }
 
 fn save(path: Path, edit state: State) {
+  // A point that's still held is saved where she picked it up.
+  claim before Keeper.save(_, _, written) { identical(written, (old state).desk.settled.value) }
+
   state.keeper.save(path, state.desk.settled)
   if state.keeper.problem is none { state.saved = state.desk.revision }
 }

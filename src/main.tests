@@ -33,6 +33,21 @@ fn saved_grades() -> List<Int> {
   state.desk.contours().curves.map(curve => Int(curve.grade))
 }
 
+fn saved_text() -> Text { io.read_text("study.json") }
+
+// Saves a VI, and returns what the file will hold once that's regraded to VII.
+fn prepare_regrade() -> Text {
+  Stdin.after(1s, "{triangle}>q")
+  expect main() == 0 and saved_grades() == [7]
+  regraded = saved_text()
+  Stdin.after(1s, "<q")
+  expect main() == 0 and saved_grades() == [6]
+  regraded
+}
+
+// These keys leave a point moved, a point added and a curve drawn, but none of them finished.
+const unfinished: [Str; 3] = [" hh", "aj", "dl k h "]
+
 fn has_logged(text: Str) -> Bool { Log.lines.any(line => line.contains(text)) }
 
 test "the towns are shown, q quits, and the terminal is put back" {
@@ -79,6 +94,42 @@ test "a curve is saved however the program ends, and is there the next time" {
 
   Stdin.after(1s, ">q")
   expect main() == 0 and saved_grades() == [7]
+}
+
+test "a save that falls in the middle of a drag leaves it out, until the point is dropped" {
+  run_as_written()
+  regraded = prepare_regrade()
+  Stdin.after(1s, ">{each(" hh", "aj")}")
+  Stdin.after(3s, " ")
+  Stdin.after(5s, "q")
+  (code, _) = tasks.all(
+    () => main(),
+    () => {
+      _ = tasks.sleep(2s)
+      expect saved_text() == regraded
+      _ = tasks.sleep(2s)
+      expect saved_text() != regraded and saved_grades() == [7]
+    },
+  )
+
+  expect code == 0
+}
+
+test "a drag or a draft isn't saved if the program is stopped in the middle of it" {
+  run_as_written()
+  regraded = prepare_regrade()
+  Stdin.after(1s, ">{each(unfinished)}")
+  if each(true, false) { Stdin.after(1010ms, "\x03") } else { Signals.after(1010ms, :term) }
+  expect main() == 130 and saved_text() == regraded
+}
+
+test "a drag or a draft isn't in the study that's printed when saving fails" {
+  run_as_written()
+  regraded = prepare_regrade()
+  Fs.free_bytes = 0
+  Stdin.after(1s, ">{each(unfinished)}")
+  Stdin.after(2s, "\x03")
+  expect main() == 1 and Stdout.out.contains(regraded) and saved_grades() == [6]
 }
 
 test "a file that isn't a study is left alone" {
