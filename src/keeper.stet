@@ -7,6 +7,8 @@ import ./towns { Town }
 pub type Keeper {
   // What the file held when it was last read or written.
   known: Frozen<Snapshot>,
+  // What the last write would have put there, if it failed. It may have got there even so.
+  attempt: Frozen<Snapshot>? = none,
   // Why the last save failed, if it did.
   pub readonly problem: Text? = none,
 }
@@ -20,18 +22,24 @@ pub fn open(path: Path, take all: List<Town>) -> (Study, Keeper) {
 
 fn Keeper.holds(self, text: Str) -> Bool { @known.bytes is some(bytes) and bytes == text.bytes }
 
+fn Keeper.write(edit self, path: Path, text: Str) {
+  // A write can fail after its file is in place, which mustn't look like someone else's change.
+  if @attempt is some(last) and file_changes.snapshot(path).bytes == last.bytes { @known = last }
+
+  written = Frozen.of(Snapshot { bytes: copy text.bytes })
+  @attempt = written
+  @known.value.replace_if_unchanged(path, text)
+  @known = written
+  @attempt = none
+}
+
 pub fn Keeper.save(edit self, path: Path, current: Study) {
   text = study_file.encode(current)
   if @problem is none and @holds(text) { return }
-  @known.value.replace_if_unchanged(path, text) catch e {
+  @write(path, text) catch e {
     @problem = if e.reason is :changed { "another program has changed the file" } else { "{e}" }
-
-    // A save can fail after its file is in place, which mustn't look like someone else's change.
-    found = file_changes.snapshot(path) catch _ { return }
-    if found.bytes is some(bytes) and bytes == text.bytes { @known = Frozen.of(found) }
     return
   }
 
-  @known = Frozen.of(Snapshot { bytes: copy text.bytes })
   @problem = none
 }

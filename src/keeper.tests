@@ -1,6 +1,8 @@
 // These tests run whole copies of the program on one simulated disk.
 import extra/tui
-import server/scenarios { HostProcess, becomes_true, read_file_bytes, start_command, wait }
+import server/scenarios {
+  HostProcess, becomes_true, read_file, read_file_bytes, start_command, wait, write_file,
+}
 import ./main
 import ./towns
 
@@ -54,5 +56,22 @@ test "a crash or a bad disk leaves the study as it was before the change, or aft
     })
 
     expect saved_grades() == [7] or (saved_grades() == [6] and code != 0)
+  })
+}
+
+test "a file that's edited by hand during a sitting is kept, whatever she does next"
+    with scenarios {
+  scenarios.run(main.main, autostart: false, files: [("towns.csv", towns_csv)], () => {
+    desk = start_desk()
+    wait(1s)
+    edited = (read_file("study.json") else panic("the study is missing")).replace("15", "20")
+    write_file("study.json", edited)
+    for keys in ["d{triangle}", ">", "uu", "q"] {
+      desk.type_text(keys)
+      wait(5s)
+      expect read_file("study.json") == edited
+    }
+
+    expect desk.wait_for_exit(5s) == 1
   })
 }

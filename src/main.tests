@@ -163,3 +163,21 @@ test "saving carries on after a sync has failed" {
 
   expect code == 0 and saved_grades() == [7]
 }
+
+test "saving carries on when a disk comes back, wherever in a save it went away" {
+  run_as_written()
+  var state = open_study("study.json", load_towns("towns.csv"))
+  calls_that_work = each(0..80)
+  Fs.failing_calls = [calls_that_work] + List.filled(1000, 0)
+  var failures = 0
+  while failures < 2 {
+    state.desk.widen_reach(1)
+    save("study.json", edit state)
+    if not state.is_saved() { failures += 1 }
+  }
+
+  Fs.failing_calls = []
+  save("study.json", edit state)
+  expect state.keeper.problem == none and state.is_saved()
+  expect saved_text() == study_file.encode(state.desk.settled)
+}
