@@ -139,6 +139,38 @@ test "a file that isn't a study is left alone" {
   expect Fs.files["study.json"] == "shopping list"
 }
 
+test "a study that's empty, cut short, against the rules or from a newer version is left alone" {
+  run_as_written()
+  whole = prepare_regrade()
+  damaged = each(
+    "",
+    copy whole.first_bytes(whole.size / 2),
+    whole.replace(`"latitude": 42.`, `"latitude": 92.`),
+    whole.replace(`"open"`, `"author": "B", "open"`),
+  )
+  Fs.files["study.json"] = copy damaged.bytes
+  expect main() == 1 and has_logged("can't open the study") and saved_text() == damaged
+}
+
+test "a study that she isn't allowed to read isn't taken for a missing one" {
+  run_as_written()
+  _ = prepare_regrade()
+  Fs.denied = ["study.json"]
+  expect main() == 1 and has_logged("can't open the study")
+}
+
+test "opening a study saves its figures again if the towns have changed, and only then" {
+  run_as_written()
+  _ = prepare_regrade()
+  changes = Fs.changes_tried
+  Stdin.after(1s, "q")
+  expect main() == 0 and Fs.changes_tried == changes and saved_text().contains("Norcia")
+
+  Fs.files["towns.csv"] = copy towns_csv.replace("IX-X", "?").bytes
+  Stdin.after(1s, "q")
+  expect main() == 0 and saved_grades() == [6] and not saved_text().contains("Norcia")
+}
+
 test "a study that can't be saved is printed at the end" {
   run_as_written()
   Fs.free_bytes = 0
