@@ -6,6 +6,7 @@ test "the panel counts the towns, and measures the selected curve" {
   screen = desk.screen()
   expect screen.contains("1 agree, 3 disagree") and screen.contains("1 with no report")
   expect screen.contains("▸ VIII         383 km²    1")
+  expect screen.contains("  IV         3,446 km²    2")
   expect screen.contains("Center 0.00°N 0.02°E") and screen.contains("0% has no report in 15 km")
   expect screen.contains("Contradicts 1 report") and screen.contains("▼ Posta")
 }

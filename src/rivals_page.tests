@@ -15,6 +15,19 @@ test "a copy is changed by itself, and both are listed with their figures" {
   expect seat.press("{up}\r").contains("▼ Posta")
 }
 
+test "each row has the figures of its own curve, in its own interpretation" {
+  var seat = Sitting([circle(4, 30), circle(8, 10, x: 2)])
+  rows = seat.press("rc\r\tXr").lines().map(line => line.words().list().join(" "))
+  expect rows[1..7] == [
+    "First · 1 agree, 3 disagree · evidence within 15 km",
+    "IV 3,446 km² 0.00°N 0.00°E 100% 2: Terni, Fermo",
+    "VIII 383 km² 0.00°N 0.02°E 0% 1: Posta",
+    "",
+    "▸ Interpretation 2 · 3 agree, 1 disagree · evidence within 15 km",
+    "VIII 383 km² 0.00°N 0.02°E 0% 1: Posta",
+  ]
+}
+
 test "a name is typed, and its letters aren't taken as commands" {
   var seat = Sitting()
   _ = seat.press("rbn Baratta's quake \r")

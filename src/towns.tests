@@ -11,6 +11,15 @@ test "a town has a place, a report and a source" {
   ]
 }
 
+test "a place is read to the last unit" (place: Point) {
+  (north, east) = ((F64(place.y) / 1e5).to_fixed(5), (F64(place.x) / 1e5).to_fixed(5))
+  expect parse("{header}A,{north},{east},V")[0].place == place
+}
+
+test "a row that's cut short isn't taken for a lost report" {
+  expect parse("{header}A,1,1") fails csv.ParseError { line: 2, .. }
+}
+
 test "a file from an Italian spreadsheet is read" {
   towns = parse("\u{feff}Grade;Town;Latitude;Longitude\r\n7;Forlì ;44,22;12,04\r\n;;;\r\n")
   expect towns == parse("{header}Forlì,44.22,12.04,VII")

@@ -1,4 +1,4 @@
-import ./shapes { circle }
+import ./shapes { at, circle }
 import ./sitting { Sitting, escape, large_ring, small_ring }
 
 test "the map shows each town with its grade, and a lost report as a question" {
@@ -37,6 +37,27 @@ test "disagreeing towns are marked, and a town with no report isn't" {
   expect desk.screen().contains("▲VI-VII") and desk.screen().contains("▲IV")
 }
 
+// What's in the cell of a place, and in the cell on each side of it.
+fn cells_around(edit desk: Sitting, x: Int, y: Int) -> List<Char> {
+  (column, row) = desk.state.viewport.cell_of(at(x, y))
+  copy desk.screen().lines()[row].char_list()[column - 1..column + 2]
+}
+
+test "a town with no report has no grade beside it, whatever band it's in" {
+  var desk = Sitting([circle(7, each(2, 30))])
+  expect cells_around(edit desk, -9, 4) == [' ', '?', ' ']
+}
+
+test "a town that disagrees isn't hidden by a curve's point, or by the towns in its cell" {
+  var desk = Sitting([circle(7, 10, x: -7, y: -4)])
+  expect cells_around(edit desk, 3, -4)[1] == '▼'
+
+  // Norcia and Sellano are now in Posta's cell, and so is the cursor.
+  _ = desk.press("-".repeat(7))
+  expect desk.state.viewport.cell_of(at(3, -4)) == desk.state.viewport.cell_of(at(-9, 4))
+  expect cells_around(edit desk, 3, -4)[1] == '▼'
+}
+
 fn dots_on(screen: Str) -> Int {
   screen.char_list()
     .sum(char => if char is '\u{2800}'..='⣿' { Int(u8.wrap(Int(char)).count_ones()) } else { 0 })
@@ -45,6 +66,27 @@ fn dots_on(screen: Str) -> Int {
 test "a curve with no evidence nearby has half the dots of one that has some" {
   var near = Sitting([circle(6, 10, x: 40, y: 40)]), far = Sitting([circle(6, 10, x: -40, y: 40)])
   expect 35 < 100 * dots_on(far.screen()) / dots_on(near.screen()) < 65
+}
+
+test "each of several curves is drawn with its own dashes" {
+  (solid, dashed) = (circle(6, 10), circle(6, 10, x: -25, y: 25))
+  var near = Sitting([solid]), far = Sitting([dashed]), both = Sitting([solid, dashed])
+
+  // Starting a draft takes away the selected curve's points, which hide some dots.
+  (near_dots, far_dots) = (dots_on(near.press("d")), dots_on(far.press("d")))
+  expect 0 < far_dots < near_dots and dots_on(both.press("d")) == near_dots + far_dots
+}
+
+test "a traced rival is drawn with its own curves" {
+  var desk = Sitting([circle(6, 10)])
+  expect dots_on(desk.press("rb\r")) == 0
+  expect dots_on(desk.press("o")) > 0
+}
+
+test "an island that holds a stronger curve stays, and she's told why" {
+  var desk = Sitting([circle(6, 10), circle(6, 10, x: 25), circle(8, 5)])
+  expect desk.press("\tX").contains("Refused: every VIII has to lie inside a VI.")
+  expect desk.grades() == [6, 6, 8]
 }
 
 test "a curve is drawn point by point, and the next is offered a grade stronger" {
