@@ -18,6 +18,19 @@ pub proof fn shared_place_is_found(a: Point, b: Point, c: Point, d: Point, s: In
   prove boxes_overlap(a, b, c, d)
 }
 
+// Neighboring edges aren't compared, but they can't double back unseen: no corner touches any edge
+// but its own two. Edges go by the position of their second point.
+pub proof fn corner_touches_only_its_edges(ring: Ring, corner: Int, edge: Int) {
+  require not meets_itself(ring), 1 <= corner < ring.size, 1 <= edge < ring.size
+  require edge != corner, edge != if corner == ring.size - 1 { 1 } else { corner + 1 }
+  claim not edges_meet(ring[corner], ring[corner], ring[edge - 1], ring[edge])
+
+  next = if corner == ring.size - 1 { 1 } else { corner + 1 }
+  own = if are_neighbors(ring, min(corner, edge), max(corner, edge)) { next } else { corner }
+  prove not meets_earlier_edge(ring, max(own, edge))
+  ends_miss_too(ring[own - 1], ring[own], ring[edge - 1], ring[edge])
+}
+
 // Whether a corner lies between the eastward rays from p and from q.
 spec fn is_between_rays(p: Point, q: Point, corner: Point) -> Bool {
   (p.y < corner.y <= q.y and side(p, q, corner) < 0)
