@@ -239,6 +239,8 @@ pub fn Desk.move_to(edit self, place: Point) {
 }
 
 pub fn Desk.move_by(edit self, right: Int, down: Int) {
+  claim @mode == old @mode and identical(@settled, old @settled)
+
   @move_to(@viewport.step(@cursor, right, down))
 }
 

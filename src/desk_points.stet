@@ -101,5 +101,7 @@ pub fn Desk.click(edit self, column: Int, row: Int) {
 
 // The map would run away under a pointer that has left it, so the cursor stops at its edge.
 pub fn Desk.drag_to(edit self, column: Int, row: Int) {
+  claim @mode == old @mode and identical(@settled, old @settled)
+
   if @viewport.has_cell(column, row) { @move_to(@viewport.place_of(column, row)) }
 }

@@ -73,6 +73,9 @@ fn save(path: Path, edit state: State) {
   // A point that's still held is saved where she picked it up.
   claim before Keeper.save(_, _, written) { identical(written, (old state).desk.settled.value) }
 
+  // A save that failed is still owed.
+  claim if state.keeper.problem is not none { state.saved == old state.saved }
+
   state.keeper.save(path, state.desk.settled)
   if state.keeper.problem is none { state.saved = state.desk.revision }
 }
