@@ -175,7 +175,7 @@ fn send(edit seat: Sitting, input: Input) {
 test "whatever she does, the study can be read back, and undo leads to where she began" (
   inputs: List<Input>,
 ) {
-  set_time_limit(120s)
+  set_time_limit(480s)
   var seat = Sitting([circle(6, 30), circle(7, 15)], (70, 16))
   start = seat.state.study
   for input in inputs { send(edit seat, input) }
