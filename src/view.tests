@@ -83,6 +83,12 @@ test "a traced rival is drawn with its own curves" {
   expect dots_on(desk.press("o")) > 0
 }
 
+test "tracing a copy doesn't fill in the dashes" {
+  var desk = Sitting([circle(6, 10, x: -25, y: 25)])
+  dashed = dots_on(desk.press("rc\r"))
+  expect dots_on(desk.press("o")) == dashed
+}
+
 test "an island that holds a stronger curve stays, and she's told why" {
   var desk = Sitting([circle(6, 10), circle(6, 10, x: 25), circle(8, 5)])
   expect desk.press("\tX").contains("Refused: every VIII has to lie inside a VI.")
