@@ -2,10 +2,10 @@
 import extra/tui { Color, Frame, Style }
 import ./curves { CurveGrade }
 import ./desk { Desk, Draft }
+import ./evidence { Stretch }
 import ./palette
 import ./plane { Point }
 import ./sheet { Sheet }
-import ./study { Interpretation }
 import ./verdicts { Verdict }
 import ./viewport { Viewport }
 
@@ -73,17 +73,28 @@ fn draw_scale(edit page: Sheet, view: Viewport) {
   }
 }
 
+fn draw_stretches(
+  edit page: Sheet,
+  view: Viewport,
+  pieces: [Stretch],
+  solid: Color,
+  dashes: Color,
+) {
+  var travelled = 0.0
+  for piece in pieces {
+    (from, to) = (view.dot_of(piece.from), view.dot_of(piece.to))
+    ink = if piece.has_evidence { solid } else { dashes }
+    page.line(from, to, ink, not piece.has_evidence, edit travelled)
+  }
+}
+
 fn draw_curves(edit page: Sheet, state: Desk) {
   (view, drawn) = (state.viewport, state.contours())
   for index in drawn.weakest_first() {
     curve = drawn.curves[index]
     page.fill(curve.outline.map(corner => view.dot_of(corner)), palette.shade(curve.grade))
-    var travelled = 0.0
-    for piece in state.study.current_findings().curves[index].stretches {
-      (from, to) = (view.dot_of(piece.from), view.dot_of(piece.to))
-      ink = if piece.has_evidence { palette.line(curve.grade) } else { palette.dashes(curve.grade) }
-      page.line(from, to, ink, not piece.has_evidence, edit travelled)
-    }
+    pieces = state.study.current_findings().curves[index].stretches
+    draw_stretches(edit page, view, pieces, palette.line(curve.grade), palette.dashes(curve.grade))
   }
 }
 
@@ -95,9 +106,14 @@ fn draw_outline(edit page: Sheet, view: Viewport, outline: [Point], ink: Color) 
 }
 
 // Draws a rival's curves in gray, under those of the open interpretation.
-fn draw_traced(edit page: Sheet, view: Viewport, rival: Interpretation) {
-  for curve in rival.contours.curves { draw_outline(edit page, view, curve.outline, palette.faint) }
-  page.write(1, 0, "Gray: {rival.name}", Style { color: palette.faint })
+fn draw_traced(edit page: Sheet, state: Desk, rival: Size) {
+  var tracing = Sheet(page.columns, page.rows)
+  for found in state.study.findings[rival].curves {
+    draw_stretches(edit tracing, state.viewport, found.stretches, palette.faint, palette.faint)
+  }
+
+  page.underlay(tracing)
+  page.write(1, 0, "Gray: {state.study.rivals[rival].name}", Style { color: palette.faint })
 }
 
 // Shows in white the curve that closing the draft would give, and in gray what another point at the
@@ -136,11 +152,8 @@ fn draw_mark(edit page: Sheet, pin: Pin) {
 
 pub fn draw(edit frame: Frame, state: Desk) {
   var page = Sheet(frame.columns, frame.rows)
-  if state.traced is some(index) {
-    draw_traced(edit page, state.viewport, state.study.rivals[index])
-  }
-
   draw_curves(edit page, state)
+  if state.traced is some(rival) { draw_traced(edit page, state, rival) }
   if state.mode is :drawing(draft) { draw_draft(edit page, state, draft) }
   draw_scale(edit page, state.viewport)
 

@@ -1,5 +1,5 @@
 import ./shapes { circle, contours_of, town }
-import ./study { Study }
+import ./study { Interpretation, Study }
 
 fn labelled(pins: [Pin]) -> Text {
   var page = Sheet(12, 1), frame = Frame.new((12, 1))

@@ -9,6 +9,8 @@ data Cell {
   // The bits of a braille pattern. All of a cell's dots have the color of the last to be drawn.
   dots: u8 = 0,
   ink: Color = :usual,
+  // Whether a line passes through it, even if only with the gap between two dashes.
+  is_on_line: Bool = false,
   has_text: Bool = false,
 }
 
@@ -83,11 +85,13 @@ pub fn Sheet.fill(edit self, corners: [(F64, F64)], shade: Color) {
   }
 }
 
-fn Sheet.plot(edit self, x: F64, y: F64, ink: Color) {
+fn Sheet.plot(edit self, x: F64, y: F64, ink: Color, is_gap: Bool) {
   across = x.floor().to_int(0, Size.largest()) else return
   down = y.floor().to_int(0, Size.largest()) else return
   index = @index_of(across / dots_across, down / dots_down) else return
   edit cell = @cells[index]
+  cell.is_on_line = true
+  if is_gap { return }
   cell.dots |= dot_bits[down % dots_down][across % dots_across]
   cell.ink = ink
 }
@@ -117,10 +121,21 @@ pub fn Sheet.line(
   for step in first..last {
     t = (F64(step) + 0.5 - start) / (end - start)
     is_gap = is_dashed and (travelled + t * length) % (2.0 * dash_dots) >= dash_dots
-    if not is_gap { @plot(from.0 + t * run, from.1 + t * rise, ink) }
+    @plot(from.0 + t * run, from.1 + t * rise, ink, is_gap)
   }
 
   travelled += length
+}
+
+// Adds the lines of another sheet, except in the cells that this one's lines pass through, where
+// they would fill in the dashes.
+pub fn Sheet.underlay(edit self, below: Sheet) {
+  require below.columns == @columns, below.rows == @rows
+
+  for index, under in below.cells {
+    edit cell = @cells[index]
+    if not cell.is_on_line { (cell.dots, cell.ink) = (under.dots, under.ink) }
+  }
 }
 
 pub fn Sheet.paint(self, edit frame: Frame) {
