@@ -80,20 +80,30 @@ test "a point is dragged with the mouse, and stays at its last good place" {
   expect points_of(seat, 1) == diamond(0, 0, 10)
 }
 
+// Presses the button and lets it go, and returns what the screen then shows.
+fn click(edit seat: Sitting, place: Point) -> Text {
+  _ = seat.point(:press(:left), place)
+  seat.point(:release(:left), place)
+}
+
 test "a click on a point selects its curve without moving it" {
   var seat = Sitting([circle(6, 20), circle(7, 10)])
-  for act in [tui.MouseAction.press(:left), :release(:left)] { _ = seat.point(act, at(20, 0)) }
+  _ = click(edit seat, at(20, 0))
   expect seat.state.selected == 0 and seat.state.revision == 0
 }
 
 test "a curve can be drawn by clicks" {
   var seat = Sitting()
   _ = seat.press("d")
-  for corner in diamond(0, 0, 20) {
-    for act in [tui.MouseAction.press(:left), :release(:left)] { _ = seat.point(act, corner) }
-  }
-
+  for corner in diamond(0, 0, 20) { _ = click(edit seat, corner) }
   expect seat.press("\r").contains("▼ Posta") and points_of(seat, 0).size == 4
+}
+
+test "a curve that's closed by a click and refused still says why once the button is up" {
+  var seat = Sitting([circle(6, 20)])
+  _ = seat.press("d")
+  for corner in diamond(20, 0, 10) { _ = click(edit seat, corner) }
+  expect click(edit seat, at(30, 0)).contains("Refused: the curve would cross a curve of grade VI.")
 }
 
 type Position = Int where 0 <= it <= 3
