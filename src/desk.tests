@@ -166,6 +166,27 @@ test "undo and redo among rivals agree with a plain list of her changes" (works:
 }
 
 type Offset = Int where -60 <= it <= 60
+
+test "a point that the mouse moves either gets there, or the screen says why not" (
+  x: Offset,
+  y: Offset,
+  is_dragged: Bool,
+) {
+  var seat = Sitting([circle(6, 30), circle(7, 15)])
+  (view, target) = (seat.state.viewport, at(x / 2, y / 2))
+  if is_dragged {
+    _ = seat.point(:press(:left), at(15, 0))
+    _ = seat.point(:drag(:left), target)
+  } else {
+    _ = seat.press("l ")
+    _ = seat.point(:press(:left), target)
+  }
+
+  screen = seat.point(:release(:left), target)
+  has_arrived = view.cell_of(points_of(seat, 1)[0]) == view.cell_of(target)
+  expect has_arrived != screen.contains("Refused: ")
+}
+
 type Input = key(u8) | draw_ring | mouse(u8, Offset, Offset)
 
 const mouse_acts: [tui.MouseAction; 4] = [:press(:left), :drag(:left), :release(:left), :scroll_up]
