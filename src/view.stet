@@ -66,7 +66,8 @@ fn map_page(edit state: Desk) {
 
 // Returns whether the map has a use for this event.
 fn use_mouse(edit state: Desk, mouse: MouseEvent) -> Bool {
-  state.notice.clear()
+  // The button comes up at once after a click, before she could read why that was refused.
+  if mouse.act is not :release(_) { state.notice.clear() }
   match mouse.act {
     :press(:left) => state.click(mouse.column, mouse.row)
     :drag(:left) => state.drag_to(mouse.column, mouse.row)
