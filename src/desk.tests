@@ -46,6 +46,13 @@ test "only a point under the cursor is removed, and three have to stay" {
   expect seat.press(" x").contains("at least three points") and points_of(seat, 0).size == 3
 }
 
+test "the point under the cursor is removed even if one in the next cell is nearer" {
+  others = [at(1, 3), at(20, 3), at(20, -20), at(0, -20)]
+  var seat = Sitting([Curve(7, [at(0, 2)] + others)])
+  _ = seat.press("kx")
+  expect points_of(seat, 0) == others
+}
+
 test "each change is one step to undo and redo" {
   var seat = Sitting([circle(7, 30)])
   before = seat.state.study
@@ -90,6 +97,13 @@ test "a click on a point selects its curve without moving it" {
   var seat = Sitting([circle(6, 20), circle(7, 10)])
   _ = click(edit seat, at(20, 0))
   expect seat.state.selected == 0 and seat.state.revision == 0
+}
+
+test "a click on a point that's shown doesn't pick up another curve's, which isn't" {
+  inner = Curve(7, [at(0, 2), at(-10, 2), at(-10, -8), at(0, -8)])
+  outer = Curve(6, [at(1, 3), at(-12, 4), at(-12, -10), at(2, -10)])
+  var seat = Sitting([outer, inner])
+  expect seat.point(:press(:left), at(0, 2)).contains("Dragging VII")
 }
 
 test "a curve can be drawn by clicks" {

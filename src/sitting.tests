@@ -6,6 +6,7 @@ import ./desk { Desk }
 import ./plane { Point }
 import ./shapes { contours_of, town }
 import ./study { Interpretation, Study }
+import ./towns { Town }
 import ./view
 
 pub const escape = "\x1b"
@@ -18,13 +19,17 @@ pub data Sitting { state: Desk, session: ui.Session }
 
 // The cursor starts on Norcia, in the middle.
 pub fn Sitting.new(curves: [Curve] = [], size: (Int, Int) = (130, 30)) -> Sitting {
-  all = [
-    town("Norcia", "IX-X", 0),
-    town("Posta", "V", 3, -4),
-    town("Sellano", "?", -9, 4),
-    town("Terni", "VI-VII", -40, -40),
-    town("Fermo", "IV", 40, 40),
-  ]
+  middle = [town("Norcia", "IX-X", 0), town("Posta", "V", 3, -4), town("Sellano", "?", -9, 4)]
+  Sitting.among(middle, curves, size)
+}
+
+// Two more towns mark the map's corners. At the usual size, a cell is then 1.6 wide and 3.2 tall.
+pub fn Sitting.among(
+  middle: [Town],
+  curves: [Curve] = [],
+  size: (Int, Int) = (130, 30),
+) -> Sitting {
+  all = middle + [town("Terni", "VI-VII", -40, -40), town("Fermo", "IV", 40, 40)]
   first = Interpretation { name: "First", contours: contours_of(curves) }
   var sitting = Sitting { state: Desk(Study.of(all, [first], 0)), session: ui.Session.new(size) }
   _ = sitting.screen()

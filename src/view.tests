@@ -1,4 +1,4 @@
-import ./shapes { at, circle }
+import ./shapes { at, circle, town }
 import ./sitting { Sitting, escape, large_ring, small_ring }
 
 test "the map shows each town with its grade, and a lost report as a question" {
@@ -13,6 +13,11 @@ test "the town under the cursor is described" {
   expect desk.screen().contains("Norcia IX-X · band I-XII: agrees")
   expect desk.press("kl").contains("0.03°N 0.02°E · band I-XII")
   expect desk.press("\x1b[B\x1b[D").contains("Norcia IX-X · band")
+}
+
+test "the town under the cursor is described even if one in the next cell is nearer" {
+  var desk = Sitting.among([town("Under", "V", 0, 2), town("Beside", "VI", 1, 3)])
+  expect desk.press("k").contains("Under V · band")
 }
 
 test "the map follows the cursor, and f brings the towns back" {
