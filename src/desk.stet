@@ -246,6 +246,10 @@ pub fn Desk.move_by(edit self, right: Int, down: Int) {
 
 // The position of the town in the cursor's cell, or of the nearest if there are several.
 pub fn Desk.town_at_cursor(self) -> Size? {
+  claim (result is not none) == any town in @study.towns.value {
+    @viewport.cell_of(town.place) == @viewport.cell_of(@cursor)
+  }
+
   if @visited is some(last) and @study.towns[last].place == @cursor { return last }
   index = try @study.towns.find_min_by(town => @viewport.gap(town.place, @cursor))
   is_here = @viewport.cell_of(@study.towns[index].place) == @viewport.cell_of(@cursor)

@@ -201,6 +201,46 @@ test "a point that the mouse moves either gets there, or the screen says why not
   expect has_arrived != screen.contains("Refused: ")
 }
 
+type Spot = Int where -4 <= it <= 4
+type Way = Int where 0 <= it <= 3
+
+test "Space, x and a click all act on the point that's shown in the cell, however close others are" (
+  x: Spot,
+  y: Spot,
+  corner: Way,
+) {
+  var seat = Sitting([circle(6, 11, x, y), circle(7, 10, x, y)])
+  (view, shown) = (seat.state.viewport, diamond(x, y, 10)[corner])
+  (column, row) = view.cell_of(shown)
+  seat.state.move_to(view.place_of(column, row))
+  match each("space", "x", "click") {
+    "space" => _ = seat.press(" ")
+    "click" => _ = seat.point(:press(:left), shown)
+    else => {
+      _ = seat.press("x")
+      expect points_of(seat, 1) == diamond(x, y, 10).filter(point => point != shown)
+      return
+    }
+  }
+
+  expect seat.state.mode == :dragging(Grip { curve: 1, point: corner })
+}
+
+test "a click picks up a point just if one is in or beside its cell" (
+  x: Spot,
+  y: Spot,
+  right: Spot,
+  down: Spot,
+) {
+  var seat = Sitting([circle(7, 3, x, y)])
+  view = seat.state.viewport
+  (column, row) = (view.columns / 2 + right, view.rows / 2 + down / 2)
+  is_beside = diamond(x, y, 3)
+    .map(point => view.cell_of(point))
+    .any(cell => (cell.0 - column).abs() <= 1 and (cell.1 - row).abs() <= 1)
+  expect seat.point(:press(:left), view.place_of(column, row)).contains("Dragging") == is_beside
+}
+
 type Input = key(u8) | draw_ring | mouse(u8, Offset, Offset)
 
 const mouse_acts: [tui.MouseAction; 4] = [:press(:left), :drag(:left), :release(:left), :scroll_up]
