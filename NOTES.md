@@ -21,6 +21,7 @@
 - A curve contradicts a town inside it whose whole range is weaker, and a town outside every curve of its grade whose whole range is at least that grade. The second kind is listed under each island of that grade.
 - Curves are graded II to XII, and need at least three points.
 - A point that's dragged stops at its last allowed place. Removing or regrading a curve is refused too if it would break the nesting, so islands are drawn from the outside in.
+- Space, x and a click take a point in the cursor's own cell before any other, and there the selected curve's first.
 - Placing a point on a draft's first point closes the curve. A draft isn't saved, and nor is a drag until the point is dropped.
 - An area is all that a curve encloses, stronger curves included. The center is that area's center of gravity on the map.
 - A place is kept to 0.00001°. A curve can't cross the 180th meridian or a pole.

@@ -251,9 +251,12 @@ pub fn Desk.town_at_cursor(self) -> Size? {
   }
 
   if @visited is some(last) and @study.towns[last].place == @cursor { return last }
-  index = try @study.towns.find_min_by(town => @viewport.gap(town.place, @cursor))
-  is_here = @viewport.cell_of(@study.towns[index].place) == @viewport.cell_of(@cursor)
-  if is_here { index } else { none }
+  var here = List<Size>()
+  for index, town in @study.towns.value {
+    if @viewport.cells_apart(town.place, @cursor) == 0 { here.push(index) }
+  }
+
+  here.min_by(index => @viewport.gap(@study.towns[index].place, @cursor))
 }
 
 // Goes to a town, and selects a curve that contradicts it if the selected one doesn't.

@@ -4,16 +4,23 @@ part of desk
 // A point of a curve, by their positions.
 data Handle { curve: Size, point: Size, place: Point }
 
-// In a tie, the selected curve's points come first.
-fn Desk.nearest_handle(self, place: Point) -> Handle? {
+// The point that she means by a place, of those that are at most `max_cells` from it. One in that
+// very cell beats a nearer one in the next, and the selected curve's, which is shown, beats others.
+fn Desk.nearest_handle(self, place: Point, max_cells: Int = Int.max_value()) -> Handle? {
   var handles = List<Handle>()
   for curve, drawn in @contours().curves {
-    for point, at in drawn.points { handles.push(Handle { curve, point, place: at }) }
+    for point, at in drawn.points {
+      if @viewport.cells_apart(at, place) <= max_cells {
+        handles.push(Handle { curve, point, place: at })
+      }
+    }
   }
 
-  copy handles.min_by(
-    handle => (@viewport.gap(handle.place, place), @selected != some(handle.curve))
-  )
+  copy handles.min_by(handle => {
+    is_elsewhere = @viewport.cells_apart(handle.place, place) > 0
+    is_unseen = @selected != some(handle.curve)
+    (is_elsewhere, is_elsewhere or is_unseen, @viewport.gap(handle.place, place), is_unseen)
+  })
 }
 
 fn Desk.hold(edit self, handle: Handle) {
@@ -60,11 +67,8 @@ pub fn Desk.remove_point(edit self) {
   handle = if @mode is :dragging(grip) {
     Handle { curve: grip.curve, point: grip.point, place: @cursor }
   } else {
-    @nearest_handle(@cursor) else return
-  }
-
-  if @viewport.cell_of(handle.place) != @viewport.cell_of(@cursor) {
-    return @notice.add("There's no point here. Press . to go to one.")
+    @nearest_handle(@cursor, max_cells: 0)
+      else return @notice.add("There's no point here. Press . to go to one.")
   }
 
   curve = @contours().curves[handle.curve]
@@ -92,10 +96,7 @@ pub fn Desk.click(edit self, column: Int, row: Int) {
   match @mode {
     :drawing(_) => @place_point()
     :dragging(_) => {}
-    :browsing => if @nearest_handle(place) is some(handle) {
-      (its_column, its_row) = @viewport.cell_of(handle.place)
-      if (its_column - column).abs() <= 1 and (its_row - row).abs() <= 1 { @hold(handle) }
-    }
+    :browsing => if @nearest_handle(place, max_cells: 1) is some(handle) { @hold(handle) }
   }
 }
 

@@ -77,6 +77,12 @@ pub fn Viewport.place_of(self, column: Int, row: Int) -> Point {
   @step(@center, column - @columns / 2, row - @rows / 2)
 }
 
+// How many columns or rows apart two places are, whichever is more.
+pub fn Viewport.cells_apart(self, a: Point, b: Point) -> Int {
+  (first, second) = (@cell_of(a), @cell_of(b))
+  max((first.0 - second.0).abs(), (first.1 - second.1).abs())
+}
+
 // The square of the distance on the screen, in dots.
 pub fn Viewport.gap(self, a: Point, b: Point) -> F64 {
   (F64(a.x - b.x) / F64(@dot_width())).powi(2) + (F64(a.y - b.y) / F64(@scale)).powi(2)
