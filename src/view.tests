@@ -63,6 +63,12 @@ test "a town that disagrees isn't hidden by a curve's point, or by the towns in 
   expect cells_around(edit desk, 3, -4)[1] == '▼'
 }
 
+test "a town with no report isn't named at the mark of one that felt nothing" {
+  var desk = Sitting.among([town("Sellano", "?", 0, 10), town("Penne", "I", 0, 11)])
+  expect desk.map_text().contains("●I\n") and desk.map_text().contains("Penne")
+  expect not desk.map_text().contains("Sellano")
+}
+
 fn dots_on(screen: Str) -> Int {
   screen.char_list()
     .sum(char => if char is '\u{2800}'..='⣿' { Int(u8.wrap(Int(char)).count_ones()) } else { 0 })
