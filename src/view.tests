@@ -1,5 +1,6 @@
 import ./shapes { at, circle, town }
 import ./sitting { Sitting, escape, large_ring, small_ring }
+import ./towns { Town }
 
 test "the map shows each town with its grade, and a lost report as a question" {
   var desk = Sitting()
@@ -67,6 +68,36 @@ test "a town with no report isn't named at the mark of one that felt nothing" {
   var desk = Sitting.among([town("Sellano", "?", 0, 10), town("Penne", "I", 0, 11)])
   expect desk.map_text().contains("●I\n") and desk.map_text().contains("Penne")
   expect not desk.map_text().contains("Sellano")
+}
+
+type Choice = Int where 0 <= it <= 3
+type Nudge = Int where -1 <= it <= 1
+type Crowd = List<(Choice, Nudge)> where 1 <= it.size <= 5
+
+// Each report, and its mark in the band VI-VII.
+const reports: [(Str, Str); 4] = [("IV", "▼"), ("IX", "▲"), ("VII", "●"), ("?", "?")]
+
+test "a cell's mark, grade, name and description are all one town's" (crowd: Crowd, visit: u8?) {
+  var all = List<Town>()
+  for index, (choice, y) in crowd { all.push(town("Town{index}", reports[choice].0, 0, y)) }
+  var desk = Sitting.among(all, [circle(6, 38), circle(8, 3, y: 25)])
+  visited = visit.map(choice => choice % crowd.size)
+  if visited is some(index) { desk.state.visit_town(index) }
+
+  // The crowd is under the cursor, and has these rows to itself.
+  lines = desk.map_text().lines()
+  around = lines[13..16].join("\n")
+  named = all.filter(one => around.contains(one.name))
+  expect named.size == 1
+
+  (grade, mark) = reports[crowd[all.find(named[0]) else panic("it's one of them")].0]
+  expect lines[14].words().has(if grade == "?" { mark } else { mark + grade })
+  expect lines[28].starts_with("{named[0].name} {named[0].report.label()} · band")
+  if visited is some(index) {
+    expect named[0] == all[index]
+  } else {
+    expect (mark is "▼" | "▲") == crowd.any(((choice, _)) => choice <= 1)
+  }
 }
 
 fn dots_on(screen: Str) -> Int {
