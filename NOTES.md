@@ -26,6 +26,7 @@
 - An area is all that a curve encloses, stronger curves included. The center is that area's center of gravity on the map.
 - A place is kept to 0.00001°. A curve can't cross the 180th meridian or a pole.
 - A traced rival has its own dashes, and is hidden wherever it shares a cell with an open curve.
+- A cell with several towns shows, names and describes just one: the one that she has gone to, or else one that disagrees, or else a graded one.
 - On a crowded map, a label with no room is left out, and towns that disagree get the room first.
 - Opening a study works its figures out again from the towns as they are now, and saves them if they differ.
 - If a save fails, the screen says so and it's tried again. If it still fails at the end, the study is printed and the exit code is 1.

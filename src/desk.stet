@@ -7,6 +7,7 @@ import ./curves { Curve, CurveGrade, Fault }
 import ./evidence { Reach }
 import ./plane { Point }
 import ./study { Interpretation, Study, keeps_rivals, lacks_open }
+import ./verdicts { Verdict }
 import ./viewport { Viewport }
 
 // A curve that's being drawn. It's no part of the study until it's closed and accepted.
@@ -244,19 +245,31 @@ pub fn Desk.move_by(edit self, right: Int, down: Int) {
   @move_to(@viewport.step(@cursor, right, down))
 }
 
-// The position of the town in the cursor's cell, or of the nearest if there are several.
+table urgency(verdict: Verdict) -> Int {
+  :stronger or :weaker => 1
+  :agrees              => 2
+  :no_report           => 3
+}
+
+// Where towns crowd together, the lowest gets the room, and in a tie the first in the file. A town
+// that she has gone to comes first for as long as the cursor is on it.
+pub fn Desk.precedence(self, town: Size) -> Int {
+  if @visited == some(town) and @study.towns[town].place == @cursor { return 0 }
+  urgency(@study.current_findings().towns[town].verdict)
+}
+
+// The position of the town that's shown in the cursor's cell.
 pub fn Desk.town_at_cursor(self) -> Size? {
   claim (result is not none) == any town in @study.towns.value {
     @viewport.cell_of(town.place) == @viewport.cell_of(@cursor)
   }
 
-  if @visited is some(last) and @study.towns[last].place == @cursor { return last }
   var here = List<Size>()
   for index, town in @study.towns.value {
     if @viewport.cells_apart(town.place, @cursor) == 0 { here.push(index) }
   }
 
-  here.min_by(index => @viewport.gap(@study.towns[index].place, @cursor))
+  here.min_by(index => @precedence(index))
 }
 
 // Goes to a town, and selects a curve that contradicts it if the selected one doesn't.

@@ -12,25 +12,23 @@ import ./viewport { Viewport }
 // A town that's on the screen.
 data Pin { column: Int, row: Int, name: Text, grade: Text, verdict: Verdict }
 
-// Where towns crowd together, those that come first get the room.
-table precedence(verdict: Verdict) -> Int {
-  :stronger or :weaker => 0
-  :agrees              => 1
-  :no_report           => 2
-}
-
+// A cell has one pin, or a hidden town's name and grade would stand beside another's mark. Those
+// that come first get the room for their labels.
 fn visible_pins(state: Desk, page: Sheet) -> List<Pin> {
-  var pins = List<Pin>()
-  for index, town in state.study.towns.value {
+  order = List
+    .filled_by(state.study.towns.size, index => Size(index))
+    .sorted_by(index => state.precedence(index))
+  var pins = List<Pin>(), taken = Set<(Int, Int)>()
+  for index in order {
+    town = state.study.towns[index]
     (column, row) = state.viewport.cell_of(town.place)
+    if not page.has_cell(column, row) or taken.has((column, row)) { continue }
+    taken.add((column, row))
     grade = if town.report is :graded(range) { range.label() } else { "" }
     verdict = state.study.current_findings().towns[index].verdict
-    if page.has_cell(column, row) {
-      pins.push(Pin { column, row, name: town.name, grade, verdict })
-    }
+    pins.push(Pin { column, row, name: town.name, grade, verdict })
   }
 
-  pins.sort_by(pin => precedence(pin.verdict))
   pins
 }
 
@@ -159,9 +157,9 @@ pub fn draw(edit frame: Frame, state: Desk) {
 
   // A curve's point may hide a town, but not one that disagrees.
   pins = visible_pins(state, page)
-  for _, pin in reverse pins { draw_mark(edit page, pin) }
+  for pin in pins { draw_mark(edit page, pin) }
   draw_active_points(edit page, state)
-  for _, pin in reverse pins {
+  for pin in pins {
     if pin.verdict.disagrees { draw_mark(edit page, pin) }
   }
 
