@@ -27,6 +27,12 @@ test "the map follows the cursor, and f brings the towns back" {
   expect desk.press("f").contains("Terni")
 }
 
+test "f shows all of a draft that goes round the outermost towns" {
+  var desk = Sitting()
+  _ = desk.press("d{"K".repeat(8)} {"J".repeat(16)} LL KKKKKKKKf")
+  expect desk.map_text().count("◆") == 3
+}
+
 test "a screen of any size can be drawn" (columns: u8, rows: u8) {
   _ = Sitting([circle(6, 30)], (Int(columns), Int(rows)))
 }
