@@ -201,6 +201,33 @@ test "a point that the mouse moves either gets there, or the screen says why not
   expect has_arrived != screen.contains("Refused: ")
 }
 
+test "fitting shows every town and line, of a draft and a traced rival too" (
+  open: (Offset, Offset),
+  traced: (Offset, Offset),
+  drafted: List<(Offset, Offset)>,
+) {
+  rings = [circle(6, 10, open.0, open.1), circle(6, 10, traced.0, traced.1)]
+  rivals = rings.map(ring => Interpretation { name: "A", contours: contours_of([ring]) })
+  var state = Desk(Study.of([town("A", "V", 0)], rivals, 0))
+  state.trace_next()
+  state.start_curve()
+  for (x, y) in drafted {
+    state.move_to(at(x, y))
+    state.place_point()
+  }
+
+  state.fit()
+  var shown = rings.flat_map(ring => ring.outline) + [at(0, 0), state.cursor]
+  if state.mode is :drawing(draft) and not draft.points.is_empty() {
+    shown += curves.smooth(draft.points) else panic("it's far from the map's edge")
+  }
+
+  for place in shown {
+    (column, row) = state.viewport.cell_of(place)
+    expect state.viewport.has_cell(column, row)
+  }
+}
+
 type Spot = Int where -4 <= it <= 4
 type Way = Int where 0 <= it <= 3
 
