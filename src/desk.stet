@@ -103,10 +103,13 @@ spec fn hides_no_change(before: Study, after: Study) -> Bool {
   }
 }
 
-// The places that a fitted map shows.
+fn corners(rival: Interpretation) -> List<Point> {
+  rival.contours.curves.flat_map(curve => curve.outline)
+}
+
+// The places that a fitted map always shows.
 fn landmarks(shown: Study) -> List<Point> {
-  shown.towns.map(town => town.place)
-    + shown.current().contours.curves.flat_map(curve => curve.outline)
+  shown.towns.map(town => town.place) + corners(shown.current())
 }
 
 pub fn Desk.new(take opened: Study) -> Desk {
@@ -203,7 +206,13 @@ pub fn Desk.redo(edit self) {
 }
 
 pub fn Desk.fit(edit self) {
-  @viewport = Viewport.around(landmarks(@study) + [@cursor], @viewport.columns, @viewport.rows)
+  var places = landmarks(@study) + [@cursor]
+  if @traced is some(rival) { places += corners(@study.rivals[rival]) }
+  if @mode is :drawing(draft) and not draft.points.is_empty() {
+    places += curves.smooth(draft.points) else draft.points
+  }
+
+  @viewport = Viewport.around(places, @viewport.columns, @viewport.rows)
   @is_fitted = true
 }
 
