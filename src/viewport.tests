@@ -39,3 +39,12 @@ test "a place that's followed is shown at any zoom" (zooms: List<Bool>, place: P
   view.follow(place)
   expect shows(view, place)
 }
+
+test "the scale is that of Sicily once she has gone there from a map that reaches the Alps" {
+  var view = Viewport.around([at(1500, 3700), at(1100, 4700)], 60, 20)
+  for _ in 0..6 { view.zoom(true, at(1500, 3700)) }
+
+  // At 37°, a degree of longitude is 88.8 km.
+  columns = (view.dot_of(at(1600, 3700)).0 - view.dot_of(at(1500, 3700)).0) / F64(dots_across)
+  expect (columns * view.km_per_column() - 88.8).abs() < 1.0
+}
