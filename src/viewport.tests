@@ -48,3 +48,18 @@ test "the scale is that of Sicily once she has gone there from a map that reache
   columns = (view.dot_of(at(1600, 3700)).0 - view.dot_of(at(1500, 3700)).0) / F64(dots_across)
   expect (columns * view.km_per_column() - 88.8).abs() < 1.0
 }
+
+type North = Int where -8000 <= it <= 8000
+
+test "a column is as long as the scale says, wherever she has panned and zoomed" (
+  fitted: North,
+  followed: North,
+  zooms: u8,
+) {
+  var view = Viewport.around([at(0, fitted)], 60, 20)
+  for _ in 0..zooms % 20 { view.zoom(true, view.center) }
+  view.follow(at(0, followed))
+  degrees = F64(view.step(view.center, 1, 0).x - view.center.x) / 1e5
+  km = degrees * 111.195 * (F64(view.center.y) / 1e5).to_radians().cos()
+  expect (view.km_per_column() / km - 1.0).abs() < 0.001
+}
