@@ -25,6 +25,7 @@
 - Placing a point on a draft's first point closes the curve. A draft isn't saved, and nor is a drag until the point is dropped.
 - An area is all that a curve encloses, stronger curves included. The center is that area's center of gravity on the map.
 - A place is kept to 0.00001°. A curve can't cross the 180th meridian or a pole.
+- The scale bar is right from west to east, in the middle of the screen.
 - A traced rival has its own dashes, and is hidden wherever it shares a cell with an open curve.
 - A cell with several towns shows, names and describes just one: the one that she has gone to, or else one that disagrees, or else a graded one.
 - On a crowded map, a label with no room is left out, and towns that disagree get the room first.

@@ -41,7 +41,10 @@ fn Viewport.dot_width(self) -> Int {
   (F64(@scale) * @aspect).round().to_int_clamped(1, plane.max_x)
 }
 
-pub fn Viewport.km_per_column(self) -> F64 { F64(@scale * dots_across) * earth.km_per_unit }
+// This is at the center's latitude, which changes as she pans, though `aspect` doesn't.
+pub fn Viewport.km_per_column(self) -> F64 {
+  F64(@dot_width() * dots_across) * earth.km_per_unit * earth.narrowing(@center.y)
+}
 
 // Where a place is, in dots from the top left. The center is in the middle of a cell.
 pub fn Viewport.dot_of(self, place: Point) -> (F64, F64) {
