@@ -18,6 +18,71 @@ pub proof fn shared_place_is_found(a: Point, b: Point, c: Point, d: Point, s: In
   prove boxes_overlap(a, b, c, d)
 }
 
+// Whether the place s/n of the way from a to b is also t/n of the way from c to d.
+spec fn share_place(a: Point, b: Point, c: Point, d: Point, s: Int, t: Int, n: Int) -> Bool {
+  n > 0
+    and 0 <= s <= n
+    and 0 <= t <= n
+    and a.x * (n - s) + b.x * s == c.x * (n - t) + d.x * t
+    and a.y * (n - s) + b.y * s == c.y * (n - t) + d.y * t
+}
+
+spec fn blocks(a: Point, b: Point) -> Int { (b.x - a.x).abs() + (b.y - a.y).abs() }
+
+spec fn lies_on(point: Point, a: Point, b: Point) -> Bool {
+  share_place(a, b, point, point, blocks(a, point), 0, max(blocks(a, b), 1))
+}
+
+proof fn between_is_on(point: Point, a: Point, b: Point) {
+  claim if side(a, b, point) == 0 and boxes_overlap(a, b, point, point) { lies_on(point, a, b) }
+}
+
+// Of two edges along one line whose boxes overlap, one has an end within the other's box.
+proof fn overlap_has_an_end(a: Point, b: Point, c: Point, d: Point) {
+  require side(a, b, c) == 0, side(a, b, d) == 0, side(c, d, a) == 0, side(c, d, b) == 0
+  require boxes_overlap(a, b, c, d)
+  claim boxes_overlap(c, d, a, a)
+    or boxes_overlap(c, d, b, b)
+    or boxes_overlap(a, b, c, c)
+    or boxes_overlap(a, b, d, d)
+}
+
+proof fn lines_cross(a: Point, b: Point, c: Point, d: Point) {
+  claim a.x * -side(c, d, b) + b.x * side(c, d, a) == c.x * side(a, b, d) - d.x * side(a, b, c)
+  claim a.y * -side(c, d, b) + b.y * side(c, d, a) == c.y * side(a, b, d) - d.y * side(a, b, c)
+}
+
+// No crossing is made up: edges that are said to meet do share a place. Either an end of one lies
+// on the other, or they cross at these fractions.
+pub proof fn meeting_is_real(a: Point, b: Point, c: Point, d: Point) {
+  require edges_meet(a, b, c, d)
+  claim lies_on(a, c, d)
+    or lies_on(b, c, d)
+    or lies_on(c, a, b)
+    or lies_on(d, a, b)
+    or share_place(
+      a,
+      b,
+      c,
+      d,
+      side(c, d, a).abs(),
+      side(a, b, c).abs(),
+      (side(c, d, a) - side(c, d, b)).abs(),
+    )
+
+  prove side(c, d, a) - side(c, d, b) == side(a, b, d) - side(a, b, c)
+
+  if side(c, d, a) == side(c, d, b) {
+    overlap_has_an_end(a, b, c, d)
+    between_is_on(a, c, d)
+    between_is_on(b, c, d)
+    between_is_on(c, a, b)
+    between_is_on(d, a, b)
+  } else {
+    lines_cross(a, b, c, d)
+  }
+}
+
 // Neighboring edges aren't compared, but they can't double back unseen: no corner touches any edge
 // but its own two. Edges go by the position of their second point.
 pub proof fn corner_touches_only_its_edges(ring: Ring, corner: Int, edge: Int) {
