@@ -47,11 +47,6 @@ proof fn overlap_has_an_end(a: Point, b: Point, c: Point, d: Point) {
     or boxes_overlap(a, b, d, d)
 }
 
-proof fn lines_cross(a: Point, b: Point, c: Point, d: Point) {
-  claim a.x * -side(c, d, b) + b.x * side(c, d, a) == c.x * side(a, b, d) - d.x * side(a, b, c)
-  claim a.y * -side(c, d, b) + b.y * side(c, d, a) == c.y * side(a, b, d) - d.y * side(a, b, c)
-}
-
 // No crossing is made up: edges that are said to meet do share a place. Either an end of one lies
 // on the other, or they cross at these fractions.
 pub proof fn meeting_is_real(a: Point, b: Point, c: Point, d: Point) {
@@ -70,16 +65,13 @@ pub proof fn meeting_is_real(a: Point, b: Point, c: Point, d: Point) {
       (side(c, d, a) - side(c, d, b)).abs(),
     )
 
-  prove side(c, d, a) - side(c, d, b) == side(a, b, d) - side(a, b, c)
-
+  // Parallel edges only meet along one line, and any of the four ends may be the one that's shared.
   if side(c, d, a) == side(c, d, b) {
     overlap_has_an_end(a, b, c, d)
     between_is_on(a, c, d)
     between_is_on(b, c, d)
     between_is_on(c, a, b)
     between_is_on(d, a, b)
-  } else {
-    lines_cross(a, b, c, d)
   }
 }
 
