@@ -213,3 +213,16 @@ test "saving carries on when a disk comes back, wherever in a save it went away"
   expect state.keeper.problem == none and state.is_saved()
   expect saved_text() == study_file.encode(state.desk.settled)
 }
+
+const sample_towns: [u8] = embed "../sample/towns.csv"
+const sample_study: [u8] = embed "../sample/study.json"
+
+test "the sample opens, and is saved with its exceptions" {
+  run_as_written()
+  Fs.files["towns.csv"] = copy sample_towns
+  Fs.files["study.json"] = copy sample_study
+  Stdin.after(1s, "q")
+  expect main() == 0 and saved_grades() == [6, 7, 8, 9]
+  named = saved_text().lines().filter_map(line => line.trim().strip_prefix(`"town": `))
+  expect named.join("") == `"Posta","Posta","Trevi","Posta",`
+}
