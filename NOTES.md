@@ -7,6 +7,7 @@
 - **How near is "nearby"?** 15 km at first. Each interpretation keeps its own distance, which she can change. Any graded town counts, whatever its grade.
 - **Where do the towns come from?** She has graded them already, so they're read from a CSV file, which the program never changes.
 - **What does undo do after she opens a rival?** There's one history for the whole sitting, so it takes back her last change wherever that was. To keep rule 5, undo and redo open the interpretation that they change. One that they take away, such as a copy whose making is undone, needn't be the open one.
+- **What should become of work that can't be saved?** If another program changes the file, nothing more is saved in that sitting. A second desk does that just by opening another interpretation. The screen says so and the study is printed when she quits, but it's lost if she closes the terminal. It could go to a second file beside the study, if the program may write one.
 
 ## Rules that must always hold
 1. My curves never cross or touch, neither each other nor themselves.
