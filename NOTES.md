@@ -1,12 +1,6 @@
 # Notes
 
 ## Open questions about the spec
-- **Which scale?** The spec names none. Grades are I to XII, as on the MCS scale that Italian catalogues use. I means that a chronicle says nothing was felt.
-- **What is a band when a grade has no curve?** A curve only says "at least this hard inside, and less outside". So between a VI and a VIII the band is VI-VII, inside the strongest curve it runs up to XII, and outside the weakest it runs down to I.
-- **May one grade have several curves?** Yes, as islands that lie apart. Each stronger curve then has to lie inside one curve of every weaker grade that is drawn. A pocket of weaker shaking can't be drawn, so its towns stay exceptions.
-- **How near is "nearby"?** 15 km at first. Each interpretation keeps its own distance, which she can change. Any graded town counts, whatever its grade.
-- **Where do the towns come from?** She has graded them already, so they're read from a CSV file, which the program never changes.
-- **What does undo do after she opens a rival?** There's one history for the whole sitting, so it takes back her last change wherever that was. To keep rule 5, undo and redo open the interpretation that they change. One that they take away, such as a copy whose making is undone, needn't be the open one.
 - **What should become of work that can't be saved?** If another program changes the file, nothing more is saved in that sitting. A second desk does that just by opening another interpretation. The screen says so and the study is printed when she quits, but it's lost if she closes the terminal. It could go to a second file beside the study, if the program may write one.
 
 ## Rules that must always hold
@@ -18,10 +12,16 @@
 6. What I saved comes back as I drew it, with the areas, centers and exceptions of those very curves. A file that can't be read, or that someone else has changed, is never overwritten.
 
 ## Other rules
+- Grades are I to XII, as on the MCS scale that Italian catalogues use. I means that a chronicle says nothing was felt.
+- A curve only says "at least this hard inside, and less outside". So between a VI and a VIII the band is VI-VII, inside the strongest curve it runs up to XII, and outside the weakest it runs down to I.
+- A pocket of weaker shaking can't be drawn, so its towns stay exceptions.
+- "Nearby" is 15 km at first, and each interpretation keeps its own distance. Any graded town counts, whatever its grade.
+- There's one history for the whole sitting, so undo takes back her last change wherever that was. To keep rule 5, undo and redo open the interpretation that they change. One that they take away, such as a copy whose making is undone, needn't be the open one.
+- When undo or redo opens another interpretation, the status line says so and names it.
 - A town exactly on a curve is inside it.
 - A curve contradicts a town inside it whose whole range is weaker, and a town outside every curve of its grade whose whole range is at least that grade. The second kind is listed under each island of that grade.
 - Curves are graded II to XII, and need at least three points.
-- A point that's dragged stops at its last allowed place. Removing or regrading a curve is refused too if it would break the nesting, so islands are drawn from the outside in.
+- A point that's dragged stops at its last allowed place. Removing or regrading a curve is refused too if it would break the nesting.
 - Space, x and a click take a point in the cursor's own cell before any other, and there the selected curve's first.
 - Placing a point on a draft's first point closes the curve. A draft isn't saved, and nor is a drag until the point is dropped.
 - An area is all that a curve encloses, stronger curves included. The center is that area's center of gravity on the map.
