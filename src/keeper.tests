@@ -1,7 +1,7 @@
 // These tests run whole copies of the program on one simulated disk.
 import extra/tui
 import server/scenarios {
-  HostProcess, becomes_true, read_file, read_file_bytes, start_command, wait, write_file,
+  HostProcess, becomes_true, read_file, read_file_bytes, start_command, wait, write_file, main_host,
 }
 import ./main
 import ./towns
@@ -73,5 +73,104 @@ test "a file that's edited by hand during a sitting is kept, whatever she does n
     }
 
     expect desk.wait_for_exit(5s) == 1
+  })
+}
+
+const sample_towns: [u8] = embed "../sample/towns.csv"
+const sample_study: [u8] = embed "../sample/study.json"
+const sample: [(Str, [u8])] = [("towns.csv", sample_towns), ("study.json", sample_study)]
+
+fn text_of(name: Str) -> Text { read_file(name) else panic("{name} is missing") }
+
+fn study_in(name: Str) -> Study {
+  study_file.decode(text_of(name), towns.parse(text_of("towns.csv")))
+}
+
+// The open interpretation of a saved study, and its distance.
+fn open_in(name: Str) -> Text {
+  saved = study_in(name)
+  "{saved.current().name} at {saved.current().reach} km"
+}
+
+// The names of all the files but the towns.
+fn study_files() -> List<Text> {
+  main_host().edit_disk(disk => disk.files.keys()).filter(name => name != "towns.csv").sorted()
+}
+
+// Opens a second desk, looks at "Two shocks" there and quits.
+fn look_at_rival(after: Duration = 1s) {
+  wait(after)
+  other = start_desk()
+  wait(1s)
+  other.type_text("r\x1b[B\rq")
+  expect other.wait_for_exit(5s) == 0
+}
+
+test "her work survives a second desk's look at a rival, and then a closed terminal"
+    with scenarios {
+  scenarios.run(main.main, autostart: false, files: sample, () => {
+    desk = start_desk()
+    look_at_rival(after: each(1s, 0s))
+    left = text_of("study.json")
+    desk.type_text("w")
+    expect becomes_true(2s, () => shows(desk, "study.json.unsaved-1"))
+    desk.signal(:hup)
+    _ = desk.wait_for_exit(5s)
+
+    expect text_of("study.json") == left
+    expect open_in("study.json.unsaved-1") == "One shock at 16 km"
+    rival = study_in("study.json.unsaved-1").rivals[1]
+    expect rival.name == "Two shocks" and rival.reach == 15
+  })
+}
+
+test "a spare's name that's taken is passed over, and quitting names the spare" with scenarios {
+  scenarios.run(main.main, autostart: false, files: sample, () => {
+    write_file("study.json.unsaved-1", "keep me")
+    desk = start_desk()
+    look_at_rival()
+    desk.type_text("w")
+    wait(3s)
+    desk.type_text("wq")
+
+    expect desk.wait_for_exit(5s) == 1 and desk.stderr().contains("study.json.unsaved-2")
+    expect not desk.stdout().contains("area_km2")
+    expect study_files() == ["study.json", "study.json.unsaved-1", "study.json.unsaved-2"]
+    expect text_of("study.json.unsaved-1") == "keep me"
+    expect open_in("study.json.unsaved-2") == "One shock at 17 km"
+  })
+}
+
+test "a spare that's changed is left too, and she never goes back to the first file"
+    with scenarios {
+  scenarios.run(main.main, autostart: false, files: sample, () => {
+    desk = start_desk()
+    wait(1s)
+    written = text_of("study.json")
+    look_at_rival()
+    desk.type_text("w")
+    expect becomes_true(2s, () => shows(desk, "study.json.unsaved-1"))
+    write_file("study.json", written)
+    write_file("study.json.unsaved-1", "mine")
+    desk.type_text("w")
+    wait(2s)
+
+    expect text_of("study.json") == written and text_of("study.json.unsaved-1") == "mine"
+    expect open_in("study.json.unsaved-2") == "One shock at 17 km"
+  })
+}
+
+test "a run with nothing to save makes no spare" with scenarios {
+  scenarios.run(main.main, autostart: false, files: sample, () => {
+    desk = start_desk()
+    wait(1s)
+    write_file("study.json", "mine")
+    for keys in ["lj+ l", "\x1b", "q"] {
+      desk.type_text(keys)
+      wait(1s)
+    }
+
+    expect desk.wait_for_exit(5s) == 0
+    expect study_files() == ["study.json"] and text_of("study.json") == "mine"
   })
 }
