@@ -174,3 +174,65 @@ test "a run with nothing to save makes no spare" with scenarios {
     expect study_files() == ["study.json"] and text_of("study.json") == "mine"
   })
 }
+
+// 0 is the study's own file, and the others are its spares.
+type Slot = Int where 0 <= it <= 3
+type Event = widen | overwrite(Slot) | remove(Slot) | turn_to(Slot)
+type Events = List<Event> where it.size <= 12
+
+fn name_in(slot: Int) -> Text {
+  if slot == 0 { "study.json" } else { "study.json.unsaved-{slot}" }
+}
+
+const page_keys: [Str; 4] = ["", "r", "t", "?"]
+
+test "whatever others do to the files, her change is in the one that's named, and theirs are kept" (
+  events: Events,
+) with scenarios {
+  scenarios.run(main.main, autostart: false, files: [("towns.csv", towns_csv)], () => {
+    desk = start_desk()
+    wait(1s)
+    var files = Map<Text, Text>()
+    files["study.json"] = text_of("study.json")
+    var hers = 0, is_disturbed = false, reach = 15, page = 0
+    for event in events + [:widen] {
+      match event {
+        :overwrite(slot) => {
+          files[name_in(slot)] = "mine"
+          write_file(name_in(slot), "mine")
+          if slot == hers { is_disturbed = true }
+        }
+        :remove(slot) => if files.swap_remove(name_in(slot)) is not none {
+          scenarios.remove_file(name_in(slot))
+          if slot == hers { is_disturbed = true }
+        }
+        :turn_to(next) => {
+          desk.type_text("{page_keys[page]}{page_keys[next]}")
+          page = next
+        }
+        :widen => {
+          desk.type_text("{page_keys[page]}w{page_keys[page]}")
+          reach += 1
+          while is_disturbed {
+            hers += 1
+            is_disturbed = files.has(name_in(hers))
+          }
+
+          wait(1s)
+          expect open_in(name_in(hers)) == "Interpretation 1 at {reach} km"
+          files[name_in(hers)] = text_of(name_in(hers))
+        }
+      }
+
+      wait(1s)
+      expect study_files() == files.keys().sorted()
+      expect files.all((name, text) => text_of(name) == text)
+      expect shows(desk, "unsaved") == (hers > 0)
+      if hers > 0 { expect shows(desk, name_in(hers)) and shows(desk, "changed") }
+    }
+
+    desk.type_text("q")
+    expect desk.wait_for_exit(5s) == min(hers, 1) and not desk.stdout().contains("evidence_km")
+    expect study_files() == files.keys().sorted()
+  })
+}
