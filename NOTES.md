@@ -1,7 +1,8 @@
 # Notes
 
 ## Open questions about the spec
-- **What should become of work that can't be saved?** If another program changes the file, nothing more is saved in that sitting. A second desk does that just by opening another interpretation. The screen says so and the study is printed when she quits, but it's lost if she closes the terminal. It could go to a second file beside the study, if the program may write one.
+- **Should a desk notice a change to the study's file when it has nothing left to save?** Only a save looks. So if another program overwrites work that was already saved, and she quits with no further change, that work is gone, in spite of rule 7. A spare could be made at quitting, but then every desk left open while she worked on at another would make one.
+- **Should a study that's read-only or unreadable get a spare too?** Nobody has changed its contents, so it counts as another failure, and is retried. Her changes are then in no file although the folder can be written. The screen says so.
 
 ## Rules that must always hold
 1. My curves never cross or touch, neither each other nor themselves.
@@ -9,7 +10,8 @@
 3. A town that I graded with a range agrees with any band in that range, and is marked only if no grade in the range fits.
 4. A town with no surviving report is never treated as undamaged. It neither agrees nor disagrees, and it's no evidence for a curve.
 5. Working on one interpretation never changes a rival.
-6. What I saved comes back as I drew it, with the areas, centers and exceptions of those very curves. A file that can't be read, or that someone else has changed, is never overwritten.
+6. What I saved, in the study's file or in a spare, comes back as I drew it, with the areas, centers and exceptions of those very curves. A file that can't be read, or that someone else made or changed, is never overwritten, be it the study or a spare.
+7. While the folder can be written, every change that I finished two seconds ago is in the study's file or in the spare that the screen names.
 
 ## Other rules
 - Grades are I to XII, as on the MCS scale that Italian catalogues use. I means that a chronicle says nothing was felt.
@@ -31,4 +33,7 @@
 - A cell with several towns shows, names and describes just one: the one that she has gone to, or else one that disagrees, or else a graded one.
 - On a crowded map, a label with no room is left out, and towns that disagree get the room first.
 - Opening a study works its figures out again from the towns as they are now, and saves them if they differ.
-- If a save fails, the screen says so and it's tried again. If it still fails at the end, the study is printed and the exit code is 1.
+- If a save fails for any reason but someone else's change, the screen says so and it's tried again. If it still fails at the end, the exit code is 1, and the study is printed unless its last state is in the file.
+- Two desks that open together and save the same figures need no spare. Any later change by another desk counts, even if it's the same as hers.
+- A spare's number only goes up during a run. Anything with that name takes a number, even a folder or a broken link.
+- Quitting checks that the spare still holds her work, and writes the next one if it doesn't.

@@ -3,5 +3,7 @@ stet 55 sha384:26ddffcae810c9e652173bd82c143449b901fbec22662ef3d37be99e9c436ea6b
 // All that this program may access.
 limits src/main.stet
   may read $1
-  may edit $2
+  // A spare lies beside $2, in any folder, and no narrower line can say that. The claims in
+  // src/main.stet and src/keeper.stet keep a save to the study's file and its spares.
+  may edit anything
   may run nothing

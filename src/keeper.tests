@@ -17,13 +17,14 @@ fn shows(desk: HostProcess, text: Str) -> Bool {
   pane.frame(0).text().contains(text)
 }
 
-fn saved_grades() -> List<Int> {
-  bytes = read_file_bytes("study.json") else panic("the study is missing")
+fn saved_grades(name: Str = "study.json") -> List<Int> {
+  bytes = read_file_bytes(name) else panic("the study is missing")
   saved = study_file.decode(bytes, towns.parse(towns_csv))
   saved.current().contours.curves.map(curve => Int(curve.grade))
 }
 
-test "of two desks that change one file at once, one saves and the other is told" with scenarios {
+test "of two desks that change one file at once, one saves there and the other in a spare"
+    with scenarios {
   scenarios.run(main.main, autostart: false, files: [("towns.csv", towns_csv)], () => {
     first = start_desk()
     wait(1s)
@@ -35,10 +36,10 @@ test "of two desks that change one file at once, one saves and the other is told
 
     (winner, loser) = if saved_grades() == [6] { (first, second) } else { (second, first) }
     kept = saved_grades()
-    expect kept.size == 1 and shows(loser, "another program has changed the file")
+    expect kept.size == 1 and shows(loser, "Another program changed or removed the file")
     for desk in [winner, loser] { desk.type_text("q") }
     expect winner.wait_for_exit(5s) == 0 and loser.wait_for_exit(5s) == 1
-    expect saved_grades() == kept and loser.stdout().contains("area_km2")
+    expect saved_grades() == kept and saved_grades("study.json.unsaved-1") == [13 - kept[0]]
   })
 }
 
@@ -234,5 +235,75 @@ test "whatever others do to the files, her change is in the one that's named, an
     desk.type_text("q")
     expect desk.wait_for_exit(5s) == min(hers, 1) and not desk.stdout().contains("evidence_km")
     expect study_files() == files.keys().sorted()
+  })
+}
+
+test "a desk isn't taken for the author of the same change made at another" with scenarios {
+  scenarios.run(main.main, autostart: false, files: sample, () => {
+    (first, second) = (start_desk(), start_desk())
+    for (desk, keys) in [(first, ""), (first, "w"), (second, "w"), (second, "w")] {
+      desk.type_text(keys)
+      wait(1s)
+    }
+
+    expect study_files() == ["study.json", "study.json.unsaved-1"]
+    expect open_in("study.json") == "One shock at 16 km"
+    expect open_in("study.json.unsaved-1") == "One shock at 17 km"
+  })
+}
+
+// Returns a desk that has just saved "One shock" at 16 km in its first spare.
+fn desk_on_spare() -> HostProcess {
+  desk = start_desk()
+  wait(1s)
+  write_file("study.json", "mine")
+  desk.type_text("w")
+  wait(1s)
+  desk
+}
+
+test "two desks that need a spare at once each get their own" with scenarios {
+  scenarios.run(main.main, autostart: false, files: sample, () => {
+    desks = [start_desk(), start_desk()]
+    wait(1s)
+    write_file("study.json", "mine")
+    for desk in desks { desk.type_text("w") }
+    wait(1s)
+    desks[0].type_text("w")
+    wait(1s)
+
+    spares = ["study.json.unsaved-1", "study.json.unsaved-2"]
+    for (desk, km) in [(desks[0], 17), (desks[1], 16)] {
+      named = spares.filter(name => shows(desk, name))
+      expect named.size == 1 and open_in(named[0]) == "One shock at {km} km"
+    }
+  })
+}
+
+test "quitting doesn't send her to a spare that has lost her work" with scenarios {
+  scenarios.run(main.main, autostart: false, files: sample, () => {
+    desk = desk_on_spare()
+    write_file("study.json.unsaved-1", "mine too")
+    desk.type_text("q")
+    expect desk.wait_for_exit(5s) == 1 and desk.stderr().contains("study.json.unsaved-2")
+    expect text_of("study.json.unsaved-1") == "mine too"
+    expect open_in("study.json.unsaved-2") == "One shock at 16 km"
+  })
+}
+
+test "a crash or a bad disk leaves a spare whole, and the other program's file alone"
+    with scenarios {
+  scenarios.run(main.main, autostart: false, files: sample, () => {
+    desk = desk_on_spare()
+    write_file("study.json.unsaved-1", "mine too")
+    simulate(() => {
+      desk.type_text("wq")
+      _ = desk.wait_for_exit(1m)
+    })
+
+    expect text_of("study.json") == "mine" and text_of("study.json.unsaved-1") == "mine too"
+    if read_file("study.json.unsaved-2") is not none {
+      expect open_in("study.json.unsaved-2") == "One shock at 17 km"
+    }
   })
 }

@@ -73,6 +73,8 @@ fn save(path: Path, edit state: State) {
   // A point that's still held is saved where she picked it up.
   claim before Keeper.save(_, _, written) { identical(written, (old state).desk.settled.value) }
 
+  claim before Keeper.save(_, to, _) { identical(to, path) }
+
   // A save that failed is still owed.
   claim if state.keeper.problem is not none { state.saved == old state.saved }
 
@@ -84,8 +86,36 @@ fn save(path: Path, edit state: State) {
 fn autosave(path: Path, edit state: State) {
   delay = if state.keeper.problem is none { save_delay } else { retry_delay }
   if not state.is_saved() and ui.every("save", delay) { save(path, edit state) }
+  if save_warning(path, state.keeper) is some(warning) { ui.text(warning, style: palette.warning) }
+}
+
+// What she has to know if her changes aren't reaching the study's own file.
+fn save_warning(path: Path, file: Keeper) -> Text? {
+  why = if file.spare > 0 { "Another program changed or removed the file. " } else { "" }
+  if file.problem is some(problem) { return "{why}Not saved: {problem}" }
+  if file.spare == 0 { return none }
+  name = keeper.file_for(path, file.spare).name() else panic("a spare has a name")
+  "{why}Saving to {name}"
+}
+
+// Saves for the last time, and fails unless her work is in the study's own file.
+fn finish(path: Path, edit state: State) {
+  if not state.is_saved() or state.keeper.spare > 0 { save(path, edit state) }
   if state.keeper.problem is some(problem) {
-    ui.label("Not saved: {problem}", style: palette.warning)
+    reason = system.unquoted_line(problem)
+    if state.keeper.is_in_file(path, state.desk.settled) {
+      fail Failure { message: "the last save failed, but the study is in its file: {reason}" }
+    }
+
+    Console.print(study_file.encode(state.desk.settled))
+    fail Failure { message: "can't save the study, so it's printed above: {reason}" }
+  }
+
+  if state.keeper.spare > 0 {
+    spare = keeper.file_for(path, state.keeper.spare).display()
+    fail Failure {
+      message: "another program changed or removed the study's file, so your work is in {spare}",
+    }
   }
 }
 
@@ -104,14 +134,7 @@ fn run(options: Options) -> ui.Ending {
   // If a signal stopped the program, it exits by that signal once main has returned.
   if received is some(signal) { Signals.exit_with_signal(signal) }
 
-  if not state.is_saved() { save(path, edit state) }
-  if state.keeper.problem is some(problem) {
-    Console.print(study_file.encode(state.desk.settled))
-    fail Failure {
-      message: "can't save the study, so it's printed above: {system.unquoted_line(problem)}",
-    }
-  }
-
+  finish(path, edit state)
   ending
 }
 

@@ -1,4 +1,5 @@
 // These tests run the real main on a fake terminal. Time is simulated, so waiting takes no time.
+import file_details
 import sockets { FakeSignals }
 import system { FakeDisk, FakeEnv, FakeLog, FakeStdin, FakeStdout }
 import tasks
@@ -18,7 +19,7 @@ fn disk_with_towns() -> FakeDisk {
 }
 
 with Env = FakeEnv { vars: Map(), arguments: ["towns.csv", "study.json"] },
-  Fs, Disk = disk_with_towns(),
+  Fs, Disk, FileInfo, FileControl = disk_with_towns(),
   Log = FakeLog.new(),
   Signals = FakeSignals.new(),
   Stdin = FakeStdin { input: [], stays_open: true },
@@ -212,6 +213,66 @@ test "saving carries on when a disk comes back, wherever in a save it went away"
   save("study.json", edit state)
   expect state.keeper.problem == none and state.is_saved()
   expect saved_text() == study_file.encode(state.desk.settled)
+}
+
+// Opens a study and saves it, and then makes a change.
+fn unsaved_change() -> State {
+  var state = open_study("study.json", load_towns("towns.csv"))
+  save("study.json", edit state)
+  state.desk.widen_reach(1)
+  state
+}
+
+test "a failing disk costs just one spare, wherever in a save it went away" {
+  run_as_written()
+  var state = unsaved_change()
+  Fs.files["study.json"] = copy "mine".bytes
+  Fs.failing_calls = [each(0..80)] + List.filled(1000, 0)
+  for _ in 0..3 {
+    save("study.json", edit state)
+    state.desk.widen_reach(1)
+  }
+
+  Fs.failing_calls = []
+  save("study.json", edit state)
+  expect io.read_text("study.json.unsaved-1") == study_file.encode(state.desk.settled)
+  expect state.is_saved() and saved_text() == "mine" and not io.exists("study.json.unsaved-2")
+}
+
+test "whatever has taken the place of the study or of a spare is left there" {
+  run_as_written()
+  var state = unsaved_change()
+  io.remove("study.json")
+  if each(true, false) {
+    io.make_folders("study.json")
+  } else {
+    io.save("study.json", "mine")
+    file_details.chmod("study.json", 0o444)
+  }
+
+  io.make_folders("study.json.unsaved-1")
+  file_details.make_symlink("nowhere", "study.json.unsaved-2")
+  save("study.json", edit state)
+  expect io.read_text("study.json.unsaved-3") == study_file.encode(state.desk.settled)
+  expect not io.exists("nowhere")
+}
+
+test "a study is printed if its spare can't be written either" {
+  run_as_written()
+  var state = unsaved_change()
+  Fs.files["study.json"] = copy "mine".bytes
+  Fs.free_bytes = 0
+  expect finish("study.json", edit state) fails Failure { .. }
+  expect Stdout.out.contains(study_file.encode(state.desk.settled)) and saved_text() == "mine"
+}
+
+test "a study that's in its file isn't printed, though the last save failed" {
+  run_as_written()
+  _ = prepare_regrade()
+  Fs.free_bytes = 0
+  Stdin.after(1s, ">")
+  Stdin.after(2s, "uq")
+  expect main() == 1 and not Stdout.out.contains("area_km2") and saved_grades() == [6]
 }
 
 const sample_towns: [u8] = embed "../sample/towns.csv"

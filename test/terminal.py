@@ -11,6 +11,13 @@ import time
 ESCAPE_SEQUENCE = re.compile(r"\x1b\[[0-9;?<>=]*[ -/]*[@-~]")
 
 
+def wait_until(is_done, seconds):
+    deadline = time.monotonic() + seconds
+    while not is_done():
+        assert time.monotonic() < deadline, f"it didn't happen within {seconds} s"
+        time.sleep(0.02)
+
+
 class Desk:
     def __init__(self, *arguments, columns=120, rows=40):
         program = os.environ["PROGRAM"]

@@ -1,0 +1,31 @@
+#!/usr/bin/env python3
+"""Closes a real terminal on a desk whose study, outside the working folder, has been overwritten."""
+import json
+import os
+import tempfile
+from pathlib import Path
+
+from terminal import Desk, wait_until
+
+towns = Path(__file__).resolve().parent.parent / "sample" / "towns.csv"
+
+with tempfile.TemporaryDirectory() as folder:
+    study = Path(folder) / "study.json"
+    study.write_bytes(towns.with_name("study.json").read_bytes())
+    desk = Desk(str(towns), str(study), columns=80, rows=24)
+    desk.press("", "One shock")
+    wait_until(lambda: "area_km2" in study.read_text(), 40)
+    study.write_text("mine")
+    desk.press("w", "study.json.unsaved-1")
+    desk.press("w", "17 km")
+    os.close(desk.terminal)
+    os.waitpid(desk.pid, 0)
+
+    assert sorted(os.listdir(folder)) == ["study.json", "study.json.unsaved-1"]
+    assert study.read_text() == "mine"
+    spare = study.with_name("study.json.unsaved-1")
+    assert json.loads(spare.read_text())["interpretations"][0]["evidence_km"] == 17
+
+    desk = Desk(str(towns), str(spare))
+    desk.press("", "17 km")
+    desk.quit()
