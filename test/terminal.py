@@ -44,6 +44,20 @@ class Desk:
             assert more, f"the program ended before it showed {expected!r}: {output[-500:]!r}"
             output += more
 
+    def watch(self, seconds):
+        """Takes what the program draws for this long, and returns it without its styles."""
+        output, deadline = b"", time.monotonic() + seconds
+        while (left := deadline - time.monotonic()) > 0:
+            if select.select([self.terminal], [], [], left)[0]:
+                output += self.read(deadline)
+        return ESCAPE_SEQUENCE.sub("", output.decode(errors="replace"))
+
+    def stop(self, signal):
+        os.kill(self.pid, signal)
+        while self.read(time.monotonic() + 40):
+            pass
+        os.waitpid(self.pid, 0)
+
     def quit(self):
         os.write(self.terminal, b"q")
         while self.read(time.monotonic() + 40):

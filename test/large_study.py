@@ -1,0 +1,43 @@
+"""Makes a study that's larger than any historical earthquake's, for the scripts beside this file.
+
+It has 3,000 towns, and 5 interpretations of 11 curves with 60 points each.
+"""
+import json
+import math
+import random
+from pathlib import Path
+
+
+def ring(grade):
+    radius = (13 - grade) / 4
+    angles = [math.tau * step / 60 for step in range(60)]
+    points = [(42 + radius * math.sin(a), 13 + 1.3 * radius * math.cos(a)) for a in angles]
+    return {
+        "grade": grade,
+        "points": [{"latitude": round(y, 5), "longitude": round(x, 5)} for y, x in points],
+    }
+
+
+curves = [ring(grade) for grade in range(2, 13)]
+
+
+def write():
+    """Writes towns.csv and study.json."""
+    random.seed(1703)
+    rows = ["town,latitude,longitude,grade"]
+    for number in range(3000):
+        grade = random.choice(["?", "IV", "V-VI", "VII", "VIII-X"])
+        latitude, longitude = random.uniform(39, 45), random.uniform(9, 17)
+        rows.append(f"Town {number},{latitude:.4f},{longitude:.4f},{grade}")
+    Path("towns.csv").write_text("\n".join(rows))
+
+    rivals = [{"name": f"Rival {n}", "evidence_km": 15, "curves": curves} for n in range(5)]
+    Path("study.json").write_text(json.dumps({"open": 0, "interpretations": rivals}))
+
+
+def moved_grades(name="study.json"):
+    """For each saved interpretation, the grades of the curves whose points aren't as they were."""
+    return [
+        [now["grade"] for now, was in zip(rival["curves"], curves) if now["points"] != was["points"]]
+        for rival in json.loads(Path(name).read_text())["interpretations"]
+    ]
