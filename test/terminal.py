@@ -11,6 +11,10 @@ import time
 ESCAPE_SEQUENCE = re.compile(r"\x1b\[[0-9;?<>=]*[ -/]*[@-~]")
 
 
+def plain(output):
+    return ESCAPE_SEQUENCE.sub("", output.decode(errors="replace"))
+
+
 def wait_until(is_done, seconds):
     deadline = time.monotonic() + seconds
     while not is_done():
@@ -39,24 +43,27 @@ class Desk:
         """Types the keys, and waits for the text. Ctrl-L has the whole screen drawn again."""
         os.write(self.terminal, keys.encode() + (b"\x0c" if keys else b""))
         output, deadline = b"", time.monotonic() + 40
-        while expected not in ESCAPE_SEQUENCE.sub("", output.decode(errors="replace")):
+        while expected not in plain(output):
             more = self.read(deadline)
             assert more, f"the program ended before it showed {expected!r}: {output[-500:]!r}"
             output += more
 
     def watch(self, seconds):
-        """Takes what the program draws for this long, and returns it without its styles."""
+        """Takes what the program draws for this long, and returns it."""
         output, deadline = b"", time.monotonic() + seconds
         while (left := deadline - time.monotonic()) > 0:
             if select.select([self.terminal], [], [], left)[0]:
                 output += self.read(deadline)
-        return ESCAPE_SEQUENCE.sub("", output.decode(errors="replace"))
+        return plain(output)
 
     def stop(self, signal):
+        """Sends the signal, and returns what the program draws before it ends."""
         os.kill(self.pid, signal)
-        while self.read(time.monotonic() + 40):
-            pass
+        output = b""
+        while more := self.read(time.monotonic() + 40):
+            output += more
         os.waitpid(self.pid, 0)
+        return plain(output)
 
     def quit(self):
         os.write(self.terminal, b"q")
