@@ -33,6 +33,7 @@
 - A cell with several towns shows, names and describes just one: the one that she has gone to, or else one that disagrees, or else a graded one.
 - On a crowded map, a label with no room is left out, and towns that disagree get the room first.
 - Opening a study works its figures out again from the towns as they are now, and saves them if they differ.
+- A finished change is saved within two seconds of taking effect, however many keys are waiting. A signal keeps it too, but drops the keys that haven't been acted on.
 - If a save fails for any reason but someone else's change, the screen says so and it's tried again. If it still fails at the end, the exit code is 1, and the study is printed unless its last state is in the file.
 - Two desks that open together and save the same figures need no spare. Any later change by another desk counts, even if it's the same as hers.
 - A spare's number only goes up during a run. Anything with that name takes a number, even a folder or a broken link.

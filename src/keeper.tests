@@ -307,3 +307,13 @@ test "a crash or a bad disk leaves a spare whole, and the other program's file a
     }
   })
 }
+
+test "a change is saved while a name is being typed" with scenarios {
+  scenarios.run(main.main, autostart: false, files: sample, () => {
+    desk = start_desk()
+    wait(1s)
+    desk.type_text("wrnThree")
+    wait(2s)
+    expect shows(desk, "Three") and open_in("study.json") == "One shock at 16 km"
+  })
+}

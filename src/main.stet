@@ -15,6 +15,7 @@ import ./keeper { Keeper }
 import ./palette
 import ./study_file
 import ./towns { Town }
+import ./type_ahead { OneAtATime }
 import ./view
 
 // The only way to write a file is by `save`.
@@ -123,10 +124,12 @@ fn run(options: Options) -> ui.Ending {
   path = options.study.path()
   var state = open_study(path, load_towns(options.towns.path()))
   (ending, received) = terminal.full_screen(time_to_stop, screen => with ScreenIo = screen.io() {
-    ui.run(edit state, (edit draft, edit provider) => with ui.View = edit provider {
-      autosave(path, edit draft)
-      view.show(edit draft.desk)
-    })
+    with ScreenIo = OneAtATime {} {
+      ui.run(edit state, (edit draft, edit provider) => with ui.View = edit provider {
+        autosave(path, edit draft)
+        view.show(edit draft.desk)
+      })
+    }
   }) catch e {
     fail Failure { message: "can't use the terminal: {e}" }
   }

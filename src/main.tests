@@ -87,7 +87,7 @@ test "a curve is saved however the program ends, and is there the next time" {
   match each("quit", "interrupt", "signal") {
     "quit" => Stdin.after(1010ms, "q")
     "interrupt" => Stdin.after(1010ms, "\x03")
-    else => Signals.after(1010ms, :term)
+    else => Signals.after(1100ms, :term)
   }
 
   _ = main()
@@ -120,7 +120,7 @@ test "a drag or a draft isn't saved if the program is stopped in the middle of i
   run_as_written()
   regraded = prepare_regrade()
   Stdin.after(1s, ">{each(unfinished)}")
-  if each(true, false) { Stdin.after(1010ms, "\x03") } else { Signals.after(1010ms, :term) }
+  if each(true, false) { Stdin.after(1010ms, "\x03") } else { Signals.after(1100ms, :term) }
   expect main() == 130 and saved_text() == regraded
 }
 
