@@ -1,3 +1,4 @@
+import ./curves { Curve, CurveGrade }
 import ./shapes { circle }
 import ./sitting { Sitting, escape }
 
@@ -74,4 +75,32 @@ test "each rival can be traced over the map in turn" {
 test "the reach of evidence stops at 1 km" {
   var seat = Sitting([circle(7, 10)])
   expect seat.press("W".repeat(20)).contains("100% has no report in 1 km")
+}
+
+const page_up = "\x1b[5~"
+const page_down = "\x1b[6~"
+
+// A VI around this many islands of a grade.
+fn islands(count: Int, grade: CurveGrade = 7) -> List<Curve> {
+  [circle(6, 38)] + List.filled_by(count, i => circle(grade, 2, i % 6 * 6 - 15, i / 6 * 6 - 15))
+}
+
+// Where "km²" is, in the row that has this text.
+fn area_column(screen: Str, text: Str) -> Int {
+  row = screen.lines().first_where(line => line.contains(text)) else panic("{text} isn't shown")
+  row.cut_text("km²").0.char_count()
+}
+
+test "the keys that the page names reach the last of 25 curves, and open nothing" {
+  var seat = Sitting(islands(24), (80, 24))
+  if each(false, true) { _ = seat.press("rb{up}\r") }
+  expect seat.press("r").contains("Page Up and Page Down")
+  expect seat.press(page_down).contains("VII#24") and seat.state.study.open == 0
+  expect seat.press(page_up).contains(" VI ") and seat.state.study.open == 0
+}
+
+test "the columns line up past the ninth island" {
+  var seat = Sitting(islands(24), (80, 24))
+  screen = seat.press("r")
+  expect area_column(screen, "VII#9 ") == area_column(screen, "VII#10 ")
 }
