@@ -1,6 +1,8 @@
+import extra/term_ui as ui
 import ./curves { Curve, CurveGrade }
-import ./shapes { circle }
+import ./shapes { circle, contours_of, town }
 import ./sitting { Sitting, escape }
+import ./study { Interpretation }
 
 const up = "\x1b[A"
 const down = "\x1b[B"
@@ -103,4 +105,67 @@ test "the columns line up past the ninth island" {
   var seat = Sitting(islands(24), (80, 24))
   screen = seat.press("r")
   expect area_column(screen, "VII#9 ") == area_column(screen, "VII#10 ")
+}
+
+type IslandCount = Int where 0 <= it <= 14
+type Lineup = List<(IslandCount, Bool)> where 1 <= it.size <= 3
+type Height = Int where 5 <= it <= 30
+
+// Each interpretation has some islands of VIII, and may lie in a III of millions of km².
+fn seat_with(lineup: Lineup, rows: Height) -> Sitting {
+  var rivals = List<Interpretation>()
+  for index, (count, is_vast) in lineup {
+    drawn =
+      contours_of(if is_vast { islands(count, 8) + [circle(3, 2000)] } else { islands(count, 8) })
+    rivals.push(Interpretation { name: "Rival{index}", contours: drawn })
+  }
+
+  state = Desk(Study.of([town("A", "V", 0)], rivals, 0))
+  Sitting { state, session: ui.Session.new((80, rows)) }
+}
+
+test "paging shows every row of every interpretation, whichever is open, and opens no other" (
+  lineup: Lineup,
+  rows: Height,
+  steps_down: u8,
+) {
+  var seat = seat_with(lineup, rows)
+  open = steps_down % lineup.size
+  expect seat.press("r" + down.repeat(open)).contains("▸ Rival{open}")
+
+  var wanted = List<Text>()
+  for rival in seat.state.study.rivals {
+    wanted += [rival.name]
+      + rival.contours.weakest_first().map(curve => rival.contours.name_of(curve))
+  }
+
+  // The screens may overlap, so this counts how many of the wanted rows have gone by in order.
+  var screen = seat.press(page_up.repeat(wanted.size + 3)), seen = 0
+  for _ in 0..wanted.size {
+    for line in screen.lines() {
+      if seen < wanted.size and line.words().has(wanted[seen]) { seen += 1 }
+    }
+
+    if seen == wanted.size { break }
+    expect screen.contains("Page Up and Page Down")
+    screen = seat.press(page_down)
+  }
+
+  expect seen == wanted.size and seat.state.study.open == open
+}
+
+// Where a text ends in each row that has it.
+fn ends_of(screen: Str, text: Str) -> Set<Int> {
+  rows = screen.lines().filter(line => line.contains(text))
+  Set.of(rows.map(row => row.cut_text(text).0.char_count() + text.char_count()))
+}
+
+test "figures line up under their headings, on this page and in the panel" (lineup: Lineup) {
+  var seat = seat_with(lineup, 30)
+  seat.session.resize((80, 70))
+  beside_map = seat.screen()
+  expect ends_of(beside_map, "km²") == ends_of(beside_map, "area")
+  page = seat.press("r")
+  expect ends_of(page, "km²") == ends_of(page, "area")
+    and ends_of(page, "%") == ends_of(page, "dashed")
 }
