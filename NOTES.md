@@ -32,6 +32,7 @@
 - A traced rival has its own dashes, and is hidden wherever it shares a cell with an open curve.
 - A cell with several towns shows, names and describes just one: the one that she has gone to, or else one that disagrees, or else a graded one.
 - On a crowded map, a label with no room is left out, and towns that disagree get the room first.
+- On the rivals page, the wheel scrolls too. When the rows don't all fit, its status line names the keys that scroll. Its columns, and the panel's, widen to keep long names and areas in line.
 - Opening a study works its figures out again from the towns as they are now, and saves them if they differ.
 - A finished change is saved within two seconds of taking effect, however many keys are waiting. A signal keeps it too, but drops the keys that haven't been acted on.
 - If a save fails for any reason but someone else's change, the screen says so and it's tried again. If it still fails at the end, the exit code is 1, and the study is printed unless its last state is in the file.

@@ -18,7 +18,11 @@ pub data Grip { curve: Size, point: Size }
 
 pub type Mode = browsing | drawing(Draft) | dragging(Grip)
 
-pub type Page = map | rivals | towns(row: Size) | help
+// The first row that the rivals page shows. Unless she has scrolled since the desk's last revision,
+// it follows the open interpretation.
+pub data Scroll { top: Size = 0, scrolled_at: Int? = none }
+
+pub type Page = map | rivals(Scroll) | towns(row: Size) | help
 
 // The grade that's offered for the first curve, at which damage begins.
 const first_grade = 6

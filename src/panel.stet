@@ -14,9 +14,22 @@ pub fn area_label(km2: F64) -> Text {
   "{(km2.round().to_int() else panic("the earth is finite")).with_commas()} km²"
 }
 
-pub fn curve_chip(drawn: Contours, index: Size) -> Run {
+// The widths of the first two columns in a table of curves.
+pub data Widths { chip: Int = 7, area: Int = 12 }
+
+// Makes room for these curves' names and areas.
+pub fn Widths.fit(edit self, drawn: Contours, found: Findings) {
+  for index, curve in found.curves {
+    @chip = max(@chip, drawn.name_of(index).size + 2)
+    @area = max(@area, area_label(curve.area_km2).char_count())
+  }
+}
+
+pub fn Widths.heading(self) -> Text { " curve".pad_end(@chip) + "area".pad_start(@area) }
+
+pub fn curve_chip(drawn: Contours, index: Size, widths: Widths) -> Run {
   Run {
-    text: " {drawn.name_of(index)} ".pad_end(7),
+    text: " {drawn.name_of(index)} ".pad_end(widths.chip),
     style: palette.chip(drawn.curves[index].grade),
   }
 }
@@ -25,14 +38,15 @@ pub fn tally(found: Findings) -> Text {
   "{found.count(:agrees)} agree, {found.disagreeing()} disagree"
 }
 
-fn curve_row(state: Desk, index: Size) {
+fn curve_row(state: Desk, index: Size, widths: Widths) {
   found = state.study.current_findings().curves[index]
   is_selected = state.selected == some(index)
-  figures = area_label(found.area_km2).pad_start(14) + "{found.exceptions.size}".pad_start(5)
+  figures =
+    area_label(found.area_km2).pad_start(widths.area) + "{found.exceptions.size}".pad_start(5)
   ui.styled_text(
     [
       Run { text: if is_selected { "▸" } else { " " } },
-      curve_chip(state.contours(), index),
+      curve_chip(state.contours(), index, widths),
       Run { text: figures, style: tui.Style { bold: is_selected } },
     ],
     wraps: false,
@@ -44,8 +58,11 @@ fn curve_rows(state: Desk, selected: Size, max_rows: Size) {
   order = state.contours().weakest_first()
   position = order.find(selected) else panic("the selected curve is drawn")
   first = (position - max_rows / 2).clamp(0, max(order.size - max_rows, 0))
-  ui.label("  curve           area   ▲▼", style: palette.muted)
-  for index in order[first..].first_items(max_rows) { curve_row(state, index) }
+  var widths = Widths {}
+  widths.fit(state.contours(), state.study.current_findings())
+  widths.area = max(widths.area, 21 - widths.chip)  // The areas take any room that's left.
+  ui.label(" {widths.heading()}   ▲▼", style: palette.muted)
+  for index in order[first..].first_items(max_rows) { curve_row(state, index, widths) }
 }
 
 fn exception_rows(state: Desk, found: CurveFinding, max_rows: Int) {

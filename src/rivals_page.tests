@@ -36,7 +36,7 @@ test "a name is typed, and its letters aren't taken as commands" {
   _ = seat.press("rbn Baratta's quake \r")
   expect names(seat) == ["First", "Baratta's quake"] and not seat.session.has_quit()
   _ = seat.press("n  \rnOther{escape}")
-  expect names(seat) == ["First", "Baratta's quake"] and seat.state.page == :rivals
+  expect names(seat) == ["First", "Baratta's quake"] and seat.state.page is :rivals(_)
 }
 
 test "a removal can be undone, and the last interpretation stays" {
@@ -168,4 +168,40 @@ test "figures line up under their headings, on this page and in the panel" (line
   page = seat.press("r")
   expect ends_of(page, "km²") == ends_of(page, "area")
     and ends_of(page, "%") == ends_of(page, "dashed")
+}
+
+fn use_button(edit seat: Sitting, act: tui.MouseAction, row: Int) -> Text {
+  seat.session.send_event(:mouse(MouseEvent { act, column: 5, row, mods: :plain }))
+  seat.screen()
+}
+
+test "the wheel scrolls, and a click opens the interpretation that's under it" {
+  var seat = seat_with([(4, false), (4, false)], 10)
+  expect seat.press("r").contains("rows 1 to 7 of 13")
+  expect use_button(edit seat, :scroll_down, 3).contains("rows 4 to 10")
+    and seat.state.revision == 0
+  expect use_button(edit seat, :press(:left), 5).contains("▸ Rival1")
+  expect use_button(edit seat, :scroll_up, 3).contains("rows 4 to 10")
+  expect use_button(edit seat, :press(:left), 3).contains("▸ Rival0")
+}
+
+test "after scrolling, whatever opens an interpretation brings it into view" {
+  var seat = seat_with([(14, false), (14, false), (14, false)], 10)
+  _ = seat.press("r{page_down}")
+  (keys, title) = each(
+    (up, "Rival0"),
+    (down, "Rival1"),
+    ("\x1b[F", "Rival2"),
+    ("\x1b[F\x1b[H", "Rival0"),
+    ("c", "Interpretation 4"),
+    ("cu", "Rival0"),
+    ("X", "Rival1"),
+  )
+  expect seat.press(keys).contains("▸ {title}")
+}
+
+test "the page can be drawn at any size, and the dialog keeps its keys" (columns: u8, rows: u8) {
+  var seat = Sitting(islands(3), (Int(columns), Int(rows)))
+  _ = seat.press("rc{page_down}{page_up}n{up}\x1b[H")
+  expect seat.state.study.open == 1
 }

@@ -2,7 +2,7 @@
 import extra/term_ui as ui
 import extra/tui { Key, MouseEvent, Run }
 import ./curves { CurveGrade }
-import ./desk { Desk }
+import ./desk { Desk, Scroll }
 import ./earth
 import ./grades
 import ./help_page
@@ -35,7 +35,7 @@ pub fn show(edit state: Desk) {
 
   match state.page {
     :map => map_page(edit state)
-    :rivals => rivals_page.show(edit state)
+    :rivals(scroll) => rivals_page.show(edit state, scroll)
     :towns(row) => towns_page.show(edit state, row)
     :help => help_page.show(edit state)
   }
@@ -99,7 +99,7 @@ fn browsing_keys(edit state: Desk) {
   if ui.is_pressed(:char('o')) { state.trace_next() }
   if ui.is_pressed(:char('e')) { state.visit_exception() }
   if ui.is_pressed(:char('t'), help: "towns") { state.page = :towns(0) }
-  if ui.is_pressed(:char('r'), help: "rivals") { state.page = :rivals }
+  if ui.is_pressed(:char('r'), help: "rivals") { state.page = :rivals(Scroll {}) }
   if ui.is_pressed(:char('?'), help: "help") { state.page = :help }
 }
 
