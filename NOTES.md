@@ -3,6 +3,7 @@
 ## Open questions about the spec
 - **Should a desk notice a change to the study's file when it has nothing left to save?** Only a save looks. So if another program overwrites work that was already saved, and she quits with no further change, that work is gone, in spite of rule 7. A spare could be made at quitting, but then every desk left open while she worked on at another would make one.
 - **Should a study that's read-only or unreadable get a spare too?** Nobody has changed its contents, so it counts as another failure, and is retried. Her changes are then in no file although the folder can be written. The screen says so.
+- **Should Space take a point that's off the screen?** The ticket says that picking up leaves the map where it is. If the nearest point is out of sight, the map still pans to it, or she'd be holding a point that she can't see.
 
 ## Rules that must always hold
 1. My curves never cross or touch, neither each other nor themselves.
@@ -33,6 +34,7 @@
 - A cell with several towns shows, names and describes just one: the one that she has gone to, or else one that disagrees, or else a graded one.
 - On a crowded map, a label with no room is left out, and towns that disagree get the room first.
 - On the rivals page, the wheel scrolls too. When the rows don't all fit, its status line names the keys that scroll. Its columns, and the panel's, widen to keep long names and areas in line.
+- Picking up, dropping, starting or ending a draft, and messages about saving all leave the map where it is, at any size. On the map's page those messages are at the top of the panel.
 - Opening a study works its figures out again from the towns as they are now, and saves them if they differ.
 - A finished change is saved within two seconds of taking effect, however many keys are waiting. A signal keeps it too, but drops the keys that haven't been acted on.
 - If a save fails for any reason but someone else's change, the screen says so and it's tried again. If it still fails at the end, the exit code is 1, and the study is printed unless its last state is in the file.

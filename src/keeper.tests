@@ -36,7 +36,7 @@ test "of two desks that change one file at once, one saves there and the other i
 
     (winner, loser) = if saved_grades() == [6] { (first, second) } else { (second, first) }
     kept = saved_grades()
-    expect kept.size == 1 and shows(loser, "Another program changed or removed the file")
+    expect kept.size == 1 and shows(loser, "Another program changed")
     for desk in [winner, loser] { desk.type_text("q") }
     expect winner.wait_for_exit(5s) == 0 and loser.wait_for_exit(5s) == 1
     expect saved_grades() == kept and saved_grades("study.json.unsaved-1") == [13 - kept[0]]

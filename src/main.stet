@@ -12,7 +12,6 @@ import terminal
 import extra/term_ui as ui
 import ./desk { Desk }
 import ./keeper { Keeper }
-import ./palette
 import ./study_file
 import ./towns { Town }
 import ./type_ahead { OneAtATime }
@@ -87,7 +86,6 @@ fn save(path: Path, edit state: State) {
 fn autosave(path: Path, edit state: State) {
   delay = if state.keeper.problem is none { save_delay } else { retry_delay }
   if not state.is_saved() and ui.every("save", delay) { save(path, edit state) }
-  if save_warning(path, state.keeper) is some(warning) { ui.text(warning, style: palette.warning) }
 }
 
 // What she has to know if her changes aren't reaching the study's own file.
@@ -127,7 +125,7 @@ fn run(options: Options) -> ui.Ending {
     with ScreenIo = OneAtATime {} {
       ui.run(edit state, (edit draft, edit provider) => with ui.View = edit provider {
         autosave(path, edit draft)
-        view.show(edit draft.desk)
+        view.show(edit draft.desk, save_warning(path, draft.keeper))
       })
     }
   }) catch e {

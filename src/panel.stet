@@ -89,9 +89,9 @@ fn curve_details(state: Desk, index: Size) {
   ui.with_size((_, rows) => exception_rows(state, found, rows - 1))
 }
 
-pub fn show(state: Desk) {
+fn open_interpretation(state: Desk) {
   found = state.study.current_findings()
-  ui.with_size(width: :fixed(width), (_, rows) => ui.column(height: :fill, padding: (1, 0), () => {
+  ui.with_size((_, rows) => ui.column(height: :fill, () => {
     ui.label(state.study.current().name, style: palette.strong)
     ui.label(tally(found))
     ui.label("{found.count(:no_report)} with no report", style: palette.muted)
@@ -110,4 +110,15 @@ pub fn show(state: Desk) {
     ui.label("● agrees    ? no report", style: palette.muted)
     ui.label("▲ stronger  ▼ weaker", style: palette.muted)
   }))
+}
+
+pub fn show_warning(warning: Text?) {
+  if warning is some(text) { ui.text(text, style: palette.warning) }
+}
+
+pub fn show(state: Desk, warning: Text?) {
+  ui.column(width: :fixed(width), height: :fill, padding: (1, 0), () => {
+    show_warning(warning)
+    open_interpretation(state)
+  })
 }

@@ -27,24 +27,36 @@ const directions = [
 const stride_columns = 6
 const stride_rows = 3
 
-pub fn show(edit state: Desk) {
+// `warning` says why her changes aren't reaching the study's file, if they aren't.
+pub fn show(edit state: Desk, warning: Text? = none) {
   ui.intercept_keys(_ => {
     state.notice.clear()
     false
   })
 
+  // The map's page places the warning and the keys itself, so that they never move the map.
+  is_map = state.page is :map
+  if not is_map { panel.show_warning(warning) }
   match state.page {
-    :map => map_page(edit state)
+    :map => ui.with_size((columns, _) => map_page(edit state, warning, columns))
     :rivals(scroll) => rivals_page.show(edit state, scroll)
     :towns(row) => towns_page.show(edit state, row)
     :help => help_page.show(edit state)
   }
 
   if state.mode is :browsing and ui.is_pressed(:char('q'), help: "quit") { ui.quit() }
-  ui.key_help()
+  if not is_map { ui.key_help() }
 }
 
-fn map_page(edit state: Desk) {
+// The rows that the longest mode's keys wrap to, on a screen of this width.
+table key_rows(columns: Size) -> Size {
+  0..=38  => 3
+  39..=76 => 2
+  else    => 1
+}
+
+// What's below the map has a fixed height, or the map would move whenever that changed.
+fn map_page(edit state: Desk, warning: Text?, screen_columns: Size) {
   ui.row(height: :fill, () => {
     ui.with_size((columns, rows) => {
       state.resize(columns, rows)
@@ -52,10 +64,11 @@ fn map_page(edit state: Desk) {
       ui.on_event(event => event is :mouse(mouse) and use_mouse(edit state, mouse))
     })
 
-    panel.show(state)
+    panel.show(state, warning)
   })
 
   status_line(state)
+  ui.column(height: :fixed(key_rows(screen_columns)), () => ui.key_help())
   movement_keys(edit state)
   match state.mode {
     :browsing => browsing_keys(edit state)
@@ -123,7 +136,7 @@ fn mode_label(activity: Str, grade: CurveGrade) {
 }
 
 fn status_line(state: Desk) {
-  ui.row(gap: 1, () => {
+  ui.row(height: :fixed(1), gap: 1, () => {
     match state.mode {
       :browsing => {}
       :drawing(draft) => mode_label("Drawing", draft.grade)
