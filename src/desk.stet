@@ -160,6 +160,14 @@ fn Desk.settle_on(edit self, take changed: Study) {
   @revision += 1
 }
 
+// Whether going from one side of a step to the other opens another interpretation than the one at
+// `open`. If one comes or goes, it's the open one of the side that has it.
+fn opens_another(open: Size, from: Study, to: Study) -> Bool {
+  if to.rivals.size == from.rivals.size { return open != to.open }
+  if to.rivals.size > from.rivals.size or open == from.open { return true }
+  to.open != if open > from.open { open - 1 } else { open }
+}
+
 // A way to a study that's settled already.
 type Move = back | forward | to_rival(Size)
 
@@ -169,11 +177,19 @@ fn Desk.restore(edit self, move: Move) {
   match move {
     :back => {
       step = @past.pop() else return @notice.add("There's nothing to undo.")
+      if opens_another(@study.open, step.after, step.before) {
+        @notice = "Undo opened \"{step.before.current().name}\"."
+      }
+
       @settled = step.before
       @future.push(step)
     }
     :forward => {
       step = @future.pop() else return @notice.add("There's nothing to redo.")
+      if opens_another(@study.open, step.before, step.after) {
+        @notice = "Redo opened \"{step.after.current().name}\"."
+      }
+
       @settled = step.after
       @past.push(step)
     }

@@ -123,15 +123,18 @@ test "a curve that's closed by a click and refused still says why once the butto
 type Position = Int where 0 <= it <= 3
 type Work = widen | duplicate | remove | look_at(Position) | drag_and_cancel | undo | redo
 
-// The model tells interpretations apart by their reach.
-data Model { reaches: List<Int>, open: Int }
+// The model gives each interpretation an id of its own, since a copy has the same reach.
+data Model { reaches: List<Int>, ids: List<Int>, open: Int }
 
 test "undo and redo among rivals agree with a plain list of her changes" (works: List<Work>) {
   first = Interpretation { name: "First", contours: contours_of([circle(7, 10)]) }
   var state = Desk(Study.of([town("A", "V", 0)], [first, Interpretation { ..first, reach: 50 }], 0))
-  var model = Model { reaches: [15, 50], open: 0 }, changes = List<(Model, Model)>(), done = 0
-  for work in works {
+  var model = Model { reaches: [15, 50], ids: [-2, -1], open: 0 }
+  var changes = List<(Model, Model)>()
+  var done = 0
+  for turn, work in works {
     before = model
+    state.notice.clear()
     match work {
       :widen => {
         state.widen_reach(1)
@@ -141,12 +144,17 @@ test "undo and redo among rivals agree with a plain list of her changes" (works:
         state.add_rival(true)
         model = Model {
           reaches: model.reaches + [model.reaches[model.open]],
+          ids: model.ids + [turn],
           open: model.reaches.size,
         }
       }
       :remove => {
         state.remove_rival()
-        if model.reaches.size > 1 { model.reaches.remove(model.open) }
+        if model.reaches.size > 1 {
+          model.reaches.remove(model.open)
+          model.ids.remove(model.open)
+        }
+
         model.open = max(model.open - 1, 0)
       }
       :look_at(position) => {
@@ -171,6 +179,12 @@ test "undo and redo among rivals agree with a plain list of her changes" (works:
     if work is :widen | :duplicate | :remove and model != before {
       changes = changes[..done] + [(before, model)]
       done += 1
+    }
+
+    if work is :undo | :redo {
+      is_another = model.ids[model.open] != before.ids[before.open]
+      expect state.notice.contains("opened") == is_another
+      if is_another { expect state.notice.contains(state.study.current().name) }
     }
 
     expect state.study.rivals.map(rival => Int(rival.reach)) == model.reaches

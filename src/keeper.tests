@@ -317,3 +317,16 @@ test "a change is saved while a name is being typed" with scenarios {
     expect shows(desk, "Three") and open_in("study.json") == "One shock at 16 km"
   })
 }
+
+test "an undo that opens another interpretation says so, and is saved" with scenarios {
+  scenarios.run(main.main, autostart: false, files: sample, () => {
+    desk = start_desk()
+    wait(1s)
+    desk.type_text("wr\x1b[B\ru")
+    wait(1s)
+    expect shows(desk, `Undo opened "One shock"`) and open_in("study.json") == "One shock at 15 km"
+    desk.type_text("U")
+    wait(1s)
+    expect not shows(desk, "opened") and open_in("study.json") == "One shock at 16 km"
+  })
+}

@@ -58,6 +58,25 @@ test "undo and redo open the interpretation that they change, whichever she was 
   }
 }
 
+test "the status line says when undo or redo has opened another interpretation, and only then" {
+  var seat = Sitting([circle(7, 10)])
+  _ = seat.press("rc{up}\rwr{down}\r")
+  expect seat.press("u").contains(`Undo opened "First".`) and seat.state.study.current().reach == 15
+  expect not seat.press("U").contains("opened") and seat.state.study.current().reach == 16
+  expect seat.press("ur{down}U").contains(`Redo opened "First".`)
+}
+
+test "undo doesn't take a new name or position for another interpretation, nor go by either" {
+  var seat = Sitting()
+  expect not seat.press("rnOther\ru").contains("opened")
+
+  // She goes back to the first before she undoes the copy.
+  expect not seat.press("c{up}u").contains("opened")
+
+  // Another of the same name has taken its position.
+  expect seat.press("cnFirst\r{up}Xu").contains(`Undo opened "First".`)
+}
+
 test "Esc stays in the interpretation that she has just opened" {
   var seat = Sitting([circle(7, 10)])
   _ = seat.press("rc\r>r{up}\r")
