@@ -20,3 +20,11 @@ test "Esc, or the start of a key, isn't held back" {
   _ = backlog.next(4096)
   expect backlog.next(4096) is some(event) and event == start.bytes
 }
+
+test "an arrow that follows Esc isn't split" {
+  var backlog = Backlog {}
+  backlog.add("\x1b\x1b[Aw")
+  while backlog.next(4096) is some(event) {
+    expect event.has('[') == event.contains("\x1b[A") and event.has('A') == event.has('[')
+  }
+}
