@@ -97,6 +97,20 @@ test "a curve is saved however the program ends, and is there the next time" {
   expect main() == 0 and saved_grades() == [7]
 }
 
+test "a change is saved before Ctrl-Z suspends the program, and its timers with it" {
+  run_as_written()
+  regraded = prepare_regrade()
+  Stdin.after(1s, ">\x1a")
+  Stdin.after(2s, "q")
+  _ = tasks.all(
+    () => main(),
+    () => {
+      _ = tasks.sleep(1150ms)  // The timer would save at 1200 ms.
+      expect saved_text() == regraded
+    },
+  )
+}
+
 test "a save that falls in the middle of a drag leaves it out, until the point is dropped" {
   run_as_written()
   regraded = prepare_regrade()
