@@ -36,7 +36,7 @@
 - On the rivals page, the wheel scrolls too. When the rows don't all fit, its status line names the keys that scroll. Its columns, and the panel's, widen to keep long names and areas in line.
 - Picking up, dropping, starting or ending a draft, and messages about saving all leave the map where it is, at any size. On the map's page those messages are at the top of the panel.
 - Opening a study works its figures out again from the towns as they are now, and saves them if they differ.
-- A finished change is saved within two seconds of taking effect, however many keys are waiting. A signal keeps it too, but drops the keys that haven't been acted on.
+- A finished change is saved within two seconds of taking effect, however many keys are waiting. A signal keeps it too, but drops the keys that haven't been acted on. Ctrl-Z saves before it suspends.
 - If a save fails for any reason but someone else's change, the screen says so and it's tried again. If it still fails at the end, the exit code is 1, and the study is printed unless its last state is in the file.
 - Two desks that open together and save the same figures need no spare. Any later change by another desk counts, even if it's the same as hers.
 - A spare's number only goes up during a run. Anything with that name takes a number, even a folder or a broken link.

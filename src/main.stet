@@ -86,6 +86,12 @@ fn save(path: Path, edit state: State) {
 fn autosave(path: Path, edit state: State) {
   delay = if state.keeper.problem is none { save_delay } else { retry_delay }
   if not state.is_saved() and ui.every("save", delay) { save(path, edit state) }
+
+  // Ctrl-Z suspends the program, and the timer with it.
+  ui.intercept_keys(event => {
+    if event is :key(:char('z'), :ctrl) and not state.is_saved() { save(path, edit state) }
+    false
+  })
 }
 
 // What she has to know if her changes aren't reaching the study's own file.
