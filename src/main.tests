@@ -97,6 +97,24 @@ test "a curve is saved however the program ends, and is there the next time" {
   expect main() == 0 and saved_grades() == [7]
 }
 
+test "a signal in the middle of a save loses nothing, and makes no needless spare" {
+  run_as_written()
+  regraded = prepare_regrade()
+  is_overwritten = each(false, true)
+  Stdin.after(1s, ">")
+  Signals.after(1190ms + 2ms * each(0..40), :term)
+  _ = tasks.all(
+    () => main(),
+    () => {
+      _ = tasks.sleep(500ms)
+      if is_overwritten { Fs.files["study.json"] = copy "mine".bytes }
+    },
+  )
+
+  expect io.read_text(keeper.file_for("study.json", if is_overwritten { 1 } else { 0 })) == regraded
+  expect io.list_names(".").size == if is_overwritten { 3 } else { 2 }
+}
+
 test "a change is saved before Ctrl-Z suspends the program, and its timers with it" {
   run_as_written()
   regraded = prepare_regrade()
