@@ -1,9 +1,7 @@
 # Notes
 
 ## Open questions about the spec
-- **Should a desk notice a change to the study's file when it has nothing left to save?** Only a save looks. So if another program overwrites work that was already saved, and she quits with no further change, that work is gone, in spite of rule 7. A spare could be made at quitting, but then every desk left open while she worked on at another would make one.
-- **Should a study that's read-only or unreadable get a spare too?** Nobody has changed its contents, so it counts as another failure, and is retried. Her changes are then in no file although the folder can be written. The screen says so.
-- **Should Space take a point that's off the screen?** The ticket says that picking up leaves the map where it is. If the nearest point is out of sight, the map still pans to it, or she'd be holding a point that she can't see.
+None.
 
 ## Rules that must always hold
 1. My curves never cross or touch, neither each other nor themselves.
@@ -12,7 +10,10 @@
 4. A town with no surviving report is never treated as undamaged. It neither agrees nor disagrees, and it's no evidence for a curve.
 5. Working on one interpretation never changes a rival.
 6. What I saved, in the study's file or in a spare, comes back as I drew it, with the areas, centers and exceptions of those very curves. A file that can't be read, or that someone else made or changed, is never overwritten, be it the study or a spare.
-7. While the folder can be written, every change that I finished two seconds ago is in the study's file or in the spare that the screen names.
+7. While the folder can be written, every change that I finished two seconds ago is in the study's file or in the spare that the screen names. Only a save notices someone else's change, so if they overwrite work that was saved and I change nothing more, it's gone.
+8. What I publish is what the desk measured: the same outlines, dashes, verdicts and figures. Curves that are apart never cross or touch in either file, however closely I look at their coordinates.
+9. Publishing replaces no file, and changes nothing in the study. It never delays a save beyond its two seconds.
+10. In neither published file does a town with no report get a grade, or look undamaged.
 
 ## Other rules
 - Grades are I to XII, as on the MCS scale that Italian catalogues use. I means that a chronicle says nothing was felt.
@@ -33,11 +34,22 @@
 - A traced rival has its own dashes, and is hidden wherever it shares a cell with an open curve.
 - A cell with several towns shows, names and describes just one: the one that she has gone to, or else one that disagrees, or else a graded one.
 - On a crowded map, a label with no room is left out, and towns that disagree get the room first.
+- On the screen, a curve's grade is in brackets on its line. It only takes room that towns, their labels and points have left, and is left out if there's none. A traced rival has no grades, there or in the figure.
 - On the rivals page, the wheel scrolls too. When the rows don't all fit, its status line names the keys that scroll. Its columns, and the panel's, widen to keep long names and areas in line.
 - Picking up, dropping, starting or ending a draft, and messages about saving all leave the map where it is, at any size. On the map's page those messages are at the top of the panel.
+- Space pans to the nearest point if that's off the screen.
 - Opening a study works its figures out again from the towns as they are now, and saves them if they differ.
 - A finished change is saved within two seconds of taking effect, however many keys are waiting. A signal keeps it too, but drops the keys that haven't been acted on. Ctrl-Z saves before it suspends.
-- If a save fails for any reason but someone else's change, the screen says so and it's tried again. If it still fails at the end, the exit code is 1, and the study is printed unless its last state is in the file.
+- A study that has become unreadable, or is read-only, gets a spare too, unless the folder can't be written either. So does a spare. The screen says why the study's own file was left.
+- If a save fails for any other reason, the screen says so and it's tried again. If it still fails at the end, the exit code is 1, and the study is printed unless its last state is in the file.
 - Two desks that open together and save the same figures need no spare. Any later change by another desk counts, even if it's the same as hers.
 - A spare's number only goes up during a run. Anything with that name takes a number, even a folder or a broken link.
 - Quitting checks that the spare still holds her work, and writes the next one if it doesn't.
+- `p` saves any change first, and later keys wait until it has published. The files are named after the study's own file, even when saves go to a spare.
+- Anything with either name takes a map's number. If the GIS file can't be written, the new figure is removed again.
+- While a point is held or a draft is open, `p` writes nothing and says why. It's no step to undo.
+- The figure is the same whatever the zoom, selection or terminal size. Its frame takes in a traced rival, which keeps its own dashes and alters no verdict.
+- In the figure, no label covers another or a town's mark, and one with no room is left out. Grades get the room first, then towns that disagree, then other graded towns. Marks are smaller when there are many towns.
+- In the figure, a list of exceptions has at most twenty names, and then says how many more there are.
+- Names are published as written. A character that SVG can't hold becomes a space there.
+- A published dash begins and ends exactly on the outline, to the nearest millionth of an edge, so those places have more than five decimals. A curve with no evidence at all is one closed dashed line.
