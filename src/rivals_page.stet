@@ -92,8 +92,14 @@ fn use_mouse(edit state: Desk, mouse: MouseEvent, visible: [Row], top: Size) -> 
 }
 
 fn list_keys(edit state: Desk, top: Size, height: Size) {
-  if ui.is_pressed(:up) { go_to(edit state, state.study.open - 1, top) }
-  if ui.is_pressed(:down) { go_to(edit state, state.study.open + 1, top) }
+  if ui.is_pressed(:up) or ui.is_pressed(:char('k')) {
+    go_to(edit state, state.study.open - 1, top)
+  }
+
+  if ui.is_pressed(:down) or ui.is_pressed(:char('j')) {
+    go_to(edit state, state.study.open + 1, top)
+  }
+
   if ui.is_pressed(:home) { go_to(edit state, 0, top) }
   if ui.is_pressed(:end) { go_to(edit state, state.study.rivals.size - 1, top) }
   if ui.is_pressed(:page_up) { scroll_to(edit state, top - height) }

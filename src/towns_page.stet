@@ -51,6 +51,8 @@ pub fn show(edit state: Desk, row: Size) {
     ui.text(state.study.towns[listed[chosen]].source)
   })
 
+  if ui.is_pressed(:char('k')) { state.page = :towns(max(chosen - 1, 0)) }
+  if ui.is_pressed(:char('j')) { state.page = :towns(min(chosen + 1, listed.size - 1)) }
   if ui.is_pressed(:enter, help: "go to the town") { state.visit_town(listed[chosen]) }
   if ui.is_pressed(:escape, help: "map") or ui.is_pressed(:char('t')) { state.page = :map }
 }

@@ -25,3 +25,22 @@ test "e goes round the towns that disagree" {
   for name in ["Posta V ·", "Terni VI-VII ·", "Posta V ·"] { expect seat.press("e").contains(name) }
   expect seat.press("XXe").contains("No town disagrees")
 }
+
+test "j and k move in both lists as the arrows do, to their ends and off the screen" (
+  downs: List<Bool>,
+) {
+  var letters = Sitting([circle(6, 30)], (80, 8)), arrows = Sitting([circle(6, 30)], (80, 8))
+  opening = each("t", "rccc")
+  expect letters.press(opening) == arrows.press(opening)
+  for is_down in downs {
+    (letter, arrow) = if is_down { ("j", "\x1b[B") } else { ("k", "\x1b[A") }
+    expect letters.press(letter) == arrows.press(arrow)
+    expect letters.state.page == arrows.state.page
+  }
+}
+
+test "j and k are just letters in a name" {
+  var seat = Sitting()
+  _ = seat.press("rcknjk\r")
+  expect seat.state.study.rivals.map(rival => rival.name) == ["jk", "Interpretation 2"]
+}
