@@ -1,14 +1,19 @@
 // Keeps the study's file up to date, and never overwrites what someone else put there. Once they
-// have changed it, the study goes to a spare file beside it.
+// have changed it, or it can't be read or replaced, the study goes to a spare file beside it.
 import file_changes { Snapshot }
 import io
 import ./study { Study }
 import ./study_file
 import ./towns { Town }
 
+// Why a file is left for a spare.
+pub type Cause = changed | unreadable | read_only
+
 pub type Keeper {
   // The number of the spare that saves go to. It's 0 while they go to the study's own file.
   pub readonly spare: Size = 0,
+  // Why the study's own file was left, if it was.
+  pub readonly cause: Cause? = none,
   // What the file held when it was last read or written.
   known: Frozen<Snapshot>,
   // What the last write would have put there, if it failed. It may have got there even so.
@@ -18,6 +23,7 @@ pub type Keeper {
   // Until the first save is over.
   is_opening: Bool = true,
 }
+  claim (@cause is not none) == (@spare > 0)
 
 // The only files that are ever written: the study's own, and its spares.
 pub fn file_for(path: Path, spare: Size) -> Path {
@@ -78,10 +84,11 @@ pub fn Keeper.is_in_file(self, path: Path, current: Study) -> Bool {
   found.bytes is some(bytes) and bytes == study_file.encode(current).bytes
 }
 
-fn Keeper.move_to_spare(edit self, path: Path) {
+fn Keeper.move_to_spare(edit self, path: Path, cause: Cause) {
   var next = @spare + 1
   while io.exists(file_for(path, next)) { next += 1 }
   @spare = next
+  if @cause is none { @cause = cause }
   @known = Frozen.of(Snapshot { bytes: none })
   @attempt = none
 }
@@ -104,11 +111,34 @@ fn Keeper.write_or_move(edit self, path: Path, text: Str) {
       if e.reason is not :changed | :is_folder | :not_file { fail e }
 
       // Two desks that open together both save the same figures, which a second try accepts.
-      if not replace(edit @is_opening, false) { @move_to_spare(path) }
+      if not replace(edit @is_opening, false) { @move_to_spare(path, :changed) }
       continue
     }
 
     return
+  }
+}
+
+// What keeps saves out of this file, unless the failure is of a kind that passes.
+fn obstacle(file: Path, failure: io.Error) -> Cause? {
+  if failure.reason is :busy | :canceled | :too_many { return none }
+  _ = file_changes.snapshot(file) catch _ { return :unreadable }
+  if failure.reason is :denied | :read_only { :read_only } else { none }
+}
+
+fn Keeper.write_past_obstacle(edit self, path: Path, text: Str) {
+  @write_or_move(path, text) catch failure {
+    cause = obstacle(file_for(path, @spare), failure) else fail failure
+    blocked = copy self
+    @move_to_spare(path, cause)
+    @is_opening = false
+    @write_or_move(path, text) catch again {
+      if obstacle(file_for(path, @spare), again) is none { fail again }
+
+      // It's the folder that's at fault, so the file may do again once that's mended.
+      self = blocked
+      fail failure
+    }
   }
 }
 
@@ -149,7 +179,7 @@ pub fn Keeper.save(edit self, path: Path, current: Study) {
   // She's told that her work is in the spare, so that's never taken on trust.
   if @problem is not none or not @holds(text) or (@spare > 0 and not @is_in_file(path, current)) {
     @problem = none
-    _ = @write_or_move(path, text) catch e { @problem = "{e}" }
+    _ = @write_past_obstacle(path, text) catch e { @problem = "{e}" }
   }
 
   @is_opening = false

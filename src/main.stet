@@ -11,7 +11,7 @@ import system
 import terminal
 import extra/term_ui as ui
 import ./desk { Desk }
-import ./keeper { Keeper }
+import ./keeper { Cause, Keeper }
 import ./study_file
 import ./towns { Town }
 import ./type_ahead { OneAtATime }
@@ -94,9 +94,21 @@ fn autosave(path: Path, edit state: State) {
   })
 }
 
+table screen_reason(cause: Cause) -> Str {
+  :changed    => "Another program changed or removed the file."
+  :unreadable => "The study is unreadable."
+  :read_only  => "The study is read-only."
+}
+
+table exit_reason(cause: Cause) -> LogLine {
+  :changed    => "another program changed or removed the study's file"
+  :unreadable => "the study's file is unreadable"
+  :read_only  => "the study's file is read-only"
+}
+
 // What she has to know if her changes aren't reaching the study's own file.
 fn save_warning(path: Path, file: Keeper) -> Text? {
-  why = if file.spare > 0 { "Another program changed or removed the file. " } else { "" }
+  why = if file.cause is some(cause) { "{screen_reason(cause)} " } else { "" }
   if file.problem is some(problem) { return "{why}Not saved: {problem}" }
   if file.spare == 0 { return none }
   name = keeper.file_for(path, file.spare).name() else panic("a spare has a name")
@@ -116,11 +128,9 @@ fn finish(path: Path, edit state: State) {
     fail Failure { message: "can't save the study, so it's printed above: {reason}" }
   }
 
-  if state.keeper.spare > 0 {
+  if state.keeper.cause is some(cause) {
     spare = keeper.file_for(path, state.keeper.spare).display()
-    fail Failure {
-      message: "another program changed or removed the study's file, so your work is in {spare}",
-    }
+    fail Failure { message: "{exit_reason(cause)}, so your work is in {spare}" }
   }
 }
 

@@ -289,6 +289,74 @@ test "whatever has taken the place of the study or of a spare is left there" {
   expect not io.exists("nowhere")
 }
 
+test "a study that's read-only or unreadable gets one spare, and she's told why" {
+  run_as_written()
+  var state = unsaved_change()
+  before = saved_text()
+  (mode, why) = each((0o444, "read-only"), (0o200, "unreadable"), (0, "unreadable"))
+  file_details.chmod("study.json", mode)
+  for _ in 0..2 {
+    state.desk.widen_reach(1)
+    save("study.json", edit state)
+    expect io.read_text("study.json.unsaved-1") == study_file.encode(state.desk.settled)
+    expect save_warning("study.json", state.keeper)
+      == "The study is {why}. Saving to study.json.unsaved-1"
+  }
+
+  finish("study.json", edit state) catch failure { Log.line(failure.message) }
+  expect has_logged("is {why}, so your work is in ./study.json.unsaved-1")
+  expect Fs.files["study.json"] == before and io.list_names(".").size == 3
+}
+
+test "a study that has become a loop of links is unreadable too" {
+  run_as_written()
+  var state = unsaved_change()
+  io.remove("study.json")
+  file_details.make_symlink("study.json", "study.json")
+  save("study.json", edit state)
+  expect state.keeper.cause == :unreadable and state.is_saved()
+}
+
+test "a spare that's made read-only is left for the next" {
+  run_as_written()
+  var state = unsaved_change()
+  for name in ["study.json", "study.json.unsaved-1"] {
+    file_details.chmod("./{name}", 0o444)
+    state.desk.widen_reach(1)
+    save("study.json", edit state)
+  }
+
+  expect io.read_text("study.json.unsaved-2") == study_file.encode(state.desk.settled)
+}
+
+test "a folder that can't be written costs no spare, and is retried" {
+  run_as_written()
+  var state = unsaved_change()
+  file_details.chmod(".", each(0o555, 0o444))
+  for _ in 0..3 { save("study.json", edit state) }
+  expect save_warning("study.json", state.keeper) is some(text) and text.starts_with("Not saved")
+
+  file_details.chmod("/here", 0o755)
+  save("study.json", edit state)
+  expect saved_text() == study_file.encode(state.desk.settled) and io.list_names(".").size == 2
+}
+
+test "a read-only study costs just one spare, whichever sync fails" {
+  run_as_written()
+  var state = unsaved_change()
+  file_details.chmod("study.json", 0o444)
+  Fs.syncs_before_failure = each(0..3)
+  for _ in 0..3 {
+    save("study.json", edit state)
+    state.desk.widen_reach(1)
+  }
+
+  Fs.syncs_before_failure = none
+  save("study.json", edit state)
+  expect io.read_text("study.json.unsaved-1") == study_file.encode(state.desk.settled)
+  expect io.list_names(".").size == 3
+}
+
 test "a study is printed if its spare can't be written either" {
   run_as_written()
   var state = unsaved_change()
