@@ -22,6 +22,7 @@ const entries: [(Str, Str)] = [
   ("●", "The report agrees: some grade in its range is in the town's band."),
   ("▲ ▼", "The report is stronger, or weaker, than every grade in the band."),
   ("?", "No report survives. The town is not judged, and is no evidence."),
+  ("[VII]", "The grade of the curve that it's on."),
   ("⠤⠤ ⠤⠤ ⠤⠤", "No graded town is near this stretch of the curve."),
 ]
 

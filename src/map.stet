@@ -3,6 +3,7 @@ import extra/tui { Color, Frame, Style }
 import ./curves { CurveGrade }
 import ./desk { Desk, Draft }
 import ./evidence { Stretch }
+import ./grades
 import ./palette
 import ./plane { Point }
 import ./sheet { Sheet }
@@ -86,14 +87,49 @@ fn draw_stretches(
   }
 }
 
-fn draw_curves(edit page: Sheet, state: Desk) {
+// The cells that a curve passes through.
+data Trail { grade: CurveGrade, cells: Set<(Int, Int)> }
+
+fn draw_curves(edit page: Sheet, state: Desk) -> List<Trail> {
+  var trails = List<Trail>()
   (view, drawn) = (state.viewport, state.contours())
   for index in drawn.weakest_first() {
     curve = drawn.curves[index]
     page.fill(curve.outline.map(corner => view.dot_of(corner)), palette.shade(curve.grade))
     pieces = state.study.current_findings().curves[index].stretches
     draw_stretches(edit page, view, pieces, palette.line(curve.grade), palette.dashes(curve.grade))
+    trails.push(Trail { grade: curve.grade, cells: page.take_trail() })
   }
+
+  trails
+}
+
+// Writes a curve's grade on its line, and over no other curve if that can be helped. The brackets
+// and a clear cell at each end keep it from reading as a town's report, even with no color.
+fn draw_curve_grade(edit page: Sheet, trails: [Trail], own: Size, points: Set<(Int, Int)>) {
+  grade = trails[own].grade
+  tag = "[{grades.roman(grade)}]"
+  for may_hide_curves in [false, true] {
+    for indent in [tag.size / 2, 0, tag.size - 1] {
+      for (column, row) in trails[own].cells {
+        first = column - indent
+        if not page.has_room(first - 1, row, tag.size + 2, true) { continue }
+        covered = Set.of(List.filled_by(tag.size, offset => (first + offset, row)))
+        if points.has_any(covered) { continue }
+        if may_hide_curves or trails.count(trail => trail.cells.has_any(covered)) == 1 {
+          return page.write(first, row, tag, palette.chip(grade))
+        }
+      }
+    }
+  }
+}
+
+// The grades keep off the points that aren't shown too, so that they stay put as she selects a
+// curve. The strongest curves are the shortest, and choose first.
+fn draw_curve_grades(edit page: Sheet, state: Desk, trails: [Trail]) {
+  places = state.contours().curves.flat_map(curve => curve.points)
+  points = Set.of(places.map(place => state.viewport.cell_of(place)))
+  for own in reverse 0..trails.size { draw_curve_grade(edit page, trails, own, points) }
 }
 
 fn draw_outline(edit page: Sheet, view: Viewport, outline: [Point], ink: Color) {
@@ -150,7 +186,7 @@ fn draw_mark(edit page: Sheet, pin: Pin) {
 
 pub fn draw(edit frame: Frame, state: Desk) {
   var page = Sheet(frame.columns, frame.rows)
-  draw_curves(edit page, state)
+  trails = draw_curves(edit page, state)
   if state.traced is some(rival) { draw_traced(edit page, state, rival) }
   if state.mode is :drawing(draft) { draw_draft(edit page, state, draft) }
   draw_scale(edit page, state.viewport)
@@ -165,6 +201,7 @@ pub fn draw(edit frame: Frame, state: Desk) {
 
   for pin in pins { draw_grade(edit page, pin) }
   for pin in pins { draw_name(edit page, pin) }
+  draw_curve_grades(edit page, state, trails)
 
   (column, row) = state.viewport.cell_of(state.cursor)
   under = pins.first_where(pin => (pin.column, pin.row) == (column, row))

@@ -15,15 +15,16 @@ test "the grades of neighboring towns don't run together" {
   expect labelled([west, Pin { ..west, column: 4, grade: "I" }]) == "X● ●I"
 }
 
-// The braille dots of each cell, as bits.
-fn dots_of(state: Desk) -> List<Int> {
+fn cells_of(state: Desk) -> List<Char> {
   (columns, rows) = (state.viewport.columns, state.viewport.rows)
   var frame = Frame.new((columns, rows))
   draw(edit frame, state)
-  frame.text()
-    .lines()
-    .flat_map(line => line.pad_end(columns).char_list())
-    .map(char => if char is '\u{2800}'..='⣿' { Int(char) - 0x2800 } else { 0 })
+  frame.text().lines().flat_map(line => line.pad_end(columns).char_list())
+}
+
+// The braille dots of each cell, as bits.
+fn dots_of(state: Desk) -> List<Int> {
+  cells_of(state).map(char => if char is '\u{2800}'..='⣿' { Int(char) - 0x2800 } else { 0 })
 }
 
 // A circle around the only town. It's dashed all the way if the reach is 1 km, and solid at 99 km.
@@ -57,7 +58,42 @@ test "the open curve's dashes and gaps stay as they are, whatever rival is trace
 test "a rival has the same dashes when it's traced as when it's open" (reach: Distance, x: Shift) {
   var state = desk_with([ring(reach, 30, 3 * x), Interpretation { name: "Blank" }])
   own = dots_of(state)
+  grade = cells_of(state).find('[') else panic("the open curve has its grade")
   state.open_rival(1)
   state.trace_next()
-  expect dots_of(state) == own
+  var traced = dots_of(state)
+  for cell in grade..grade + "[VI]".size { traced[cell] = 0 }
+  expect traced == own
+}
+
+type Offset = Int where -35 <= it <= 35
+type Zooms = Int where 0 <= it <= 4
+
+test "a curve's grade is on its line, and hides no town or point" (
+  places: List<(Offset, Offset)>,
+  zooms: Zooms,
+) {
+  all = [town("A", "VI", 0)] + places.map(((x, y)) => town("B", "?", x, y))
+  drawn = contours_of([circle(6, 30), circle(7, 27), circle(8, 8)])
+  var state = Desk(Study.of(all, [Interpretation { name: "A", contours: drawn }], 0))
+  for _ in 0..zooms { state.zoom(true) }
+
+  view = state.viewport
+  cells = cells_of(state)
+  points = all.map(one => one.place) + drawn.curves.flat_map(curve => curve.points)
+  for first, char in cells {
+    if char != '[' { continue }
+    size = (cells[first..].find(']') else panic("a grade is whole")) + 1
+    covered = List.filled_by(size, at => ((first + at) % view.columns, first / view.columns))
+    expect not points.any(point => covered.has(view.cell_of(point)))
+
+    tag = cells[first..first + size].map(letter => "{letter}").join("")
+    curve = drawn.curves.first_where(one => tag == "[{grades.roman(one.grade)}]")
+      else panic("{tag} is no curve's grade")
+    var alone = Sheet(view.columns, view.rows)
+    draw_outline(edit alone, view, curve.outline, palette.faint)
+    expect alone.take_trail().any(((column, row)) => {
+      covered.any(cell => (cell.0 - column).abs() <= 1 and (cell.1 - row).abs() <= 1)
+    })
+  }
 }

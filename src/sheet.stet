@@ -27,6 +27,7 @@ pub type Sheet {
   pub readonly rows: Size,
   cells: List<Cell>,
   labels: List<Label>,
+  trail: Set<(Int, Int)> = Set(),
 }
 
 pub fn Sheet.new(columns: Size, rows: Size) -> Sheet {
@@ -91,6 +92,7 @@ fn Sheet.plot(edit self, x: F64, y: F64, ink: Color, is_gap: Bool) {
   index = @index_of(across / dots_across, down / dots_down) else return
   edit cell = @cells[index]
   cell.is_on_line = true
+  @trail.add((across / dots_across, down / dots_down))
   if is_gap { return }
   cell.dots |= dot_bits[down % dots_down][across % dots_across]
   cell.ink = ink
@@ -126,6 +128,9 @@ pub fn Sheet.line(
 
   travelled += length
 }
+
+// The column and the row of each cell that a line has passed through since the last call.
+pub fn Sheet.take_trail(edit self) -> Set<(Int, Int)> { replace(edit @trail, Set()) }
 
 // Adds the lines of another sheet, except in the cells that this one's lines pass through, where
 // they would fill in the dashes.

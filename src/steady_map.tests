@@ -115,3 +115,11 @@ test "no message about saving moves or hides the map, as it comes or goes" (
     if rows >= 8 { expect window.screen().contains("study.json.unsaved-1") }
   })
 }
+
+test "each of the sample's curves carries its grade, even on a small screen" with scenarios {
+  scenarios.run(main.main, autostart: false, files: sample, () => {
+    (columns, rows) = each((80, 24), (120, 40))
+    screen = Window(columns, rows).screen()
+    for grade in ["VI", "VII", "VIII", "IX"] { expect screen.count("[{grade}]") == 1 }
+  })
+}

@@ -1,3 +1,4 @@
+import ./plane { Point }
 import ./shapes { at, circle, town }
 import ./sitting { Sitting, escape, large_ring, small_ring }
 import ./towns { Town }
@@ -190,4 +191,11 @@ test "coming back to the first point closes the curve" {
   var desk = Sitting()
   _ = desk.press("d{large_ring}LLL ")
   expect desk.grades() == [6] and desk.state.contours().curves[0].points.size == 4
+}
+
+test "a curve carries its grade though none of its corners is on the screen" {
+  var desk = Sitting([circle(6, 30)])
+  [from, to, ..] = desk.state.contours().curves[0].outline else panic("an outline has corners")
+  desk.state.move_to(Point { x: (from.x + to.x) / 2, y: (from.y + to.y) / 2 })
+  expect desk.press("+".repeat(10)).contains("[VI]")
 }
