@@ -8,8 +8,12 @@ pub type Reach = Int where it >= 1
 
 pub const usual_reach = 15
 
-// A straight piece of an outline.
-pub data Stretch { from: Point, to: Point, km: F64, has_evidence: Bool }
+// A part of an edge, in fractions of the way along it.
+pub data Part { start: F64, end: F64 }
+
+// A straight piece of an outline. `edge` is the position of the corner at which its edge ends.
+// `from` and `to` are rounded, so they may be just off that edge.
+pub data Stretch { edge: Size, part: Part, from: Point, to: Point, km: F64, has_evidence: Bool }
 
 // The places that can support a curve. Only `Witnesses.new` makes one.
 pub type Witnesses { places: List<Point> }
@@ -30,9 +34,6 @@ pub fn Witnesses.new(all: [Town]) -> Witnesses {
 
   Witnesses { places: all.filter(town => town.report is :graded(_)).map(town => town.place) }
 }
-
-// A part of an edge, in fractions of the way along it.
-data Part { start: F64, end: F64 }
 
 // Returns the edge's length, and its parts that are within reach of each witness, by their starts.
 // The ground is taken to be flat around the edge.
@@ -61,8 +62,11 @@ fn between(a: Point, b: Point, fraction: F64) -> Point {
   Point { x: a.x + x, y: a.y + y }
 }
 
-fn stretch(a: Point, b: Point, length: F64, part: Part, has_evidence: Bool) -> Stretch {
+fn stretch(outline: Ring, edge: Size, length: F64, part: Part, has_evidence: Bool) -> Stretch {
+  (a, b) = (outline[edge - 1], outline[edge])
   Stretch {
+    edge,
+    part,
     from: between(a, b, part.start),
     to: between(a, b, part.end),
     km: length * (part.end - part.start),
@@ -79,22 +83,21 @@ pub fn stretches(outline: Ring, witnesses: Witnesses, reach: Reach) -> List<Stre
 
   var pieces = List<Stretch>()
   for i in 1..outline.size {
-    (a, b) = (outline[i - 1], outline[i])
-    (length, parts) = parts_in_reach(a, b, witnesses, reach)
+    (length, parts) = parts_in_reach(outline[i - 1], outline[i], witnesses, reach)
     var done = 0.0
     for part in parts {
       if part.end <= done { continue }
       start = max(part.start, done)
       if start > done {
-        pieces.push(stretch(a, b, length, Part { start: done, end: start }, false))
+        pieces.push(stretch(outline, i, length, Part { start: done, end: start }, false))
       }
 
-      pieces.push(stretch(a, b, length, Part { start, end: part.end }, true))
+      pieces.push(stretch(outline, i, length, Part { start, end: part.end }, true))
       done = part.end
     }
 
     if done < 1.0 {
-      pieces.push(stretch(a, b, length, Part { start: done, end: 1.0 }, false))
+      pieces.push(stretch(outline, i, length, Part { start: done, end: 1.0 }, false))
     }
   }
 
