@@ -122,3 +122,10 @@ pub fn encloses(ring: Ring, point: Point) -> Bool {
 
   is_inside
 }
+
+// The ring has to enclose something, as one that never meets itself does.
+pub fn is_clockwise(ring: Ring) -> Bool {
+  var twice_area: i128 = 0
+  for i in 1..ring.size { twice_area += i128(side(ring[0], ring[i - 1], ring[i])) }
+  twice_area < 0
+}

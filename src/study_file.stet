@@ -12,10 +12,10 @@ import ./study { Interpretation, Study }
 import ./towns { Town }
 
 // The last place is one unit of the map, so nothing is rounded.
-type Degrees = Decimal(5)
-type Area = Decimal(2)
+pub type Degrees = Decimal(5)
+pub type Area = Decimal(2)
 
-data SavedPlace { latitude: Degrees, longitude: Degrees }
+pub data SavedPlace { latitude: Degrees, longitude: Degrees }
 data SavedException { town: Text, place: SavedPlace, report: Text, band: Text }
 
 data SavedCurve {
@@ -36,10 +36,14 @@ SavedStudy is Json { is_saved = true }
 
 pub data BadCurves { interpretation: Text, fault: Fault }
 
-fn saved_place(point: Point) -> SavedPlace {
+pub fn saved_place(point: Point) -> SavedPlace {
   claim is_at(result, point)
 
   SavedPlace { latitude: Degrees.units(point.y), longitude: Degrees.units(point.x) }
+}
+
+pub fn saved_area(km2: F64) -> Area {
+  Area.from_float(km2, :half_even) else panic("the earth is finite")
 }
 
 fn saved_exception(town: Town, found: TownFinding) -> SavedException {
@@ -61,7 +65,7 @@ fn saved_curve(
 
   SavedCurve {
     grade: curve.grade,
-    area_km2: Area.from_float(found.area_km2, :half_even) else panic("the earth is finite"),
+    area_km2: saved_area(found.area_km2),
     center: saved_place(found.center),
     percent_without_evidence: found.percent_unsupported,
     exceptions: found.exceptions.map(index => saved_exception(all[index], judged[index])),

@@ -1,0 +1,12 @@
+// The sample's files, for tests.
+import ./study { Study }
+import ./study_file
+import ./towns
+
+pub const towns_csv: Str = embed "../sample/towns.csv"
+pub const study_json: Str = embed "../sample/study.json"
+
+// The sample, with some more rows in its file of towns.
+pub fn study(more_towns: Str = "") -> Study {
+  study_file.decode(study_json, towns.parse("{towns_csv}{more_towns}"))
+}
