@@ -107,20 +107,11 @@ spec fn hides_no_change(before: Study, after: Study) -> Bool {
   }
 }
 
-fn corners(rival: Interpretation) -> List<Point> {
-  rival.contours.curves.flat_map(curve => curve.outline)
-}
-
-// The places that a fitted map always shows.
-fn landmarks(shown: Study) -> List<Point> {
-  shown.towns.map(town => town.place) + corners(shown.current())
-}
-
 pub fn Desk.new(take opened: Study) -> Desk {
   claim identical(result.study, old opened) and identical(result.settled.value, old opened)
 
   // The size is a stand-in until the screen gives its own.
-  fitted = Viewport.around(landmarks(opened), 80, 24)
+  fitted = Viewport.around(opened.landmarks(), 80, 24)
   var state = Desk {
     settled: Frozen.of(opened),
     study: opened,
@@ -226,8 +217,8 @@ pub fn Desk.redo(edit self) {
 }
 
 pub fn Desk.fit(edit self) {
-  var places = landmarks(@study) + [@cursor]
-  if @traced is some(rival) { places += corners(@study.rivals[rival]) }
+  var places = @study.landmarks() + [@cursor]
+  if @traced is some(rival) { places += @study.rivals[rival].corners() }
   if @mode is :drawing(draft) and not draft.points.is_empty() {
     places += curves.smooth(draft.points) else draft.points
   }

@@ -2,6 +2,7 @@
 import ./contours { Contours }
 import ./evidence { Reach }
 import ./findings { Findings }
+import ./plane { Point }
 import ./towns { Town }
 
 // What the archivist decides. Everything else is worked out from it.
@@ -9,6 +10,10 @@ pub data Interpretation {
   name: Text,
   reach: Reach = evidence.usual_reach,
   contours: Contours = Contours.new(),
+}
+
+pub fn Interpretation.corners(self) -> List<Point> {
+  @contours.curves.flat_map(curve => curve.outline)
 }
 
 pub type Study {
@@ -56,6 +61,11 @@ pub fn Study.new(take all: List<Town>) -> Study {
 pub fn Study.current(self) -> read Interpretation { @rivals[@open] }
 
 pub fn Study.current_findings(self) -> read Findings { @findings[@open].value }
+
+// The places that a fitted map always shows.
+pub fn Study.landmarks(self) -> List<Point> {
+  @towns.map(town => town.place) + @current().corners()
+}
 
 // Replaces the open interpretation.
 pub fn Study.revise(edit self, take revised: Interpretation) {

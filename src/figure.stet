@@ -1,0 +1,62 @@
+// The open interpretation as an SVG figure, for print.
+import markup
+import ./plane { Point }
+import ./projection { Projection }
+import ./strokes
+import ./study { Study }
+import ./svg { Area }
+import ./symbols { Pen }
+
+const margin = 4.0
+
+fn places_shown(current: Study, traced: Size?) -> List<Point> {
+  var places = current.landmarks()
+  if traced is some(rival) { places += current.rivals[rival].corners() }
+  places
+}
+
+fn curves_of(current: Study, rival: Size, pen: Pen, paper: Projection) -> List<Html> {
+  drawn = current.rivals[rival].contours
+  drawn.weakest_first().map(index => {
+    pieces = current.findings[rival].curves[index].stretches
+    lines = strokes.join(drawn.curves[index].outline, pieces).map(stroke => {
+      points = stroke.spots.map(spot => paper.coordinates(spot)).join(" ")
+      symbols.line(points, pen, stroke.has_evidence)
+    })
+
+    svg.group("{pen.name} curve", lines)
+  })
+}
+
+// The square that each town's mark takes. Marks shrink in a crowd, or they'd hide the curves.
+fn mark_areas(current: Study, paper: Projection) -> List<Area> {
+  size = (50.0 / F64(current.towns.size).sqrt()).clamp(1.0, 2.2)
+  current.towns.map(town => {
+    (x, y) = paper.mm_of(town.place)
+    Area.around(x, y, size, size)
+  })
+}
+
+// A mark has its town's name as a title, so that it can be told even if it has no label.
+fn marks(current: Study, areas: [Area]) -> List<Html> {
+  var all = List<Html>()
+  for index, found in current.current_findings().towns {
+    title: Html = "<title>{svg.holdable(current.towns[index].name)}</title>"
+    all.push(svg.group("town {found.verdict.name}", [
+      title,
+      symbols.mark(found.verdict, areas[index]),
+    ]))
+  }
+
+  all
+}
+
+// `traced` is the position of a rival to draw in gray.
+pub fn encode(current: Study, traced: Size?) -> Text {
+  paper = Projection.around(places_shown(current, traced), 4)
+  var parts: List<Html> = [svg.rect(paper.frame(), "none")]
+  if traced is some(rival) { parts += curves_of(current, rival, :rival, paper) }
+  parts += curves_of(current, current.open, :open, paper)
+  parts += marks(current, mark_areas(current, paper))
+  svg.document(current.current().name, paper.frame().bottom() + margin, parts)
+}

@@ -1,0 +1,63 @@
+import ./samples
+import ./study { Interpretation }
+import ./svg_reading { attribute, elements, groups, number }
+import ./shapes { town }
+
+fn is_dashed(line: Str) -> Bool { attribute(line, "stroke-dasharray") != "none" }
+
+fn points_of(line: Str) -> List<(F64, F64)> {
+  attribute(line, "points").words().map(pair => {
+    [some(x), some(y)] = pair.split(',').map(part => part.to_float()) else panic("not a point")
+    (x, y)
+  })
+}
+
+fn length(line: Str) -> F64 {
+  points = points_of(line)
+  var total = 0.0
+  for i in 1..points.size {
+    total += (points[i].0 - points[i - 1].0).hypot(points[i].1 - points[i - 1].1)
+  }
+
+  total
+}
+
+// How much of each curve is dashed, as a percentage that is rounded up like the desk's.
+fn dashed_shares(figure: Str, class: Str) -> List<F64> {
+  groups(figure, class).map(curve => {
+    lines = elements(curve, "polyline")
+    dashed = lines.filter(line => is_dashed(line))
+    (100.0 * dashed.sum(line => length(line)) / lines.sum(line => length(line))).ceil()
+  })
+}
+
+test "the sample is 17 cm wide, with its curves' dashes and a mark for each town's verdict" {
+  figure = encode(samples.study(), none)
+  expect attribute(figure, "width") == "170mm" and not figure.contains("gray")
+  expect dashed_shares(figure, "open curve") == [27.0, 20.0, 0.0, 0.0]
+  expect ["town", "town agrees", "town no_report"].map(class => groups(figure, class).size)
+    == [38, 29, 7]
+  expect groups(figure, "town stronger")[0].contains("Trevi")
+  expect groups(figure, "town weaker")[0].contains("Posta")
+}
+
+test "a traced rival is thin and gray, and alters no verdict" {
+  figure = encode(samples.study(), 1)
+  expect dashed_shares(figure, "rival curve") == [27.0, 20.0, 0.0, 0.0, 0.0, 0.0]
+  for line in groups(figure, "rival curve").flat_map(curve => elements(curve, "polyline")) {
+    expect attribute(line, "stroke") == "gray" and number(line, "stroke-width") < 0.2
+  }
+
+  for class in ["town", "open curve"] {
+    expect groups(figure, class) == groups(encode(samples.study(), none), class)
+  }
+}
+
+test "a traced rival that lies far from the towns is in the frame too" {
+  far = samples.study().current()
+  current = Study.of([town("A", "V", 0)], [Interpretation { name: "Blank" }, far], 0)
+  figure = encode(current, 1)
+  for line in groups(figure, "rival curve").flat_map(curve => elements(curve, "polyline")) {
+    expect points_of(line).all(((x, y)) => 16.0 < x < 162.0 and 0.0 < y < 180.0)
+  }
+}

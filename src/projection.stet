@@ -1,0 +1,88 @@
+// Where each place is in the figure. North is up, and proportions are true at the middle latitude.
+//
+// A place's coordinates are only multiplied by whole numbers and shifted, and are written in full.
+// Rounding them could make curves touch that are apart.
+import ./earth
+import ./plane { Point }
+import ./strokes { Spot }
+import ./svg { Area }
+
+// These are in millimeters. The frame has room for degrees on its left, and labels inside its edge.
+const left = 16
+const width = 146
+const min_height = 80
+const max_height = 164
+const padding = 7
+
+// A lone town gets a map of some 2 km.
+const min_reach = 1000
+
+const pm_per_mm = 1_000_000_000
+const fine_per_mm = pm_per_mm * strokes.steps
+
+pub type Projection {
+  pub readonly center: Point,
+  // The picometers of paper for a unit of longitude, and for one of latitude.
+  per_x: Int,
+  per_y: Int,
+  top: Int,
+  height: Int,
+}
+
+// Fits these places in a frame that begins `top` millimeters down the page.
+pub fn Projection.around(places: [Point], top: Int) -> Projection {
+  require not places.is_empty()
+
+  var west = places[0].x, east = west, south = places[0].y, north = south
+  for place in places {
+    (west, east) = (min(west, place.x), max(east, place.x))
+    (south, north) = (min(south, place.y), max(north, place.y))
+  }
+
+  // At a pole itself, the map would have no width.
+  limit = plane.max_y - min_reach
+  center = Point { x: (west + east) / 2, y: ((south + north) / 2).clamp(-limit, limit) }
+  wide = 2 * max(max(east - center.x, center.x - west), 1)
+  tall = 2 * max(max(north - center.y, center.y - south), min_reach)
+
+  narrowing = earth.narrowing(center.y)
+  scale = min(
+    F64((width - 2 * padding) * pm_per_mm) / F64(wide) / narrowing,
+    F64((max_height - 2 * padding) * pm_per_mm) / F64(tall),
+  )
+  per_y = scale.to_int() else panic("the height limits it")
+  per_x = (scale * narrowing).to_int() else panic("the height limits it")
+  height = max((tall * per_y).ceil_div(pm_per_mm) + 2 * padding, min_height)
+  Projection { center, per_x, per_y, top, height }
+}
+
+pub fn Projection.frame(self) -> Area {
+  Area { left: F64(left), top: F64(@top), width: F64(width), height: F64(@height) }
+}
+
+// How far a spot is right of and below the frame's corner, in `fine_per_mm`.
+fn Projection.offset_of(self, spot: Spot) -> (Int, Int) {
+  middle = strokes.spot_at(@center)
+  (
+    width * fine_per_mm / 2 + (spot.x - middle.x) * @per_x,
+    @height * fine_per_mm / 2 - (spot.y - middle.y) * @per_y,
+  )
+}
+
+fn in_full(edge: Int, offset: Int) -> Text {
+  require offset >= 0
+
+  "{edge + offset / fine_per_mm}.{(offset % fine_per_mm).zero_pad(15)}".without_trailing_zeros()
+}
+
+// A spot's exact place on the page, as SVG writes one.
+pub fn Projection.coordinates(self, spot: Spot) -> Text {
+  (right, down) = @offset_of(spot)
+  "{in_full(left, right)},{in_full(@top, down)}"
+}
+
+// A place on the page, nearly enough for marks and labels.
+pub fn Projection.mm_of(self, place: Point) -> (F64, F64) {
+  (right, down) = @offset_of(strokes.spot_at(place))
+  (F64(left) + F64(right) / F64(fine_per_mm), F64(@top) + F64(down) / F64(fine_per_mm))
+}

@@ -1,0 +1,86 @@
+// Text and shapes for an SVG file whose unit is a millimeter.
+import markup
+
+pub const page_width = 170.0
+
+// y grows downward.
+pub data Area { left: F64, top: F64, width: F64, height: F64 }
+
+pub fn Area.around(x: F64, y: F64, width: F64, height: F64) -> Area {
+  Area { left: x - width / 2.0, top: y - height / 2.0, width, height }
+}
+
+pub fn Area.right(self) -> F64 { @left + @width }
+pub fn Area.bottom(self) -> F64 { @top + @height }
+
+pub fn mm(length: F64) -> Text { length.to_fixed(3).without_trailing_zeros() }
+
+pub table Font | size: F64 | weight: Str {
+  title        | 4.5       | "bold"
+  note         | 2.8       | "normal"
+  label        | 2.5       | "normal"
+  grade        | 2.8       | "bold"
+}
+
+pub fn Font.height(self) -> F64 { 1.2 * @size }
+
+// The reader's machine chooses the typeface, so these allow for the widest of those that are named.
+table ems(char: Char) -> F64 {
+  ' ' or '\'' or ',' or '-' or '.' or ':' or 'I' or 'f' or 'i' or 'j' or 'l' or 'r' or 't' => 0.42
+  'M' or 'W' or 'm' or 'w' or '%' or '@' or 'æ' => 1.0
+  'A'..='Z' or '#' or '&' or '+' or '<'..='>' or '^' or '~' or '÷' => 0.84
+  '\0'..='~' or 'à'..='ÿ' or '°' or '²' => 0.64
+  '\u{7f}'..='\u{1fff}'                 => 1.15
+  else                                  => 1.4
+}
+
+// The most room that this text should take.
+pub fn Font.width(self, words: Str) -> F64 {
+  boldness = if @weight == "bold" { 1.15 } else { 1.0 }
+  words.char_list().sum(char => ems(char)) * boldness * @size
+}
+
+// Puts a space for each character that XML can't hold.
+pub fn holdable(words: Str) -> Text {
+  var kept = ""
+  for char in words.chars {
+    is_held = char is '\t' | '\n' | '\r' | ' '..='\u{fffd}' | '\u{10000}'..='\u{10ffff}'
+    kept.push_char(if is_held { char } else { ' ' })
+  }
+
+  kept
+}
+
+pub type Anchor = start | middle | end
+
+// One line of text, whose box has its top at `top`.
+pub fn text(words: Str, font: Font, x: F64, top: F64, anchor: Anchor = :start) -> Html {
+  y = top + 0.95 * font.size
+  """
+    <text x="{mm(x)}" y="{mm(y)}" font-size="{mm(font.size)}" font-weight="{font.weight}" text-anchor="{anchor.name}">{holdable(words)}</text>
+
+    """
+}
+
+pub fn rect(area: Area, fill: Str) -> Html {
+  """
+    <rect x="{mm(area.left)}" y="{mm(area.top)}" width="{mm(area.width)}" height="{mm(area.height)}" fill="{fill}" stroke="black" stroke-width="0.15"/>
+
+    """
+}
+
+pub fn group(name: Str, parts: [Html]) -> Html { "<g class=\"{name}\">\n{Html.join(parts)}</g>\n" }
+
+pub fn document(title: Str, height: F64, parts: [Html]) -> Text {
+  (wide, tall) = (mm(page_width), mm(height))
+  page: Html = """
+    <svg xmlns="http://www.w3.org/2000/svg" width="{wide}mm" height="{tall}mm" viewBox="0 0 {wide} {tall}" font-family="Helvetica, Arial, 'DejaVu Sans', sans-serif" xml:space="preserve">
+    <title>{holdable(title)}</title>
+    <rect width="{wide}" height="{tall}" fill="white"/>
+    {Html.join(parts)}</svg>
+
+    """
+
+  // A reader of XML would take a bare carriage return for a line feed.
+  `<?xml version="1.0" encoding="UTF-8"?>` + "\n" + page.xml().replace("\r", "&#13;")
+}

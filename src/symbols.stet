@@ -1,0 +1,35 @@
+// How the figure's lines and marks look, on the map and in its legend. None depends on color.
+import markup
+import ./svg { Area, mm }
+import ./verdicts { Verdict }
+
+pub table Pen | color: Str | width: F64 {
+  open        | "black"    | 0.35
+  rival       | "gray"     | 0.15
+}
+
+// A dashed line begins with half a dash, so that even a short one has a gap.
+pub fn line(points: Str, pen: Pen, has_evidence: Bool) -> Html {
+  dashes = if has_evidence { "none" } else { "1.2 0.9" }
+  """
+    <polyline points="{points}" fill="none" stroke="{pen.color}" stroke-width="{mm(pen.width)}" stroke-linejoin="round" stroke-dasharray="{dashes}" stroke-dashoffset="0.6"/>
+
+    """
+}
+
+fn triangle(area: Area, tip: F64, base: F64) -> Text {
+  middle = area.left + area.width / 2.0
+  "{mm(middle)},{mm(tip)} {mm(area.right())},{mm(base)} {mm(area.left)},{mm(base)}"
+}
+
+// A town's mark, within a square. A lost report isn't a ring, which on such maps means "not felt",
+// or a cross, which could be read as X.
+pub fn mark(verdict: Verdict, area: Area) -> Html {
+  (x, y) = (area.left + area.width / 2.0, area.top + area.height / 2.0)
+  match verdict {
+    :agrees => "<circle cx=\"{mm(x)}\" cy=\"{mm(y)}\" r=\"{mm(0.3 * area.width)}\"/>\n"
+    :stronger => "<polygon points=\"{triangle(area, area.top, area.bottom())}\"/>\n"
+    :weaker => "<polygon points=\"{triangle(area, area.bottom(), area.top)}\"/>\n"
+    :no_report => svg.rect(Area.around(x, y, 0.7 * area.width, 0.7 * area.height), "none")
+  }
+}
