@@ -8,6 +8,11 @@ fn radians(units: Int) -> F64 { (F64(units) / F64(plane.units_per_degree)).to_ra
 // The length of one unit of latitude.
 pub const km_per_unit = radius_km * radians(1)
 
+// The lengths that a scale bar may have, in kilometers.
+pub const round_distances: [F64] = [
+  5000.0, 2000.0, 1000.0, 500.0, 200.0, 100.0, 50.0, 20.0, 10.0, 5.0, 2.0, 1.0, 0.5, 0.2, 0.1,
+]
+
 // How long a unit of longitude is at this latitude, as a share of a unit of latitude.
 pub fn narrowing(latitude: Int) -> F64 { radians(latitude).cos() }
 

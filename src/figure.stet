@@ -4,15 +4,39 @@ import ./plane { Point }
 import ./projection { Projection }
 import ./strokes
 import ./study { Study }
-import ./svg { Area }
+import ./svg { Area, Font }
 import ./symbols { Pen }
 
 const margin = 4.0
+const tick = 1.2
 
 fn places_shown(current: Study, traced: Size?) -> List<Point> {
   var places = current.landmarks()
   if traced is some(rival) { places += current.rivals[rival].corners() }
   places
+}
+
+fn frame_with_degrees(paper: Projection) -> Html {
+  frame = paper.frame()
+  var parts: List<Html> = [svg.rect(frame, "none")]
+  for meridian in paper.meridians() {
+    parts.push(svg.rule((meridian.at, frame.bottom()), (meridian.at, frame.bottom() + tick)))
+    parts.push(svg.text(meridian.label, :label, meridian.at, frame.bottom() + 1.5 * tick, :middle))
+  }
+
+  for parallel in paper.parallels() {
+    parts.push(svg.rule((frame.left - tick, parallel.at), (frame.left, parallel.at)))
+    top = parallel.at - Font.label.height() / 2.0
+    parts.push(svg.text(parallel.label, :label, frame.left - 1.5 * tick, top, :end))
+  }
+
+  svg.group("frame", parts)
+}
+
+fn scale_bar(paper: Projection, top: F64) -> Html {
+  (km, length) = paper.scale_bar()
+  bar = Area { left: paper.frame().left, top: top + 1.3, width: length, height: 0.8 }
+  svg.group("scale", [svg.rect(bar, "black"), svg.text("{km} km", :note, bar.right() + 1.5, top)])
 }
 
 fn curves_of(current: Study, rival: Size, pen: Pen, paper: Projection) -> List<Html> {
@@ -54,9 +78,11 @@ fn marks(current: Study, areas: [Area]) -> List<Html> {
 // `traced` is the position of a rival to draw in gray.
 pub fn encode(current: Study, traced: Size?) -> Text {
   paper = Projection.around(places_shown(current, traced), 4)
-  var parts: List<Html> = [svg.rect(paper.frame(), "none")]
+  var parts: List<Html> = [frame_with_degrees(paper)]
   if traced is some(rival) { parts += curves_of(current, rival, :rival, paper) }
   parts += curves_of(current, current.open, :open, paper)
   parts += marks(current, mark_areas(current, paper))
-  svg.document(current.current().name, paper.frame().bottom() + margin, parts)
+  below = paper.frame().bottom() + 7.0
+  parts.push(scale_bar(paper, below))
+  svg.document(current.current().name, below + Font.note.height() + margin, parts)
 }

@@ -61,3 +61,9 @@ test "a traced rival that lies far from the towns is in the frame too" {
     expect points_of(line).all(((x, y)) => 16.0 < x < 162.0 and 0.0 < y < 180.0)
   }
 }
+
+test "the sample has degrees along its frame, and a scale bar" {
+  figure = encode(samples.study(), none)
+  expect ["42.4°N", "13.0°E"].all(label => groups(figure, "frame")[0].contains(">{label}<"))
+  expect groups(figure, "scale")[0].contains(">20 km<")
+}

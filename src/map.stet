@@ -2,6 +2,7 @@
 import extra/tui { Color, Frame, Style }
 import ./curves { CurveGrade }
 import ./desk { Desk, Draft }
+import ./earth
 import ./evidence { Stretch }
 import ./grades
 import ./palette
@@ -62,9 +63,7 @@ fn draw_name(edit page: Sheet, pin: Pin) {
 
 // Draws the longest bar of a round length that takes at most 16 columns.
 fn draw_scale(edit page: Sheet, view: Viewport) {
-  for km in [
-    5000.0, 2000.0, 1000.0, 500.0, 200.0, 100.0, 50.0, 20.0, 10.0, 5.0, 2.0, 1.0, 0.5, 0.2, 0.1,
-  ] {
+  for km in earth.round_distances {
     if (km / view.km_per_column()).round().to_int(2, 16) is some(width) {
       bar = "├{"─".repeat(width - 1)}┤ {km} km"
       return page.write(1, page.rows - 1, bar, Style { color: palette.faint })

@@ -86,3 +86,54 @@ pub fn Projection.mm_of(self, place: Point) -> (F64, F64) {
   (right, down) = @offset_of(strokes.spot_at(place))
   (F64(left) + F64(right) / F64(fine_per_mm), F64(@top) + F64(down) / F64(fine_per_mm))
 }
+
+// A round longitude or latitude, and how far across or down the page it is.
+pub data Tick { label: Text, at: F64 }
+
+// These are in units of the map.
+const tick_steps: [Int] = [
+  200, 500, 1000, 2000, 5000, 10_000, 20_000, 50_000, 100_000, 200_000, 500_000, 1_000_000,
+  2_000_000, 3_000_000, 6_000_000,
+]
+
+const min_tick_gap = 18
+
+// The round values along a side of the frame, each with its number of degrees.
+fn round_values(middle: Int, per_unit: Int, side: Int, limit: Int) -> List<(Int, Text)> {
+  step = tick_steps.first_where(units => units * per_unit >= min_tick_gap * pm_per_mm)
+    else panic("the whole world has room for the largest")
+  places = [100_000, 10_000, 1000].count(unit => step % unit != 0)
+  reach = side * pm_per_mm / 2 / per_unit
+  var values = List<(Int, Text)>()
+  for count in max(middle - reach, -limit).ceil_div(step)..=min(middle + reach, limit)
+      .floor_div(step) {
+    degrees = F64((count * step).abs()) / F64(plane.units_per_degree)
+    values.push((count * step, degrees.to_fixed(places)))
+  }
+
+  values
+}
+
+pub fn Projection.meridians(self) -> List<Tick> {
+  round_values(@center.x, @per_x, width, plane.max_x).map(((x, degrees)) => Tick {
+    label: "{degrees}°{if x < 0 { "W" } else { "E" }}",
+    at: @mm_of(Point { ..@center, x }).0,
+  })
+}
+
+pub fn Projection.parallels(self) -> List<Tick> {
+  round_values(@center.y, @per_y, @height, plane.max_y).map(((y, degrees)) => Tick {
+    label: "{degrees}°{if y < 0 { "S" } else { "N" }}",
+    at: @mm_of(Point { ..@center, y }).1,
+  })
+}
+
+const max_bar_mm = 40.0
+
+// The longest round distance that fits a scale bar, in kilometers and in millimeters of paper.
+pub fn Projection.scale_bar(self) -> (F64, F64) {
+  mm_per_km = F64(@per_y) / F64(pm_per_mm) / earth.km_per_unit
+  km = earth.round_distances.first_where(length => length * mm_per_km <= max_bar_mm)
+    else panic("the closest map has room for the shortest")
+  (km, km * mm_per_km)
+}

@@ -10,7 +10,10 @@ fn check_fit(places: Places) {
     expect frame.left + 6.9 < x < frame.right() - 6.9 and frame.top + 6.9 < y < frame.bottom() - 6.9
   }
 
-  expect frame.height <= 164.0
+  expect frame.height <= 164.0 and 4.0 < paper.scale_bar().1 <= 40.0
+  expect paper.meridians().all(tick => frame.left <= tick.at <= frame.right())
+  expect paper.parallels().all(tick => frame.top <= tick.at <= frame.bottom())
+  expect not paper.meridians().is_empty() and not paper.parallels().is_empty()
   expect (F64(paper.per_x) / F64(paper.per_y) / earth.narrowing(paper.center.y) - 1.0).abs() < 0.001
 }
 
@@ -42,4 +45,17 @@ test "the smallest step on the map is the same step on the page, everywhere" (pl
     expect to[0] - from[0] == (spot.x + 1 - first.x) * paper.per_x
     expect from[1] - to[1] == (spot.y + 1 - first.y) * paper.per_y
   }
+}
+
+test "the degrees along the frame are where those places are" {
+  paper = Projection.around([at(-30, -30), at(30, 30)], 10)
+  expect paper.meridians().map(tick => tick.label)[2..5] == ["0.1°W", "0.0°E", "0.1°E"]
+  expect paper.parallels()[0] == Tick { label: "0.3°S", at: paper.mm_of(at(0, -30)).1 }
+  expect paper.meridians().last() == Tick { label: "0.3°E", at: paper.mm_of(at(30, 0)).0 }
+}
+
+test "the scale bar is as long as its distance" {
+  // A degree of latitude is 111.2 km.
+  paper = Projection.around([at(1300, 4200), at(1300, 4300)], 10)
+  expect paper.scale_bar().0 == 20.0 and (paper.scale_bar().1 - 150.0 * 20.0 / 111.2).abs() < 0.01
 }

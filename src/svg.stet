@@ -69,6 +69,13 @@ pub fn rect(area: Area, fill: Str) -> Html {
     """
 }
 
+pub fn rule(from: (F64, F64), to: (F64, F64)) -> Html {
+  """
+    <line x1="{mm(from.0)}" y1="{mm(from.1)}" x2="{mm(to.0)}" y2="{mm(to.1)}" stroke="black" stroke-width="0.15"/>
+
+    """
+}
+
 pub fn group(name: Str, parts: [Html]) -> Html { "<g class=\"{name}\">\n{Html.join(parts)}</g>\n" }
 
 pub fn document(title: Str, height: F64, parts: [Html]) -> Text {
