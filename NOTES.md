@@ -49,7 +49,7 @@ None.
 - Anything with either name takes a map's number. If the GIS file can't be written, the new figure is removed again.
 - While a point is held or a draft is open, `p` writes nothing and says why. It's no step to undo.
 - The figure is the same whatever the zoom, selection or terminal size. Its frame takes in a traced rival, which keeps its own dashes and alters no verdict.
-- In the figure, no label covers another or a town's mark, and one with no room is left out. Grades get the room first, then towns that disagree, then other graded towns. Marks are smaller when there are many towns.
+- In the figure, no label covers another or a town's mark, and one with no room is left out. Grades get the room first, then towns that disagree, then those with no report, which could else be taken for a neighbor. Marks are smaller when there are many towns.
 - In the figure, a list of exceptions has at most twenty names, and then says how many more there are.
 - Names are published as written. A character that SVG can't hold becomes a space there.
 - A published dash begins and ends exactly on the outline, to the nearest millionth of an edge, so those places have more than five decimals. A curve with no evidence at all is one closed dashed line.

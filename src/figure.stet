@@ -1,5 +1,6 @@
 // The open interpretation as an SVG figure, for print.
 import markup
+import ./labels
 import ./plane { Point }
 import ./projection { Projection }
 import ./strokes
@@ -75,13 +76,26 @@ fn marks(current: Study, areas: [Area]) -> List<Html> {
   all
 }
 
+fn map_labels(current: Study, paper: Projection, areas: [Area]) -> List<Html> {
+  placed = labels.place(current, paper, areas)
+  [
+    svg.group("grades", placed.grades.map(label => symbols.grade_box(label.grade, label.area))),
+    svg.group(
+      "names",
+      placed.towns.map(label => svg.text_in(label.area, label.text, :label, label.anchor)),
+    ),
+  ]
+}
+
 // `traced` is the position of a rival to draw in gray.
 pub fn encode(current: Study, traced: Size?) -> Text {
   paper = Projection.around(places_shown(current, traced), 4)
   var parts: List<Html> = [frame_with_degrees(paper)]
   if traced is some(rival) { parts += curves_of(current, rival, :rival, paper) }
   parts += curves_of(current, current.open, :open, paper)
-  parts += marks(current, mark_areas(current, paper))
+  areas = mark_areas(current, paper)
+  parts += marks(current, areas)
+  parts += map_labels(current, paper, areas)
   below = paper.frame().bottom() + 7.0
   parts.push(scale_bar(paper, below))
   svg.document(current.current().name, below + Font.note.height() + margin, parts)

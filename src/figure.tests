@@ -1,6 +1,6 @@
 import ./samples
 import ./study { Interpretation }
-import ./svg_reading { attribute, elements, groups, number }
+import ./svg_reading { attribute, elements, groups, number, texts }
 import ./shapes { town }
 
 fn is_dashed(line: Str) -> Bool { attribute(line, "stroke-dasharray") != "none" }
@@ -66,4 +66,12 @@ test "the sample has degrees along its frame, and a scale bar" {
   figure = encode(samples.study(), none)
   expect ["42.4°N", "13.0°E"].all(label => groups(figure, "frame")[0].contains(">{label}<"))
   expect groups(figure, "scale")[0].contains(">20 km<")
+}
+
+test "the sample's curves have their grades, and its towns their names and any report" {
+  figure = encode(samples.study(), none)
+  expect texts(groups(figure, "grades")[0]) == ["IX", "VIII", "VII", "VI"]
+  names = texts(groups(figure, "names")[0])
+  expect names.size == 38 and names[..2] == ["Posta VI", "Trevi VIII"]
+  expect ["Spoleto VII-VIII", "Penne I", "Sellano"].all(label => names.has(label))
 }

@@ -12,6 +12,25 @@ pub fn Area.around(x: F64, y: F64, width: F64, height: F64) -> Area {
 
 pub fn Area.right(self) -> F64 { @left + @width }
 pub fn Area.bottom(self) -> F64 { @top + @height }
+pub fn Area.middle(self) -> (F64, F64) { (@left + @width / 2.0, @top + @height / 2.0) }
+
+// How far it is to another area, across or down. That's negative if they overlap.
+pub fn Area.distance(self, to: Area) -> F64 {
+  max(max(@left - to.right(), to.left - @right()), max(@top - to.bottom(), to.top - @bottom()))
+}
+
+pub fn Area.grown(self, more: F64) -> Area {
+  Area {
+    left: @left - more,
+    top: @top - more,
+    width: @width + 2.0 * more,
+    height: @height + 2.0 * more,
+  }
+}
+
+pub fn Area.without_left(self, cut: F64) -> Area {
+  Area { ..self, left: @left + cut, width: @width - cut }
+}
 
 pub fn mm(length: F64) -> Text { length.to_fixed(3).without_trailing_zeros() }
 
@@ -60,6 +79,16 @@ pub fn text(words: Str, font: Font, x: F64, top: F64, anchor: Anchor = :start) -
     <text x="{mm(x)}" y="{mm(y)}" font-size="{mm(font.size)}" font-weight="{font.weight}" text-anchor="{anchor.name}">{holdable(words)}</text>
 
     """
+}
+
+pub fn text_in(area: Area, words: Str, font: Font, anchor: Anchor) -> Html {
+  x = match anchor {
+    :start => area.left
+    :middle => area.middle().0
+    :end => area.right()
+  }
+
+  text(words, font, x, area.middle().1 - font.height() / 2.0, anchor)
 }
 
 pub fn rect(area: Area, fill: Str) -> Html {

@@ -18,3 +18,8 @@ pub fn elements(markup: Str, tag: Str) -> List<Text> {
     .list()[1..]
     .map(rest => " {rest.cut_text("</{tag}>").0.cut_text("/>").0}")
 }
+
+// What each text says, still escaped.
+pub fn texts(markup: Str) -> List<Text> {
+  elements(markup, "text").map(element => copy element.cut('>').1 else panic("the tag is open"))
+}

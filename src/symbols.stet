@@ -1,10 +1,12 @@
 // How the figure's lines and marks look, on the map and in its legend. None depends on color.
 import markup
-import ./svg { Area, mm }
+import ./curves { CurveGrade }
+import ./grades
+import ./svg { Area, Font, mm }
 import ./verdicts { Verdict }
 
 pub table Pen | color: Str | width: F64 {
-  open        | "black"    | 0.35
+  open        | "black"    | 0.3
   rival       | "gray"     | 0.15
 }
 
@@ -18,18 +20,26 @@ pub fn line(points: Str, pen: Pen, has_evidence: Bool) -> Html {
 }
 
 fn triangle(area: Area, tip: F64, base: F64) -> Text {
-  middle = area.left + area.width / 2.0
-  "{mm(middle)},{mm(tip)} {mm(area.right())},{mm(base)} {mm(area.left)},{mm(base)}"
+  "{mm(area.middle().0)},{mm(tip)} {mm(area.right())},{mm(base)} {mm(area.left)},{mm(base)}"
 }
 
 // A town's mark, within a square. A lost report isn't a ring, which on such maps means "not felt",
 // or a cross, which could be read as X.
 pub fn mark(verdict: Verdict, area: Area) -> Html {
-  (x, y) = (area.left + area.width / 2.0, area.top + area.height / 2.0)
+  (x, y) = area.middle()
   match verdict {
     :agrees => "<circle cx=\"{mm(x)}\" cy=\"{mm(y)}\" r=\"{mm(0.3 * area.width)}\"/>\n"
     :stronger => "<polygon points=\"{triangle(area, area.top, area.bottom())}\"/>\n"
     :weaker => "<polygon points=\"{triangle(area, area.bottom(), area.top)}\"/>\n"
     :no_report => svg.rect(Area.around(x, y, 0.7 * area.width, 0.7 * area.height), "none")
   }
+}
+
+pub fn grade_size(grade: CurveGrade) -> (F64, F64) {
+  (Font.grade.width(grades.roman(grade)) + 0.8, Font.grade.height() + 0.2)
+}
+
+// A curve's grade is bold and in a box, unlike a town's report.
+pub fn grade_box(grade: CurveGrade, area: Area) -> Html {
+  Html.join([svg.rect(area, "white"), svg.text_in(area, grades.roman(grade), :grade, :middle)])
 }

@@ -1,0 +1,66 @@
+import ./curves { Curve }
+import ./shapes { circle, contours_of, town }
+import ./study { Interpretation }
+
+data Layout { paper: Projection, marks: List<Area>, placed: Labels }
+
+// Two more towns mark the map's corners, so that a hundredth of a degree is some 1.3 mm.
+fn Layout.new(middle: [Town], curves: [Curve]) -> Layout {
+  all = middle + [town("SW", "V", -50, -50), town("NE", "V", 50, 50)]
+  current = Study.of(all, [Interpretation { name: "A", contours: contours_of(curves) }], 0)
+  paper = Projection.around(current.landmarks(), 0)
+  marks = all.map(one => paper.mm_of(one.place)).map(((x, y)) => Area.around(x, y, 2.2, 2.2))
+  Layout { paper, marks, placed: place(current, paper, marks) }
+}
+
+type Offset = Int where -12 <= it <= 12
+type Choice = Int where 0 <= it <= 3
+const reports: [Str; 4] = ["IV", "IX-X", "VII", "?"]
+
+test "no label covers another or a mark, leaves the frame, or seems to grade a lost report" (
+  crowd: List<(Text, Choice, Offset, Offset)>,
+) {
+  all = crowd.map(((name, choice, x, y)) => town(name, reports[choice], x, y))
+  layout = Layout(all, [circle(6, 11), circle(7, 10), circle(8, 1)])
+  areas = layout.placed.grades.map(one => one.area) + layout.placed.towns.map(one => one.area)
+  frame = layout.paper.frame()
+  for index, area in areas {
+    expect (areas[..index] + layout.marks).all(other => area.distance(other) > 0.0)
+    expect frame.left < area.left and area.right() < frame.right()
+    expect frame.top < area.top and area.bottom() < frame.bottom()
+    for at, one in all {
+      if one.report is :lost { expect area.distance(layout.marks[at]) > gap }
+    }
+  }
+}
+
+test "in a crowd, towns that disagree get the room first, and those with none are left out" {
+  all = List.filled(9, town("Lost", "?", 0))
+    + List.filled(9, town("Agrees", "VI", 0))
+    + [town("Weaker", "IV", 0)]
+  named = Layout(all, [circle(6, 30)]).placed.towns.map(label => label.text)
+  expect named[0] == "Weaker IV" and named.size < 9
+}
+
+test "a name that's too long for the map is left out" {
+  named = Layout([town("Long".repeat(40), "V", 0)], []).placed.towns.map(label => label.text)
+  expect named == ["SW V", "NE V"]
+}
+
+test "a grade is on its own curve, though the next one is close" {
+  curves = [circle(6, 32), circle(7, 30)]
+  layout = Layout([], curves)
+  expect layout.placed.grades.map(label => label.grade) == [7, 6]
+  for label in layout.placed.grades {
+    for curve in curves {
+      is_on = places_along(curve.outline, layout.paper)
+        .any(((x, y)) => label.area.distance(Area.around(x, y, 0.0, 0.0)) < 0.0)
+      expect is_on == (curve.grade == label.grade)
+    }
+  }
+}
+
+test "a small curve has its grade beside it, even if a town's mark fills it" {
+  layout = Layout([town("A", each("X", "?"), 0)], [circle(10, 1)])
+  expect 0.0 < layout.placed.grades[0].area.distance(layout.marks[0]) < 3.0
+}
