@@ -49,3 +49,8 @@ pub fn place_label(place: Point) -> Text {
   (north, east) = (if place.y < 0 { "S" } else { "N" }, if place.x < 0 { "W" } else { "E" })
   "{degrees(place.y)}°{north} {degrees(place.x)}°{east}"
 }
+
+pub fn area_label(km2: F64) -> Text {
+  if km2 < 10.0 { return "{km2.to_fixed(2)} km²" }
+  "{(km2.round().to_int() else panic("the earth is finite")).with_commas()} km²"
+}

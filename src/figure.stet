@@ -1,5 +1,6 @@
 // The open interpretation as an SVG figure, for print.
 import markup
+import ./caption { Column }
 import ./labels
 import ./plane { Point }
 import ./projection { Projection }
@@ -89,14 +90,23 @@ fn map_labels(current: Study, paper: Projection, areas: [Area]) -> List<Html> {
 
 // `traced` is the position of a rival to draw in gray.
 pub fn encode(current: Study, traced: Size?) -> Text {
-  paper = Projection.around(places_shown(current, traced), 4)
-  var parts: List<Html> = [frame_with_degrees(paper)]
-  if traced is some(rival) { parts += curves_of(current, rival, :rival, paper) }
-  parts += curves_of(current, current.open, :open, paper)
+  name = current.current().name
+  var page = Column { left: margin, width: svg.page_width - 2.0 * margin, bottom: margin }
+  page.write([name], :title)
+
+  top = (page.bottom + 2.0).ceil().to_int() else panic("a page is finite")
+  paper = Projection.around(places_shown(current, traced), top)
+  page.parts.push(frame_with_degrees(paper))
+  if traced is some(rival) { page.parts += curves_of(current, rival, :rival, paper) }
+  page.parts += curves_of(current, current.open, :open, paper)
   areas = mark_areas(current, paper)
-  parts += marks(current, areas)
-  parts += map_labels(current, paper, areas)
-  below = paper.frame().bottom() + 7.0
-  parts.push(scale_bar(paper, below))
-  svg.document(current.current().name, below + Font.note.height() + margin, parts)
+  page.parts += marks(current, areas)
+  page.parts += map_labels(current, paper, areas)
+
+  page.bottom = paper.frame().bottom() + 7.0
+  page.parts.push(scale_bar(paper, page.bottom))
+  page.bottom += 6.0
+  page.add_legend(current, traced)
+  page.add_figures(current)
+  svg.document(name, page.bottom + margin, page.parts)
 }

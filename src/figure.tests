@@ -1,7 +1,7 @@
 import ./samples
 import ./study { Interpretation }
 import ./svg_reading { attribute, elements, groups, number, texts }
-import ./shapes { town }
+import ./shapes { circle, contours_of, town }
 
 fn is_dashed(line: Str) -> Bool { attribute(line, "stroke-dasharray") != "none" }
 
@@ -74,4 +74,37 @@ test "the sample's curves have their grades, and its towns their names and any r
   names = texts(groups(figure, "names")[0])
   expect names.size == 38 and names[..2] == ["Posta VI", "Trevi VIII"]
   expect ["Spoleto VII-VIII", "Penne I", "Sellano"].all(label => names.has(label))
+}
+
+test "the sample has its title, and beneath the map its distance and each curve's figures" {
+  figure = encode(samples.study(), none)
+  said = texts(figure)
+  expect said[0] == "One shock" and said.has("No graded town within 15 km")
+  expect said.last_items(4) == [
+    "VI: 8,004 km², center 42.69°N 13.09°E. No exceptions.",
+    "VII: 4,476 km², center 42.63°N 13.08°E. Exceptions: Posta",
+    "VIII: 1,717 km², center 42.69°N 13.11°E. Exceptions: Posta, Trevi",
+    "IX: 750 km², center 42.69°N 13.12°E. No exceptions.",
+  ]
+}
+
+test "a traced rival is named in the legend" {
+  expect groups(encode(samples.study(), 1), "legend")[0].contains("Rival: Two shocks")
+  expect not encode(samples.study(), none).contains("Two shocks")
+}
+
+test "after twenty names a list says how many more there are" {
+  count = each(19, 20, 21, 45)
+  all = List.filled_by(count, index => town("Town {index}", "IV", 0))
+  drawn = Interpretation { name: "A", contours: contours_of([circle(6, 10)]) }
+  notes = texts(encode(Study.of(all, [drawn], 0), none)).join("")
+  names = all.first_items(20).map(one => one.name).join(", ")
+  expect notes.ends_with(
+    "Exceptions: {names}{if count > 20 { ", and {count - 20} more" } else { "" }}"
+  )
+}
+
+test "with no curves, the towns are published" {
+  figure = encode(Study([town("A", "V", 0)]), none)
+  expect groups(figure, "town").size == 1 and texts(figure).has("A V")
 }

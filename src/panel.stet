@@ -9,11 +9,6 @@ import ./palette
 
 const width = 30
 
-pub fn area_label(km2: F64) -> Text {
-  if km2 < 10.0 { return "{km2.to_fixed(2)} km²" }
-  "{(km2.round().to_int() else panic("the earth is finite")).with_commas()} km²"
-}
-
 // The widths of the first two columns in a table of curves.
 pub data Widths { chip: Int = 7, area: Int = 12 }
 
@@ -21,7 +16,7 @@ pub data Widths { chip: Int = 7, area: Int = 12 }
 pub fn Widths.fit(edit self, drawn: Contours, found: Findings) {
   for index, curve in found.curves {
     @chip = max(@chip, drawn.name_of(index).size + 2)
-    @area = max(@area, area_label(curve.area_km2).char_count())
+    @area = max(@area, earth.area_label(curve.area_km2).char_count())
   }
 }
 
@@ -42,7 +37,7 @@ fn curve_row(state: Desk, index: Size, widths: Widths) {
   found = state.study.current_findings().curves[index]
   is_selected = state.selected == some(index)
   figures =
-    area_label(found.area_km2).pad_start(widths.area) + "{found.exceptions.size}".pad_start(5)
+    earth.area_label(found.area_km2).pad_start(widths.area) + "{found.exceptions.size}".pad_start(5)
   ui.styled_text(
     [
       Run { text: if is_selected { "▸" } else { " " } },

@@ -28,7 +28,7 @@ fn all_rows(shown: Study) -> List<Row> {
 
 fn curve_row(shown: Study, rival: Size, curve: Size, widths: Widths) {
   found = shown.findings[rival].curves[curve]
-  area = panel.area_label(found.area_km2).pad_start(widths.area)
+  area = earth.area_label(found.area_km2).pad_start(widths.area)
   dashed = "{found.percent_unsupported}%".pad_start(6)
   names = found.exceptions.map(index => shown.towns[index].name).join(", ")
   ui.styled_text(

@@ -49,6 +49,7 @@ table ems(char: Char) -> F64 {
   'M' or 'W' or 'm' or 'w' or '%' or '@' or 'æ' => 1.0
   'A'..='Z' or '#' or '&' or '+' or '<'..='>' or '^' or '~' or '÷' => 0.84
   '\0'..='~' or 'à'..='ÿ' or '°' or '²' => 0.64
+  '\u{300}'..='\u{36f}'                 => 0.0
   '\u{7f}'..='\u{1fff}'                 => 1.15
   else                                  => 1.4
 }
@@ -57,6 +58,30 @@ table ems(char: Char) -> F64 {
 pub fn Font.width(self, words: Str) -> F64 {
   boldness = if @weight == "bold" { 1.15 } else { 1.0 }
   words.char_list().sum(char => ems(char)) * boldness * @size
+}
+
+// A phrase whole if it fits on a line, or else its words, which are cut if they don't.
+fn Font.pieces(self, phrase: Str, width: F64) -> List<Text> {
+  if @width(phrase) <= width { return [copy phrase] }
+  var pieces = List<Text>(), word = ""
+  for char in phrase.chars {
+    if @width("{word}{char}") > width { pieces.push(replace(edit word, "")) }
+    word.push_char(char)
+    if char == ' ' { pieces.push(replace(edit word, "")) }
+  }
+
+  pieces + [word]
+}
+
+// Fills lines with the phrases. No character is added or lost, not even a space at a line's end.
+pub fn Font.wrap(self, phrases: [Text], width: F64) -> List<Text> {
+  var lines = List<Text>(), line = ""
+  for piece in phrases.flat_map(phrase => @pieces(phrase, width)) {
+    if not line.is_empty() and @width(line + piece) > width { lines.push(replace(edit line, "")) }
+    line.add(piece)
+  }
+
+  lines + [line]
 }
 
 // Puts a space for each character that XML can't hold.
