@@ -15,6 +15,7 @@ const entries: [(Str, Str)] = [
   ("e t", "Go to the next town that disagrees, or list all the towns."),
   ("w W", "Widen or narrow the distance within which a report is evidence."),
   ("r o", "Compare and make rival interpretations, or trace one over the map."),
+  ("p", "Publish this interpretation beside the study: an SVG figure, and GeoJSON for a GIS."),
   ("j k", "In either list, move down or up, as the arrows do."),
   ("u U", "Undo and redo. Every change is saved as you make it."),
   ("mouse", "Click to place a point, drag to move one, and scroll to zoom."),

@@ -1,7 +1,7 @@
 // contour_desk TOWNS STUDY
 //
 // Reads the towns, and runs the desk on the terminal until the user quits. The interpretations
-// are saved in STUDY as they change.
+// are saved in STUDY as they change, and published beside it when she asks.
 import cli
 import csv
 import io
@@ -11,15 +11,19 @@ import system
 import terminal
 import extra/term_ui as ui
 import ./desk { Desk }
+import ./figure
+import ./gis_file
 import ./keeper { Cause, Keeper }
+import ./publisher
 import ./study_file
 import ./towns { Town }
 import ./type_ahead { OneAtATime }
 import ./view
 
-// The only way to write a file is by `save`.
-claim never uses files except [files.read, Keeper.save]
+// The only ways to write a file are by `save` and `publish`.
+claim never uses files except [files.read, Keeper.save, publisher.write]
 claim never uses Keeper.save except [save]
+claim never uses publisher.write except [publish]
 
 // Draws outlines of shaking strength around the towns of old chronicles.
 data Options {
@@ -94,6 +98,32 @@ fn autosave(path: Path, edit state: State) {
   })
 }
 
+fn name_of(file: Path) -> Text {
+  "{file.name() else panic("a file beside the study has a name")}"
+}
+
+// Writes the open interpretation's figure and GIS file, and returns what to tell her.
+fn publish(path: Path, edit state: State) -> Text {
+  match state.desk.mode {
+    :dragging(_) => return "Not published: drop the point that's held first."
+    :drawing(_) => return "Not published: close or cancel the draft first."
+    :browsing => {}
+  }
+
+  // The timer that saves can't run until this is over.
+  if not state.is_saved() { save(path, edit state) }
+
+  current = state.desk.settled
+  (drawing, features) = (figure.encode(current, state.desk.traced), gis_file.encode(current))
+  number = publisher.write(path, drawing, features) catch e {
+    return "Not published: {e.reason.error()}"
+  }
+
+  first = "Published {name_of(publisher.figure_path(path, number))} and"
+  both = "{first} {name_of(publisher.gis_path(path, number))}"
+  if view.fits_status_line(state.desk, both) { both } else { "{first} .geojson" }
+}
+
 table screen_reason(cause: Cause) -> Str {
   :changed    => "Another program changed or removed the file."
   :unreadable => "The study is unreadable."
@@ -111,8 +141,7 @@ fn save_warning(path: Path, file: Keeper) -> Text? {
   why = if file.cause is some(cause) { "{screen_reason(cause)} " } else { "" }
   if file.problem is some(problem) { return "{why}Not saved: {problem}" }
   if file.spare == 0 { return none }
-  name = keeper.file_for(path, file.spare).name() else panic("a spare has a name")
-  "{why}Saving to {name}"
+  "{why}Saving to {name_of(keeper.file_for(path, file.spare))}"
 }
 
 // Saves for the last time, and fails unless her work is in the study's own file.
@@ -142,6 +171,7 @@ fn run(options: Options) -> ui.Ending {
       ui.run(edit state, (edit draft, edit provider) => with ui.View = edit provider {
         autosave(path, edit draft)
         view.show(edit draft.desk, save_warning(path, draft.keeper))
+        if view.asks_to_publish(draft.desk) { draft.desk.notice = publish(path, edit draft) }
       })
     }
   }) catch e {

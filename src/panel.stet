@@ -7,7 +7,7 @@ import ./earth
 import ./findings { CurveFinding, Findings }
 import ./palette
 
-const width = 30
+pub const width = 30
 
 // The widths of the first two columns in a table of curves.
 pub data Widths { chip: Int = 7, area: Int = 12 }

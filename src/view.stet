@@ -48,6 +48,13 @@ pub fn show(edit state: Desk, warning: Text? = none) {
   if not is_map { ui.key_help() }
 }
 
+// Whether she has just pressed the key that publishes, which the caller has to act on.
+pub fn asks_to_publish(state: Desk) -> Bool { state.page is :map and ui.is_pressed(:char('p')) }
+
+pub fn fits_status_line(state: Desk, notice: Str) -> Bool {
+  tui.display_width(notice) <= state.viewport.columns + panel.width
+}
+
 // The rows that the longest mode's keys wrap to, on a screen of this width.
 table key_rows(columns: Size) -> Size {
   0..=38  => 3

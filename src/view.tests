@@ -183,7 +183,7 @@ test "the keys fit on one row of a small terminal, and ? explains the rest" {
   expect desk.screen().lines().last() is some(keys)
     and keys.starts_with("d draw")
     and keys.contains("q quit")
-  expect desk.press("?").contains("Pick up the nearest point")
+  expect desk.press("?").contains("Pick up the nearest point") and desk.screen().contains("Publish")
   expect desk.press(escape).contains("Norcia")
 }
 
