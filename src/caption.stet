@@ -82,7 +82,7 @@ fn exception_phrases(found: CurveFinding, all: [Town]) -> List<Text> {
   }
 
   more = found.exceptions.size - max_names
-  if more > 0 { phrases.push("and {more.with_commas()} more") }
+  if more > 0 { phrases.push("and {more} more") }
   phrases
 }
 

@@ -46,7 +46,14 @@ fn grade_areas(grade: CurveGrade, line: [(F64, F64)]) -> List<Area> {
   (across, down) = (line.sorted_by(place => place.0), line.sorted_by(place => place.1))
   (west, east, north, south) = (across[0], across[line.size - 1], down[0], down[line.size - 1])
   is_large = max(east.0 - west.0, south.1 - north.1) > 2.0 * width
-  var middles = if is_large { copy line } else { [] }
+  var middles = List<(F64, F64)>()
+  if is_large {
+    // In a crowd, there may only be room with the line off its middle.
+    for (right, below) in [(0.0, 0.0), (0.0, -0.4), (0.0, 0.4), (-0.4, 0.0), (0.4, 0.0)] {
+      middles += line.map(((x, y)) => (x + right * width, y + below * height))
+    }
+  }
+
   for away in [0.3, 2.5] {
     (right, below) = (width / 2.0 + away, height / 2.0 + away)
     middles += [
@@ -121,11 +128,8 @@ table turn(verdict: Verdict) -> Int {
 // `marks` has the area of each town's mark.
 pub fn place(current: Study, paper: Projection, marks: [Area]) -> Labels {
   (drawn, found) = (current.current().contours, current.current_findings())
-  var free = Room(paper.frame()), spaces = List<Area>()
-  for index, town in current.towns.value {
-    spaces.push(if town.report is :lost { marks[index].grown(berth) } else { marks[index] })
-    free.occupy(spaces[index])
-  }
+  var free = Room(paper.frame())
+  for mark in marks { free.occupy(mark) }
 
   lines = drawn.curves.map(curve => places_along(curve.outline, paper))
   for index, line in lines {
@@ -141,6 +145,12 @@ pub fn place(current: Study, paper: Projection, marks: [Area]) -> Labels {
     label = grade_label(free, drawn.curves[index].grade, index, lines[index]) else continue
     free.occupy(label.area)
     placed.grades.push(label)
+  }
+
+  var spaces = List<Area>()
+  for index, town in current.towns.value {
+    spaces.push(if town.report is :lost { marks[index].grown(berth) } else { marks[index] })
+    free.occupy(spaces[index])
   }
 
   order = List.filled_by(marks.size, index => Size(index))

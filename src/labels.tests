@@ -28,8 +28,11 @@ test "no label covers another or a mark, leaves the frame, or seems to grade a l
     expect (areas[..index] + layout.marks).all(other => area.distance(other) > 0.0)
     expect frame.left < area.left and area.right() < frame.right()
     expect frame.top < area.top and area.bottom() < frame.bottom()
-    for at, one in all {
-      if one.report is :lost { expect area.distance(layout.marks[at]) > gap }
+  }
+
+  for at, one in all {
+    if one.report is :lost {
+      expect layout.placed.towns.all(label => label.area.distance(layout.marks[at]) > gap)
     }
   }
 }

@@ -38,7 +38,7 @@ pub table Font | size: F64 | weight: Str {
   title        | 4.5       | "bold"
   note         | 2.8       | "normal"
   label        | 2.5       | "normal"
-  grade        | 2.8       | "bold"
+  grade        | 2.5       | "bold"
 }
 
 pub fn Font.height(self) -> F64 { 1.2 * @size }

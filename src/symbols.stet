@@ -36,7 +36,7 @@ pub fn mark(verdict: Verdict, area: Area) -> Html {
 }
 
 pub fn grade_size(grade: CurveGrade) -> (F64, F64) {
-  (Font.grade.width(grades.roman(grade)) + 0.8, Font.grade.height() + 0.2)
+  (Font.grade.width(grades.roman(grade)) + 0.4, Font.grade.height())
 }
 
 // A curve's grade is bold and in a box, unlike a town's report.
