@@ -308,6 +308,24 @@ test "a study that's read-only or unreadable gets one spare, and she's told why"
   expect Fs.files["study.json"] == before and io.list_names(".").size == 3
 }
 
+test "the screen says within two seconds that the study is read-only, and names the spare" {
+  run_as_written()
+  _ = prepare_regrade()
+  file_details.chmod("study.json", 0o444)
+  Stdin.after(1s, "w")
+  Stdin.after(3s, "q")
+  (code, _) = tasks.all(
+    () => main(),
+    () => {
+      _ = tasks.sleep(2900ms)
+      expect io.read_text("study.json.unsaved-1").contains(`"evidence_km": 16`)
+      expect Stdout.out.contains("read-only") and Stdout.out.contains("unsaved-1")
+    },
+  )
+
+  expect code == 1
+}
+
 test "a study that has become a loop of links is unreadable too" {
   run_as_written()
   var state = unsaved_change()
