@@ -40,12 +40,12 @@ None.
 - Space pans to the nearest point if that's off the screen.
 - Opening a study works its figures out again from the towns as they are now, and saves them if they differ.
 - A finished change is saved within two seconds of taking effect, however many keys are waiting. A signal keeps it too, but drops the keys that haven't been acted on. Ctrl-Z saves before it suspends.
-- A study that has become unreadable, or is read-only, gets a spare too, unless the folder can't be written either. So does a spare. The screen says why the study's own file was left.
+- A study that has become unreadable, or is read-only, gets a spare too, unless the folder can't be written either. So does a spare. The screen says why the study's own file was left. Any save counts, even that of new figures on opening.
 - If a save fails for any other reason, the screen says so and it's tried again. If it still fails at the end, the exit code is 1, and the study is printed unless its last state is in the file.
 - Two desks that open together and save the same figures need no spare. Any later change by another desk counts, even if it's the same as hers.
 - A spare's number only goes up during a run. Anything with that name takes a number, even a folder or a broken link.
 - Quitting checks that the spare still holds her work, and writes the next one if it doesn't.
-- `p` saves any change first, and later keys wait until it has published. The files are named after the study's own file, even when saves go to a spare.
+- `p` saves any change first, and later keys wait until it has published. The files are named after the study's own file, even when saves go to a spare. If both names don't fit the status line, the second is just `.geojson`.
 - Anything with either name takes a map's number. If the GIS file can't be written, the new figure is removed again.
 - While a point is held or a draft is open, `p` writes nothing and says why. It's no step to undo.
 - The figure is the same whatever the zoom, selection or terminal size. Its frame takes in a traced rival, which keeps its own dashes and alters no verdict.

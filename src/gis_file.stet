@@ -1,7 +1,8 @@
 // The open interpretation as a GeoJSON feature collection (RFC 7946).
 import json { Json }
+import ./contours { Contours }
 import ./curves { Curve, CurveGrade }
-import ./findings { CurveFinding, TownFinding }
+import ./findings { CurveFinding, Findings, TownFinding }
 import ./grades { Grade }
 import ./plane { Point }
 import ./strokes { Stroke }
@@ -66,7 +67,31 @@ table verdict_name(verdict: Verdict) -> Str {
 
 fn position(place: Point) -> (Degrees, Degrees) { (Degrees.units(place.x), Degrees.units(place.y)) }
 
+spec fn is_at(written: (Degrees, Degrees), place: Point) -> Bool {
+  written.0.units == place.x and written.1.units == place.y
+}
+
+// Whether a feature has this town's name, place, grades and verdict. A lost report has no grades.
+spec fn tells_of(feature: Feature, town: Town, verdict: Verdict) -> Bool {
+  feature.geometry is :point(place)
+    and is_at(place.coordinates, town.place)
+    and feature.properties is :town(told)
+    and told.name == town.name
+    and told.verdict == verdict_name(verdict)
+    and match town.report {
+      :graded(range) => told.low == some(range.low) and told.high == some(range.high)
+      :lost => told.report is none and told.low is none and told.high is none
+    }
+}
+
 fn curve_feature(curve: Curve, found: CurveFinding, all: [Town]) -> Feature {
+  // It has every corner of the outline, in one direction or the other.
+  claim result.geometry is :polygon(polygon)
+    and polygon.coordinates is [ring]
+    and ring.size == curve.outline.size
+    and (every index, corner in curve.outline { is_at(ring[index], corner) }
+      or every index, corner in curve.outline { is_at(ring[ring.size - 1 - index], corner) })
+
   var corners = curve.outline.map(position)
   if plane.is_clockwise(curve.outline) { corners.reverse() }
   properties = CurveProperties {
@@ -89,6 +114,8 @@ fn dashed_feature(grade: CurveGrade, stroke: Stroke) -> Feature {
 }
 
 fn town_feature(town: Town, found: TownFinding) -> Feature {
+  claim tells_of(result, town, found.verdict)
+
   range = if town.report is :graded(graded) { some(graded) } else { none }
   properties = TownProperties {
     name: town.name,
@@ -106,20 +133,27 @@ fn town_feature(town: Town, found: TownFinding) -> Feature {
   }
 }
 
-fn features(current: Study) -> List<Feature> {
-  (drawn, found) = (current.current().contours, current.current_findings())
+fn features(drawn: Contours, found: Findings, all: [Town]) -> List<Feature> {
+  require found.towns.size == all.size
+
+  // It ends with every town, in order.
+  claim result.size >= all.size and every at, town in all {
+    tells_of(result[result.size - all.size + at], town, found.towns[at].verdict)
+  }
+
   order = drawn.weakest_first()
-  var all = order.map(at => curve_feature(drawn.curves[at], found.curves[at], current.towns))
+  var listed = order.map(at => curve_feature(drawn.curves[at], found.curves[at], all))
   for at in order {
     for stroke in strokes.join(drawn.curves[at].outline, found.curves[at].stretches) {
-      if not stroke.has_evidence { all.push(dashed_feature(drawn.curves[at].grade, stroke)) }
+      if not stroke.has_evidence { listed.push(dashed_feature(drawn.curves[at].grade, stroke)) }
     }
   }
 
-  for at, town in current.towns.value { all.push(town_feature(town, found.towns[at])) }
-  all
+  for at, town in all { listed.push(town_feature(town, found.towns[at])) }
+  listed
 }
 
 pub fn encode(current: Study) -> Text {
-  json.encode(Collection { features: features(current) }) + "\n"
+  listed = features(current.current().contours, current.current_findings(), current.towns)
+  json.encode(Collection { features: listed }) + "\n"
 }

@@ -1,4 +1,3 @@
-import ./contours { Contours }
 import ./samples
 import ./shapes { circle, contours_of, diamond, town }
 import ./study { Interpretation }

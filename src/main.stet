@@ -104,6 +104,17 @@ fn name_of(file: Path) -> Text {
 
 // Writes the open interpretation's figure and GIS file, and returns what to tell her.
 fn publish(path: Path, edit state: State) -> Text {
+  claim identical(state.desk, old state.desk)
+  claim before publisher.write(to, drawing, features) {
+    identical(to, path)
+      and (old state).desk.mode is :browsing
+      and drawing == figure.encode((old state).desk.settled, (old state).desk.traced)
+      and features == gis_file.encode((old state).desk.settled)
+  }
+
+  // No change waits for it to be saved.
+  claim before publisher.write(_, _, _) { (old state).is_saved() or save called }
+
   match state.desk.mode {
     :dragging(_) => return "Not published: drop the point that's held first."
     :drawing(_) => return "Not published: close or cancel the draft first."

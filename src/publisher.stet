@@ -17,6 +17,28 @@ fn write_pair(path: Path, number: Size, figure: Str, gis: Str) {
 
 // Returns the number of the two files.
 pub fn write(path: Path, figure: Str, gis: Str) -> Size {
+  // It replaces nothing, and only makes files with a map's name.
+  claim never uses files except [files.read, io.save_new, Snapshot.remove_if_unchanged]
+  claim before io.save_new(file, bytes, _) {
+    any tried: Size {
+      (identical(file, figure_path(path, tried)) and bytes == figure.bytes)
+        or (identical(file, gis_path(path, tried)) and bytes == gis.bytes)
+    }
+  }
+
+  // It only removes a file that it has made, and that's still as it made it.
+  claim before Snapshot.remove_if_unchanged(expected, file) {
+    any io.save_new(made, bytes, _) returned _ {
+      identical(made, file) and expected.bytes is some(same) and same == bytes
+    }
+  }
+
+  // No failure is hidden.
+  claim if succeeds {
+    any io.save_new(file, _, _) returned _ { identical(file, figure_path(path, result)) }
+      and any io.save_new(file, _, _) returned _ { identical(file, gis_path(path, result)) }
+  }
+
   var number: Size = 0
   loop {
     number += 1

@@ -17,7 +17,20 @@ pub data Stroke { has_evidence: Bool, spots: List<Spot> }
 
 pub fn spot_at(place: Point) -> Spot { Spot { x: place.x * steps, y: place.y * steps } }
 
+// Whether a spot is exactly on the edge from a to b.
+spec fn is_on_edge(spot: Spot, a: Point, b: Point) -> Bool {
+  (b.x - a.x) * (spot.y - a.y * steps) == (b.y - a.y) * (spot.x - a.x * steps)
+    and min(a.x, b.x) * steps <= spot.x <= max(a.x, b.x) * steps
+    and min(a.y, b.y) * steps <= spot.y <= max(a.y, b.y) * steps
+}
+
+spec fn is_on(spot: Spot, outline: [Point]) -> Bool {
+  any i in 1..outline.size { is_on_edge(spot, outline[i - 1], outline[i]) }
+}
+
 fn spot_between(a: Point, b: Point, step: Step) -> Spot {
+  claim is_on_edge(result, a, b)
+
   Spot { x: a.x * steps + (b.x - a.x) * step, y: a.y * steps + (b.y - a.y) * step }
 }
 
@@ -27,6 +40,10 @@ fn nearest_step(fraction: F64) -> Step {
 
 // Joins the outline's stretches wherever the next is of the same kind, even past its first corner.
 pub fn join(outline: Ring, pieces: [Stretch]) -> List<Stroke> {
+  claim every stroke in result {
+    every spot in stroke.spots { is_on(spot, outline) }
+  }
+
   var strokes = List<Stroke>()
   for piece in pieces {
     (a, b) = (outline[piece.edge - 1], outline[piece.edge])

@@ -20,7 +20,7 @@ test "a stretch that passes the first corner is one line, and overlapping eviden
   expect dashed.spots == [solid.spots[1]] + square()[1..].map(spot_at) + [solid.spots[0]]
 }
 
-fn is_on_edge(spot: Spot, a: Spot, b: Spot) -> Bool {
+fn lies_between(spot: Spot, a: Spot, b: Spot) -> Bool {
   i128(b.x - a.x) * i128(spot.y - a.y) == i128(b.y - a.y) * i128(spot.x - a.x)
     and min(a.x, b.x) <= spot.x <= max(a.x, b.x)
     and min(a.y, b.y) <= spot.y <= max(a.y, b.y)
@@ -51,7 +51,7 @@ test "solid and dashed lines take turns round the very outline, at their measure
     expect strokes.size == 1 or stroke.has_evidence != next.has_evidence
     for i in 1..stroke.spots.size {
       expect any j in 1..corners.size {
-        stroke.spots[i - 1..i + 1].all(spot => is_on_edge(spot, corners[j - 1], corners[j]))
+        stroke.spots[i - 1..i + 1].all(spot => lies_between(spot, corners[j - 1], corners[j]))
       }
     }
   }
