@@ -1,6 +1,7 @@
 import ./samples
 import ./study { Interpretation }
 import ./svg_reading { attribute, elements, groups, number, texts }
+import ./towns { Town }
 import ./shapes { circle, contours_of, town }
 
 fn is_dashed(line: Str) -> Bool { attribute(line, "stroke-dasharray") != "none" }
@@ -107,4 +108,14 @@ test "after twenty names a list says how many more there are" {
 test "with no curves, the towns are published" {
   figure = encode(Study([town("A", "V", 0)]), none)
   expect groups(figure, "town").size == 1 and texts(figure).has("A V")
+}
+
+type Places = List<Point> where 1 <= it.size <= 8
+
+test "towns anywhere on earth are drawn, with a curve at the edge of the map" (places: Places) {
+  all = places.map(place => Town { name: "A", place, report: :lost })
+  curve = each(circle(6, 1), circle(6, 50, 17_900, 8900), circle(6, 8000))
+  drawn = Interpretation { name: "A", contours: contours_of([curve]) }
+  figure = encode(Study.of(all, [drawn], 0), none)
+  expect groups(figure, "town").size == all.size and dashed_shares(figure, "open curve") == [100.0]
 }
