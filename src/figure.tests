@@ -28,7 +28,8 @@ fn dashed_shares(figure: Str, class: Str) -> List<F64> {
   groups(figure, class).map(curve => {
     lines = elements(curve, "polyline")
     dashed = lines.filter(line => is_dashed(line))
-    (100.0 * dashed.sum(line => length(line)) / lines.sum(line => length(line))).ceil()
+    share = dashed.sum(line => length(line)) / lines.sum(line => length(line))
+    (100.0 * share).ceil()
   })
 }
 
