@@ -1,5 +1,10 @@
+import extra/term_ui as ui
+import ./measures
+import ./samples
 import ./shapes { circle, contours_of, town }
+import ./sitting { Sitting }
 import ./study { Interpretation, Study }
+import ./svg { Area }
 
 fn labelled(pins: [Pin]) -> Text {
   var page = Sheet(12, 1), frame = Frame.new((12, 1))
@@ -96,4 +101,56 @@ test "a curve's grade is on its line, and hides no town or point" (
       covered.any(cell => (cell.0 - column).abs() <= 1 and (cell.1 - row).abs() <= 1)
     })
   }
+}
+
+// A grade in brackets, and the dots that its cells take.
+data Tag { text: Text, area: Area }
+
+fn tags_of(state: Desk) -> List<Tag> {
+  cells = cells_of(state)
+  var tags = List<Tag>()
+  for first, char in cells {
+    if char != '[' { continue }
+    size = (cells[first..].find(']') else panic("a grade is whole")) + 1
+    (column, row) = (first % state.viewport.columns, first / state.viewport.columns)
+    tags.push(Tag {
+      text: cells[first..first + size].map(letter => "{letter}").join(""),
+      area: Area { left: F64(2 * column), top: F64(4 * row), width: F64(2 * size), height: 4.0 },
+    })
+  }
+
+  tags
+}
+
+// Names each grade that covers a cell of a curve of another grade. A curve that only runs along a
+// cell's edge doesn't pass through it.
+fn misplaced_tags(state: Desk) -> List<Text> {
+  var faults = List<Text>()
+  for tag in tags_of(state) {
+    for curve in state.contours().curves {
+      grade = grades.roman(curve.grade)
+      corners = curve.outline.map(corner => state.viewport.dot_of(corner))
+      if tag.text != "[{grade}]" and measures.passes_through(corners, tag.area.grown(-1e-6)) {
+        faults.push("{tag.text} is on the {grade}")
+      }
+    }
+  }
+
+  faults
+}
+
+fn sample_desk(more_towns: Str, size: (Int, Int)) -> Desk {
+  var desk = Sitting { state: Desk(samples.study(more_towns)), session: ui.Session.new(size) }
+  _ = desk.screen()
+  desk.state
+}
+
+test "the sample shows its four grades" {
+  state = sample_desk("", (120, 40))
+  expect tags_of(state).map(tag => tag.text).sorted() == ["[IX]", "[VIII]", "[VII]", "[VI]"]
+  expect misplaced_tags(state) == []
+}
+
+test "with a distant city, no grade lies across another curve" {
+  expect misplaced_tags(sample_desk(samples.milano, each((120, 40), (80, 24)))) == []
 }

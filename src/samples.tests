@@ -6,6 +6,8 @@ import ./towns
 pub const towns_csv: Str = embed "../sample/towns.csv"
 pub const study_json: Str = embed "../sample/study.json"
 
+pub const milano: Str = "Milano,45.46,9.19,II,\n"
+
 // The sample, with some more rows in its file of towns.
 pub fn study(more_towns: Str = "") -> Study {
   study_file.decode(study_json, towns.parse("{towns_csv}{more_towns}"))

@@ -1,0 +1,22 @@
+// Plain geometry, with which tests judge what was drawn. The program places its labels another way.
+import ./svg { Area }
+
+// Positive if `place` is on one side of the line from a to b, and negative if it's on the other.
+fn side(a: (F64, F64), b: (F64, F64), place: (F64, F64)) -> F64 {
+  (b.0 - a.0) * (place.1 - a.1) - (b.1 - a.1) * (place.0 - a.0)
+}
+
+fn edge_meets(a: (F64, F64), b: (F64, F64), area: Area) -> Bool {
+  if max(a.0, b.0) < area.left or min(a.0, b.0) > area.right() { return false }
+  if max(a.1, b.1) < area.top or min(a.1, b.1) > area.bottom() { return false }
+  sides = [area.left, area.right()].flat_map(x => [area.top, area.bottom()].map(y => side(a, b, (x, y))))
+  sides.any(one => one <= 0.0) and sides.any(one => one >= 0.0)
+}
+
+pub fn passes_through(line: [(F64, F64)], area: Area) -> Bool {
+  for i in 1..line.size {
+    if edge_meets(line[i - 1], line[i], area) { return true }
+  }
+
+  false
+}
