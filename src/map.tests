@@ -154,3 +154,26 @@ test "the sample shows its four grades" {
 test "with a distant city, no grade lies across another curve" {
   expect misplaced_tags(sample_desk(samples.milano, each((120, 40), (80, 24)))) == []
 }
+
+type Gap = Int where 1 <= it <= 6
+type Gaps = List<Gap> where 1 <= it.size <= 5
+type Far = Int where -400 <= it <= 400
+
+// The curves lie that far apart, and have two islands in their middle.
+test "at any scale, no grade covers a cell of a curve of another grade" (
+  gaps: Gaps,
+  city: (Far, Far),
+  zooms: Zooms,
+) {
+  var drawn = contours_of([circle(10, 2, -3), circle(10, 2, 3)]), radius = 6
+  for index, gap in gaps {
+    radius += gap
+    drawn.add(circle(9 - index, radius))
+  }
+
+  all = [town("A", "X", 0), town("City", "II", city.0, city.1)]
+  var state = Desk(Study.of(all, [Interpretation { name: "A", contours: drawn }], 0))
+  state.move_to(all[0].place)
+  for _ in 0..zooms { state.zoom(true) }
+  expect misplaced_tags(state) == []
+}
