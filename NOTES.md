@@ -14,6 +14,7 @@ None.
 8. What I publish is what the desk measured: the same outlines, dashes, verdicts and figures. Curves that are apart never cross or touch in either file, however closely I look at their coordinates.
 9. Publishing replaces no file, and changes nothing in the study. It never delays a save beyond its two seconds.
 10. In neither published file does a town with no report get a grade, or look undamaged.
+11. A grade never stands on a curve of another grade on the screen.
 
 ## Other rules
 - Grades are I to XII, as on the MCS scale that Italian catalogues use. I means that a chronicle says nothing was felt.
@@ -34,7 +35,7 @@ None.
 - A traced rival has its own dashes, and is hidden wherever it shares a cell with an open curve.
 - A cell with several towns shows, names and describes just one: the one that she has gone to, or else one that disagrees, or else a graded one.
 - On a crowded map, a label with no room is left out, and towns that disagree get the room first.
-- On the screen, a curve's grade is in brackets on its line. It only takes room that towns, their labels and points have left, and is left out if there's none. A traced rival has no grades, there or in the figure.
+- On the screen, a curve's grade is in brackets on its line. It only takes room that towns, their labels and points have left, and no cell that a curve of another grade passes through, even in a dash's gap. It's left out if there's no such place. A draft doesn't count as a curve. A traced rival has no grades, there or in the figure.
 - On the rivals page, the wheel scrolls too. When the rows don't all fit, its status line names the keys that scroll. Its columns, and the panel's, widen to keep long names and areas in line.
 - Picking up, dropping, starting or ending a draft, and messages about saving all leave the map where it is, at any size. On the map's page those messages are at the top of the panel.
 - Space pans to the nearest point if that's off the screen.

@@ -86,36 +86,42 @@ fn draw_stretches(
   }
 }
 
-// The cells that a curve passes through.
-data Trail { grade: CurveGrade, cells: Set<(Int, Int)> }
+// The cells that a curve is drawn in, and all those that it passes through.
+data Trail { grade: CurveGrade, drawn: Set<(Int, Int)>, crossed: Set<(Int, Int)> }
 
 fn draw_curves(edit page: Sheet, state: Desk) -> List<Trail> {
   var trails = List<Trail>()
   (view, drawn) = (state.viewport, state.contours())
   for index in drawn.weakest_first() {
     curve = drawn.curves[index]
-    page.fill(curve.outline.map(corner => view.dot_of(corner)), palette.shade(curve.grade))
+    corners = curve.outline.map(corner => view.dot_of(corner))
+    page.fill(corners, palette.shade(curve.grade))
     pieces = state.study.current_findings().curves[index].stretches
     draw_stretches(edit page, view, pieces, palette.line(curve.grade), palette.dashes(curve.grade))
-    trails.push(Trail { grade: curve.grade, cells: page.take_trail() })
+    cells = page.take_trail()
+    crossed = page.cells_along(corners).union(cells)
+    trails.push(Trail { grade: curve.grade, drawn: cells, crossed })
   }
 
   trails
 }
 
-// Writes a curve's grade on its line, and over no other curve if that can be helped. The brackets
-// and a clear cell at each end keep it from reading as a town's report, even with no color.
+// Writes a curve's grade on its line. It never covers a curve of another grade, nor another island
+// if that can be helped. The brackets and a clear cell at each end keep it from reading as a town's
+// report, even with no color.
 fn draw_curve_grade(edit page: Sheet, trails: [Trail], own: Size, points: Set<(Int, Int)>) {
   grade = trails[own].grade
   tag = "[{grades.roman(grade)}]"
-  for may_hide_curves in [false, true] {
-    for indent in [tag.size / 2, 0, tag.size - 1] {
-      for (column, row) in trails[own].cells {
+  indents = List.filled_by(tag.size, indent => indent).sorted_by(at => (at - tag.size / 2).abs())
+  for may_hide_islands in [false, true] {
+    for indent in indents {
+      for (column, row) in trails[own].drawn {
         first = column - indent
         if not page.has_room(first - 1, row, tag.size + 2, true) { continue }
         covered = Set.of(List.filled_by(tag.size, offset => (first + offset, row)))
         if points.has_any(covered) { continue }
-        if may_hide_curves or trails.count(trail => trail.cells.has_any(covered)) == 1 {
+        if trails.any(trail => trail.grade != grade and trail.crossed.has_any(covered)) { continue }
+        if may_hide_islands or trails.count(trail => trail.crossed.has_any(covered)) == 1 {
           return page.write(first, row, tag, palette.chip(grade))
         }
       }

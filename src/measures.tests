@@ -9,7 +9,8 @@ fn side(a: (F64, F64), b: (F64, F64), place: (F64, F64)) -> F64 {
 fn edge_meets(a: (F64, F64), b: (F64, F64), area: Area) -> Bool {
   if max(a.0, b.0) < area.left or min(a.0, b.0) > area.right() { return false }
   if max(a.1, b.1) < area.top or min(a.1, b.1) > area.bottom() { return false }
-  sides = [area.left, area.right()].flat_map(x => [area.top, area.bottom()].map(y => side(a, b, (x, y))))
+  sides =
+    [area.left, area.right()].flat_map(x => [area.top, area.bottom()].map(y => side(a, b, (x, y))))
   sides.any(one => one <= 0.0) and sides.any(one => one >= 0.0)
 }
 

@@ -129,8 +129,38 @@ pub fn Sheet.line(
   travelled += length
 }
 
-// The column and the row of each cell that a line has passed through since the last call.
+// The column and the row of each cell that a line has had a dot or a gap in since the last call.
 pub fn Sheet.take_trail(edit self) -> Set<(Int, Int)> { replace(edit @trail, Set()) }
+
+// Each cell that a line passes through, even if it cuts too little off a corner to get a dot there.
+pub fn Sheet.cells_along(self, corners: [(F64, F64)]) -> Set<(Int, Int)> {
+  places = corners.map(((x, y)) => (x / F64(dots_across), y / F64(dots_down)))
+  var cells = Set<(Int, Int)>()
+  for i in 1..places.size {
+    (a, b) = (places[i - 1], places[i])
+    (upper, lower) = if a.1 <= b.1 { (a, b) } else { (b, a) }
+    slope = (lower.0 - upper.0) / (lower.1 - upper.1)
+    (top, bottom) = cells_between(upper.1, lower.1, @rows)
+    for row in top..bottom {
+      enters = if upper.1 >= F64(row) { upper.0 } else { upper.0 + slope * (F64(row) - upper.1) }
+      leaves = if lower.1 < F64(row + 1) {
+        lower.0
+      } else {
+        upper.0 + slope * (F64(row + 1) - upper.1)
+      }
+
+      (left, right) = cells_between(min(enters, leaves), max(enters, leaves), @columns)
+      for column in left..right { cells.add((column, row)) }
+    }
+  }
+
+  cells
+}
+
+// The first of `count` columns or rows that a span touches, and the one after its last.
+fn cells_between(low: F64, high: F64, count: Size) -> (Int, Int) {
+  (low.floor().to_int_clamped(0, count), (high.floor() + 1.0).to_int_clamped(0, count))
+}
 
 // Adds the lines of another sheet, except in the cells that this one's lines pass through, where
 // they would fill in the dashes.

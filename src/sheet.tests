@@ -21,3 +21,10 @@ test "only the cells inside a line are shaded" {
   expect page.cells.map(cell => cell.shade == :red)
     == [false, true, true, false, false, false, false, false]
 }
+
+test "a line passes through a cell though it only cuts a corner, or is shorter than a dot" {
+  page = Sheet(3, 2)
+  expect page.cells_along([(1.0, 3.1), (3.0, 5.1)]) == Set.of([(0, 0), (0, 1), (1, 1)])
+  expect page.cells_along([(2.1, 1.0), (2.2, 1.0)]) == Set.of([(1, 0)])
+  expect page.cells_along([(-1e12, 5.0), (1e12, 5.0)]) == Set.of([(0, 1), (1, 1), (2, 1)])
+}
