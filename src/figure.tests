@@ -1,17 +1,10 @@
 import ./samples
 import ./study { Interpretation }
-import ./svg_reading { attribute, elements, groups, number, texts }
+import ./svg_reading { attribute, elements, groups, number, points_of, texts }
 import ./towns { Town }
 import ./shapes { circle, contours_of, town }
 
 fn is_dashed(line: Str) -> Bool { attribute(line, "stroke-dasharray") != "none" }
-
-fn points_of(line: Str) -> List<(F64, F64)> {
-  attribute(line, "points").words().map(pair => {
-    [some(x), some(y)] = pair.split(',').map(part => part.to_float()) else panic("not a point")
-    (x, y)
-  })
-}
 
 fn length(line: Str) -> F64 {
   points = points_of(line)

@@ -1,4 +1,6 @@
 import ./curves { Curve }
+import ./printout { Printout }
+import ./samples
 import ./shapes { circle, contours_of, town }
 import ./study { Interpretation }
 
@@ -66,4 +68,30 @@ test "a grade is on its own curve, though the next one is close" {
 test "a small curve has its grade beside it, even if a town's mark fills it" {
   layout = Layout([town("A", each("X", "?"), 0)], [circle(10, 1)])
   expect 0.0 < layout.placed.grades[0].area.distance(layout.marks[0]) < 3.0
+}
+
+test "the sample's grades stand on their own curves" {
+  page = Printout(samples.study())
+  expect page.faults() == []
+  expect page.graded_curves() == "VI VII VIII IX" and page.joined_grades() == []
+}
+
+test "with Milano, each curve has its own grade" {
+  page = Printout(samples.study(samples.milano))
+  expect page.faults() == []
+  expect page.graded_curves() == "VI VII VIII IX"
+}
+
+test "with Venezia and Napoli, each curve has its own grade" {
+  page = Printout(samples.study("Venezia,45.44,12.33,III,\nNapoli,40.85,14.27,III,\n"))
+  expect page.faults() == []
+  expect page.graded_curves() == "VI VII VIII IX"
+}
+
+test "each island of two shocks has its own grade, with or without Milano" {
+  var current = samples.study(each("", samples.milano))
+  current.switch_to(1)
+  page = Printout(current)
+  expect page.faults() == []
+  expect page.graded_curves() == "VI VII VIII IX X X"
 }

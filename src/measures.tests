@@ -21,3 +21,15 @@ pub fn passes_through(line: [(F64, F64)], area: Area) -> Bool {
 
   false
 }
+
+// A line ends at an area if one of its ends is within `slack` of it. This returns the other end.
+pub fn far_end(line: [(F64, F64)], area: Area, slack: F64) -> (F64, F64)? {
+  if distance(line[0], area) <= slack { return line[1] }
+  if distance(line[1], area) <= slack { line[0] } else { none }
+}
+
+// In a straight line, to the area's nearest edge.
+pub fn distance(place: (F64, F64), area: Area) -> F64 {
+  (place.0 - place.0.clamp(area.left, area.right()))
+    .hypot(place.1 - place.1.clamp(area.top, area.bottom()))
+}

@@ -23,3 +23,10 @@ pub fn elements(markup: Str, tag: Str) -> List<Text> {
 pub fn texts(markup: Str) -> List<Text> {
   elements(markup, "text").map(element => copy element.cut('>').1 else panic("the tag is open"))
 }
+
+pub fn points_of(line: Str) -> List<(F64, F64)> {
+  attribute(line, "points").words().map(pair => {
+    [some(x), some(y)] = pair.split(',').map(part => part.to_float()) else panic("not a point")
+    (x, y)
+  })
+}
