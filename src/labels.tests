@@ -1,3 +1,4 @@
+import random
 import ./curves { Curve }
 import ./printout { Printout }
 import ./samples
@@ -94,4 +95,40 @@ test "each island of two shocks has its own grade, with or without Milano" {
   page = Printout(current)
   expect page.faults() == []
   expect page.graded_curves() == "VI VII VIII IX X X"
+}
+
+const stems: [Str] = ["", "Ro", "Norcia", "Filetti", "Mammola", "Sant'Elia Fiumerapido", "Jesi "]
+const all_reports: [Str] = ["I", "V", "VI-VII", "VIII", "VIII-IX", "X", "?"]
+
+// Towns that lie at random, up to `reach` from the middle.
+fn scattered(count: Size, reach: Int, edit rng: random.Rng) -> List<Town> {
+  List.filled_by(count, index => {
+    name = "{stems[rng.below(stems.size)]}{index}"
+    report = all_reports[rng.below(all_reports.size)]
+    town(name, report, rng.between(-reach, reach), rng.between(-reach, reach))
+  })
+}
+
+type Gap = Int where 1 <= it <= 12
+type Gaps = List<Gap> where it.size <= 5
+type Count = Int where 0 <= it <= 60
+type Far = Int where -900 <= it <= 900
+
+// The curves lie that far apart around two islands, and the city sets the scale.
+test "no label misleads, however close the curves and the towns are" (
+  gaps: Gaps,
+  count: Count,
+  city: (Far, Far),
+  seed: u16,
+) {
+  var rng = random.new(seed), radius = 8
+  var curves: List<Curve> = [circle(10, 2, -4), circle(10, 3, 3)]
+  for index, more in gaps {
+    radius += more
+    curves.push(circle(9 - index, radius))
+  }
+
+  all = scattered(count, radius + 10, edit rng) + [town("City", "II", city.0, city.1)]
+  drawn = Interpretation { name: "A", contours: contours_of(curves) }
+  expect Printout(Study.of(all, [drawn], 0)).faults() == []
 }

@@ -33,3 +33,16 @@ pub fn distance(place: (F64, F64), area: Area) -> F64 {
   (place.0 - place.0.clamp(area.left, area.right()))
     .hypot(place.1 - place.1.clamp(area.top, area.bottom()))
 }
+
+pub fn lines_meet(first: [(F64, F64)], second: [(F64, F64)]) -> Bool {
+  (a, b, c, d) = (first[0], first[1], second[0], second[1])
+  span = Area {
+    left: min(c.0, d.0),
+    top: min(c.1, d.1),
+    width: (c.0 - d.0).abs(),
+    height: (c.1 - d.1).abs(),
+  }
+  edge_meets(a, b, span)
+    and side(a, b, c) * side(a, b, d) <= 0.0
+    and side(c, d, a) * side(c, d, b) <= 0.0
+}

@@ -1,16 +1,24 @@
 // What a reader finds on the figure's map, which is read back from the SVG.
 import ./figure
 import ./grades
-import ./measures { far_end, passes_through }
+import ./measures { far_end, lines_meet, passes_through }
 import ./study { Study }
 import ./svg { Area }
-import ./svg_reading { elements, groups, number, points_of, texts }
+import ./svg_reading { attribute, elements, groups, number, points_of, texts }
+import ./towns { Town }
+import ./typefaces { Typeface }
 
 // A curve is in several lines if some of it is dashed.
 data Line { grade: Text, parts: List<List<(F64, F64)>> }
 data GradeBox { grade: Text, area: Area }
 
+// `town` is a position in the list of towns. The area is from the capitals' tops to the baseline.
+data Name { text: Text, town: Size, area: Area }
+
 pub type Printout {
+  // The smallest square around each town's mark.
+  marks: List<Area>,
+  names: List<Name>,
   curves: List<Line>,
   boxes: List<GradeBox>,
   // The two ends of each joining line.
@@ -26,13 +34,45 @@ fn area_of(rect: Str) -> Area {
   Area { left, top, width, height }
 }
 
+fn mark_of(group: Str) -> Area {
+  if elements(group, "rect") is [square] { return area_of(square) }
+  if elements(group, "circle") is [dot] {
+    size = 2.0 * number(dot, "r")
+    return Area.around(number(dot, "cx"), number(dot, "cy"), size, size)
+  }
+
+  [tip, right, left] = points_of(elements(group, "polygon")[0]) else panic("it's a triangle")
+  Area.around(tip.0, (tip.1 + left.1) / 2.0, right.0 - left.0, right.0 - left.0)
+}
+
+// No two of the towns may have the same label.
+fn name_of(element: Str, all: [Town], face: Typeface) -> Name {
+  text = (element.cut('>').1 else panic("the tag is open")).replace("&#39;", "'")
+  town = all.find_where(one => {
+    text == if one.report is :graded(range) { "{one.name} {range.label()}" } else { one.name }
+  }) else panic("{text} is no town's label")
+
+  size = number(element, "font-size")
+  (width, height) = (face.width(text, size), 0.73 * size)
+  left = number(element, "x") - match attribute(element, "text-anchor") {
+    "start" => 0.0
+    "middle" => width / 2.0
+    else => width
+  }
+  Name { text, town, area: Area { left, top: number(element, "y") - height, width, height } }
+}
+
+// A test that calls this runs once for each typeface.
 pub fn Printout.new(current: Study, traced: Size? = none) -> Printout {
+  face = each(Typeface.all)
   page = figure.encode(current, traced)
   drawn = current.current().contours
   (order, outlines) = (drawn.weakest_first(), groups(page, "open curve"))
   boxed = groups(page, "grades")[0]
   (rects, numerals) = (elements(boxed, "rect"), texts(boxed))
   Printout {
+    marks: groups(page, "town").map(group => mark_of(group)),
+    names: elements(groups(page, "names")[0], "text").map(text => name_of(text, current.towns, face)),
     curves: List.filled_by(order.size, at => Line {
       grade: grades.roman(drawn.curves[order[at]].grade),
       parts: elements(outlines[at], "polyline").map(line => points_of(line)),
@@ -82,5 +122,39 @@ pub fn Printout.misplaced_grades(self) -> List<Text> {
   faults
 }
 
+fn Printout.labels(self) -> List<(Text, Area)> {
+  @boxes.map(box => (box.grade, box.area)) + @names.map(name => (name.text, name.area))
+}
+
+fn Printout.overlaps(self) -> List<Text> {
+  labels = @labels()
+  var faults = List<Text>()
+  for at, (text, area) in labels {
+    if (labels[..at].map(label => label.1) + @marks).any(other => area.distance(other) <= 0.0) {
+      faults.push("{text} covers a label or a mark")
+    }
+  }
+
+  faults
+}
+
+// Each joining line belongs to one label, and meets nothing else but curves.
+fn Printout.stray_joins(self) -> List<Text> {
+  var faults = List<Text>()
+  for at, join in @joins {
+    if @boxes.count(box => far_end(join, box.area, 0.01) is not none) != 1 {
+      faults.push("{join} isn't one label's")
+    }
+
+    if @joins[..at].any(other => lines_meet(join, other)) { faults.push("{join} meets a line") }
+    if @marks.any(mark => passes_through(join, mark)) { faults.push("{join} meets a mark") }
+    if @labels().any(((_, area)) => passes_through(join, area.grown(-0.01))) {
+      faults.push("{join} crosses a label")
+    }
+  }
+
+  faults
+}
+
 // All the ways in which the labels could mislead a reader.
-pub fn Printout.faults(self) -> List<Text> { @misplaced_grades() }
+pub fn Printout.faults(self) -> List<Text> { @misplaced_grades() + @overlaps() + @stray_joins() }
