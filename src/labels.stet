@@ -1,5 +1,6 @@
 // Finds room on the figure's map for the curves' grades, and then for the towns' names.
 import ./curves { CurveGrade }
+import ./joins { Join, Ray }
 import ./plane { Ring }
 import ./projection { Projection }
 import ./room { Room }
@@ -9,7 +10,7 @@ import ./symbols
 import ./towns { Town }
 import ./verdicts { Verdict }
 
-pub data GradeLabel { grade: CurveGrade, area: Area }
+pub data GradeLabel { grade: CurveGrade, area: Area, join: Join? = none }
 
 // The text may well be narrower than its area, so it's anchored on the side of its town.
 pub data TownLabel { text: Text, area: Area, anchor: Anchor }
@@ -25,52 +26,76 @@ const berth = 0.8
 // A grade keeps this far from every mark if it can.
 const clearance = 2.0
 
+// A curve that's this far from an area doesn't touch it, for all the width of its line, and though
+// only some of its places are plotted.
+const ink_margin = 0.4
+
+// A shorter joining line would hardly be seen.
+const min_join = 1.5
+
 // Places along an outline, at most a cell apart.
 fn places_along(outline: Ring, paper: Projection) -> List<(F64, F64)> {
   var places = List<(F64, F64)>()
   for i in 1..outline.size {
-    (a, b) = (paper.mm_of(outline[i - 1]), paper.mm_of(outline[i]))
-    count = ((b.0 - a.0).hypot(b.1 - a.1) / room.cell_mm).to_int() else panic("a page is finite")
-    for step in 0..=count {
-      share = F64(step) / F64(count + 1)
-      places.push((a.0 + share * (b.0 - a.0), a.1 + share * (b.1 - a.1)))
-    }
+    places += joins.places_between(paper.mm_of(outline[i - 1]), paper.mm_of(outline[i]))
   }
 
   places
 }
 
-// A grade goes on its curve, unless it would hide too much of it, or else just outside.
+// The places for a grade on its curve. There are none if it would hide too much of that.
 fn grade_areas(grade: CurveGrade, line: [(F64, F64)]) -> List<Area> {
   (width, height) = symbols.grade_size(grade)
-  (across, down) = (line.sorted_by(place => place.0), line.sorted_by(place => place.1))
-  (west, east, north, south) = (across[0], across[line.size - 1], down[0], down[line.size - 1])
-  is_large = max(east.0 - west.0, south.1 - north.1) > 2.0 * width
-  var middles = List<(F64, F64)>()
-  if is_large {
-    // In a crowd, there may only be room with the line off its middle.
-    for (right, below) in [(0.0, 0.0), (0.0, -0.4), (0.0, 0.4), (-0.4, 0.0), (0.4, 0.0)] {
-      middles += line.map(((x, y)) => (x + right * width, y + below * height))
-    }
-  }
+  (across, down) = (line.map(place => place.0).sorted(), line.map(place => place.1).sorted())
+  last = line.size - 1
+  if max(across[last] - across[0], down[last] - down[0]) <= 2.0 * width { return [] }
 
-  for away in [0.3, 2.5] {
-    (right, below) = (width / 2.0 + away, height / 2.0 + away)
-    middles += [
-      (north.0, north.1 - below),
-      (south.0, south.1 + below),
-      (east.0 + right, east.1),
-      (west.0 - right, west.1),
-    ]
-  }
-
-  middles.map(((x, y)) => Area.around(x, y, width, height))
+  // In a crowd, there may only be room with the line off its middle.
+  [(0.0, 0.0), (0.0, -0.4), (0.0, 0.4), (-0.4, 0.0), (0.4, 0.0)].flat_map(((right, below)) => {
+    line.map(((x, y)) => Area.around(x + right * width, y + below * height, width, height))
+  })
 }
 
-fn grade_label(free: Room, grade: CurveGrade, own: Size, line: [(F64, F64)]) -> GradeLabel? {
-  choices = grade_areas(grade, line).filter(area => free.is_free(area))
-  best = choices.min_by(area => (free.ink_in(area, own), not free.is_free(area.grown(clearance))))
+fn grade_on_curve(free: Room, grade: CurveGrade, own: Size, line: [(F64, F64)]) -> GradeLabel? {
+  best = grade_areas(grade, line)
+    .filter(area => free.is_free(area) and not free.has_curve(area.grown(ink_margin), own))
+    .min_by(area => (free.dash_ends_in(area), not free.is_free(area.grown(clearance))))
   GradeLabel { grade, area: try best }
+}
+
+// The ways to leave a curve at a clear angle, from some 200 places around it.
+fn rays_off_curve(line: [(F64, F64)]) -> List<Ray> {
+  var rays = List<Ray>()
+  for at in 1..line.size by line.size.ceil_div(200) {
+    (right, down) = (line[at].0 - line[at - 1].0, line[at].1 - line[at - 1].1)
+    rays += joins.rays_from(line[at])
+      .filter(ray => (ray.right * right + ray.down * down).abs() < 0.8 * right.hypot(down))
+  }
+
+  rays
+}
+
+// The line never ends on another curve. If it can, it ends well away from those and from marks.
+fn joined_grade(free: Room, grade: CurveGrade, own: Size, line: [(F64, F64)]) -> GradeLabel? {
+  (width, height) = symbols.grade_size(grade)
+  all = rays_off_curve(line)
+    .filter(ray => not free.has_curve(Area.square(ray.from, 2.0 * ink_margin), own))
+  plainest = all.filter(ray => {
+    around = Area.square(ray.from, 2.0 * berth)
+    free.is_open(around) and not free.has_curve(around, own)
+  })
+
+  for rays in [plainest, all] {
+    (ray, tip) = joins.shortest(free, rays, min_join, (ray, tip) => {
+      around = ray.area_at(tip, width, height).grown(ink_margin)
+      free.is_free(around) and not free.has_curve(around)
+    }) else continue
+
+    join = Join { from: ray.from, to: tip }
+    return GradeLabel { grade, area: ray.area_at(tip, width, height), join }
+  }
+
+  none
 }
 
 // The places for a label that touch `around`, from the best to the worst.
@@ -129,28 +154,36 @@ table turn(verdict: Verdict) -> Int {
 pub fn place(current: Study, paper: Projection, marks: [Area]) -> Labels {
   (drawn, found) = (current.current().contours, current.current_findings())
   var free = Room(paper.frame())
-  for mark in marks { free.occupy(mark) }
+  for index, mark in marks {
+    free.reserve(mark)
+    free.occupy(symbols.mark_extent(found.towns[index].verdict, mark))
+  }
 
   lines = drawn.curves.map(curve => places_along(curve.outline, paper))
   for index, line in lines {
     for place in line { free.plot(place, index) }
     for run in found.curves[index].stretches.chunks_by(piece => piece.has_evidence) {
-      if run[0].edge > 1 or run[0].part.start > 0.0 { free.plot(paper.mm_of(run[0].from), none) }
+      if run[0].edge > 1 or run[0].part.start > 0.0 {
+        free.plot(paper.mm_of(run[0].from), index, is_dash_end: true)
+      }
     }
   }
 
   // The strongest curves are the shortest, and choose first.
   var placed = Labels {}
   for index in drawn.weakest_first().reversed() {
-    label = grade_label(free, drawn.curves[index].grade, index, lines[index]) else continue
+    (grade, line) = (drawn.curves[index].grade, lines[index])
+    best = grade_on_curve(free, grade, index, line) else joined_grade(free, grade, index, line)
+    label = best else continue
     free.occupy(label.area)
+    if label.join is some(join) { join.occupy(edit free) }
     placed.grades.push(label)
   }
 
   var spaces = List<Area>()
   for index, town in current.towns.value {
     spaces.push(if town.report is :lost { marks[index].grown(berth) } else { marks[index] })
-    free.occupy(spaces[index])
+    free.reserve(spaces[index])
   }
 
   order = List.filled_by(marks.size, index => Size(index))

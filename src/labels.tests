@@ -69,6 +69,7 @@ test "a grade is on its own curve, though the next one is close" {
 test "a small curve has its grade beside it, even if a town's mark fills it" {
   layout = Layout([town("A", each("X", "?"), 0)], [circle(10, 1)])
   expect 0.0 < layout.placed.grades[0].area.distance(layout.marks[0]) < 3.0
+  expect layout.placed.grades[0].join is not none
 }
 
 test "the sample's grades stand on their own curves" {
@@ -131,4 +132,9 @@ test "no label misleads, however close the curves and the towns are" (
   all = scattered(count, radius + 10, edit rng) + [town("City", "II", city.0, city.1)]
   drawn = Interpretation { name: "A", contours: contours_of(curves) }
   expect Printout(Study.of(all, [drawn], 0)).faults() == []
+}
+
+test "a grade is left out if no place on its curve is clear of the next one" {
+  drawn = Interpretation { name: "A", contours: contours_of([circle(6, 31), circle(7, 30)]) }
+  expect Printout(Study.of([town("City", "II", 3000)], [drawn], 0)).graded_curves() == ""
 }

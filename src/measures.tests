@@ -30,8 +30,9 @@ pub fn far_end(line: [(F64, F64)], area: Area, slack: F64) -> (F64, F64)? {
 
 // In a straight line, to the area's nearest edge.
 pub fn distance(place: (F64, F64), area: Area) -> F64 {
-  (place.0 - place.0.clamp(area.left, area.right()))
-    .hypot(place.1 - place.1.clamp(area.top, area.bottom()))
+  (place.0 - place.0.clamp(area.left, area.right())).hypot(
+    place.1 - place.1.clamp(area.top, area.bottom())
+  )
 }
 
 pub fn lines_meet(first: [(F64, F64)], second: [(F64, F64)]) -> Bool {
@@ -42,6 +43,7 @@ pub fn lines_meet(first: [(F64, F64)], second: [(F64, F64)]) -> Bool {
     width: (c.0 - d.0).abs(),
     height: (c.1 - d.1).abs(),
   }
+
   edge_meets(a, b, span)
     and side(a, b, c) * side(a, b, d) <= 0.0
     and side(c, d, a) * side(c, d, b) <= 0.0

@@ -29,8 +29,8 @@ pub type Printout {
 const ink = 0.15 + 0.075
 
 fn area_of(rect: Str) -> Area {
-  [left, top, width, height] = ["x", "y", "width", "height"].map(name => number(rect, name))
-    else panic("there are four")
+  [left, top, width, height] =
+    ["x", "y", "width", "height"].map(name => number(rect, name)) else panic("there are four")
   Area { left, top, width, height }
 }
 
@@ -59,6 +59,7 @@ fn name_of(element: Str, all: [Town], face: Typeface) -> Name {
     "middle" => width / 2.0
     else => width
   }
+
   Name { text, town, area: Area { left, top: number(element, "y") - height, width, height } }
 }
 
@@ -72,12 +73,16 @@ pub fn Printout.new(current: Study, traced: Size? = none) -> Printout {
   (rects, numerals) = (elements(boxed, "rect"), texts(boxed))
   Printout {
     marks: groups(page, "town").map(group => mark_of(group)),
-    names: elements(groups(page, "names")[0], "text").map(text => name_of(text, current.towns, face)),
+    names: elements(groups(page, "names")[0], "text")
+      .map(text => name_of(text, current.towns, face)),
     curves: List.filled_by(order.size, at => Line {
       grade: grades.roman(drawn.curves[order[at]].grade),
       parts: elements(outlines[at], "polyline").map(line => points_of(line)),
     }),
-    boxes: List.filled_by(rects.size, at => GradeBox { grade: numerals[at], area: area_of(rects[at]) }),
+    boxes: List.filled_by(rects.size, at => GradeBox {
+      grade: numerals[at],
+      area: area_of(rects[at]),
+    }),
     joins: groups(page, "joins")
       .flat_map(joins => elements(joins, "line"))
       .map(line => [1, 2].map(end => (number(line, "x{end}"), number(line, "y{end}")))),

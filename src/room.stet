@@ -5,10 +5,13 @@ import ./svg { Area }
 // An area takes every cell that it touches, so two that are closer than two cells may collide.
 pub const cell_mm = 0.25
 
-// What passes through a cell. `other` is several curves, or the end of a dashed stretch.
-type Ink = blank | curve(Size) | other
+// What passes through a cell. A curve goes by its position, and may begin or end its dashes there.
+type Ink = blank | curve(Size) | dash_end(Size) | several
 
-pub type Room { frame: Area, columns: Size, rows: Size, taken: List<Bool>, ink: List<Ink> }
+// A joining line may pass through a cell that's `reserved`, but a label may not.
+type Use = empty | reserved | filled
+
+pub type Room { frame: Area, columns: Size, rows: Size, used: List<Use>, ink: List<Ink> }
 
 fn cells(length: F64) -> Int {
   (length / cell_mm).floor().to_int() else panic("a page is finite")
@@ -20,7 +23,7 @@ pub fn Room.new(frame: Area) -> Room {
     frame,
     columns,
     rows,
-    taken: List.filled(columns * rows, false),
+    used: List.filled(columns * rows, Use.empty),
     ink: List.filled(columns * rows, Ink.blank),
   }
 }
@@ -37,49 +40,78 @@ fn Room.span(self, area: Area) -> Span {
   }
 }
 
-// Whether an area is wholly in the frame, and nothing has taken any of it.
-pub fn Room.is_free(self, area: Area) -> Bool {
+// Whether an area is wholly in the frame, and all its cells pass the test.
+fn Room.allows(self, area: Area, passes: fn(Use) -> Bool) -> Bool {
   span = @span(area)
   if span.left < 1 or span.right >= @columns - 1 or span.top < 1 or span.bottom >= @rows - 1 {
     return false
   }
 
   for row in span.top..=span.bottom {
-    if @taken[row * @columns + span.left..row * @columns + span.right + 1].has(true) {
-      return false
-    }
+    cells_in_row = @used[row * @columns + span.left..row * @columns + span.right + 1]
+    if not cells_in_row.all(cell => passes(cell)) { return false }
   }
 
   true
 }
 
-// How many cells of a free area have a line in them, leaving out the curve at position `own`.
-pub fn Room.ink_in(self, area: Area, own: Size? = none) -> Int {
+// Whether a label may take an area.
+pub fn Room.is_free(self, area: Area) -> Bool { @allows(area, cell => cell is :empty) }
+
+// Whether a joining line may pass through an area.
+pub fn Room.is_open(self, area: Area) -> Bool { @allows(area, cell => cell is not :filled) }
+
+// Whether any curve passes through an area, leaving out the one at position `own`.
+pub fn Room.has_curve(self, area: Area, own: Size? = none) -> Bool {
+  @count_ink(area, ink => ink is not :blank and not (own is some(index) and ink.is_only(index))) > 0
+}
+
+pub fn Room.dash_ends_in(self, area: Area) -> Int { @count_ink(area, ink => ink is :dash_end(_)) }
+
+// How many of an area's cells have a line in them.
+pub fn Room.ink_in(self, area: Area) -> Int { @count_ink(area, ink => ink is not :blank) }
+
+fn Ink.is_only(self, own: Size) -> Bool { self == :curve(own) or self == :dash_end(own) }
+
+// Some of the area may be outside the frame, where there are no curves.
+fn Room.count_ink(self, area: Area, counts: fn(Ink) -> Bool) -> Int {
   span = @span(area)
+  (left, right) = (max(span.left, 0), min(span.right + 1, @columns))
   var count = 0
-  for row in span.top..=span.bottom {
-    for ink in @ink[row * @columns + span.left..row * @columns + span.right + 1] {
-      if ink is :other or (ink is :curve(index) and own != some(index)) { count += 1 }
-    }
+  for row in max(span.top, 0)..min(span.bottom + 1, @rows) {
+    count += @ink[row * @columns + left..row * @columns + right].count(ink => counts(ink))
   }
 
   count
 }
 
 // The area has to be in the frame.
-pub fn Room.occupy(edit self, area: Area) {
+fn Room.change(edit self, area: Area, changed: fn(Use) -> Use) {
   span = @span(area)
   for row in span.top..=span.bottom {
-    for column in span.left..=span.right { @taken[row * @columns + column] = true }
+    for column in span.left..=span.right {
+      edit cell = @used[row * @columns + column]
+      cell = changed(cell)
+    }
   }
 }
 
-// Notes a place on the curve at position `own`, or with none a place that no grade should hide.
-pub fn Room.plot(edit self, place: (F64, F64), own: Size?) {
+// Keeps labels and joining lines out of an area.
+pub fn Room.occupy(edit self, area: Area) { @change(area, _ => :filled) }
+
+// Keeps only labels out of an area.
+pub fn Room.reserve(edit self, area: Area) {
+  @change(area, cell => if cell is :empty { :reserved } else { cell })
+}
+
+// Notes a place on the curve at position `own`.
+pub fn Room.plot(edit self, place: (F64, F64), own: Size, is_dash_end: Bool = false) {
   edit ink = @ink[cells(place.1 - @frame.top) * @columns + cells(place.0 - @frame.left)]
-  ink = if own is some(index) and (ink is :blank or ink == :curve(index)) {
-    :curve(index)
-  } else {
-    :other
+  if ink is not :blank and not ink.is_only(own) {
+    ink = :several
+  } else if is_dash_end {
+    ink = :dash_end(own)
+  } else if ink is :blank {
+    ink = :curve(own)
   }
 }

@@ -10,6 +10,10 @@ pub fn Area.around(x: F64, y: F64, width: F64, height: F64) -> Area {
   Area { left: x - width / 2.0, top: y - height / 2.0, width, height }
 }
 
+pub fn Area.square(middle: (F64, F64), size: F64) -> Area {
+  Area.around(middle.0, middle.1, size, size)
+}
+
 pub fn Area.right(self) -> F64 { @left + @width }
 pub fn Area.bottom(self) -> F64 { @top + @height }
 pub fn Area.middle(self) -> (F64, F64) { (@left + @width / 2.0, @top + @height / 2.0) }
@@ -123,9 +127,9 @@ pub fn rect(area: Area, fill: Str) -> Html {
     """
 }
 
-pub fn rule(from: (F64, F64), to: (F64, F64)) -> Html {
+pub fn rule(from: (F64, F64), to: (F64, F64), width: F64 = 0.15) -> Html {
   """
-    <line x1="{mm(from.0)}" y1="{mm(from.1)}" x2="{mm(to.0)}" y2="{mm(to.1)}" stroke="black" stroke-width="0.15"/>
+    <line x1="{mm(from.0)}" y1="{mm(from.1)}" x2="{mm(to.0)}" y2="{mm(to.1)}" stroke="black" stroke-width="{mm(width)}"/>
 
     """
 }

@@ -19,19 +19,33 @@ pub fn line(points: Str, pen: Pen, has_evidence: Bool) -> Html {
     """
 }
 
+// The line that joins a label to its curve or its town is thinner than any curve.
+pub fn join(from: (F64, F64), to: (F64, F64)) -> Html { svg.rule(from, to, 0.1) }
+
 fn triangle(area: Area, tip: F64, base: F64) -> Text {
   "{mm(area.middle().0)},{mm(tip)} {mm(area.right())},{mm(base)} {mm(area.left)},{mm(base)}"
+}
+
+table mark_share(verdict: Verdict) -> F64 {
+  :agrees              => 0.6
+  :no_report           => 0.7
+  :stronger or :weaker => 1.0
+}
+
+// The part of its square that a town's mark fills.
+pub fn mark_extent(verdict: Verdict, area: Area) -> Area {
+  Area.square(area.middle(), mark_share(verdict) * area.width)
 }
 
 // A town's mark, within a square. A lost report isn't a ring, which on such maps means "not felt",
 // or a cross, which could be read as X.
 pub fn mark(verdict: Verdict, area: Area) -> Html {
-  (x, y) = area.middle()
+  ((x, y), extent) = (area.middle(), mark_extent(verdict, area))
   match verdict {
-    :agrees => "<circle cx=\"{mm(x)}\" cy=\"{mm(y)}\" r=\"{mm(0.3 * area.width)}\"/>\n"
+    :agrees => "<circle cx=\"{mm(x)}\" cy=\"{mm(y)}\" r=\"{mm(extent.width / 2.0)}\"/>\n"
     :stronger => "<polygon points=\"{triangle(area, area.top, area.bottom())}\"/>\n"
     :weaker => "<polygon points=\"{triangle(area, area.bottom(), area.top)}\"/>\n"
-    :no_report => svg.rect(Area.around(x, y, 0.7 * area.width, 0.7 * area.height), "none")
+    :no_report => svg.rect(extent, "none")
   }
 }
 

@@ -1,0 +1,72 @@
+// Finds the way for a straight line that joins a label to what it names.
+import math { tau }
+import ./room { Room }
+import ./svg { Area }
+
+// It runs from the curve or the mark to the label.
+pub data Join { from: (F64, F64), to: (F64, F64) }
+
+// A way that a line might go. Its direction has a length of 1.
+pub data Ray { from: (F64, F64), right: F64, down: F64 }
+
+const directions = 48
+
+// The room that a line needs, and the room that it then keeps to itself.
+const needed_width = 0.35
+const kept_width = 0.7
+
+pub fn rays_from(place: (F64, F64)) -> List<Ray> {
+  List.filled_by(directions, index => {
+    angle = tau * F64(index) / F64(directions)
+    Ray { from: place, right: angle.cos(), down: angle.sin() }
+  })
+}
+
+pub fn Ray.at(self, length: F64) -> (F64, F64) {
+  (@from.0 + length * @right, @from.1 + length * @down)
+}
+
+// The area that a ray meets squarely at `tip`, in the middle of one side.
+pub fn Ray.area_at(self, tip: (F64, F64), width: F64, height: F64) -> Area {
+  if @is_level() {
+    Area.around(tip.0 + (width / 2.0).copysign(@right), tip.1, width, height)
+  } else {
+    Area.around(tip.0, tip.1 + (height / 2.0).copysign(@down), width, height)
+  }
+}
+
+pub fn Ray.is_level(self) -> Bool { @right.abs() > 0.6 }
+
+// Lengthens all the rays together until `fits` accepts a label at the tip of one. A ray stops at
+// the frame, a mark, a label or another line.
+pub fn shortest(
+  free: Room,
+  take rays: List<Ray>,
+  least: F64,
+  fits: fn(Ray, (F64, F64)) -> Bool,
+) -> (Ray, (F64, F64))? {
+  var length = 0.0
+  while not rays.is_empty() {
+    rays.retain(ray => free.is_open(Area.square(ray.at(length), needed_width)))
+    if length >= least and rays.first_where(ray => fits(ray, ray.at(length))) is some(ray) {
+      return (ray, ray.at(length))
+    }
+
+    length += room.cell_mm
+  }
+
+  none
+}
+
+// Places along a line, at most a cell apart. The last is just short of its end.
+pub fn places_between(a: (F64, F64), b: (F64, F64)) -> List<(F64, F64)> {
+  count = ((b.0 - a.0).hypot(b.1 - a.1) / room.cell_mm).to_int() else panic("a page is finite")
+  List.filled_by(count + 1, step => {
+    share = F64(step) / F64(count + 1)
+    (a.0 + share * (b.0 - a.0), a.1 + share * (b.1 - a.1))
+  })
+}
+
+pub fn Join.occupy(self, edit free: Room) {
+  for place in places_between(@from, @to) { free.occupy(Area.square(place, kept_width)) }
+}
