@@ -138,3 +138,21 @@ test "a grade is left out if no place on its curve is clear of the next one" {
   drawn = Interpretation { name: "A", contours: contours_of([circle(6, 31), circle(7, 30)]) }
   expect Printout(Study.of([town("City", "II", 3000)], [drawn], 0)).graded_curves() == ""
 }
+
+test "the sample's labels belong to their own towns, and few are left out" {
+  page = Printout(samples.study())
+  expect page.misplaced_names() == []
+  expect page.named().size >= 34
+  lost = [
+    "Sellano", "Scheggino", "Campotosto", "Castelluccio", "Acquasanta", "Poggio Mirteto",
+    "Borgorose",
+  ]
+  expect ["Posta VI", "Trevi VIII"].all(label => page.named().has(label))
+  expect lost.all(label => page.named().has(label))
+}
+
+test "with Roma, no report stands by Acquasanta or another town, and few are left out" {
+  page = Printout(samples.study("Roma,41.9,12.5,V,\n"))
+  expect page.misplaced_names() == []
+  expect page.named().size >= 34
+}

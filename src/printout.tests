@@ -1,7 +1,7 @@
 // What a reader finds on the figure's map, which is read back from the SVG.
 import ./figure
 import ./grades
-import ./measures { far_end, lines_meet, passes_through }
+import ./measures { distance, far_end, lines_meet, passes_through }
 import ./study { Study }
 import ./svg { Area }
 import ./svg_reading { attribute, elements, groups, number, points_of, texts }
@@ -120,6 +120,30 @@ pub fn Printout.misplaced_grades(self) -> List<Text> {
     for curve in @curves {
       if curve.grade != box.grade and [box.area, target].any(area => curve.meets(area.grown(ink))) {
         faults.push("{box.grade} touches the {curve.grade}")
+      }
+    }
+  }
+
+  faults
+}
+
+pub fn Printout.named(self) -> List<Text> { @names.map(name => name.text) }
+
+// Whether a line runs from just short of a town's label to that town's mark.
+fn Printout.links(self, join: [(F64, F64)], name: Name) -> Bool {
+  far_end(join, @marks[name.town], 0.01) is some(end) and distance(end, name.area) < 1.0
+}
+
+// A reader may take the text to end at its capitals, or at the room for accents and descenders.
+pub fn Printout.misplaced_names(self) -> List<Text> {
+  var faults = List<Text>()
+  for name in @names {
+    if @joins.any(join => @links(join, name)) { continue }
+    tall = Area { ..name.area, top: name.area.top - 0.5, height: name.area.height + 1.1 }
+    for area in [name.area, tall] {
+      own = distance(@marks[name.town].middle(), area)
+      if @marks.count(mark => distance(mark.middle(), area) <= own) > 1 {
+        faults.push_unique("{name.text} stands by another town")
       }
     }
   }
