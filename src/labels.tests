@@ -78,10 +78,11 @@ test "the sample's grades stand on their own curves" {
   expect page.graded_curves() == "VI VII VIII IX" and page.joined_grades() == []
 }
 
-test "with Milano, each curve has its own grade" {
+test "with Milano, each curve has its own grade, and the towns that disagree have labels" {
   page = Printout(samples.study(samples.milano))
   expect page.faults() == []
   expect page.graded_curves() == "VI VII VIII IX"
+  expect page.named()[..2] == ["Posta VI", "Trevi VIII"]
 }
 
 test "with Venezia and Napoli, each curve has its own grade" {
@@ -141,7 +142,7 @@ test "a grade is left out if no place on its curve is clear of the next one" {
 
 test "the sample's labels belong to their own towns, and few are left out" {
   page = Printout(samples.study())
-  expect page.misplaced_names() == []
+  expect page.faults() == []
   expect page.named().size >= 34
   lost = [
     "Sellano", "Scheggino", "Campotosto", "Castelluccio", "Acquasanta", "Poggio Mirteto",
@@ -153,6 +154,14 @@ test "the sample's labels belong to their own towns, and few are left out" {
 
 test "with Roma, no report stands by Acquasanta or another town, and few are left out" {
   page = Printout(samples.study("Roma,41.9,12.5,V,\n"))
-  expect page.misplaced_names() == []
+  expect page.faults() == []
   expect page.named().size >= 34
+}
+
+test "no label misleads among 3,000 towns and eleven curves" {
+  var rng = random.new(1703)
+  curves = List.filled_by(11, index => circle(index + 2, 25 * (11 - index)))
+  drawn = Interpretation { name: "A", contours: contours_of(curves) }
+  page = Printout(Study.of(scattered(3000, 300, edit rng), [drawn], 0))
+  expect page.faults() == [] and not page.named().is_empty()
 }

@@ -109,7 +109,7 @@ pub fn Printout.joined_grades(self) -> List<Text> {
   @boxes.filter(box => @target(box.area) != box.area).map(box => box.grade)
 }
 
-pub fn Printout.misplaced_grades(self) -> List<Text> {
+fn Printout.misplaced_grades(self) -> List<Text> {
   var faults = List<Text>()
   for box in @boxes {
     target = @target(box.area)
@@ -135,7 +135,7 @@ fn Printout.links(self, join: [(F64, F64)], name: Name) -> Bool {
 }
 
 // A reader may take the text to end at its capitals, or at the room for accents and descenders.
-pub fn Printout.misplaced_names(self) -> List<Text> {
+fn Printout.misplaced_names(self) -> List<Text> {
   var faults = List<Text>()
   for name in @names {
     if @joins.any(join => @links(join, name)) { continue }
@@ -167,16 +167,17 @@ fn Printout.overlaps(self) -> List<Text> {
   faults
 }
 
-// Each joining line belongs to one label, and meets nothing else but curves.
+// Each joining line belongs to one label, and meets nothing else but curves and its own mark.
 fn Printout.stray_joins(self) -> List<Text> {
   var faults = List<Text>()
   for at, join in @joins {
-    if @boxes.count(box => far_end(join, box.area, 0.01) is not none) != 1 {
+    owners = @names.count(name => @links(join, name))
+    if owners + @boxes.count(box => far_end(join, box.area, 0.01) is not none) != 1 {
       faults.push("{join} isn't one label's")
     }
 
     if @joins[..at].any(other => lines_meet(join, other)) { faults.push("{join} meets a line") }
-    if @marks.any(mark => passes_through(join, mark)) { faults.push("{join} meets a mark") }
+    if @marks.count(mark => passes_through(join, mark.grown(0.01))) > owners { faults.push("{join} meets a mark") }
     if @labels().any(((_, area)) => passes_through(join, area.grown(-0.01))) {
       faults.push("{join} crosses a label")
     }
@@ -186,4 +187,4 @@ fn Printout.stray_joins(self) -> List<Text> {
 }
 
 // All the ways in which the labels could mislead a reader.
-pub fn Printout.faults(self) -> List<Text> { @misplaced_grades() + @overlaps() + @stray_joins() }
+pub fn Printout.faults(self) -> List<Text> { @misplaced_grades() + @misplaced_names() + @overlaps() + @stray_joins() }
