@@ -79,7 +79,8 @@ fn marks(current: Study, areas: [Area]) -> List<Html> {
 
 fn map_labels(current: Study, paper: Projection, areas: [Area]) -> List<Html> {
   placed = labels.place(current, paper, areas)
-  lines = placed.grades.filter_map(label => label.join)
+  lines =
+    placed.grades.filter_map(label => label.join) + placed.towns.filter_map(label => label.join)
   [
     svg.group("joins", lines.map(line => symbols.join(line.from, line.to))),
     svg.group("grades", placed.grades.map(label => symbols.grade_box(label.grade, label.area))),

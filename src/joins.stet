@@ -12,7 +12,7 @@ pub data Ray { from: (F64, F64), right: F64, down: F64 }
 const directions = 48
 
 // The room that a line needs, and the room that it then keeps to itself.
-const needed_width = 0.35
+const needed_width = 0.5
 const kept_width = 0.7
 
 pub fn rays_from(place: (F64, F64)) -> List<Ray> {
@@ -38,16 +38,17 @@ pub fn Ray.area_at(self, tip: (F64, F64), width: F64, height: F64) -> Area {
 pub fn Ray.is_level(self) -> Bool { @right.abs() > 0.6 }
 
 // Lengthens all the rays together until `fits` accepts a label at the tip of one. A ray stops at
-// the frame, a mark, a label or another line.
+// the frame, a label, another line, and any mark but that of the town at position `own`.
 pub fn shortest(
   free: Room,
   take rays: List<Ray>,
+  own: Size?,
   least: F64,
   fits: fn(Ray, (F64, F64)) -> Bool,
 ) -> (Ray, (F64, F64))? {
   var length = 0.0
   while not rays.is_empty() {
-    rays.retain(ray => free.is_open(Area.square(ray.at(length), needed_width)))
+    rays.retain(ray => free.is_open(Area.square(ray.at(length), needed_width), own))
     if length >= least and rays.first_where(ray => fits(ray, ray.at(length))) is some(ray) {
       return (ray, ray.at(length))
     }

@@ -13,7 +13,7 @@ import ./verdicts { Verdict }
 pub data GradeLabel { grade: CurveGrade, area: Area, join: Join? = none }
 
 // The text may well be narrower than its area, so it's anchored on the side of its town.
-pub data TownLabel { text: Text, area: Area, anchor: Anchor }
+pub data TownLabel { text: Text, area: Area, anchor: Anchor, join: Join? = none }
 
 pub data Labels { grades: List<GradeLabel> = [], towns: List<TownLabel> = [] }
 
@@ -32,6 +32,9 @@ const ink_margin = 0.4
 
 // A shorter joining line would hardly be seen.
 const min_join = 1.5
+
+// Around a label that has a joining line. If that touched the text, it could be read as an I.
+const text_gap = 0.3
 
 // Places along an outline, at most a cell apart.
 fn places_along(outline: Ring, paper: Projection) -> List<(F64, F64)> {
@@ -86,7 +89,7 @@ fn joined_grade(free: Room, grade: CurveGrade, own: Size, line: [(F64, F64)]) ->
   })
 
   for rays in [plainest, all] {
-    (ray, tip) = joins.shortest(free, rays, min_join, (ray, tip) => {
+    (ray, tip) = joins.shortest(free, rays, none, min_join, (ray, tip) => {
       around = ray.area_at(tip, width, height).grown(ink_margin)
       free.is_free(around) and not free.has_curve(around)
     }) else continue
@@ -121,26 +124,65 @@ fn label_areas(around: Area, width: F64) -> List<(Area, Anchor)> {
   corners.map(((from, top, anchor)) => (Area { left: from, top, width, height }, anchor))
 }
 
-// `marks` has all the room that each town's mark takes, and this town's is at `own`.
-fn town_label(free: Room, town: Town, marks: [Area], own: Size) -> TownLabel? {
-  text = if town.report is :graded(range) { "{town.name} {range.label()}" } else { town.name }
+fn label_text(town: Town) -> Text {
+  if town.report is :graded(range) { "{town.name} {range.label()}" } else { town.name }
+}
+
+// Whether a label is plainly nearest to its own mark, however wide its text turns out to be.
+fn TownLabel.is_nearest(self, own: (F64, F64), others: [Area]) -> Bool {
+  reach = svg.least_filled(@area, @text, :label, @anchor).distance_to(own)
+  others.all(other => @area.distance_to(other.middle()) > reach + room.cell_mm)
+}
+
+// `spaces` has all the room that each town's mark takes, and this town's is at `own`.
+fn label_beside(free: Room, town: Town, spaces: [Area], own: Size) -> TownLabel? {
+  (text, space) = (label_text(town), spaces[own])
   width = Font.label.width(text)
   choices = [gap, gap + berth]
-    .flat_map(away => label_areas(marks[own].grown(away), width))
+    .flat_map(away => label_areas(space.grown(away), width))
     .filter(((area, _)) => free.is_free(area))
   if choices.is_empty() { return none }
 
-  // It's worst to stand by another town's mark. Next is to have curves run through it, which counts
-  // double in the report, where one could be read as an I.
-  neighbors = marks.filter(mark => mark != marks[own] and mark.distance(marks[own]) < 2.0 * width)
+  // It's best to have no curve run through it, which counts double in the report, where one could
+  // be read as an I.
+  others = spaces[..own] + spaces[own + 1..]
   name_width = 0.8 * Font.label.width(town.name)
-  (area, anchor) = try choices.min_by(
-    ((area, _)) => (
-      neighbors.any(mark => mark.distance(area) < marks[own].distance(area) + gap),
-      free.ink_in(area.without_left(name_width)) + free.ink_in(area),
-    )
-  )
-  TownLabel { text, area, anchor }
+  choices
+    .map(((area, anchor)) => TownLabel { text, area, anchor })
+    .filter(label => label.is_nearest(space.middle(), others))
+    .min_by(label => free.ink_in(label.area.without_left(name_width)) + free.ink_in(label.area))
+}
+
+// The text is anchored where the line comes to it, so that the two meet in any typeface.
+fn joined_label(free: Room, town: Town, mark: Area, own: Size) -> TownLabel? {
+  text = label_text(town)
+  (width, height) = (Font.label.width(text), Font.label.height())
+  least = mark.width / 2.0 + min_join + text_gap
+  (ray, tip) = try joins.shortest(free, joins.rays_from(mark.middle()), own, least, (ray, tip) => {
+    free.is_free(ray.area_at(tip, width, height).grown(text_gap))
+  })
+
+  anchor: Anchor = if not ray.is_level() {
+    :middle
+  } else if ray.right > 0.0 {
+    :start
+  } else {
+    :end
+  }
+
+  // The mark of a lost report is hollow, so its line begins at the edge.
+  inside = if town.report is :lost {
+    symbols.mark_extent(:no_report, mark).width / 2.0
+  } else {
+    0.0
+  }
+
+  join = Join {
+    from: ray.at(inside / max(ray.right.abs(), ray.down.abs())),
+    to: (tip.0 - text_gap * ray.right, tip.1 - text_gap * ray.down),
+  }
+
+  TownLabel { text, area: ray.area_at(tip, width, height), anchor, join }
 }
 
 // A town with no report and no label could be taken for the one whose label is nearest.
@@ -150,13 +192,24 @@ table turn(verdict: Verdict) -> Int {
   :agrees              => 3
 }
 
+// The positions of the towns that aren't all but at the same place as another. No label or line
+// could tell those apart, and it would be slow to find that out for each of thousands.
+fn told_apart(marks: [Area]) -> List<Size> {
+  cells = marks.map(mark => (room.cells(mark.middle().0), room.cells(mark.middle().1)))
+  var counts = Map<(Int, Int), Int>()
+  for cell in cells { counts.increment(cell) }
+  List
+    .filled_by(marks.size, index => Size(index))
+    .filter(index => counts.get(cells[index]) == some(1))
+}
+
 // `marks` has the area of each town's mark.
 pub fn place(current: Study, paper: Projection, marks: [Area]) -> Labels {
   (drawn, found) = (current.current().contours, current.current_findings())
   var free = Room(paper.frame())
   for index, mark in marks {
     free.reserve(mark)
-    free.occupy(symbols.mark_extent(found.towns[index].verdict, mark))
+    free.put_mark(symbols.mark_extent(found.towns[index].verdict, mark), index)
   }
 
   lines = drawn.curves.map(curve => places_along(curve.outline, paper))
@@ -186,11 +239,25 @@ pub fn place(current: Study, paper: Projection, marks: [Area]) -> Labels {
     free.reserve(spaces[index])
   }
 
-  order = List.filled_by(marks.size, index => Size(index))
-  for index in order.sorted_by(index => turn(found.towns[index].verdict)) {
-    label = town_label(free, current.towns[index], spaces, index) else continue
-    free.occupy(label.area)
-    placed.towns.push(label)
+  // A line could take the room beside another town, so in each turn the lines come last.
+  order = told_apart(marks).sorted_by(index => turn(found.towns[index].verdict))
+  for equals in order.chunks_by(index => turn(found.towns[index].verdict)) {
+    var waiting = List<Size>()
+    for index in equals {
+      if label_beside(free, current.towns[index], spaces, index) is some(label) {
+        free.occupy(label.area)
+        placed.towns.push(label)
+      } else {
+        waiting.push(index)
+      }
+    }
+
+    for index in waiting {
+      label = joined_label(free, current.towns[index], marks[index], index) else continue
+      free.occupy(label.area)
+      if label.join is some(join) { join.occupy(edit free) }
+      placed.towns.push(label)
+    }
   }
 
   placed

@@ -41,11 +41,30 @@ test "no label covers another or a mark, leaves the frame, or seems to grade a l
 }
 
 test "in a crowd, towns that disagree get the room first, and those with none are left out" {
-  all = List.filled(9, town("Lost", "?", 0))
-    + List.filled(9, town("Agrees", "VI", 0))
-    + [town("Weaker", "IV", 0)]
+  all = List.filled_by(25, at => {
+    (name, report) = if at == 24 {
+      ("Weaker", "IV")
+    } else if at < 12 {
+      ("Agrees", "VI")
+    } else {
+      ("Lost", "?")
+    }
+
+    town(name, report, at % 5 * 2, at / 5 * 2)
+  })
+
   named = Layout(all, [circle(6, 30)]).placed.towns.map(label => label.text)
-  expect named[0] == "Weaker IV" and named.size < 9
+  expect named.size < 20
+  expect named
+      .filter(text => text is not "SW V" | "NE V")
+      .chunks_by(text => text)
+      .map(run => run[0])
+    == ["Weaker IV", "Lost", "Agrees VI"]
+}
+
+test "two towns at one place have no labels, since any line would meet both marks" {
+  named = Layout([town("A", "V", 0), town("B", "?", 0)], []).placed.towns.map(label => label.text)
+  expect named == ["SW V", "NE V"]
 }
 
 test "a name that's too long for the map is left out" {
@@ -82,7 +101,7 @@ test "with Milano, each curve has its own grade, and the towns that disagree hav
   page = Printout(samples.study(samples.milano))
   expect page.faults() == []
   expect page.graded_curves() == "VI VII VIII IX"
-  expect page.named()[..2] == ["Posta VI", "Trevi VIII"]
+  expect page.named()[..2].sorted() == ["Posta VI", "Trevi VIII"]
 }
 
 test "with Venezia and Napoli, each curve has its own grade" {

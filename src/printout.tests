@@ -177,7 +177,10 @@ fn Printout.stray_joins(self) -> List<Text> {
     }
 
     if @joins[..at].any(other => lines_meet(join, other)) { faults.push("{join} meets a line") }
-    if @marks.count(mark => passes_through(join, mark.grown(0.01))) > owners { faults.push("{join} meets a mark") }
+    if @marks.count(mark => passes_through(join, mark.grown(0.01))) > owners {
+      faults.push("{join} meets a mark")
+    }
+
     if @labels().any(((_, area)) => passes_through(join, area.grown(-0.01))) {
       faults.push("{join} crosses a label")
     }
@@ -187,4 +190,6 @@ fn Printout.stray_joins(self) -> List<Text> {
 }
 
 // All the ways in which the labels could mislead a reader.
-pub fn Printout.faults(self) -> List<Text> { @misplaced_grades() + @misplaced_names() + @overlaps() + @stray_joins() }
+pub fn Printout.faults(self) -> List<Text> {
+  @misplaced_grades() + @misplaced_names() + @overlaps() + @stray_joins()
+}

@@ -8,12 +8,13 @@ pub const cell_mm = 0.25
 // What passes through a cell. A curve goes by its position, and may begin or end its dashes there.
 type Ink = blank | curve(Size) | dash_end(Size) | several
 
-// A joining line may pass through a cell that's `reserved`, but a label may not.
-type Use = empty | reserved | filled
+// A label needs empty cells. A joining line may also pass through those that are reserved, and
+// those that hold nothing but its own town's mark.
+type Use = empty | reserved | mark(Size) | filled
 
 pub type Room { frame: Area, columns: Size, rows: Size, used: List<Use>, ink: List<Ink> }
 
-fn cells(length: F64) -> Int {
+pub fn cells(length: F64) -> Int {
   (length / cell_mm).floor().to_int() else panic("a page is finite")
 }
 
@@ -58,8 +59,11 @@ fn Room.allows(self, area: Area, passes: fn(Use) -> Bool) -> Bool {
 // Whether a label may take an area.
 pub fn Room.is_free(self, area: Area) -> Bool { @allows(area, cell => cell is :empty) }
 
-// Whether a joining line may pass through an area.
-pub fn Room.is_open(self, area: Area) -> Bool { @allows(area, cell => cell is not :filled) }
+// Whether a joining line may pass through an area. `own` is the position of its town, if it has
+// one.
+pub fn Room.is_open(self, area: Area, own: Size? = none) -> Bool {
+  @allows(area, cell => cell is :empty | :reserved or (cell is :mark(town) and own == some(town)))
+}
 
 // Whether any curve passes through an area, leaving out the one at position `own`.
 pub fn Room.has_curve(self, area: Area, own: Size? = none) -> Bool {
@@ -98,6 +102,10 @@ fn Room.change(edit self, area: Area, changed: fn(Use) -> Use) {
 
 // Keeps labels and joining lines out of an area.
 pub fn Room.occupy(edit self, area: Area) { @change(area, _ => :filled) }
+
+pub fn Room.put_mark(edit self, area: Area, town: Size) {
+  @change(area, cell => if cell is :empty | :reserved { :mark(town) } else { :filled })
+}
 
 // Keeps only labels out of an area.
 pub fn Room.reserve(edit self, area: Area) {

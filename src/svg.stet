@@ -23,6 +23,12 @@ pub fn Area.distance(self, to: Area) -> F64 {
   max(max(@left - to.right(), to.left - @right()), max(@top - to.bottom(), to.top - @bottom()))
 }
 
+// How far it is in a straight line from the nearest edge to a place outside.
+pub fn Area.distance_to(self, place: (F64, F64)) -> F64 {
+  across = max(max(@left - place.0, place.0 - @right()), 0.0)
+  across.hypot(max(max(@top - place.1, place.1 - @bottom()), 0.0))
+}
+
 pub fn Area.grown(self, more: F64) -> Area {
   Area {
     left: @left - more,
@@ -56,6 +62,23 @@ table ems(char: Char) -> F64 {
   '\u{300}'..='\u{36f}'                 => 0.0
   '\u{7f}'..='\u{1fff}'                 => 1.15
   else                                  => 1.4
+}
+
+// These allow for the narrowest.
+table least_ems(char: Char) -> F64 {
+  'i' or 'j' or 'l'               => 0.22
+  ' ' or 'I' or 'f' or 'r' or 't' => 0.27
+  'F' or 'J' or 'L' or 'T' or 'Z' => 0.5
+  'A'..='Z'                       => 0.6
+  'a'..='z' or '0'..='9'          => 0.5
+  '!'..='~' or 'À'..='\u{2af}'    => 0.19
+  'Α'..='ω' or 'А'..='я'          => 0.19
+  else                            => 0.0
+}
+
+// The least room that this text should take.
+pub fn Font.least_width(self, words: Str) -> F64 {
+  words.char_list().sum(char => least_ems(char)) * @size
 }
 
 // The most room that this text should take.
@@ -99,7 +122,19 @@ pub fn holdable(words: Str) -> Text {
   kept
 }
 
-pub type Anchor = start | middle | end
+// `share` is how much of a text is left of its anchor.
+pub table Anchor | share: F64 {
+  start          | 0.0
+  middle         | 0.5
+  end            | 1.0
+}
+
+// The part of its area that a text fills in any typeface, from its capitals' tops to its baseline.
+pub fn least_filled(area: Area, words: Str, font: Font, anchor: Anchor) -> Area {
+  width = font.least_width(words)
+  left = area.left + anchor.share * (area.width - width)
+  Area { left, top: area.top + 0.25 * font.size, width, height: 0.7 * font.size }
+}
 
 // One line of text, whose box has its top at `top`.
 pub fn text(words: Str, font: Font, x: F64, top: F64, anchor: Anchor = :start) -> Html {
@@ -111,12 +146,7 @@ pub fn text(words: Str, font: Font, x: F64, top: F64, anchor: Anchor = :start) -
 }
 
 pub fn text_in(area: Area, words: Str, font: Font, anchor: Anchor) -> Html {
-  x = match anchor {
-    :start => area.left
-    :middle => area.middle().0
-    :end => area.right()
-  }
-
+  x = area.left + anchor.share * area.width
   text(words, font, x, area.middle().1 - font.height() / 2.0, anchor)
 }
 
