@@ -13,7 +13,7 @@ data Line { grade: Text, parts: List<List<(F64, F64)>> }
 data GradeBox { grade: Text, area: Area }
 
 // `town` is a position in the list of towns. The area is from the capitals' tops to the baseline.
-data Name { text: Text, town: Size, area: Area }
+data Name { text: Text, town: Size, area: Area, report: Area? }
 
 pub type Printout {
   // The smallest square around each town's mark.
@@ -60,7 +60,9 @@ fn name_of(element: Str, all: [Town], face: Typeface) -> Name {
     else => width
   }
 
-  Name { text, town, area: Area { left, top: number(element, "y") - height, width, height } }
+  area = Area { left, top: number(element, "y") - height, width, height }
+  numerals = area.without_left(face.width("{all[town].name} ", size))
+  Name { text, town, area, report: if all[town].report is :lost { none } else { numerals } }
 }
 
 // A test that calls this runs once for each typeface.
@@ -149,6 +151,12 @@ fn Printout.misplaced_names(self) -> List<Text> {
   }
 
   faults
+}
+
+pub fn Printout.crossed_reports(self) -> List<Text> {
+  @names
+    .filter(name => name.report is some(area) and @curves.any(curve => curve.meets(area.grown(ink))))
+    .map(name => "a curve runs through {name.text}")
 }
 
 fn Printout.labels(self) -> List<(Text, Area)> {
