@@ -184,7 +184,3 @@ test "no label misleads among 3,000 towns and eleven curves" {
   page = Printout(Study.of(scattered(3000, 300, edit rng), [drawn], 0))
   expect page.faults() == [] and not page.named().is_empty()
 }
-
-test "no curve runs through a report of the sample" {
-  expect Printout(samples.study()).crossed_reports() == []
-}

@@ -153,7 +153,7 @@ fn Printout.misplaced_names(self) -> List<Text> {
   faults
 }
 
-pub fn Printout.crossed_reports(self) -> List<Text> {
+fn Printout.crossed_reports(self) -> List<Text> {
   @names
     .filter(name => name.report is some(area) and @curves.any(curve => curve.meets(area.grown(ink))))
     .map(name => "a curve runs through {name.text}")
@@ -199,5 +199,5 @@ fn Printout.stray_joins(self) -> List<Text> {
 
 // All the ways in which the labels could mislead a reader.
 pub fn Printout.faults(self) -> List<Text> {
-  @misplaced_grades() + @misplaced_names() + @overlaps() + @stray_joins()
+  @misplaced_grades() + @misplaced_names() + @crossed_reports() + @overlaps() + @stray_joins()
 }
