@@ -15,7 +15,7 @@ None.
 9. Publishing replaces no file, and changes nothing in the study. It never delays a save beyond its two seconds.
 10. In neither published file does a town with no report get a grade, or look undamaged.
 11. A grade never stands on a curve of another grade, in the figure or on the screen.
-12. In the figure, each town's label belongs plainly to its own mark.
+12. In the figure, each town's label belongs plainly to its own mark, and no curve runs through its report.
 
 ## Other rules
 - Grades are I to XII, as on the MCS scale that Italian catalogues use. I means that a chronicle says nothing was felt.
@@ -54,6 +54,7 @@ None.
 - In the figure, no label covers another or a town's mark, and one with no room is left out. Grades get the room first, then towns that disagree, then those with no report, which could else be taken for a neighbor. Marks are smaller when there are many towns.
 - In the figure, a grade's box stands on its own curve and touches no other, not even an island of the same grade. If there's no such place, or the box would hide too much of a small curve, a line joins it to that curve, and ends clear of all others. A grade with neither is left out.
 - In the figure, a town's label is nearer to its own mark than to any other, from the edge of the text to the middle of a mark, or else a line joins it to its own. A tie needs the line. Towns whose marks are at one place get no labels, since a line would meet both.
+- A curve may cross the name in a town's label, and isn't blanked out there. A label is left out if it has no place with its report clear of the open curves, gaps between dashes included.
 - A joining line is straight, solid, 0.1 mm wide and as short as there's room for. It may cross curves, but no label, other town's mark or other joining line. A traced rival's curves don't count in placing any label.
 - In the figure, a list of exceptions has at most twenty names, and then says how many more there are.
 - Names are published as written. A character that SVG can't hold becomes a space there.

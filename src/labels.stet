@@ -124,8 +124,30 @@ fn label_areas(around: Area, width: F64) -> List<(Area, Anchor)> {
   corners.map(((from, top, anchor)) => (Area { left: from, top, width, height }, anchor))
 }
 
-fn label_text(town: Town) -> Text {
-  if town.report is :graded(range) { "{town.name} {range.label()}" } else { town.name }
+// A label's text, and the most room that it takes. `name_widths` is the least and the most that
+// comes before its report, if it has one.
+data Wording { text: Text, width: F64, name_widths: (F64, F64)? }
+
+fn Wording.new(town: Town) -> Wording {
+  :graded(range) = town.report
+    else return Wording { text: town.name, width: Font.label.width(town.name), name_widths: none }
+
+  name = "{town.name} "
+  text = name + range.label()
+  Wording {
+    text,
+    width: Font.label.width(text),
+    name_widths: (Font.label.least_width(name), Font.label.width(name)),
+  }
+}
+
+// Whether the label fits in an area with no curve through its report, in any typeface. A narrow
+// name draws the report to the left, unless the text is anchored at its end.
+fn Wording.fits(self, free: Room, area: Area, anchor: Anchor) -> Bool {
+  if not free.is_free(area) { return false }
+  (least, most) = @name_widths else return true
+  report = area.without_left(least + anchor.share * (most - least))
+  not free.has_curve(report.grown(ink_margin))
 }
 
 // Whether a label is plainly nearest to its own mark, however wide its text turns out to be.
@@ -136,39 +158,32 @@ fn TownLabel.is_nearest(self, own: (F64, F64), others: [Area]) -> Bool {
 
 // `spaces` has all the room that each town's mark takes, and this town's is at `own`.
 fn label_beside(free: Room, town: Town, spaces: [Area], own: Size) -> TownLabel? {
-  (text, space) = (label_text(town), spaces[own])
-  width = Font.label.width(text)
+  (wording, space) = (Wording(town), spaces[own])
   choices = [gap, gap + berth]
-    .flat_map(away => label_areas(space.grown(away), width))
-    .filter(((area, _)) => free.is_free(area))
+    .flat_map(away => label_areas(space.grown(away), wording.width))
+    .filter(((area, anchor)) => wording.fits(free, area, anchor))
   if choices.is_empty() { return none }
 
-  // It's best to have no curve run through it, which counts double in the report, where one could
-  // be read as an I.
+  // It's best to have no curve run through the name either.
   others = spaces[..own] + spaces[own + 1..]
-  name_width = 0.8 * Font.label.width(town.name)
   choices
-    .map(((area, anchor)) => TownLabel { text, area, anchor })
+    .map(((area, anchor)) => TownLabel { text: wording.text, area, anchor })
     .filter(label => label.is_nearest(space.middle(), others))
-    .min_by(label => free.ink_in(label.area.without_left(name_width)) + free.ink_in(label.area))
+    .min_by(label => free.ink_in(label.area))
 }
 
-// The text is anchored where the line comes to it, so that the two meet in any typeface.
+// A text is anchored where its line comes to it, so that the two meet in any typeface.
+fn anchor_for(ray: Ray) -> Anchor {
+  if not ray.is_level() { :middle } else if ray.right > 0.0 { :start } else { :end }
+}
+
 fn joined_label(free: Room, town: Town, mark: Area, own: Size) -> TownLabel? {
-  text = label_text(town)
-  (width, height) = (Font.label.width(text), Font.label.height())
+  (wording, height) = (Wording(town), Font.label.height())
   least = mark.width / 2.0 + min_join + text_gap
   (ray, tip) = try joins.shortest(free, joins.rays_from(mark.middle()), own, least, (ray, tip) => {
-    free.is_free(ray.area_at(tip, width, height).grown(text_gap))
+    area = ray.area_at(tip, wording.width, height)
+    free.is_free(area.grown(text_gap)) and wording.fits(free, area, anchor_for(ray))
   })
-
-  anchor: Anchor = if not ray.is_level() {
-    :middle
-  } else if ray.right > 0.0 {
-    :start
-  } else {
-    :end
-  }
 
   // The mark of a lost report is hollow, so its line begins at the edge.
   inside = if town.report is :lost {
@@ -182,7 +197,8 @@ fn joined_label(free: Room, town: Town, mark: Area, own: Size) -> TownLabel? {
     to: (tip.0 - text_gap * ray.right, tip.1 - text_gap * ray.down),
   }
 
-  TownLabel { text, area: ray.area_at(tip, width, height), anchor, join }
+  area = ray.area_at(tip, wording.width, height)
+  TownLabel { text: wording.text, area, anchor: anchor_for(ray), join }
 }
 
 // A town with no report and no label could be taken for the one whose label is nearest.

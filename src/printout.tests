@@ -155,7 +155,9 @@ fn Printout.misplaced_names(self) -> List<Text> {
 
 fn Printout.crossed_reports(self) -> List<Text> {
   @names
-    .filter(name => name.report is some(area) and @curves.any(curve => curve.meets(area.grown(ink))))
+    .filter(
+      name => name.report is some(area) and @curves.any(curve => curve.meets(area.grown(ink)))
+    )
     .map(name => "a curve runs through {name.text}")
 }
 
