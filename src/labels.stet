@@ -177,12 +177,15 @@ fn anchor_for(ray: Ray) -> Anchor {
   if not ray.is_level() { :middle } else if ray.right > 0.0 { :start } else { :end }
 }
 
+// The line doesn't stop on a curve, or it would seem to join the town to that.
 fn joined_label(free: Room, town: Town, mark: Area, own: Size) -> TownLabel? {
   (wording, height) = (Wording(town), Font.label.height())
   least = mark.width / 2.0 + min_join + text_gap
   (ray, tip) = try joins.shortest(free, joins.rays_from(mark.middle()), own, least, (ray, tip) => {
     area = ray.area_at(tip, wording.width, height)
-    free.is_free(area.grown(text_gap)) and wording.fits(free, area, anchor_for(ray))
+    free.is_free(area.grown(text_gap))
+      and wording.fits(free, area, anchor_for(ray))
+      and not free.has_curve(Area.square(tip, 2.0 * (text_gap + ink_margin)))
   })
 
   // The mark of a lost report is hollow, so its line begins at the edge.

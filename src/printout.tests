@@ -186,6 +186,10 @@ fn Printout.stray_joins(self) -> List<Text> {
       faults.push("{join} isn't one label's")
     }
 
+    if owners > 0 and @curves.any(curve => curve.meets(Area.square(join[1], 2.0 * ink))) {
+      faults.push("{join} leads from a town to a curve")
+    }
+
     if @joins[..at].any(other => lines_meet(join, other)) { faults.push("{join} meets a line") }
     if @marks.count(mark => passes_through(join, mark.grown(0.01))) > owners {
       faults.push("{join} meets a mark")
