@@ -56,24 +56,24 @@ pub fn Font.height(self) -> F64 { 1.2 * @size }
 // The reader's machine chooses the typeface, so these allow for the widest of those that are named.
 table ems(char: Char) -> F64 {
   ' ' or '\'' or ',' or '-' or '.' or ':' or 'I' or 'f' or 'i' or 'j' or 'l' or 'r' or 't' => 0.42
-  'M' or 'W' or 'm' or 'w' or '%' or '@' or 'æ' => 1.0
+  'M' or 'W' or 'm' or 'w' or '%' or 'æ' => 1.0
   'A'..='Z' or '#' or '&' or '+' or '<'..='>' or '^' or '~' or '÷' => 0.84
-  '\0'..='~' or 'à'..='ÿ' or '°' or '²' => 0.64
-  '\u{300}'..='\u{36f}'                 => 0.0
-  '\u{7f}'..='\u{1fff}'                 => 1.15
-  else                                  => 1.4
+  '@'                                    => 1.02
+  '\0'..='~' or 'à'..='ÿ' or '°' or '²'  => 0.64
+  '\u{300}'..='\u{36f}'                  => 0.0
+  '\u{7f}'..='\u{1fff}'                  => 1.15
+  else                                   => 1.4
 }
 
-// These allow for the narrowest.
+// These allow for the narrowest. A character of another script may take no room at all.
 table least_ems(char: Char) -> F64 {
-  'i' or 'j' or 'l'               => 0.22
-  ' ' or 'I' or 'f' or 'r' or 't' => 0.27
-  'F' or 'J' or 'L' or 'T' or 'Z' => 0.5
-  'A'..='Z'                       => 0.6
-  'a'..='z' or '0'..='9'          => 0.5
-  '!'..='~' or 'À'..='\u{2af}'    => 0.19
-  'Α'..='ω' or 'А'..='я'          => 0.19
-  else                            => 0.0
+  'i' or 'j' or 'l'                      => 0.22
+  ' ' or 'I' or 'J' or 'f' or 'r' or 't' => 0.27
+  'F' or 'L' or 'T' or 'Z'               => 0.5
+  'A'..='Z'                              => 0.6
+  'a'..='z' or '0'..='9'                 => 0.5
+  '!'..='~' or 'À'..='ž'                 => 0.19
+  else                                   => 0.0
 }
 
 // The least room that this text should take.
