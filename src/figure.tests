@@ -36,14 +36,14 @@ test "the sample is 17 cm wide, with its curves' dashes and a mark for each town
   expect groups(figure, "town weaker")[0].contains("Posta")
 }
 
-test "a traced rival is thin and gray, and alters no verdict" {
+test "a traced rival is thin and gray, and alters no verdict or label" {
   figure = encode(samples.study(), 1)
   expect dashed_shares(figure, "rival curve") == [27.0, 20.0, 0.0, 0.0, 0.0, 0.0]
   for line in groups(figure, "rival curve").flat_map(curve => elements(curve, "polyline")) {
     expect attribute(line, "stroke") == "gray" and number(line, "stroke-width") < 0.2
   }
 
-  for class in ["town", "open curve"] {
+  for class in ["town", "open curve", "joins", "grades", "names"] {
     expect groups(figure, class) == groups(encode(samples.study(), none), class)
   }
 }
@@ -69,6 +69,17 @@ test "the sample's curves have their grades, and its towns their names and any r
   names = texts(groups(figure, "names")[0])
   expect names.size == 38 and names[..2] == ["Posta VI", "Trevi VIII"]
   expect ["Spoleto VII-VIII", "Penne I", "Sellano"].all(label => names.has(label))
+}
+
+test "a joining line is solid and black, and under half as wide as a curve" {
+  figure = encode(samples.study(samples.milano), none)
+  curve = elements(groups(figure, "open curve")[0], "polyline")[0]
+  lines = elements(groups(figure, "joins")[0], "line")
+  expect not lines.is_empty()
+  for line in lines {
+    expect attribute(line, "stroke") == "black" and not line.contains("dash")
+    expect number(line, "stroke-width") < number(curve, "stroke-width") / 2.0
+  }
 }
 
 test "the sample has its title, and beneath the map its distance and each curve's figures" {

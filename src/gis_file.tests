@@ -1,3 +1,5 @@
+import codec
+import sha256
 import ./samples
 import ./shapes { circle, contours_of, diamond, town }
 import ./study { Interpretation }
@@ -121,4 +123,9 @@ test "with no curves there are just the towns, whatever their names" (name: Text
   [feature] = file.at("features").items().list() else panic("expected one feature")
   expect property(feature, "name").text() == name
   expect feature.at("geometry").at("coordinates").decode<(F64, F64)>() == (-0.03, -0.04)
+}
+
+test "the sample's file stays the same, byte for byte" {
+  expect codec.hex(sha256.sha256(encode(samples.study())))
+    == "4c0da0f2b977e271ae361869acea24a898c6e1d4d409eec7b85b89fc2e9fbb1e"
 }

@@ -66,9 +66,9 @@ fn name_of(element: Str, all: [Town], face: Typeface) -> Name {
 }
 
 // A test that calls this runs once for each typeface.
-pub fn Printout.new(current: Study, traced: Size? = none) -> Printout {
+pub fn Printout.new(current: Study) -> Printout {
   face = each(Typeface.all)
-  page = figure.encode(current, traced)
+  page = figure.encode(current, none)
   drawn = current.current().contours
   (order, outlines) = (drawn.weakest_first(), groups(page, "open curve"))
   boxed = groups(page, "grades")[0]
