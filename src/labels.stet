@@ -1,4 +1,5 @@
 // Finds room on the figure's map for the curves' grades, and then for the towns' names.
+import ./contours { Contours }
 import ./curves { CurveGrade }
 import ./joins { Join, Ray }
 import ./plane { Ring }
@@ -15,7 +16,7 @@ pub data GradeLabel { grade: CurveGrade, area: Area, join: Join? = none }
 // The text may well be narrower than its area, so it's anchored on the side of its town.
 pub data TownLabel { text: Text, area: Area, anchor: Anchor, join: Join? = none }
 
-pub data Labels { grades: List<GradeLabel> = [], towns: List<TownLabel> = [] }
+pub data Labels { grades: List<GradeLabel>, towns: List<TownLabel> }
 
 // From a mark to its own label.
 const gap = 2.2 * room.cell_mm
@@ -211,8 +212,8 @@ table turn(verdict: Verdict) -> Int {
   :agrees              => 3
 }
 
-// The positions of the towns that aren't all but at the same place as another. No label or line
-// could tell those apart, and it would be slow to find that out for each of thousands.
+// The positions of the towns that have a cell to themselves. No label or line could tell the
+// others apart, and it would be slow to find that out for each of thousands.
 fn told_apart(marks: [Area]) -> List<Size> {
   cells = marks.map(mark => (room.cells(mark.middle().0), room.cells(mark.middle().1)))
   var counts = Map<(Int, Int), Int>()
@@ -220,6 +221,56 @@ fn told_apart(marks: [Area]) -> List<Size> {
   List
     .filled_by(marks.size, index => Size(index))
     .filter(index => counts.get(cells[index]) == some(1))
+}
+
+// `lines` has the places along each curve.
+fn place_grades(edit free: Room, drawn: Contours, lines: [List<(F64, F64)>]) -> List<GradeLabel> {
+  // The strongest curves are the shortest, and choose first.
+  var placed = List<GradeLabel>()
+  for index in drawn.weakest_first().reversed() {
+    (grade, line) = (drawn.curves[index].grade, lines[index])
+    best = grade_on_curve(free, grade, index, line) else joined_grade(free, grade, index, line)
+    label = best else continue
+    free.occupy(label.area)
+    if label.join is some(join) { join.occupy(edit free) }
+    placed.push(label)
+  }
+
+  placed
+}
+
+fn place_towns(edit free: Room, current: Study, marks: [Area]) -> List<TownLabel> {
+  found = current.current_findings()
+  var spaces = List<Area>()
+  for index, town in current.towns.value {
+    spaces.push(if town.report is :lost { marks[index].grown(berth) } else { marks[index] })
+    free.reserve(spaces[index])
+  }
+
+  var placed = List<TownLabel>()
+
+  // A line could take the room beside another town, so in each turn the lines come last.
+  order = told_apart(marks).sorted_by(index => turn(found.towns[index].verdict))
+  for equals in order.chunks_by(index => turn(found.towns[index].verdict)) {
+    var waiting = List<Size>()
+    for index in equals {
+      if label_beside(free, current.towns[index], spaces, index) is some(label) {
+        free.occupy(label.area)
+        placed.push(label)
+      } else {
+        waiting.push(index)
+      }
+    }
+
+    for index in waiting {
+      label = joined_label(free, current.towns[index], marks[index], index) else continue
+      free.occupy(label.area)
+      if label.join is some(join) { join.occupy(edit free) }
+      placed.push(label)
+    }
+  }
+
+  placed
 }
 
 // `marks` has the area of each town's mark.
@@ -241,43 +292,6 @@ pub fn place(current: Study, paper: Projection, marks: [Area]) -> Labels {
     }
   }
 
-  // The strongest curves are the shortest, and choose first.
-  var placed = Labels {}
-  for index in drawn.weakest_first().reversed() {
-    (grade, line) = (drawn.curves[index].grade, lines[index])
-    best = grade_on_curve(free, grade, index, line) else joined_grade(free, grade, index, line)
-    label = best else continue
-    free.occupy(label.area)
-    if label.join is some(join) { join.occupy(edit free) }
-    placed.grades.push(label)
-  }
-
-  var spaces = List<Area>()
-  for index, town in current.towns.value {
-    spaces.push(if town.report is :lost { marks[index].grown(berth) } else { marks[index] })
-    free.reserve(spaces[index])
-  }
-
-  // A line could take the room beside another town, so in each turn the lines come last.
-  order = told_apart(marks).sorted_by(index => turn(found.towns[index].verdict))
-  for equals in order.chunks_by(index => turn(found.towns[index].verdict)) {
-    var waiting = List<Size>()
-    for index in equals {
-      if label_beside(free, current.towns[index], spaces, index) is some(label) {
-        free.occupy(label.area)
-        placed.towns.push(label)
-      } else {
-        waiting.push(index)
-      }
-    }
-
-    for index in waiting {
-      label = joined_label(free, current.towns[index], marks[index], index) else continue
-      free.occupy(label.area)
-      if label.join is some(join) { join.occupy(edit free) }
-      placed.towns.push(label)
-    }
-  }
-
-  placed
+  grades = place_grades(edit free, drawn, lines)
+  Labels { grades, towns: place_towns(edit free, current, marks) }
 }
