@@ -53,7 +53,7 @@ None.
 - The figure is the same whatever the zoom, selection or terminal size. Its frame takes in a traced rival, which keeps its own dashes and alters no verdict.
 - In the figure, no label covers another or a town's mark, and one with no room is left out. Grades get the room first, then towns that disagree, then those with no report, which could else be taken for a neighbor. Marks are smaller when there are many towns.
 - In the figure, a grade's box stands on its own curve and touches no other, not even an island of the same grade. If there's no such place, or the box would hide too much of a small curve, a line joins it to that curve, and ends clear of all others. A grade with neither is left out.
-- In the figure, a town's label is nearer to its own mark than to any other, from the edge of the text to the middle of a mark, or else a line joins it to its own. A tie needs the line. Towns whose marks are at one place get no labels, since a line would meet both.
+- In the figure, a town's label is nearer to its own mark than to any other, from the edge of the text to the middle of a mark, or else a line joins it to its own. A tie needs the line. Towns whose marks are at one place, or all but, get no labels, since a line would meet both. No line leaves a mark whose middle is under another.
 - A curve may cross the name in a town's label, and isn't blanked out there. A label is left out if it has no place with its report clear of the open curves, gaps between dashes included.
 - A joining line is straight, solid, 0.1 mm wide and as short as there's room for. It may cross curves, but no label, other town's mark or other joining line. A traced rival's curves don't count in placing any label.
 - In the figure, a list of exceptions has at most twenty names, and then says how many more there are.
