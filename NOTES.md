@@ -1,12 +1,13 @@
 # Notes
 
 ## Open questions about the spec
-None.
+- Is a report set aside in one interpretation, or in the whole study? The ticket doesn't say. It's in the open one alone, since rule 5 forbids changing a rival's verdicts and dashes. A copy takes along what's set aside, and a blank one starts with nothing.
+- If I change a row that was set aside, and later change it back, should it be set aside again? It is. The study keeps a report that matches no row, so that opening it with the wrong list loses nothing. Until a row matches, that report isn't shown, counted or published.
 
 ## Rules that must always hold
 1. My curves never cross or touch, neither each other nor themselves.
 2. A stronger curve always lies inside a weaker one, and never the other way round.
-3. A town that I graded with a range agrees with any band in that range, and is marked only if no grade in the range fits.
+3. Unless I set its report aside, a town that I graded with a range agrees with any band in that range, and is marked only if no grade in the range fits.
 4. A town with no surviving report is never treated as undamaged. It neither agrees nor disagrees, and it's no evidence for a curve.
 5. Working on one interpretation never changes a rival.
 6. What I saved, in the study's file or in a spare, comes back as I drew it, with the areas, centers and exceptions of those very curves. A file that can't be read, or that someone else made or changed, is never overwritten, be it the study or a spare.
@@ -16,12 +17,15 @@ None.
 10. In neither published file does a town with no report get a grade, or look undamaged.
 11. A grade never stands on a curve of another grade, in the figure or on the screen.
 12. In the figure, each town's label belongs plainly to its own mark, and no curve runs through its report.
+13. A report that's set aside counts for nothing, but never passes for a lost one. It neither agrees nor disagrees, and is no exception and no evidence. It keeps its grade on the screen and in both published files, which say that it's set aside.
+14. Taking a report back restores every verdict, dash and exception exactly.
+15. `s` moves no curve, and my list of towns is never written.
 
 ## Other rules
 - Grades are I to XII, as on the MCS scale that Italian catalogues use. I means that a chronicle says nothing was felt.
 - A curve only says "at least this hard inside, and less outside". So between a VI and a VIII the band is VI-VII, inside the strongest curve it runs up to XII, and outside the weakest it runs down to I.
 - A pocket of weaker shaking can't be drawn, so its towns stay exceptions.
-- "Nearby" is 15 km at first, and each interpretation keeps its own distance. Any graded town counts, whatever its grade.
+- "Nearby" is 15 km at first, and each interpretation keeps its own distance. Any graded town counts, whatever its grade, unless it's set aside.
 - There's one history for the whole sitting, so undo takes back her last change wherever that was. To keep rule 5, undo and redo open the interpretation that they change. One that they take away, such as a copy whose making is undone, needn't be the open one.
 - When undo or redo opens another interpretation, the status line says so and names it.
 - A town exactly on a curve is inside it.
@@ -34,8 +38,11 @@ None.
 - A place is kept to 0.00001°. A curve can't cross the 180th meridian or a pole.
 - The scale bar is right from west to east, in the middle of the screen.
 - A traced rival has its own dashes, and is hidden wherever it shares a cell with an open curve.
-- A cell with several towns shows, names and describes just one: the one that she has gone to, or else one that disagrees, or else a graded one.
-- On a crowded map, a label with no room is left out, and towns that disagree get the room first.
+- A cell with several towns shows, names and describes just one: the one that she has gone to, or else one that disagrees, or else one that's set aside, or else a graded one.
+- On a crowded map, a label with no room is left out, and towns that disagree get the room first, then those that are set aside. A curve's point hides neither, and only their grades may hide a line.
+- `s` on the map counts as going to that town, so the status line stays on it in a crowded cell, and `e` goes on from there.
+- In the list of towns, one that's set aside stands among those that don't disagree. Undo and redo work there too, and the selected town stays selected.
+- With any report set aside, the panel explains ×, and the rivals page counts them for each interpretation.
 - On the screen, a curve's grade is in brackets on its line. It only takes room that towns, their labels and points have left, and no cell that a curve of another grade passes through, even in a dash's gap. It's left out if there's no such place. A draft doesn't count as a curve. A traced rival has no grades, there or in the figure.
 - On the rivals page, the wheel scrolls too. When the rows don't all fit, its status line names the keys that scroll. Its columns, and the panel's, widen to keep long names and areas in line.
 - Picking up, dropping, starting or ending a draft, and messages about saving all leave the map where it is, at any size. On the map's page those messages are at the top of the panel.
@@ -50,12 +57,12 @@ None.
 - `p` saves any change first, and later keys wait until it has published. The files are named after the study's own file, even when saves go to a spare. If both names don't fit the status line, the second is just `.geojson`.
 - Anything with either name takes a map's number. If the GIS file can't be written, the new figure is removed again.
 - While a point is held or a draft is open, `p` writes nothing and says why. It's no step to undo.
-- The figure is the same whatever the zoom, selection or terminal size. Its frame takes in a traced rival, which keeps its own dashes and alters no verdict.
-- In the figure, no label covers another or a town's mark, and one with no room is left out. Grades get the room first, then towns that disagree, then those with no report, which could else be taken for a neighbor. Marks are smaller when there are many towns.
+- The figure is the same whatever the zoom, selection or terminal size. Its frame takes in a traced rival, which keeps its own dashes and alters no verdict. The legend names any towns that the rival sets aside, since its dashes depend on them.
+- In the figure, no label covers another or a town's mark, and one with no room is left out. Grades get the room first, then towns that disagree or are set aside, then those with no report, which could else be taken for a neighbor. Marks are smaller when there are many towns.
 - In the figure, a grade's box stands on its own curve and touches no other, not even an island of the same grade. If there's no such place, or the box would hide too much of a small curve, a line joins it to that curve, and ends clear of all others. A grade with neither is left out.
 - In the figure, a town's label is nearer to its own mark than to any other, from the edge of the text to the middle of a mark, or else a line joins it to its own. A tie needs the line. Towns whose marks are at one place, or all but, get no labels, since a line would meet both. No line leaves a mark whose middle is under another.
 - A curve may cross the name in a town's label, and isn't blanked out there. A label is left out if it has no place with its report clear of the open curves, gaps between dashes included.
 - A joining line is straight, solid, 0.1 mm wide and as short as there's room for. It may cross curves, but no label, other town's mark or other joining line. A traced rival's curves don't count in placing any label.
-- In the figure, a list of exceptions has at most twenty names, and then says how many more there are.
+- In the figure, a list of exceptions, or of towns set aside, is in their file's order. It has at most twenty names, and then says how many more there are.
 - Names are published as written. A character that SVG can't hold becomes a space there.
 - A published dash begins and ends exactly on the outline, to the nearest millionth of an edge, so those places have more than five decimals. A curve with no evidence at all is one closed dashed line.
