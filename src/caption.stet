@@ -45,11 +45,13 @@ table meaning(verdict: Verdict) -> Str {
   :stronger  => "Report is stronger than drawn"
   :weaker    => "Report is weaker than drawn"
   :no_report => "No report survives: not judged"
+  :set_aside => "Report set aside: not judged, no evidence"
 }
 
 pub fn Column.add_legend(edit self, current: Study, traced: Size?) {
   var marks = Column { left: @left, width: 0.45 * @width, bottom: @bottom }
   for verdict in Verdict.all {
+    if verdict == :set_aside and current.current_findings().count(verdict) == 0 { continue }
     (x, y) = marks.sample()
     marks.explain(symbols.mark(verdict, Area.around(x, y, 2.2, 2.2)), [copy meaning(verdict)])
   }

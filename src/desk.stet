@@ -267,8 +267,9 @@ pub fn Desk.move_by(edit self, right: Int, down: Int) {
 
 table urgency(verdict: Verdict) -> Int {
   :stronger or :weaker => 1
-  :agrees              => 2
-  :no_report           => 3
+  :set_aside           => 2
+  :agrees              => 3
+  :no_report           => 4
 }
 
 // Where towns crowd together, the lowest gets the room, and in a tie the first in the file. A town

@@ -1,4 +1,5 @@
 // Which stretches of an outline have a graded town nearby, and which are guesswork.
+import ./doubts { Doubt, is_set_aside }
 import ./earth
 import ./plane { Point, Ring }
 import ./towns { Town }
@@ -18,21 +19,28 @@ pub data Stretch { edge: Size, part: Part, from: Point, to: Point, km: F64, has_
 // The places that can support a curve. Only `Witnesses.new` makes one.
 pub type Witnesses { places: List<Point> }
 
-pub spec fn graded_places(all: [Town]) -> [Point] {
-  all.filter(town => town.report is not :lost).map(town => town.place)
+pub spec fn counted_places(all: [Town], aside: [Doubt]) -> [Point] {
+  all
+    .filter(town => town.report is not :lost and not is_set_aside(town, aside))
+    .map(town => town.place)
 }
 
-pub fn Witnesses.new(all: [Town]) -> Witnesses {
-  claim result.places == graded_places(all)
+pub fn Witnesses.new(all: [Town], aside: [Doubt] = []) -> Witnesses {
+  claim result.places == counted_places(all, aside)
 
-  // A town with no report is no evidence, and every other town is.
+  // A town with no report is no evidence, nor is one that's set aside, and every other town is.
   claim every place in result.places {
-    any town in all { town.place == place and town.report is not :lost }
+    any town in all {
+      town.place == place and town.report is not :lost and not is_set_aside(town, aside)
+    }
   }
 
-  claim every town in all { town.report is :lost or result.places.has(town.place) }
+  claim every town in all {
+    town.report is :lost or is_set_aside(town, aside) or result.places.has(town.place)
+  }
 
-  Witnesses { places: all.filter(town => town.report is :graded(_)).map(town => town.place) }
+  counted = all.filter(town => town.report is :graded(_) and not is_set_aside(town, aside))
+  Witnesses { places: counted.map(town => town.place) }
 }
 
 // Returns the edge's length, and its parts that are within reach of each witness, by their starts.

@@ -2,6 +2,7 @@
 // exceptions.
 import ./contours { Contours }
 import ./curves { Curve }
+import ./doubts { Doubt, is_set_aside }
 import ./earth
 import ./evidence { Reach, Stretch, Witnesses }
 import ./grades { Range }
@@ -23,8 +24,9 @@ pub data CurveFinding {
 // The lists are in the order of the towns and the curves that they're about.
 pub data Findings { towns: List<TownFinding>, curves: List<CurveFinding> }
 
-fn assess_town(town: Town, drawn: Contours) -> TownFinding {
+fn assess_town(town: Town, drawn: Contours, aside: [Doubt]) -> TownFinding {
   band = verdicts.band_at(drawn, town.place)
+  if is_set_aside(town, aside) { return TownFinding { band, verdict: :set_aside } }
   TownFinding { band, verdict: verdicts.judge(town.report, band) }
 }
 
@@ -33,11 +35,14 @@ fn exceptions_to(curve: Curve, all: [Town], judged: [TownFinding]) -> List<Size>
 
   claim every index in result { index < all.size }
   claim every index, town in all {
-    result.has(index) == verdicts.contradicts(curve, town, judged[index].band)
+    result.has(index)
+      == (judged[index].verdict != :set_aside
+        and verdicts.contradicts(curve, town, judged[index].band))
   }
 
   var exceptions = List<Size>()
   for index, town in all {
+    if judged[index].verdict == :set_aside { continue }
     if verdicts.contradicts(curve, town, judged[index].band) { exceptions.push(index) }
   }
 
@@ -52,11 +57,16 @@ spec fn measures(found: CurveFinding, curve: Curve, witnesses: Witnesses, reach:
     and found.percent_unsupported == evidence.percent_unsupported(found.stretches)
 }
 
-pub fn assess(all: [Town], drawn: Contours, reach: Reach) -> Findings {
+pub fn assess(all: [Town], drawn: Contours, reach: Reach, aside: [Doubt] = []) -> Findings {
   claim result.towns.size == all.size and result.curves.size == drawn.curves.size
   claim every index, town in all {
     result.towns[index].band == verdicts.band_at(drawn, town.place)
-      and result.towns[index].verdict == verdicts.judge(town.report, result.towns[index].band)
+      and result.towns[index].verdict
+        == if is_set_aside(town, aside) {
+          :set_aside
+        } else {
+          verdicts.judge(town.report, result.towns[index].band)
+        }
   }
 
   claim every index, curve in drawn.curves {
@@ -64,11 +74,11 @@ pub fn assess(all: [Town], drawn: Contours, reach: Reach) -> Findings {
   }
 
   claim every index, curve in drawn.curves {
-    measures(result.curves[index], curve, Witnesses(all), reach)
+    measures(result.curves[index], curve, Witnesses(all, aside), reach)
   }
 
-  judged = all.map(town => assess_town(town, drawn))
-  witnesses = Witnesses(all)
+  judged = all.map(town => assess_town(town, drawn, aside))
+  witnesses = Witnesses(all, aside)
   measured = drawn.curves.map(curve => {
     stretches = evidence.stretches(curve.outline, witnesses, reach)
     CurveFinding {
@@ -83,16 +93,20 @@ pub fn assess(all: [Town], drawn: Contours, reach: Reach) -> Findings {
   Findings { towns: judged, curves: measured }
 }
 
-// Adding, moving or removing towns with no report never changes what's dashed.
-pub proof fn dashes_ignore_lost_reports(
+// Adding, moving or removing towns with no report, or with one that's set aside, never changes
+// what's dashed.
+pub proof fn dashes_ignore_uncounted_reports(
   all: [Town],
+  aside: [Doubt],
   others: [Town],
+  others_aside: [Doubt],
   drawn: Contours,
   reach: Reach,
 ) {
-  require evidence.graded_places(all) == evidence.graded_places(others)
+  require evidence.counted_places(all, aside) == evidence.counted_places(others, others_aside)
 
-  claim if assess(all, drawn, reach) returns found and assess(others, drawn, reach) returns again {
+  claim if assess(all, drawn, reach, aside) returns found
+      and assess(others, drawn, reach, others_aside) returns again {
     every index, curve in found.curves {
       identical(curve.stretches, again.curves[index].stretches)
         and curve.percent_unsupported == again.curves[index].percent_unsupported

@@ -1,4 +1,4 @@
-import ./shapes { at, circle, contours_of, town }
+import ./shapes { at, circle, contours_of, doubts_of, town }
 
 fn nest() -> Contours { contours_of([circle(6, 30), circle(8, 10, x: 5)]) }
 
@@ -34,5 +34,27 @@ test "each curve has its own stretches, by the reach that's given" {
   for index, found in assess(all, nest(), reach).curves {
     expect found.percent_unsupported == shares[index]
     expect found.stretches.map(piece => piece.to) == nest().curves[index].outline[1..]
+  }
+}
+
+type Choice = Int where 0 <= it <= 3
+const choices: [Str; 4] = ["V", "VI-VII", "IX", "?"]
+
+test "a report that's set aside counts as little as a blank one, but has a verdict of its own" (
+  rows: List<(Choice, Offset, Offset, Bool)>,
+) {
+  var all = List<Town>(), doubted = List<Town>(), blanked = List<Town>()
+  for index, (choice, x, y, is_doubted) in rows {
+    all.push(town("Town {index}", choices[choice], x, y))
+    blanked.push(if is_doubted { town("Town {index}", "?", x, y) } else { all[index] })
+    if is_doubted { doubted.push(all[index]) }
+  }
+
+  (found, without) = (assess(all, nest(), 15, doubts_of(doubted)), assess(blanked, nest(), 15))
+  expect found.curves == without.curves
+  for index, blank in without.towns {
+    was_blanked = blanked[index] != all[index]
+    expect found.towns[index]
+      == if was_blanked { TownFinding { ..blank, verdict: :set_aside } } else { blank }
   }
 }

@@ -63,6 +63,7 @@ table verdict_name(verdict: Verdict) -> Str {
   :stronger  => "stronger"
   :weaker    => "weaker"
   :no_report => "no report"
+  :set_aside => "set aside"
 }
 
 fn position(place: Point) -> (Degrees, Degrees) { (Degrees.units(place.x), Degrees.units(place.y)) }

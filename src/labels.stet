@@ -207,9 +207,9 @@ fn joined_label(free: Room, town: Town, mark: Area, own: Size) -> TownLabel? {
 
 // A town with no report and no label could be taken for the one whose label is nearest.
 table turn(verdict: Verdict) -> Int {
-  :stronger or :weaker => 1
-  :no_report           => 2
-  :agrees              => 3
+  :stronger or :weaker or :set_aside => 1
+  :no_report                         => 2
+  :agrees                            => 3
 }
 
 // The positions of the towns that have a cell to themselves. No label or line could tell the

@@ -53,6 +53,7 @@ pub table mark(verdict: Verdict) -> Str {
   :stronger  => "▲"
   :weaker    => "▼"
   :no_report => "?"
+  :set_aside => "×"
 }
 
 pub table meaning(verdict: Verdict) -> Str {
@@ -60,6 +61,7 @@ pub table meaning(verdict: Verdict) -> Str {
   :stronger  => "stronger than drawn"
   :weaker    => "weaker than drawn"
   :no_report => "not judged"
+  :set_aside => "set aside"
 }
 
 pub fn town_style(verdict: Verdict) -> Style {
@@ -67,5 +69,6 @@ pub fn town_style(verdict: Verdict) -> Style {
     :agrees => Style { color: quiet }
     :stronger | :weaker => Style { color: bright, background: :rgb(205, 0, 0), bold: true }
     :no_report => Style { color: faint }
+    :set_aside => Style { color: bright, background: :rgb(88, 88, 88) }
   }
 }

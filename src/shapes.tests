@@ -2,6 +2,7 @@
 // are counted from where the equator meets the prime meridian.
 import ./contours { Contours }
 import ./curves { Curve, CurveGrade }
+import ./doubts { Doubt }
 import ./grades
 import ./plane { Point }
 import ./towns { Town }
@@ -29,3 +30,6 @@ pub fn town(name: Str, grade: Str, x: Int, y: Int = 0) -> Town {
   range = grades.parse_range(grade) else panic("{grade} isn't a grade")
   Town { name, place: at(x, y), report: :graded(range) }
 }
+
+// What sets aside the reports of those of these towns that have one.
+pub fn doubts_of(all: [Town]) -> List<Doubt> { all.filter_map(one => doubts.doubt_of(one)) }

@@ -26,9 +26,20 @@ fn triangle(area: Area, tip: F64, base: F64) -> Text {
   "{mm(area.middle().0)},{mm(tip)} {mm(area.right())},{mm(base)} {mm(area.left)},{mm(base)}"
 }
 
+// It's square and heavy, so that it doesn't read as the grade X. The strokes' ends are in the area.
+fn cross(area: Area) -> Html {
+  width = area.width / 4.0
+  ends = area.grown(-width / 2.0)
+  Html.join([
+    svg.rule((ends.left, ends.top), (ends.right(), ends.bottom()), width),
+    svg.rule((ends.left, ends.bottom()), (ends.right(), ends.top), width),
+  ])
+}
+
 table mark_share(verdict: Verdict) -> F64 {
   :agrees              => 0.6
   :no_report           => 0.7
+  :set_aside           => 0.8
   :stronger or :weaker => 1.0
 }
 
@@ -37,8 +48,7 @@ pub fn mark_extent(verdict: Verdict, area: Area) -> Area {
   Area.square(area.middle(), mark_share(verdict) * area.width)
 }
 
-// A town's mark, within a square. A lost report isn't a ring, which on such maps means "not felt",
-// or a cross, which could be read as X.
+// A town's mark, within a square. A lost report isn't a ring, which on such maps means "not felt".
 pub fn mark(verdict: Verdict, area: Area) -> Html {
   ((x, y), extent) = (area.middle(), mark_extent(verdict, area))
   match verdict {
@@ -46,6 +56,7 @@ pub fn mark(verdict: Verdict, area: Area) -> Html {
     :stronger => "<polygon points=\"{triangle(area, area.top, area.bottom())}\"/>\n"
     :weaker => "<polygon points=\"{triangle(area, area.bottom(), area.top)}\"/>\n"
     :no_report => svg.rect(extent, "none")
+    :set_aside => cross(extent)
   }
 }
 

@@ -11,6 +11,7 @@ pub table Verdict | disagrees: Bool {
   stronger        | true
   weaker          | true
   no_report       | false
+  set_aside       | false
 }
 
 // The grades that the curves allow at a place: from that of the strongest curve around it, up to
@@ -40,7 +41,7 @@ pub fn band_at(drawn: Contours, place: Point) -> Range {
 }
 
 pub fn judge(report: Report, band: Range) -> Verdict {
-  claim (result == :no_report) == (report is :lost)
+  claim (result == :no_report) == (report is :lost) and result != :set_aside
   claim if report is :graded(range) {
     (result == :agrees) == any grade in range.low..=range.high { band.low <= grade <= band.high }
   }
