@@ -1,5 +1,6 @@
 // The towns and the rival interpretations of them, one of which is open for changes.
 import ./contours { Contours }
+import ./doubts { Doubt }
 import ./evidence { Reach }
 import ./findings { Findings }
 import ./plane { Point }
@@ -10,6 +11,8 @@ pub data Interpretation {
   name: Text,
   reach: Reach = evidence.usual_reach,
   contours: Contours = Contours.new(),
+  // Some of these may match no town, if her list has changed.
+  set_aside: List<Doubt> = [],
 }
 
 pub fn Interpretation.corners(self) -> List<Point> {
@@ -25,7 +28,7 @@ pub type Study {
   claim @open < @rivals.size
   // The findings are never out of date.
   claim @findings.size == @rivals.size and every index, rival in @rivals {
-    identical(@findings[index], findings_for(@towns, rival.contours, rival.reach))
+    identical(@findings[index], findings_for(@towns, rival.contours, rival.reach, rival.set_aside))
   }
 
   claim every method { @towns == old @towns }
@@ -42,14 +45,14 @@ pub spec fn lacks_open(larger: Study, smaller: Study) -> Bool {
   smaller.rivals == larger.rivals[..larger.open] + larger.rivals[larger.open + 1..]
 }
 
-fn findings_for(all: [Town], drawn: Contours, reach: Reach) -> Frozen<Findings> {
-  Frozen.of(findings.assess(all, drawn, reach))
+fn findings_for(all: [Town], drawn: Contours, reach: Reach, aside: [Doubt]) -> Frozen<Findings> {
+  Frozen.of(findings.assess(all, drawn, reach, aside))
 }
 
 pub fn Study.of(take all: List<Town>, take rivals: List<Interpretation>, open: Size) -> Study {
   require open < rivals.size
 
-  found = rivals.map(rival => findings_for(all, rival.contours, rival.reach))
+  found = rivals.map(rival => findings_for(all, rival.contours, rival.reach, rival.set_aside))
   Study { towns: Frozen.of(all), rivals, findings: found, open }
 }
 
@@ -73,7 +76,7 @@ pub fn Study.revise(edit self, take revised: Interpretation) {
   claim @rivals[@open] == old revised
   claim every index, rival in old @rivals { index == @open or @rivals[index] == rival }
 
-  @findings[@open] = findings_for(@towns, revised.contours, revised.reach)
+  @findings[@open] = findings_for(@towns, revised.contours, revised.reach, revised.set_aside)
   @rivals[@open] = revised
 }
 
@@ -90,7 +93,7 @@ pub fn Study.add(edit self, take rival: Interpretation) {
   claim @rivals == old @rivals + [old rival] and @open == old @rivals.size
 
   @open = @rivals.size
-  @findings.push(findings_for(@towns, rival.contours, rival.reach))
+  @findings.push(findings_for(@towns, rival.contours, rival.reach, rival.set_aside))
   @rivals.push(rival)
 }
 

@@ -5,8 +5,10 @@ part proofs/study_file
 import json { Json }
 import ./contours { Contours }
 import ./curves { Curve, CurveGrade, Fault }
+import ./doubts { Doubt }
 import ./evidence { Reach }
 import ./findings { CurveFinding, Findings, TownFinding }
+import ./grades { Grade, Range }
 import ./plane { Point }
 import ./study { Interpretation, Study }
 import ./towns { Town }
@@ -27,7 +29,18 @@ data SavedCurve {
   points: List<SavedPlace>,
 }
 
-data SavedInterpretation { name: Text, evidence_km: Reach, curves: List<SavedCurve> }
+data SavedDoubt { town: Text, place: SavedPlace, low: Grade, high: Grade }
+  where low <= high, "low can't be above high",
+    plane.point_at(place.longitude.units, place.latitude.units) is not none,
+    "the place is off the map"
+
+data SavedInterpretation {
+  name: Text,
+  evidence_km: Reach,
+  // It's left out if there are none, so that opening an older study doesn't rewrite it.
+  set_aside: List<SavedDoubt>? = none,
+  curves: List<SavedCurve>,
+}
 
 data SavedStudy { open: Size, interpretations: List<SavedInterpretation> }
   where open < interpretations.size, "open has to be the position of an interpretation, from 0"
@@ -73,6 +86,17 @@ fn saved_curve(
   }
 }
 
+fn saved_doubt(doubt: Doubt) -> SavedDoubt {
+  claim names_report(result, doubt)
+
+  SavedDoubt {
+    town: doubt.name,
+    place: saved_place(doubt.place),
+    low: doubt.range.low,
+    high: doubt.range.high,
+  }
+}
+
 fn saved_interpretation(
   rival: Interpretation,
   found: Findings,
@@ -81,6 +105,7 @@ fn saved_interpretation(
   claim draws(result, rival) and has_findings(result, found, all)
 
   var saved = SavedInterpretation { name: rival.name, evidence_km: rival.reach, curves: [] }
+  if not rival.set_aside.is_empty() { saved.set_aside = rival.set_aside.map(saved_doubt) }
   for index, curve in rival.contours.curves {
     saved.curves.push(saved_curve(curve, found.curves[index], all, found.towns))
   }
@@ -120,6 +145,13 @@ fn read_curve(saved: SavedCurve) -> Frozen<Curve> {
   Frozen.of(Curve(saved.grade, points))
 }
 
+fn read_doubt(saved: SavedDoubt) -> Doubt {
+  claim names_report(saved, result)
+
+  place = Point { x: saved.place.longitude.units, y: saved.place.latitude.units }
+  Doubt { name: saved.town, place, range: Range { low: saved.low, high: saved.high } }
+}
+
 fn read_interpretation(saved: SavedInterpretation) -> Interpretation {
   claim if succeeds { draws(saved, result) }
   claim every rival: Interpretation {
@@ -130,7 +162,8 @@ fn read_interpretation(saved: SavedInterpretation) -> Interpretation {
     fail BadCurves { interpretation: saved.name, fault }
   }
 
-  Interpretation { name: saved.name, reach: saved.evidence_km, contours: drawn }
+  set_aside = (saved.set_aside else []).map(read_doubt)
+  Interpretation { name: saved.name, reach: saved.evidence_km, contours: drawn, set_aside }
 }
 
 // A file may have been edited by hand, so its curves are checked as if they'd just been drawn.

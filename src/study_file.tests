@@ -1,4 +1,4 @@
-import ./shapes { at, circle, contours_of, town }
+import ./shapes { at, circle, contours_of, doubts_of, town }
 
 fn reports() -> List<Town> { [town("Posta", "V-VI", 0), town("Lost", "?", 2)] }
 
@@ -72,9 +72,14 @@ test "every curve of every interpretation is saved with its own figures" {
   ]
 }
 
-test "a study reads back as it was" (name: Text, reach: Reach, points: List<Point>) {
+test "a study reads back as it was" (
+  name: Text,
+  reach: Reach,
+  points: List<Point>,
+  set_aside: List<Doubt>,
+) {
   var current = study_of(contours_of([circle(7, 10), circle(6, 20)]))
-  var rival = Interpretation { name, reach }
+  var rival = Interpretation { name, reach, set_aside }
   rival.contours.add(Curve(5, points)) catch Fault(_) {}
   current.add(rival)
   expect decode(encode(current), reports()) == current
@@ -110,4 +115,37 @@ test "a file with a wrong number or an unknown field is refused" {
     (`"name":"A"`, `"name":"A","author":"B"`),
   )
   expect decode(file_with([(6, 0)]).replace(right, wrong), reports()) fails json.Error { .. }
+}
+
+fn without_posta() -> Study {
+  var current = study_of(contours_of([circle(7, 10)]))
+  current.revise(Interpretation { ..current.current(), set_aside: doubts_of(reports()) })
+  current
+}
+
+test "a report that's set aside is saved by its town's name, place and grades, and is no exception" {
+  saved = json.parse(encode(without_posta())).at("interpretations").item(0).tree()
+  expect saved.at("set_aside").json()
+    == `[{"town":"Posta","place":{"latitude":0.00000,"longitude":0.00000},"low":5,"high":6}]`
+  expect saved.at("curves").item(0).at("exceptions").json() == "[]"
+}
+
+test "an older study opens with nothing set aside, and is saved without a word of that" {
+  opened = decode(file_with([(6, 0)]), reports())
+  expect opened.current().set_aside.is_empty() and not encode(opened).contains("aside")
+}
+
+test "a report counts again once its row is changed, until that's changed back" {
+  changed = decode(encode(without_posta()), [town("Posta", "V", 0)])
+  expect changed.current_findings().towns[0].verdict == :weaker
+  expect decode(encode(changed), reports()) == without_posta()
+}
+
+test "a file that sets aside an impossible report is refused" {
+  (right, wrong) = each(
+    (`"low": 5`, `"low": 7`),
+    (`"high": 6`, `"high": 13`),
+    (`"latitude": 0.00000`, `"latitude": 91`),
+  )
+  expect decode(encode(without_posta()).replace(right, wrong), reports()) fails json.Error { .. }
 }

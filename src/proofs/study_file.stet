@@ -12,9 +12,25 @@ spec fn draws_curve(saved: SavedCurve, curve: Curve) -> Bool {
     and every index, point in curve.points { is_at(saved.points[index], point) }
 }
 
+spec fn names_report(saved: SavedDoubt, doubt: Doubt) -> Bool {
+  saved.town == doubt.name
+    and is_at(saved.place, doubt.place)
+    and saved.low == doubt.range.low
+    and saved.high == doubt.range.high
+}
+
+spec fn sets_aside(saved: SavedInterpretation, aside: [Doubt]) -> Bool {
+  if saved.set_aside is some(listed) {
+    listed.size == aside.size and every index, doubt in aside { names_report(listed[index], doubt) }
+  } else {
+    aside.is_empty()
+  }
+}
+
 spec fn draws(saved: SavedInterpretation, rival: Interpretation) -> Bool {
   saved.name == rival.name
     and saved.evidence_km == rival.reach
+    and sets_aside(saved, rival.set_aside)
     and saved.curves.size == rival.contours.curves.size
     and every index, curve in rival.contours.curves { draws_curve(saved.curves[index], curve) }
 }
