@@ -1,9 +1,10 @@
 // The state of the interface, and what the archivist can do to it. It uses no ports.
-part desk_points, desk_rivals
+part desk_points, desk_reports, desk_rivals
 
 import unicode
 import ./contours { Contours }
 import ./curves { Curve, CurveGrade, Fault }
+import ./doubts
 import ./evidence { Reach }
 import ./plane { Point }
 import ./study { Interpretation, Study, keeps_rivals, lacks_open }

@@ -56,7 +56,7 @@ test "the point under the cursor is removed even if one in the next cell is near
 test "each change is one step to undo and redo" {
   var seat = Sitting([circle(7, 30)])
   before = seat.state.study
-  _ = seat.press(each("d{small_ring}\r", " lllk ", "alk ", ".x", "alx.x", ">", "X"))
+  _ = seat.press(each("d{small_ring}\r", " lllk ", "alk ", ".x", "alx.x", ">", "X", "s"))
   after = seat.state.study
   expect after != before
 

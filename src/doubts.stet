@@ -12,6 +12,14 @@ pub fn doubt_of(town: Town) -> Doubt? {
   Doubt { name: town.name, place: town.place, range }
 }
 
+// Sets a report aside, or takes it back if it was.
+pub fn toggled(aside: [Doubt], doubt: Doubt) -> List<Doubt> {
+  claim result.has(doubt) != aside.has(doubt)
+  claim every other: Doubt { other == doubt or result.has(other) == aside.has(other) }
+
+  if aside.has(doubt) { aside.filter(other => other != doubt) } else { aside + [doubt] }
+}
+
 pub fn is_set_aside(town: Town, aside: [Doubt]) -> Bool {
   claim result == (doubt_of(town) is some(doubt) and aside.has(doubt))
 

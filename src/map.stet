@@ -14,6 +14,9 @@ import ./viewport { Viewport }
 // A town that's on the screen.
 data Pin { column: Int, row: Int, name: Text, grade: Text, verdict: Verdict }
 
+// A report that she has set aside is as easy to find as one that disagrees.
+fn Pin.stands_out(self) -> Bool { @verdict.disagrees or @verdict == :set_aside }
+
 // A cell has one pin, or a hidden town's name and grade would stand beside another's mark. Those
 // that come first get the room for their labels.
 fn visible_pins(state: Desk, page: Sheet) -> List<Pin> {
@@ -35,10 +38,10 @@ fn visible_pins(state: Desk, page: Sheet) -> List<Pin> {
 }
 
 // A grade has a clear cell at its far end, or X beside I would read as XI. Only a town that
-// disagrees may hide a line, since a gap in a line looks like a dash.
+// stands out may hide a line, since a gap in a line looks like a dash.
 fn draw_grade(edit page: Sheet, pin: Pin) {
   width = pin.grade.size
-  for may_hide_lines in [false, pin.verdict.disagrees] {
+  for may_hide_lines in [false, pin.stands_out()] {
     for (column, far_end) in [
       (pin.column + 1, pin.column + width + 1),
       (pin.column - width, pin.column - width - 1),
@@ -196,12 +199,12 @@ pub fn draw(edit frame: Frame, state: Desk) {
   if state.mode is :drawing(draft) { draw_draft(edit page, state, draft) }
   draw_scale(edit page, state.viewport)
 
-  // A curve's point may hide a town, but not one that disagrees.
+  // A curve's point may hide a town, but not one that stands out.
   pins = visible_pins(state, page)
   for pin in pins { draw_mark(edit page, pin) }
   draw_active_points(edit page, state)
   for pin in pins {
-    if pin.verdict.disagrees { draw_mark(edit page, pin) }
+    if pin.stands_out() { draw_mark(edit page, pin) }
   }
 
   for pin in pins { draw_grade(edit page, pin) }

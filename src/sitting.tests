@@ -4,6 +4,7 @@ import extra/tui
 import ./curves { Curve }
 import ./desk { Desk }
 import ./plane { Point }
+import ./samples
 import ./shapes { contours_of, town }
 import ./study { Interpretation, Study }
 import ./towns { Town }
@@ -31,7 +32,17 @@ pub fn Sitting.among(
 ) -> Sitting {
   all = middle + [town("Terni", "VI-VII", -40, -40), town("Fermo", "IV", 40, 40)]
   first = Interpretation { name: "First", contours: contours_of(curves) }
-  var sitting = Sitting { state: Desk(Study.of(all, [first], 0)), session: ui.Session.new(size) }
+  Sitting.of(Study.of(all, [first], 0), size)
+}
+
+// The sample's "One shock" alone, with some more rows in its file of towns.
+pub fn Sitting.sample(more_towns: Str = "") -> Sitting {
+  whole = samples.study(more_towns)
+  Sitting.of(Study.of(whole.towns.value, [whole.current()], 0), (120, 40))
+}
+
+fn Sitting.of(take opened: Study, size: (Int, Int)) -> Sitting {
+  var sitting = Sitting { state: Desk(opened), session: ui.Session.new(size) }
   _ = sitting.screen()
   sitting
 }

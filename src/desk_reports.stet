@@ -1,0 +1,28 @@
+// Setting a town's report aside, and taking it back.
+part of desk
+
+pub fn Desk.toggle_report(edit self, town: Size) {
+  require @mode is :browsing
+
+  doubt = doubts.doubt_of(@study.towns[town])
+    else return @notice.add("There's no report to set aside for {@study.towns[town].name}.")
+  set_aside = doubts.toggled(@study.current().set_aside, doubt)
+  @study.revise(Interpretation { ..@study.current(), set_aside })
+  @settle()
+}
+
+// Acts on the town that the status line describes.
+pub fn Desk.toggle_report_at_cursor(edit self) {
+  match @mode {
+    :dragging(_) => return @notice.add("Not set aside: drop the point that's held first.")
+    :drawing(_) => return @notice.add("Not set aside: close or cancel the draft first.")
+    :browsing => {}
+  }
+
+  index = @town_at_cursor() else return @notice.add("There's no town here to set aside.")
+  town = @study.towns[index]
+
+  // She goes to the town, or its new verdict could give the cell, and the next key, to another.
+  if town.report is not :lost { (@cursor, @visited) = (town.place, index) }
+  @toggle_report(index)
+}
