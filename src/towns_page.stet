@@ -39,20 +39,46 @@ fn cell_text(shown: Study, town: Size, column: Size) -> Text {
   }
 }
 
+// A change to the verdicts can reorder the list, so the selection follows its town.
+fn select(edit state: Desk, town: Size) {
+  state.page = :towns(listed_towns(state.study).find(town) else panic("every town is listed"))
+}
+
 pub fn show(edit state: Desk, row: Size) {
   listed = listed_towns(state.study)
   chosen = ui.table_list("towns", columns, listed.size, row, (at, column) => {
     ui.label(cell_text(state.study, listed[at], column))
   })
 
+  if chosen != row { state.notice.clear() }
   state.page = :towns(chosen)
+  town = listed[chosen]
   ui.column(height: :fixed(3), () => {
     ui.separator()
-    ui.text(state.study.towns[listed[chosen]].source)
+    if state.notice.is_empty() {
+      ui.text(state.study.towns[town].source)
+    } else {
+      ui.text(state.notice, style: palette.warning)
+    }
   })
 
   if ui.is_pressed(:char('k')) { state.page = :towns(max(chosen - 1, 0)) }
   if ui.is_pressed(:char('j')) { state.page = :towns(min(chosen + 1, listed.size - 1)) }
-  if ui.is_pressed(:enter, help: "go to the town") { state.visit_town(listed[chosen]) }
+  if ui.is_pressed(:enter, help: "go to the town") { state.visit_town(town) }
+  if ui.is_pressed(:char('s'), help: "set aside") {
+    state.toggle_report(town)
+    select(edit state, town)
+  }
+
+  if ui.is_pressed(:char('u'), help: "undo") {
+    state.undo()
+    select(edit state, town)
+  }
+
+  if ui.is_pressed(:char('U')) {
+    state.redo()
+    select(edit state, town)
+  }
+
   if ui.is_pressed(:escape, help: "map") or ui.is_pressed(:char('t')) { state.page = :map }
 }
