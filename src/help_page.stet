@@ -16,6 +16,7 @@ const entries: [(Str, Str)] = [
   ("w W", "Widen or narrow the distance within which a report is evidence."),
   ("r o", "Compare and make rival interpretations, or trace one over the map."),
   ("p", "Publish this interpretation beside the study: an SVG figure, and GeoJSON for a GIS."),
+  ("s", "Set a town's report aside in this interpretation, or take it back. Also in the list."),
   ("j k", "In either list, move down or up, as the arrows do."),
   ("u U", "Undo and redo. Every change is saved as you make it."),
   ("mouse", "Click to place a point, drag to move one, and scroll to zoom."),
@@ -23,6 +24,7 @@ const entries: [(Str, Str)] = [
   ("●", "The report agrees: some grade in its range is in the town's band."),
   ("▲ ▼", "The report is stronger, or weaker, than every grade in the band."),
   ("?", "No report survives. The town is not judged, and is no evidence."),
+  ("×", "The report is set aside. It is not judged, and is no evidence."),
   ("[VII]", "The grade of the curve that it's on."),
   ("⠤⠤ ⠤⠤ ⠤⠤", "No graded town is near this stretch of the curve."),
 ]

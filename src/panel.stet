@@ -33,6 +33,12 @@ pub fn tally(found: Findings) -> Text {
   "{found.count(:agrees)} agree, {found.disagreeing()} disagree"
 }
 
+// Returns none if nothing is set aside.
+pub fn set_aside_tally(found: Findings) -> Text? {
+  count = found.count(:set_aside)
+  if count > 0 { "{count} set aside" } else { none }
+}
+
 fn curve_row(state: Desk, index: Size, widths: Widths) {
   found = state.study.current_findings().curves[index]
   is_selected = state.selected == some(index)
@@ -86,10 +92,12 @@ fn curve_details(state: Desk, index: Size) {
 
 fn open_interpretation(state: Desk) {
   found = state.study.current_findings()
+  aside = set_aside_tally(found)
   ui.with_size((_, rows) => ui.column(height: :fill, () => {
     ui.label(state.study.current().name, style: palette.strong)
     ui.label(tally(found))
     ui.label("{found.count(:no_report)} with no report", style: palette.muted)
+    if aside is some(text) { ui.label(text) }
     ui.separator()
     if state.selected is some(index) {
       curve_rows(state, index, max(rows / 3, 1))
@@ -104,6 +112,7 @@ fn open_interpretation(state: Desk) {
 
     ui.label("● agrees    ? no report", style: palette.muted)
     ui.label("▲ stronger  ▼ weaker", style: palette.muted)
+    if aside is not none { ui.label("× set aside", style: palette.muted) }
   }))
 }
 

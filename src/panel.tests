@@ -24,3 +24,17 @@ test "exceptions that don't fit are counted" {
   var desk = Sitting([circle(4, 2, x: 20)], (80, 16))
   expect desk.screen().contains("Contradicts 4 reports") and desk.screen().contains("and 3 more")
 }
+
+test "reports that are set aside are counted apart, and only when there are any" {
+  var desk = Sitting.sample()
+  expect not desk.screen().contains("aside") and not desk.press("r").contains("aside")
+
+  screen = desk.press("resk")
+  for text in ["29 agree, 1 disagree", "7 with no report", "1 set aside", "× set aside"] {
+    expect screen.contains(text)
+  }
+
+  rivals = desk.press("rb")
+  expect rivals.contains("One shock · 29 agree, 1 disagree, 1 set aside · evidence")
+  expect rivals.count("aside") == 1
+}

@@ -45,7 +45,9 @@ fn curve_row(shown: Study, rival: Size, curve: Size, widths: Widths) {
 fn title_row(shown: Study, index: Size) {
   rival = shown.rivals[index]
   mark = if index == shown.open { "▸" } else { " " }
-  summary = "{panel.tally(shown.findings[index])} · evidence within {rival.reach} km"
+  var counts = panel.tally(shown.findings[index])
+  if panel.set_aside_tally(shown.findings[index]) is some(aside) { counts.add(", {aside}") }
+  summary = "{counts} · evidence within {rival.reach} km"
   ui.label("{mark} {rival.name} · {summary}", style: palette.strong)
 }
 

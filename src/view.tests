@@ -199,3 +199,10 @@ test "a curve carries its grade though none of its corners is on the screen" {
   desk.state.move_to(Point { x: (from.x + to.x) / 2, y: (from.y + to.y) / 2 })
   expect desk.press("+".repeat(10)).contains("[VI]")
 }
+
+test "the help names the key that sets a report aside, and its mark" {
+  var desk = Sitting.sample()
+  help = desk.press("?")
+  expect help.contains(" s Set a town's report aside")
+    and help.contains("× The report is set aside")
+}
