@@ -40,6 +40,26 @@ fn Column.explain_line(edit self, pen: symbols.Pen, has_evidence: Bool, phrases:
   @explain(symbols.line(points, pen, has_evidence), phrases)
 }
 
+// `named` has positions in the list of towns.
+fn name_phrases(heading: Str, named: [Size], all: [Town]) -> List<Text> {
+  var phrases: List<Text> = [heading]
+  for position, town in named.first_items(max_names) {
+    phrases.push(all[town].name + if position + 1 < named.size { ", " } else { "" })
+  }
+
+  more = named.size - max_names
+  if more > 0 { phrases.push("and {more} more") }
+  phrases
+}
+
+// There are none if the interpretation at `rival` has nothing set aside.
+fn set_aside_phrases(heading: Str, current: Study, rival: Size) -> List<Text> {
+  found = current.findings[rival].towns
+  named =
+    List.filled_by(found.size, town => Size(town)).filter(town => found[town].verdict == :set_aside)
+  if named.is_empty() { [] } else { name_phrases(heading, named, current.towns) }
+}
+
 table meaning(verdict: Verdict) -> Str {
   :agrees    => "Report agrees with the curves"
   :stronger  => "Report is stronger than drawn"
@@ -62,7 +82,12 @@ pub fn Column.add_legend(edit self, current: Study, traced: Size?) {
   lines.explain_line(:open, false, ["No {nearby}"])
   if traced is some(index) {
     rival = current.rivals[index]
-    lines.explain_line(:rival, true, ["Rival: ", "{rival.name} ", "(nearby is {rival.reach} km)"])
+    phrases: List<Text> = ["Rival: ", "{rival.name} ", "(nearby is {rival.reach} km)"]
+    lines.explain_line(
+      :rival,
+      true,
+      phrases + set_aside_phrases(", which sets aside ", current, index),
+    )
   }
 
   @parts.push(svg.group("legend", marks.parts + lines.parts))
@@ -78,14 +103,7 @@ pub fn Column.add_legend(edit self, current: Study, traced: Size?) {
 
 fn exception_phrases(found: CurveFinding, all: [Town]) -> List<Text> {
   if found.exceptions.is_empty() { return ["No exceptions."] }
-  var phrases: List<Text> = ["Exceptions: "]
-  for position, town in found.exceptions.first_items(max_names) {
-    phrases.push(all[town].name + if position + 1 < found.exceptions.size { ", " } else { "" })
-  }
-
-  more = found.exceptions.size - max_names
-  if more > 0 { phrases.push("and {more} more") }
-  phrases
+  name_phrases("Exceptions: ", found.exceptions, all)
 }
 
 pub fn Column.add_figures(edit self, current: Study) {
@@ -97,4 +115,7 @@ pub fn Column.add_figures(edit self, current: Study) {
     @write(figures + exception_phrases(found, current.towns), :note)
     @bottom += 0.6
   }
+
+  aside = set_aside_phrases("Set aside: ", current, current.open)
+  if not aside.is_empty() { @write(aside, :note) }
 }

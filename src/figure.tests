@@ -2,7 +2,7 @@ import ./samples
 import ./study { Interpretation }
 import ./svg_reading { attribute, elements, groups, number, points_of, texts }
 import ./towns { Town }
-import ./shapes { circle, contours_of, town }
+import ./shapes { circle, contours_of, doubts_of, town }
 
 fn is_dashed(line: Str) -> Bool { attribute(line, "stroke-dasharray") != "none" }
 
@@ -123,4 +123,51 @@ test "towns anywhere on earth are drawn, with a curve at the edge of the map" (p
   drawn = Interpretation { name: "A", contours: contours_of([curve]) }
   figure = encode(Study.of(all, [drawn], 0), none)
   expect groups(figure, "town").size == all.size and dashed_shares(figure, "open curve") == [100.0]
+}
+
+test "towns that are set aside have crosses and their reports, and are named beneath the figures" {
+  figure = encode(samples.setting_aside(["L'Aquila", "Posta"]), none)
+  crosses = groups(figure, "town set_aside")
+  expect crosses.map(mark => elements(mark, "line").size) == [2, 2]
+  expect groups(figure, "town no_report").size == 7
+  expect dashed_shares(figure, "open curve") == [32.0, 33.0, 0.0, 0.0]
+  expect texts(groups(figure, "names")[0])[..3] == ["Posta VI", "Trevi VIII", "L&#39;Aquila VII"]
+
+  legend = groups(figure, "legend")[0]
+  expect legend.contains("Report set aside") and elements(legend, "line").size == 2
+  expect texts(figure).last_items(4) == [
+    "VII: 4,476 km², center 42.63°N 13.08°E. No exceptions.",
+    "VIII: 1,717 km², center 42.69°N 13.11°E. Exceptions: Trevi",
+    "IX: 750 km², center 42.69°N 13.12°E. No exceptions.",
+    "Set aside: Posta, L&#39;Aquila",
+  ]
+}
+
+test "twenty towns that are set aside are named, even with no curves, and the rest are counted" {
+  all = List.filled_by(23, index => town("Town {index}", "IV", 0))
+  doubting = Interpretation { name: "A", set_aside: doubts_of(all) }
+  names = all.first_items(20).map(one => one.name).join(", ")
+  expect texts(encode(Study.of(all, [doubting], 0), none))
+    .join("")
+    .ends_with("Set aside: {names}, and 3 more")
+}
+
+test "a report that's set aside but no longer in her list isn't mentioned" {
+  all = [town("Posta", "VII", 0)]
+  stale = Interpretation { name: "A", set_aside: doubts_of([town("Posta", "VI", 0)]) }
+  expect encode(Study.of(all, [stale], 0), none)
+    == encode(Study.of(all, [Interpretation { name: "A" }], 0), none)
+}
+
+test "what a rival sets aside is only told in the legend, and only if it's traced" {
+  var current = samples.setting_aside(["L'Aquila"])
+  current.switch_to(1)
+  expect not encode(current, none).contains("aside")
+
+  figure = encode(current, 0)
+  expect dashed_shares(figure, "rival curve") == [32.0, 33.0, 0.0, 0.0]
+  expect texts(groups(figure, "legend")[0])
+    .join("")
+    .ends_with("Rival: One shock (nearby is 15 km), which sets aside L&#39;Aquila")
+  expect figure.count("aside") == 1
 }

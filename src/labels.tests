@@ -2,7 +2,7 @@ import random
 import ./curves { Curve }
 import ./printout { Printout }
 import ./samples
-import ./shapes { circle, contours_of, town }
+import ./shapes { circle, contours_of, doubts_of, town }
 import ./study { Interpretation }
 
 data Layout { paper: Projection, marks: List<Area>, placed: Labels }
@@ -141,6 +141,7 @@ test "no label misleads, however close the curves and the towns are" (
   count: Count,
   city: (Far, Far),
   seed: u16,
+  doubted: Count,
 ) {
   var rng = random.new(seed), radius = 8
   var curves: List<Curve> = [circle(10, 2, -4), circle(10, 3, 3)]
@@ -150,7 +151,8 @@ test "no label misleads, however close the curves and the towns are" (
   }
 
   all = scattered(count, radius + 10, edit rng) + [town("City", "II", city.0, city.1)]
-  drawn = Interpretation { name: "A", contours: contours_of(curves) }
+  set_aside = doubts_of(all.first_items(doubted))
+  drawn = Interpretation { name: "A", contours: contours_of(curves), set_aside }
   expect Printout(Study.of(all, [drawn], 0)).faults() == []
 }
 
@@ -183,4 +185,10 @@ test "no label misleads among 3,000 towns and eleven curves" {
   drawn = Interpretation { name: "A", contours: contours_of(curves) }
   page = Printout(Study.of(scattered(3000, 300, edit rng), [drawn], 0))
   expect page.faults() == [] and not page.named().is_empty()
+}
+
+test "the labels of towns that are set aside belong to their own crosses" {
+  page = Printout(samples.setting_aside(["Posta", "L'Aquila"]))
+  expect page.faults() == []
+  expect ["Posta VI", "L'Aquila VII"].all(label => page.named().has(label))
 }

@@ -41,6 +41,13 @@ fn mark_of(group: Str) -> Area {
     return Area.around(number(dot, "cx"), number(dot, "cy"), size, size)
   }
 
+  if elements(group, "line") is [arm, _] {
+    [x1, y1, x2, y2, width] = ["x1", "y1", "x2", "y2", "stroke-width"].map(
+      name => number(arm, name)
+    ) else panic("there are five")
+    return Area.square(((x1 + x2) / 2.0, (y1 + y2) / 2.0), x2 - x1 + width)
+  }
+
   [tip, right, left] = points_of(elements(group, "polygon")[0]) else panic("it's a triangle")
   Area.around(tip.0, (tip.1 + left.1) / 2.0, right.0 - left.0, right.0 - left.0)
 }
