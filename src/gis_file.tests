@@ -129,3 +129,16 @@ test "the sample's file stays the same, byte for byte" {
   expect codec.hex(sha256.sha256(encode(samples.study())))
     == "4c0da0f2b977e271ae361869acea24a898c6e1d4d409eec7b85b89fc2e9fbb1e"
 }
+
+test "a town that's set aside keeps its report, and is no exception and no evidence" {
+  text = encode(samples.setting_aside(["Posta", "L'Aquila"]))
+  file = json.parse(text)
+  expect of_kind(file, "town").size == 38
+  expect text.contains(
+    `no more","report":"VI","low":6,"high":6,"band":"VIII","verdict":"set aside"`
+  )
+
+  seventh = of_kind(file, "curve")[1]
+  expect property(seventh, "percent_without_evidence").int() == 33
+  expect property(seventh, "exceptions").decode<List<Text>>().is_empty()
+}

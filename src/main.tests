@@ -406,6 +406,37 @@ test "the sample opens, and is saved with its exceptions" {
   expect named.join("") == `"Posta","Posta","Trevi","Posta",`
 }
 
+// Runs the desk on these towns, and returns Posta's verdict and the saved curves that it's an
+// exception of. The list of towns has to be left as it was.
+fn posta_after(keys: Str, listed: Str) -> (Text, List<Int>) {
+  Fs.files["towns.csv"] = copy listed.bytes
+  Stdin.after(1s, "{keys}q")
+  expect main() == 0 and Fs.files["towns.csv"] == listed
+
+  opened = open_study("study.json", load_towns("towns.csv")).desk.study
+  posta = opened.towns.find_where(town => town.name == "Posta") else panic("it's listed")
+  saved = json.parse(saved_text())
+  grades = saved.at("interpretations")
+    .item(0)
+    .at("curves")
+    .items()
+    .filter(curve => curve.at("exceptions").json().contains("Posta"))
+    .map(curve => curve.at("grade").int())
+  (opened.current_findings().towns[posta].verdict.name, grades)
+}
+
+test "a report stays set aside when its row is moved, and counts again when it's regraded" {
+  run_as_written()
+  Fs.files["study.json"] = copy sample_study
+  listed = sample_towns.utf8() else panic("the sample is text")
+  expect posta_after("es", listed) == ("set_aside", [])
+
+  row = listed.lines().first_where(line => line.starts_with("Posta,")) else panic("it's listed")
+  moved = listed.replace("{row}\n", "") + row
+  expect posta_after("", moved) == ("set_aside", [])
+  expect posta_after("", moved.replace("13.097,VI,", "13.097,VII,")) == ("weaker", [8])
+}
+
 test "a signal at any moment of publishing leaves both files or neither" {
   run_as_written()
   Stdin.after(1s, "p")

@@ -160,3 +160,16 @@ test "a change is saved before it's published, so a slow disk doesn't make it la
     expect becomes_true(2s, () => text_of("study.json").contains(`"evidence_km": 16`))
   })
 }
+
+test "what's set aside is published, and taking it back gives the same files as before"
+    with scenarios {
+  scenarios.run(main.main, autostart: false, files: sample, () => {
+    _ = press(open_desk(), ["p", "esp", "sp"])
+    expect text_of("study.json.map-2.svg") == figure.encode(samples.setting_aside(["Posta"]), none)
+    expect text_of("study.json.map-2.geojson") == gis_file.encode(samples.setting_aside(["Posta"]))
+    for kind in ["svg", "geojson"] {
+      expect text_of("study.json.map-3.{kind}") == text_of("study.json.map-1.{kind}")
+      expect not text_of("study.json.map-3.{kind}").contains("aside")
+    }
+  })
+}

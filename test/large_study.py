@@ -2,6 +2,7 @@
 
 It has 3,000 towns, and 5 interpretations of 11 curves with 60 points each.
 """
+import csv
 import json
 import math
 import random
@@ -33,6 +34,23 @@ def write():
 
     rivals = [{"name": f"Rival {n}", "evidence_km": 15, "curves": curves} for n in range(5)]
     Path("study.json").write_text(json.dumps({"open": 0, "interpretations": rivals}))
+
+
+def set_all_aside():
+    """Sets aside every report in every interpretation, and returns how many there are."""
+    ranges = {"IV": (4, 4), "V-VI": (5, 6), "VII": (7, 7), "VIII-X": (8, 10)}
+    doubts = []
+    for row in csv.DictReader(Path("towns.csv").read_text().splitlines()):
+        if row["grade"] != "?":
+            low, high = ranges[row["grade"]]
+            place = {name: float(row[name]) for name in ["latitude", "longitude"]}
+            doubts.append({"town": row["town"], "place": place, "low": low, "high": high})
+
+    study = json.loads(Path("study.json").read_text())
+    for rival in study["interpretations"]:
+        rival["set_aside"] = doubts
+    Path("study.json").write_text(json.dumps(study))
+    return len(doubts)
 
 
 def moved_grades(name="study.json"):

@@ -156,7 +156,29 @@ def check_large(keys):
     check_texts(figure)
 
 
+def check_large_set_aside():
+    """All of the large study's reports are set aside, and she takes one back in the list."""
+    large_study.write()
+    count = large_study.set_all_aside() - 1
+    rows = Path("towns.csv").read_text().splitlines()[1:]
+    first_graded = next(at for at, row in enumerate(rows) if not row.endswith("?"))
+    figure, features = publish("t" + "j" * first_graded + "st")
+
+    aside = [town["properties"] for town in of_kind(features, "town")]
+    aside = [town for town in aside if town["verdict"] == "set aside"]
+    assert len(aside) == len(groups(figure, "set_aside")) == count
+    assert all(town["report"] for town in aside)
+    names = ", ".join(town["name"] for town in aside[:20])
+    assert "".join(texts(figure)).endswith(f"Set aside: {names}, and {count - 20} more")
+    check_texts(figure)
+
+    rivals = json.loads(Path("study.json").read_text())["interpretations"]
+    assert [len(rival["set_aside"]) for rival in rivals] == [count] + [count + 1] * 4
+    assert large_study.moved_grades() == [[]] * 5
+
+
 check_names()
 check_close_curves()
 check_large("wp")
 check_large("pw")
+check_large_set_aside()
