@@ -8,6 +8,7 @@ import ./doubts
 import ./evidence { Reach }
 import ./plane { Point }
 import ./study { Interpretation, Study, keeps_rivals, lacks_open }
+import ./towns { Town }
 import ./verdicts { Verdict }
 import ./viewport { Viewport }
 

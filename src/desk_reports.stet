@@ -4,6 +4,18 @@ part of desk
 pub fn Desk.toggle_report(edit self, town: Size) {
   require @mode is :browsing
 
+  // It moves no curve, and changes nothing else about the interpretation.
+  claim @study.current()
+    == Interpretation { ..(old @study).current(), set_aside: @study.current().set_aside }
+
+  // It affects just the rows that are alike in name, place and grades, and none with no report.
+  claim every other in @study.towns.value {
+    (doubts.is_set_aside(other, @study.current().set_aside)
+        != doubts.is_set_aside(other, (old @study).current().set_aside))
+      == (other.report is not :lost
+        and Town { ..other, source: @study.towns[town].source } == @study.towns[town])
+  }
+
   doubt = doubts.doubt_of(@study.towns[town])
     else return @notice.add("There's no report to set aside for {@study.towns[town].name}.")
   set_aside = doubts.toggled(@study.current().set_aside, doubt)
@@ -13,6 +25,9 @@ pub fn Desk.toggle_report(edit self, town: Size) {
 
 // Acts on the town that the status line describes.
 pub fn Desk.toggle_report_at_cursor(edit self) {
+  claim @contours() == (old self).contours()
+  claim if old @mode is not :browsing { identical(@study, old @study) and @mode == old @mode }
+
   match @mode {
     :dragging(_) => return @notice.add("Not set aside: drop the point that's held first.")
     :drawing(_) => return @notice.add("Not set aside: close or cancel the draft first.")

@@ -77,6 +77,16 @@ pub fn assess(all: [Town], drawn: Contours, reach: Reach, aside: [Doubt] = []) -
     measures(result.curves[index], curve, Witnesses(all, aside), reach)
   }
 
+  // A report that's set aside never passes for a lost one, and no curve has it as an exception.
+  claim every index, town in all {
+    (result.towns[index].verdict == :no_report) == (town.report is :lost)
+      and (result.towns[index].verdict == :set_aside) == is_set_aside(town, aside)
+  }
+
+  claim every curve in result.curves {
+    every index in curve.exceptions { not is_set_aside(all[index], aside) }
+  }
+
   judged = all.map(town => assess_town(town, drawn, aside))
   witnesses = Witnesses(all, aside)
   measured = drawn.curves.map(curve => {
@@ -110,6 +120,27 @@ pub proof fn dashes_ignore_uncounted_reports(
     every index, curve in found.curves {
       identical(curve.stretches, again.curves[index].stretches)
         and curve.percent_unsupported == again.curves[index].percent_unsupported
+    }
+  }
+}
+
+// Taking a report back restores every verdict, dash and exception, whatever she has set aside or
+// taken back in between: all that matters is which reports are set aside now.
+pub proof fn taking_back_restores(
+  all: [Town],
+  drawn: Contours,
+  reach: Reach,
+  before: [Doubt],
+  after: [Doubt],
+) {
+  require every town in all { is_set_aside(town, before) == is_set_aside(town, after) }
+
+  claim if assess(all, drawn, reach, before) returns found
+      and assess(all, drawn, reach, after) returns again {
+    found.towns == again.towns and every index, curve in found.curves {
+      identical(curve.stretches, again.curves[index].stretches)
+        and curve.percent_unsupported == again.curves[index].percent_unsupported
+        and curve.exceptions == again.curves[index].exceptions
     }
   }
 }
