@@ -52,12 +52,14 @@ fn name_phrases(heading: Str, named: [Size], all: [Town]) -> List<Text> {
   phrases
 }
 
-// There are none if the interpretation at `rival` has nothing set aside.
-fn set_aside_phrases(heading: Str, current: Study, rival: Size) -> List<Text> {
+// Writes nothing if the interpretation at `rival` has nothing set aside.
+fn Column.name_set_aside(edit self, heading: Str, current: Study, rival: Size, indent: F64 = 0.0) {
   found = current.findings[rival].towns
   named =
     List.filled_by(found.size, town => Size(town)).filter(town => found[town].verdict == :set_aside)
-  if named.is_empty() { [] } else { name_phrases(heading, named, current.towns) }
+  if not named.is_empty() {
+    @write(name_phrases(heading, named, current.towns), :note, indent)
+  }
 }
 
 table meaning(verdict: Verdict) -> Str {
@@ -65,7 +67,7 @@ table meaning(verdict: Verdict) -> Str {
   :stronger  => "Report is stronger than drawn"
   :weaker    => "Report is weaker than drawn"
   :no_report => "No report survives: not judged"
-  :set_aside => "Report set aside: not judged, no evidence"
+  :set_aside => "Report set aside: not counted"
 }
 
 pub fn Column.add_legend(edit self, current: Study, traced: Size?) {
@@ -82,12 +84,8 @@ pub fn Column.add_legend(edit self, current: Study, traced: Size?) {
   lines.explain_line(:open, false, ["No {nearby}"])
   if traced is some(index) {
     rival = current.rivals[index]
-    phrases: List<Text> = ["Rival: ", "{rival.name} ", "(nearby is {rival.reach} km)"]
-    lines.explain_line(
-      :rival,
-      true,
-      phrases + set_aside_phrases(", which sets aside ", current, index),
-    )
+    lines.explain_line(:rival, true, ["Rival: ", "{rival.name} ", "(nearby is {rival.reach} km)"])
+    lines.name_set_aside("The rival sets aside ", current, index, sample_width)
   }
 
   @parts.push(svg.group("legend", marks.parts + lines.parts))
@@ -116,6 +114,5 @@ pub fn Column.add_figures(edit self, current: Study) {
     @bottom += 0.6
   }
 
-  aside = set_aside_phrases("Set aside: ", current, current.open)
-  if not aside.is_empty() { @write(aside, :note) }
+  @name_set_aside("Set aside: ", current, current.open)
 }

@@ -166,8 +166,7 @@ test "what a rival sets aside is only told in the legend, and only if it's trace
 
   figure = encode(current, 0)
   expect dashed_shares(figure, "rival curve") == [32.0, 33.0, 0.0, 0.0]
-  expect texts(groups(figure, "legend")[0])
-    .join("")
-    .ends_with("Rival: One shock (nearby is 15 km), which sets aside L&#39;Aquila")
+  expect texts(groups(figure, "legend")[0]).last_items(2)
+    == ["Rival: One shock (nearby is 15 km)", "The rival sets aside L&#39;Aquila"]
   expect figure.count("aside") == 1
 }

@@ -26,9 +26,10 @@ fn triangle(area: Area, tip: F64, base: F64) -> Text {
   "{mm(area.middle().0)},{mm(tip)} {mm(area.right())},{mm(base)} {mm(area.left)},{mm(base)}"
 }
 
-// It's square and heavy, so that it doesn't read as the grade X. The strokes' ends are in the area.
+// It's square, small and heavy, so that it doesn't read as the grade X. The strokes' ends are in
+// the area.
 fn cross(area: Area) -> Html {
-  width = area.width / 4.0
+  width = area.width / 5.0
   ends = area.grown(-width / 2.0)
   Html.join([
     svg.rule((ends.left, ends.top), (ends.right(), ends.bottom()), width),
