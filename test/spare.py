@@ -17,7 +17,9 @@ with tempfile.TemporaryDirectory() as folder:
     wait_until(lambda: "area_km2" in study.read_text(), 40)
     study.write_text("mine")
     desk.press("w", "study.json.unsaved-1")
-    desk.press("w", "17 km")
+
+    # A bare "17 km" would match the area of 1,717 km², before the key had been read.
+    desk.press("w", "no report in 17 km")
     os.close(desk.terminal)
     os.waitpid(desk.pid, 0)
 
@@ -27,5 +29,5 @@ with tempfile.TemporaryDirectory() as folder:
     assert json.loads(spare.read_text())["interpretations"][0]["evidence_km"] == 17
 
     desk = Desk(str(towns), str(spare))
-    desk.press("", "17 km")
+    desk.press("", "no report in 17 km")
     desk.quit()
