@@ -1,5 +1,39 @@
 # Reviews
 
+## 2027-01-07, a second review, at 025bb78
+One new bug was found. The program wasn't changed, so the bug and the questions of the review below are still open.
+
+### Bug: a long paste freezes the desk, for minutes on a large study
+**Input.** Open the study that `write()` in test/large_study.py makes, at 120x40. On the map, paste the text of its own towns.csv (89 KB), as a stray middle click or Ctrl-Shift-V would after she has copied her list. The terminal sends that between `ESC [200~` and `ESC [201~`, as the desk asks it to. Then press `q`.
+
+**The right answer.** The map has no use for a paste, so it should ignore this one and quit at once. It does that with a paste of 2.8 KB, and it opens the same 89 KB as a file in about a second.
+
+**What it did.** It took 190 s to quit. Until a paste is over, the desk keeps a core busy, shows no message and answers no key, not even Ctrl-C. No curve changed, and a change made just before a paste was saved in time.
+
+| Pasted | Seconds to quit, on the sample | On the large study |
+|-|-|-|
+| The first 100 lines, 2.8 KB | under 0.1 | under 0.1 |
+| 300 lines, 8.7 KB | | 11 |
+| 1,000 lines, 29 KB, and then Ctrl-C | 14 | 50 |
+| All of it, 89 KB | 43 | 190 |
+
+The delay begins somewhere between 2.8 and 5 KB.
+
+### For the owner to decide
+- **An island can't be regraded.** In the sample's "Two shocks", `>` on a X is refused with "every XI has to lie inside a X", since it lies apart from the other X. With the IX removed, `<` is refused too, with "every X has to lie inside a IX". So to make both islands a grade stronger or weaker, she has to remove one and draw it again. This follows from the rule of nesting, but README.md only warns about drawing from the outside in.
+- **Two reports of one town make an unreadable mark in the figure.** With Posta's two rows of the ticket's case 6, and the VI set aside, the × and the ● print as one blot. There's no label, which the ticket allows, and the caption says only "Set aside: Posta". So a reader can't tell that it was the VI, or that a VIII still counts, though rule 13 in NOTES.md says that the report keeps its grade there. A ▲ with a ▼ prints as a star that isn't in the legend.
+- **A drag with the mouse falls far behind on the large study.** After 500 moves in five seconds, the desk took another 68 s to catch up. The point ended in the right place. The review below found the same with a held key.
+
+### What else was tried, with no fault found
+- Two figures as pictures, one with a traced rival. The areas and centers of "Two shocks" matched a separate calculation, to 0.01 km² and 0.00001°.
+- A read-only study, a read-only or unlistable folder, a limit on a file's size, a folder that's moved away and back, and names too long to publish under.
+- Closing the terminal, four signals and Ctrl-C, each 20 ms after a change, and Ctrl-Z with `fg`. Each kept the change.
+- Clicks whose bytes straddle 4 KB of waiting input while a save is due, a click behind the dialog for a name, and every page at 80x24.
+- 23 odd lists of towns, with byte-order marks, other separators, short rows, repeated headers, half grades and escape codes. Each was read rightly or refused with a reason.
+- Studies edited by hand, with an unknown or repeated field, six decimals, no text or the text twice. Each was refused and left as it was.
+
+Not tried: a real terminal emulator, a GIS, and the figure in Helvetica or Arial.
+
 ## 2027-01-07, at c3d9331
 One bug was found. The program wasn't changed.
 
