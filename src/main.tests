@@ -466,3 +466,9 @@ test "a read-only study's map is named after it, and not after its spare" {
   expect publish("study.json", edit state).starts_with("Published study.json.map-1.svg and")
   expect io.read_text("study.json.unsaved-1") == study_file.encode(state.desk.settled)
 }
+
+test "a name can be pasted" {
+  run_as_written()
+  Stdin.after(1s, "rn\x1b[200~Old Baratta\x1b[201~\rq")
+  expect main() == 0 and saved_text().contains(`"name": "Old Baratta"`)
+}

@@ -48,6 +48,17 @@ class Desk:
             assert more, f"the program ended before it showed {expected!r}: {output[-500:]!r}"
             output += more
 
+    def paste(self, text, seconds):
+        """Pastes the text, which the program has to take within this time."""
+        rest, deadline = f"\x1b[200~{text}\x1b[201~".encode(), time.monotonic() + seconds
+        while rest:
+            assert time.monotonic() < deadline, f"{len(rest)} bytes of the paste are still waiting"
+            has_output, has_room, _ = select.select([self.terminal], [self.terminal], [], 0.1)
+            if has_output:
+                self.read(deadline)
+            if has_room:
+                rest = rest[os.write(self.terminal, rest[:1024]) :]
+
     def watch(self, seconds):
         """Takes what the program draws for this long, and returns it."""
         output, deadline = b"", time.monotonic() + seconds
