@@ -1,3 +1,15 @@
+import sockets { FakeSignals }
+import system { FakeEnv, FakeStdin, FakeStdout }
+import terminal
+import unix { FakeTerminal }
+import extra/term_ui as ui
+
+with Env = FakeEnv { vars: Map(), arguments: [] },
+  Signals = FakeSignals.new(),
+  Stdin = FakeStdin { input: [], stays_open: true },
+  Stdout, Console = FakeStdout.new(),
+  Terminal = FakeTerminal.new()
+
 const inputs: [Str; 8] = [
   "w", "\r", "à", "\x1b[A", "\x1bOB", "\x1b[1;2C", "\x1b[<32;86;21M", "\x1b[200~a\x1b[Ab\x1b[201~",
 ]
@@ -27,4 +39,50 @@ test "an arrow that follows Esc isn't split" {
   while backlog.next(4096) is some(event) {
     expect event.has('[') == event.contains("\x1b[A") and event.has('A') == event.has('[')
   }
+}
+
+// Runs the real event loop until Ctrl-C, and returns the keys and pastes that its view was given.
+// Each pass of the view takes `pass_time`.
+fn events_seen(pass_time: Duration) -> List<tui.Event> {
+  var seen = List<tui.Event>()
+  _ = terminal.full_screen(1s, screen => with ScreenIo = screen.io() {
+    with ScreenIo = OneAtATime {} {
+      ui.run(edit seen, (edit draft, edit provider) => with ui.View = edit provider {
+        _ = tasks.sleep(pass_time)
+        ui.intercept_keys(event => {
+          draft.push(event)
+          false
+        })
+      })
+    }
+  })
+
+  seen.filter(event => event is not :key(:char('c'), :ctrl))
+}
+
+fn letter(char: Char) -> tui.Event { :key(:char(char), :plain) }
+
+const scraps: [Str; 8] = ["dXq", "à", "\r", "\x03", "\x1b", "\x1b[A", "\x1b[200~", "\x1b[201"]
+
+type Scraps = List<u8> where 1 <= it.size <= 8
+type Kilobytes = Int where 0 <= it <= 100
+
+// A slow line may hold back the rest of the input at any byte.
+test "a paste of up to 100 KB comes whole and never as keys, and the next key within two seconds" (
+  choices: Scraps,
+  kilobytes: Kilobytes,
+  split: u16,
+) {
+  run_as_written()
+  unit = choices.map(choice => scraps[choice % scraps.size]).join("")
+  text = unit.repeat(kilobytes * 1024 / unit.size)
+  input = "w\x1b[200~{text}\x1b[201~t\x03"
+  at = Int(split) % input.size
+  Stdin.after(100ms, input.bytes[..at])
+  Stdin.after(120ms, input.bytes[at..])
+
+  start = Clock.monotonic()
+  seen = events_seen(10ms)
+  expect Clock.monotonic() - start < 2s
+  expect seen == [letter('w'), :paste(text), letter('t')]
 }

@@ -206,3 +206,11 @@ test "the help names the key that sets a report aside, and its mark" {
   expect help.contains(" s Set a town's report aside")
     and help.contains("× The report is set aside")
 }
+
+test "outside a name, a paste changes nothing on any page, not even a message" (text: Text) {
+  var desk = Sitting([circle(6, 30)])
+  screen = desk.press(each("", "u", "d l", "ds", " l", "t", "tu", "r", "rX", "?"))
+  before = desk.state
+  desk.session.send_event(:paste("dXq\r{text}"))
+  expect desk.screen() == screen and desk.state == before and not desk.session.has_quit()
+}
