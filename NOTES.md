@@ -20,6 +20,7 @@
 13. A report that's set aside counts for nothing, but never passes for a lost one. It neither agrees nor disagrees, and is no exception and no evidence. It keeps its grade on the screen and in both published files, which say that it's set aside.
 14. Taking a report back restores every verdict, dash and exception exactly.
 15. `s` moves no curve, and my list of towns is never written.
+16. A paste never acts as keys. Outside a name it does nothing, and after one of up to 100 KB the next key is answered within two seconds.
 
 ## Other rules
 - Grades are I to XII, as on the MCS scale that Italian catalogues use. I means that a chronicle says nothing was felt.

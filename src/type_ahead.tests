@@ -25,12 +25,20 @@ test "keys, clicks and pastes come out whole, in order and one at a time" (choic
   expect backlog.next(4096) is none
 }
 
-test "Esc, or the start of a key, isn't held back" {
-  start = each("\x1b", "\x1b[1;")
+test "Esc is held back for 50 ms at most, in case it's the start of a key" {
   var backlog = Backlog {}
-  backlog.add("w{start}")
+  backlog.add("w\x1b")
   _ = backlog.next(4096)
-  expect backlog.next(4096) is some(event) and event == start.bytes
+  expect backlog.next(4096) is none and backlog.patience() == 50ms
+  backlog.flush()
+  expect backlog.next(4096) is some(event) and event == "\x1b"
+}
+
+test "the start of a key that never ends doesn't take the next key with it" {
+  run_as_written()
+  Stdin.after(100ms, "w\x1b[1;")
+  Stdin.after(1200ms, "t\x03")
+  expect events_seen(1ms) == [letter('w'), letter('t')]
 }
 
 test "an arrow that follows Esc isn't split" {

@@ -29,8 +29,8 @@ const stride_rows = 3
 
 // `warning` says why her changes aren't reaching the study's file, if they aren't.
 pub fn show(edit state: Desk, warning: Text? = none) {
-  ui.intercept_keys(_ => {
-    state.notice.clear()
+  ui.intercept_keys(event => {
+    if event is :key(_, _) { state.notice.clear() }
     false
   })
 
