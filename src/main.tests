@@ -472,3 +472,12 @@ test "a name can be pasted" {
   Stdin.after(1s, "rn\x1b[200~Old Baratta\x1b[201~\rq")
   expect main() == 0 and saved_text().contains(`"name": "Old Baratta"`)
 }
+
+test "a canceled drag isn't saved, though the keys after Esc were already waiting" {
+  run_as_written()
+  regraded = prepare_regrade()
+  key = each("h", "\x1b[D")
+  Stdin.after(1s, "> hlh\x1b{key}{key} ")
+  Stdin.after(3s, "\x03")
+  expect main() == 130 and saved_text() == regraded
+}
