@@ -94,3 +94,65 @@ test "a paste of up to 100 KB comes whole and never as keys, and the next key wi
   expect Clock.monotonic() - start < 2s
   expect seen == [letter('w'), :paste(text), letter('t')]
 }
+
+const escape_key: tui.Event = :key(:escape, :plain)
+
+test "Esc and any character that's waiting right behind it are two keys" {
+  run_as_written()
+  typed = "{Char(u8(each(32..127)))}{each("", " ", "h ")}"
+  Stdin.after(100ms, "\x1b{typed}")
+  Stdin.after(2s, "\x03")
+  expect events_seen(1ms) == [escape_key] + typed.char_list().map(char => letter(char))
+}
+
+test "a key that the desk doesn't know isn't taken for Esc and some letters" {
+  run_as_written()
+  Stdin.after(100ms, "{each("\x1b[E", "\x1bOE", "\x1b[G", "\x1b[1;2E", "\x1b[99~")}w\x03")
+  expect events_seen(1ms) == [letter('w')]
+}
+
+test "a paste whose start is held up after its first byte is still a paste" {
+  run_as_written()
+  Stdin.after(100ms, "\x1b")
+  Stdin.after(500ms, "[200~dXq\x1b[201~w\x03")
+  expect events_seen(1ms) == [escape_key, :paste("dXq"), letter('w')]
+}
+
+type Press = escape | left | shift_up | paste | enter | character(u8)
+type Presses = List<(Press, Bool)> where it.size <= 12
+
+// What the terminal sends, and what that means.
+fn Press.input(self) -> (Text, tui.Event) {
+  match self {
+    :escape => ("\x1b", escape_key)
+    :left => ("\x1b[D", :key(:left, :plain))
+    :shift_up => ("\x1b[1;2A", :key(:up, :shift))
+    :paste => ("\x1b[200~dXq\x1b[201~", :paste("dXq"))
+    :enter => ("\r", :key(:enter, :plain))
+    :character(choice) => {
+      chars = "h[OHa Xà".char_list()
+      char = chars[choice % chars.size]
+      ("{char}", letter(char))
+    }
+  }
+}
+
+// A key follows the last at once or after half a second. Esc with [ or O right behind it could
+// spell another key, so there she always pauses.
+test "every key arrives as she pressed it, however far behind the desk is" (
+  presses: Presses,
+  behind: u8,
+) {
+  run_as_written()
+  Stdin.after(100ms, "\x1b[C".repeat(behind))
+  var pressed = List<tui.Event>.filled(behind, :key(:right, :plain)), time = 100ms
+  for (press, pauses) in presses {
+    (bytes, event) = press.input()
+    if pauses or (pressed.last() == escape_key and bytes is "[" | "O") { time += 500ms }
+    Stdin.after(time, bytes)
+    pressed.push(event)
+  }
+
+  Stdin.after(time + 500ms, "\x03")
+  expect events_seen(40ms) == pressed
+}
