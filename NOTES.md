@@ -21,6 +21,7 @@
 14. Taking a report back restores every verdict, dash and exception exactly.
 15. `s` moves no curve, and my list of towns is never written.
 16. A paste never acts as keys. Outside a name it does nothing, and after one of up to 100 KB the next key is answered within two seconds.
+17. A drag that I cancel is never saved. Esc works, and so does the key after it, however far behind the desk is.
 
 ## Other rules
 - Grades are I to XII, as on the MCS scale that Italian catalogues use. I means that a chronicle says nothing was felt.

@@ -28,10 +28,11 @@ test "keys, clicks and pastes come out whole, in order and one at a time" (choic
 test "Esc is held back for 50 ms at most, in case it's the start of a key" {
   var backlog = Backlog {}
   backlog.add("w\x1b")
-  _ = backlog.next(4096)
   expect backlog.next(4096) is none and backlog.patience() == 50ms
   backlog.flush()
-  expect backlog.next(4096) is some(event) and event == "\x1b"
+  for key in ["w", escape] {
+    expect backlog.next(4096) is some(event) and event == key.bytes
+  }
 }
 
 test "the start of a key that never ends doesn't take the next key with it" {
@@ -44,8 +45,8 @@ test "the start of a key that never ends doesn't take the next key with it" {
 test "an arrow that follows Esc isn't split" {
   var backlog = Backlog {}
   backlog.add("\x1b\x1b[Aw")
-  while backlog.next(4096) is some(event) {
-    expect event.has('[') == event.contains("\x1b[A") and event.has('A') == event.has('[')
+  for key in [escape, "\x1b[A", "w"] {
+    expect backlog.next(4096) is some(event) and event == key.bytes
   }
 }
 
@@ -107,7 +108,7 @@ test "Esc and any character that's waiting right behind it are two keys" {
 
 test "a key that the desk doesn't know isn't taken for Esc and some letters" {
   run_as_written()
-  Stdin.after(100ms, "{each("\x1b[E", "\x1bOE", "\x1b[G", "\x1b[1;2E", "\x1b[99~")}w\x03")
+  Stdin.after(100ms, "\x1b{each("[E", "OE", "[G", "Ou", "Ox", "[1;2E", "[99~")}w\x03")
   expect events_seen(1ms) == [letter('w')]
 }
 
@@ -155,4 +156,11 @@ test "every key arrives as she pressed it, however far behind the desk is" (
 
   Stdin.after(time + 500ms, "\x03")
   expect events_seen(40ms) == pressed
+}
+
+test "keys that are waiting when the input ends are still acted on" {
+  run_as_written()
+  Stdin.stays_open = false
+  Stdin.after(100ms, "wt\x1b")
+  expect events_seen(1ms) == [letter('w'), letter('t'), escape_key]
 }
