@@ -330,3 +330,38 @@ test "an undo that opens another interpretation says so, and is saved" with scen
     expect not shows(desk, "opened") and open_in("study.json") == "One shock at 16 km"
   })
 }
+
+test "saved work that's overwritten or removed goes to a spare when she quits" with scenarios {
+  scenarios.run(main.main, autostart: false, files: sample, () => {
+    desk = start_desk()
+    wait(1s)
+    desk.type_text("es")
+    wait(2s)
+    is_removed = each(false, true)
+    if is_removed {
+      scenarios.remove_file("study.json")
+    } else {
+      write_file("study.json", sample_study)
+    }
+
+    desk.type_text("q")
+
+    expect desk.wait_for_exit(5s) == 1 and desk.stderr().contains("study.json.unsaved-1")
+    expect study_in("study.json.unsaved-1").current().set_aside.map(doubt => doubt.name)
+      == ["Posta"]
+    expect read_file_bytes("study.json") == if is_removed { none } else { some(copy sample_study) }
+  })
+}
+
+test "quitting makes no spare if she has changed nothing, or nobody else has" with scenarios {
+  scenarios.run(main.main, autostart: false, files: sample, () => {
+    desk = start_desk()
+    wait(1s)
+    is_hers = each(false, true)
+    desk.type_text(if is_hers { "es" } else { "lj" })
+    wait(2s)
+    if not is_hers { write_file("study.json", sample_study) }
+    desk.type_text("q")
+    expect desk.wait_for_exit(5s) == 0 and study_files() == ["study.json"]
+  })
+}
