@@ -174,6 +174,11 @@ pub fn Keeper.save(edit self, path: Path, current: Study) {
     Snapshot.replace_if_unchanged returned _
   }
 
+  // After the first save, no file is taken on trust.
+  claim if @problem is none and not old @is_opening {
+    Snapshot.replace_if_unchanged returned _ or Keeper.is_in_file returned true
+  }
+
   text = study_file.encode(current)
 
   // She's told that her work is in the spare, so that's never taken on trust.

@@ -365,3 +365,54 @@ test "quitting makes no spare if she has changed nothing, or nobody else has" wi
     expect desk.wait_for_exit(5s) == 0 and study_files() == ["study.json"]
   })
 }
+
+// A change that's undone at once leaves nothing new to save.
+type Deed = widen | widen_and_undo | overwrite(Slot) | remove(Slot)
+
+// After a deed, there may be time for a save.
+type Deeds = List<(Deed, Bool)> where it.size <= 8
+
+test "however a sitting ends, her changes are in the study or in the spare that's named" (
+  deeds: Deeds,
+  is_interrupted: Bool,
+) with scenarios {
+  scenarios.run(main.main, autostart: false, files: [("towns.csv", towns_csv)], () => {
+    desk = start_desk()
+    wait(1s)
+    var theirs = Set<Text>(), reach = 15, has_changed = false
+    for (deed, is_hurried) in deeds {
+      match deed {
+        :widen => {
+          desk.type_text("w")
+          (reach, has_changed) = (reach + 1, true)
+        }
+        :widen_and_undo => {
+          desk.type_text("wu")
+          has_changed = true
+        }
+        :overwrite(slot) => {
+          write_file(name_in(slot), "mine")
+          theirs.add(name_in(slot))
+        }
+        :remove(slot) => if read_file(name_in(slot)) is not none {
+          scenarios.remove_file(name_in(slot))
+          _ = theirs.swap_remove(name_in(slot))
+        }
+      }
+
+      if not is_hurried { wait(1s) }
+    }
+
+    desk.type_text(if is_interrupted { "\x03" } else { "q" })
+    code = desk.wait_for_exit(5s)
+    named = study_files().last_where(name => name != "study.json" and desk.stderr().contains(name))
+    expect code == if named is not none { 1 } else if is_interrupted { 130 } else { 0 }
+    expect theirs.all(name => text_of(name) == "mine")
+    if has_changed {
+      hers = read_file(named else "study.json") else "nothing"
+      expect hers.contains(`"evidence_km": ` + "{reach},")
+    } else {
+      expect study_files().all(name => name == "study.json" or theirs.has(name))
+    }
+  })
+}

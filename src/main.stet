@@ -157,6 +157,11 @@ fn save_warning(path: Path, file: Keeper) -> Text? {
 
 // Saves for the last time, and fails unless her work is in the study's own file.
 fn finish(path: Path, edit state: State) {
+  // If she has changed anything, it only succeeds by a save to that file, made now.
+  claim if succeeds and old state.desk.revision > 0 {
+    save called and state.keeper.problem is none and state.keeper.spare == 0
+  }
+
   if not state.is_saved() or state.keeper.spare > 0 { save(path, edit state) }
   if state.keeper.problem is some(problem) {
     reason = system.unquoted_line(problem)
