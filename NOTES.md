@@ -1,8 +1,7 @@
 # Notes
 
 ## Open questions about the spec
-- Is a report set aside in one interpretation, or in the whole study? The ticket doesn't say. It's in the open one alone, since rule 5 forbids changing a rival's verdicts and dashes. A copy takes along what's set aside, and a blank one starts with nothing.
-- If I change a row that was set aside, and later change it back, should it be set aside again? It is. The study keeps a report that matches no row, so that opening it with the wrong list loses nothing. Until a row matches, that report isn't shown, counted or published.
+- Is opening another interpretation "a change of mine", for the check at quitting? It's taken as one, since it's saved in the study. So if I only look at a rival, and someone then overwrites the file, quitting makes a spare.
 
 ## Rules that must always hold
 1. My curves never cross or touch, neither each other nor themselves.
@@ -11,7 +10,7 @@
 4. A town with no surviving report is never treated as undamaged. It neither agrees nor disagrees, and it's no evidence for a curve.
 5. Working on one interpretation never changes a rival.
 6. What I saved, in the study's file or in a spare, comes back as I drew it, with the areas, centers and exceptions of those very curves. A file that can't be read, or that someone else made or changed, is never overwritten, be it the study or a spare.
-7. While the folder can be written, every change that I finished two seconds ago is in the study's file or in the spare that the screen names. Only a save notices someone else's change, so if they overwrite work that was saved and I change nothing more, it's gone.
+7. While the folder can be written, every change that I finished two seconds ago is in the study's file or in the spare that the screen names. If someone else overwrites work that was saved, the next save or quitting notices.
 8. What I publish is what the desk measured: the same outlines, dashes, verdicts and figures. Curves that are apart never cross or touch in either file, however closely I look at their coordinates.
 9. Publishing replaces no file, and changes nothing in the study. It never delays a save beyond its two seconds.
 10. In neither published file does a town with no report get a grade, or look undamaged.
@@ -22,6 +21,7 @@
 15. `s` moves no curve, and my list of towns is never written.
 16. A paste never acts as keys. Outside a name it does nothing, and after one of up to 100 KB the next key is answered within two seconds.
 17. A drag that I cancel is never saved. Esc works, and so does the key after it, however far behind the desk is.
+18. When I quit, my finished changes are in the study or in a spare that the desk names, or it tells me that it couldn't save them.
 
 ## Other rules
 - Grades are I to XII, as on the MCS scale that Italian catalogues use. I means that a chronicle says nothing was felt.
@@ -43,6 +43,8 @@
 - A cell with several towns shows, names and describes just one: the one that she has gone to, or else one that disagrees, or else one that's set aside, or else a graded one.
 - On a crowded map, a label with no room is left out, and towns that disagree get the room first, then those that are set aside. A curve's point hides neither, and only their grades may hide a line.
 - `s` on the map counts as going to that town, so the status line stays on it in a crowded cell, and `e` goes on from there.
+- A copy of an interpretation takes along what's set aside, and a blank one starts with nothing.
+- A study keeps a report that's set aside but matches no row, so a row that she changes back is set aside again. Until a row matches, that report isn't shown, counted or published.
 - In the list of towns, one that's set aside stands among those that don't disagree. Undo and redo work there too, and the selected town stays selected.
 - With any report set aside, the panel explains ×, and the rivals page counts them for each interpretation.
 - On the screen, a curve's grade is in brackets on its line. It only takes room that towns, their labels and points have left, and no cell that a curve of another grade passes through, even in a dash's gap. It's left out if there's no such place. A draft doesn't count as a curve. A traced rival has no grades, there or in the figure.
@@ -55,7 +57,7 @@
 - If a save fails for any other reason, the screen says so and it's tried again. If it still fails at the end, the exit code is 1, and the study is printed unless its last state is in the file.
 - Two desks that open together and save the same figures need no spare. Any later change by another desk counts, even if it's the same as hers.
 - A spare's number only goes up during a run. Anything with that name takes a number, even a folder or a broken link.
-- Quitting checks that the spare still holds her work, and writes the next one if it doesn't.
+- If she has changed anything, or saves go to a spare, quitting checks that the file still holds her work, and writes the next spare if it doesn't. So do Ctrl-C and a signal. A change that she has undone counts, but new figures on opening don't.
 - `p` saves any change first, and later keys wait until it has published. The files are named after the study's own file, even when saves go to a spare. If both names don't fit the status line, the second is just `.geojson`.
 - Anything with either name takes a map's number. If the GIS file can't be written, the new figure is removed again.
 - While a point is held or a draft is open, `p` writes nothing and says why. It's no step to undo.

@@ -181,8 +181,8 @@ pub fn Keeper.save(edit self, path: Path, current: Study) {
 
   text = study_file.encode(current)
 
-  // She's told that her work is in the spare, so that's never taken on trust.
-  if @problem is not none or not @holds(text) or (@spare > 0 and not @is_in_file(path, current)) {
+  // Someone else may have changed the file, even if she has nothing new for it.
+  if @problem is not none or not @holds(text) or not (@is_opening or @is_in_file(path, current)) {
     @problem = none
     _ = @write_past_obstacle(path, text) catch e { @problem = "{e}" }
   }

@@ -162,7 +162,10 @@ fn finish(path: Path, edit state: State) {
     save called and state.keeper.problem is none and state.keeper.spare == 0
   }
 
-  if not state.is_saved() or state.keeper.spare > 0 { save(path, edit state) }
+  if not state.is_saved() or state.desk.revision > 0 or state.keeper.spare > 0 {
+    save(path, edit state)
+  }
+
   if state.keeper.problem is some(problem) {
     reason = system.unquoted_line(problem)
     if state.keeper.is_in_file(path, state.desk.settled) {
