@@ -1,6 +1,10 @@
+import extra/term_ui as ui
 import ./earth
+import ./figure
+import ./samples
 import ./shapes { at, circle, town }
 import ./sitting { Sitting, escape }
+import ./svg_reading { texts }
 
 // How many towns agree, disagree, have no report and are set aside.
 fn counts(seat: Sitting) -> List<Size> {
@@ -106,4 +110,38 @@ test "a rival keeps its own verdicts, a copy takes along what's set aside, and a
   _ = seat.press("rc\resrcb")
   expect seat.state.study.findings.map(found => found.count(:set_aside)) == [0, 1, 1, 0]
   expect seat.state.study.findings[0] == start.findings[0]
+}
+
+fn Sitting.toggle(edit self, name: Str) {
+  @state.toggle_report(
+    @state.study.towns.find_where(one => one.name == name) else panic("it's listed")
+  )
+}
+
+fn Sitting.figure(self) -> Text { figure.encode(@state.settled, @state.traced) }
+
+test "the dashes by L'Aquila are put down to a lack of evidence, once it's set aside" {
+  var seat = Sitting.sample()
+  before = seat.figure()
+  seat.toggle("L'Aquila")
+  expect seat.press("\t\t").contains("33%: no evidence in 15 km")
+  expect seat.press("?").contains("This stretch of the curve has no evidence")
+
+  said = texts(seat.figure())
+  expect said.has("Evidence: a counted report within 15 km")
+  expect said.has("No counted report within 15 km")
+  expect said.last() == "Set aside: L&#39;Aquila VII"
+  seat.toggle("L'Aquila")
+  expect seat.figure() == before
+}
+
+test "Penne's cross isn't read as an X, and the figure says which of Posta's reports is set aside" {
+  opened = samples.study("Posta,42.525,13.097,VIII,A parish book\n")
+  var seat = Sitting { state: Desk(opened), session: ui.Session.new((120, 40)) }
+  for name in ["Posta", "Penne"] { seat.toggle(name) }
+  expect ["× I ", " I ×"].any(label => seat.map_text().contains(label))
+  expect texts(seat.figure()).has("Set aside: Posta VI, Penne I")
+
+  _ = seat.press("rj\ro")
+  expect texts(seat.figure()).has("The rival sets aside Posta VI, Penne I")
 }
