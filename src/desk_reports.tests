@@ -4,7 +4,7 @@ import ./figure
 import ./samples
 import ./shapes { at, circle, town }
 import ./sitting { Sitting, escape }
-import ./svg_reading { texts }
+import ./svg_reading { groups, texts }
 
 // How many towns agree, disagree, have no report and are set aside.
 fn counts(seat: Sitting) -> List<Size> {
@@ -144,4 +144,84 @@ test "Penne's cross isn't read as an X, and the figure says which of Posta's rep
 
   _ = seat.press("rj\ro")
   expect texts(seat.figure()).has("The rival sets aside Posta VI, Penne I")
+}
+
+type Grade = Int where 1 <= it <= 12
+type Offset = Int where -30 <= it <= 30
+
+data Row { is_posta: Bool, grades: (Grade, Grade), place: (Offset, Offset), is_aside: Bool }
+
+type Rows = List<Row> where 1 <= it.size <= 6
+
+// A desk with two curves among these towns, some of whose reports are set aside.
+fn desk_among(rows: Rows) -> Sitting {
+  all = rows.map(row => {
+    (a, b) = row.grades
+    town(
+      if row.is_posta { "Posta" } else { "Penne" },
+      "{min(a, b)}-{max(a, b)}",
+      row.place.0,
+      row.place.1,
+    )
+  })
+
+  var seat = Sitting.among(all, [circle(6, 20), circle(8, 10)])
+  for index, row in rows {
+    if row.is_aside { seat.state.toggle_report(index) }
+  }
+
+  seat
+}
+
+// Each report that's set aside, as she would write it.
+fn reports_aside(seat: Sitting) -> List<Text> {
+  shown = seat.state.study
+  shown.towns
+    .filter(one => doubts.is_set_aside(one, shown.current().set_aside))
+    .map(one => "{one.name} {one.report.label()}")
+}
+
+test "the figure gives every report that's set aside, whether it's open or traced" (rows: Rows) {
+  var seat = desk_among(rows)
+  named = reports_aside(seat).join(", ")
+  expect texts(seat.figure()).join("").ends_with("Set aside: {named}") == (named != "")
+  _ = seat.press("rb\ro")
+  legend = texts(groups(seat.figure(), "legend")[0]).join("")
+  expect legend.ends_with("The rival sets aside {named}") == (named != "")
+}
+
+test "dashes are put down to a lack of evidence, which stays true when a report is set aside" (
+  rows: Rows,
+) {
+  var seat = desk_among(rows)
+  is_any_aside = not reports_aside(seat).is_empty()
+  legend = texts(groups(seat.figure(), "legend")[0]).filter(line => line.contains(" km"))
+  nearby = if is_any_aside { "counted report" } else { "graded town" }
+  expect legend == ["Evidence: a {nearby} within 15 km", "No {nearby} within 15 km"]
+
+  for page in ["", "t", "tr", "r?"] {
+    for line in seat.press(page).lower_ascii().lines() {
+      if line.contains("15 km") or line.contains("stretch") {
+        expect line.contains("evidence") and not line.contains("no report")
+        expect not line.contains("graded town")
+      }
+    }
+  }
+}
+
+test "on the map, no numeral touches a cross, and a blank cell leads to its own" (rows: Rows) {
+  var seat = desk_among(rows)
+  for line in seat.map_text().lines() {
+    cells = line.char_list()
+    for at, cell in cells {
+      if cell != '×' { continue }
+      for side in [-1, 1] { expect cells.get(at + side) is not some('I' | 'V' | 'X') }
+    }
+  }
+
+  // A town that's alone always has room for its grade, on a curve or not.
+  var alone = desk_among([Row { ..rows[0], is_aside: true }])
+  grade = alone.state.study.towns[0].report.label()
+  alone.state.visit_town(0)
+  expect alone.map_text().contains("× {grade}") or alone.map_text().contains("{grade} ×")
 }
