@@ -16,7 +16,7 @@
 10. In neither published file does a town with no report get a grade, or look undamaged.
 11. A grade never stands on a curve of another grade, in the figure or on the screen.
 12. In the figure, each town's label belongs plainly to its own mark, and no curve runs through its report.
-13. A report that's set aside counts for nothing, but never passes for a lost one. It neither agrees nor disagrees, and is no exception and no evidence. It keeps its grade on the screen and in both published files, which say that it's set aside.
+13. A report that's set aside counts for nothing, but never passes for a lost one. It neither agrees nor disagrees, and is no exception and no evidence. It keeps its grade on the screen and in both published files, which say that it's set aside. Nothing says that a dash beside it has no report or graded town nearby.
 14. Taking a report back restores every verdict, dash and exception exactly.
 15. `s` moves no curve, and my list of towns is never written.
 16. A paste never acts as keys. Outside a name it does nothing, and after one of up to 100 KB the next key is answered within two seconds.
@@ -47,6 +47,7 @@
 - A study keeps a report that's set aside but matches no row, so a row that she changes back is set aside again. Until a row matches, that report isn't shown, counted or published.
 - In the list of towns, one that's set aside stands among those that don't disagree. Undo and redo work there too, and the selected town stays selected.
 - With any report set aside, the panel explains ×, and the rivals page counts them for each interpretation.
+- On the screen's map, a blank cell parts × from its grade, on either side, and hides any line there.
 - On the screen, a curve's grade is in brackets on its line. It only takes room that towns, their labels and points have left, and no cell that a curve of another grade passes through, even in a dash's gap. It's left out if there's no such place. A draft doesn't count as a curve. A traced rival has no grades, there or in the figure.
 - On the rivals page, the wheel scrolls too. When the rows don't all fit, its status line names the keys that scroll. Its columns, and the panel's, widen to keep long names and areas in line.
 - Picking up, dropping, starting or ending a draft, and messages about saving all leave the map where it is, at any size. On the map's page those messages are at the top of the panel.
@@ -61,7 +62,8 @@
 - `p` saves any change first, and later keys wait until it has published. The files are named after the study's own file, even when saves go to a spare. If both names don't fit the status line, the second is just `.geojson`.
 - Anything with either name takes a map's number. If the GIS file can't be written, the new figure is removed again.
 - While a point is held or a draft is open, `p` writes nothing and says why. It's no step to undo.
-- The figure is the same whatever the zoom, selection or terminal size. Its frame takes in a traced rival, which keeps its own dashes and alters no verdict. The legend names any towns that the rival sets aside, since its dashes depend on them.
+- The figure is the same whatever the zoom, selection or terminal size. Its frame takes in a traced rival, which keeps its own dashes and alters no verdict. The legend names any towns that the rival sets aside, with their reports, since its dashes depend on them.
+- The legend explains dashes by "counted report" if the open interpretation sets aside any row of the list, and otherwise by "graded town", whatever a traced rival sets aside.
 - In the figure, no label covers another or a town's mark, and one with no room is left out. Grades get the room first, then towns that disagree or are set aside, then those with no report, which could else be taken for a neighbor. Marks are smaller when there are many towns.
 - In the figure, a grade's box stands on its own curve and touches no other, not even an island of the same grade. If there's no such place, or the box would hide too much of a small curve, a line joins it to that curve, and ends clear of all others. A grade with neither is left out.
 - In the figure, a town's label is nearer to its own mark than to any other, from the edge of the text to the middle of a mark, or else a line joins it to its own. A tie needs the line. Towns whose marks are at one place, or all but, get no labels, since a line would meet both. No line leaves a mark whose middle is under another.

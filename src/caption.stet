@@ -40,26 +40,27 @@ fn Column.explain_line(edit self, pen: symbols.Pen, has_evidence: Bool, phrases:
   @explain(symbols.line(points, pen, has_evidence), phrases)
 }
 
-// `named` has positions in the list of towns.
-fn name_phrases(heading: Str, named: [Size], all: [Town]) -> List<Text> {
+fn name_phrases(heading: Str, names: [Text]) -> List<Text> {
   var phrases: List<Text> = [heading]
-  for position, town in named.first_items(max_names) {
-    phrases.push(all[town].name + if position + 1 < named.size { ", " } else { "" })
+  for position, name in names.first_items(max_names) {
+    phrases.push(name + if position + 1 < names.size { ", " } else { "" })
   }
 
-  more = named.size - max_names
+  more = names.size - max_names
   if more > 0 { phrases.push("and {more} more") }
   phrases
 }
 
 // Writes nothing if the interpretation at `rival` has nothing set aside.
 fn Column.name_set_aside(edit self, heading: Str, current: Study, rival: Size, indent: F64 = 0.0) {
-  found = current.findings[rival].towns
-  named =
-    List.filled_by(found.size, town => Size(town)).filter(town => found[town].verdict == :set_aside)
-  if not named.is_empty() {
-    @write(name_phrases(heading, named, current.towns), :note, indent)
+  var reports = List<Text>()
+  for index, town in current.towns.value {
+    if current.findings[rival].towns[index].verdict == :set_aside {
+      reports.push("{town.name} {town.report.label()}")
+    }
   }
+
+  if not reports.is_empty() { @write(name_phrases(heading, reports), :note, indent) }
 }
 
 table meaning(verdict: Verdict) -> Str {
@@ -71,15 +72,17 @@ table meaning(verdict: Verdict) -> Str {
 }
 
 pub fn Column.add_legend(edit self, current: Study, traced: Size?) {
+  is_any_aside = current.current_findings().count(:set_aside) > 0
   var marks = Column { left: @left, width: 0.45 * @width, bottom: @bottom }
   for verdict in Verdict.all {
-    if verdict == :set_aside and current.current_findings().count(verdict) == 0 { continue }
+    if verdict == :set_aside and not is_any_aside { continue }
     (x, y) = marks.sample()
     marks.explain(symbols.mark(verdict, Area.around(x, y, 2.2, 2.2)), [copy meaning(verdict)])
   }
 
   var lines = Column { left: @left + marks.width, width: @width - marks.width, bottom: @bottom }
-  nearby = "graded town within {current.current().reach} km"
+  evidence = if is_any_aside { "counted report" } else { "graded town" }
+  nearby = "{evidence} within {current.current().reach} km"
   lines.explain_line(:open, true, ["Evidence: a {nearby}"])
   lines.explain_line(:open, false, ["No {nearby}"])
   if traced is some(index) {
@@ -101,7 +104,7 @@ pub fn Column.add_legend(edit self, current: Study, traced: Size?) {
 
 fn exception_phrases(found: CurveFinding, all: [Town]) -> List<Text> {
   if found.exceptions.is_empty() { return ["No exceptions."] }
-  name_phrases("Exceptions: ", found.exceptions, all)
+  name_phrases("Exceptions: ", found.exceptions.map(town => all[town].name))
 }
 
 pub fn Column.add_figures(edit self, current: Study) {

@@ -1,4 +1,3 @@
-import extra/term_ui as ui
 import ./earth
 import ./figure
 import ./samples
@@ -24,11 +23,11 @@ test "Posta is set aside with its grade, is no exception, and e skips it" {
   expect counts(seat) == [29, 2, 7, 0]
   expect seat.press("es").contains("Posta VI · band VIII: set aside")
   expect counts(seat) == [29, 1, 7, 1] and exceptions(seat) == ["", "", "Trevi", ""]
-  expect seat.map_text().contains("×VI") and seat.state.contours() == drawn
+  expect seat.map_text().contains("× VI") and seat.state.contours() == drawn
   expect seat.state.study.current_findings().curves.map(curve => earth.area_label(curve.area_km2))
     == ["8,004 km²", "4,476 km²", "1,717 km²", "750 km²"]
   for _ in 0..3 { expect seat.press("e").contains("Trevi VIII · band") }
-  expect seat.map_text().contains("×VI")
+  expect seat.map_text().contains("× VI")
 }
 
 test "setting aside and taking back are each one step to undo" {
@@ -101,7 +100,7 @@ test "in a crowded cell, s acts on the town that's described, and another s take
 test "a town that's set aside isn't hidden by a curve's point, or by one that agrees" {
   var seat = Sitting.among([town("A", "VII", 10), town("B", "V", 10)], [circle(7, 10)])
   seat.state.toggle_report(1)
-  expect seat.map_text().contains("×V") and seat.state.cursor != at(10, 0)
+  expect seat.map_text().contains("× V") and seat.state.cursor != at(10, 0)
 }
 
 test "a rival keeps its own verdicts, a copy takes along what's set aside, and a blank doesn't" {
@@ -136,10 +135,10 @@ test "the dashes by L'Aquila are put down to a lack of evidence, once it's set a
 }
 
 test "Penne's cross isn't read as an X, and the figure says which of Posta's reports is set aside" {
-  opened = samples.study("Posta,42.525,13.097,VIII,A parish book\n")
-  var seat = Sitting { state: Desk(opened), session: ui.Session.new((120, 40)) }
+  var seat = Sitting.of(samples.study("Posta,42.525,13.097,VIII,A parish book\n"), (120, 40))
   for name in ["Posta", "Penne"] { seat.toggle(name) }
-  expect ["× I ", " I ×"].any(label => seat.map_text().contains(label))
+  shown = seat.map_text().replace("\n", " \n")  // A line has no blanks at its end.
+  expect shown.contains("× I ") or shown.contains(" I ×")
   expect texts(seat.figure()).has("Set aside: Posta VI, Penne I")
 
   _ = seat.press("rj\ro")

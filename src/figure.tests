@@ -139,14 +139,14 @@ test "towns that are set aside have crosses and their reports, and are named ben
     "VII: 4,476 km², center 42.63°N 13.08°E. No exceptions.",
     "VIII: 1,717 km², center 42.69°N 13.11°E. Exceptions: Trevi",
     "IX: 750 km², center 42.69°N 13.12°E. No exceptions.",
-    "Set aside: Posta, L&#39;Aquila",
+    "Set aside: Posta VI, L&#39;Aquila VII",
   ]
 }
 
 test "twenty towns that are set aside are named, even with no curves, and the rest are counted" {
   all = List.filled_by(23, index => town("Town {index}", "IV", 0))
   doubting = Interpretation { name: "A", set_aside: doubts_of(all) }
-  names = all.first_items(20).map(one => one.name).join(", ")
+  names = all.first_items(20).map(one => "{one.name} IV").join(", ")
   expect texts(encode(Study.of(all, [doubting], 0), none))
     .join("")
     .ends_with("Set aside: {names}, and 3 more")
@@ -167,6 +167,6 @@ test "what a rival sets aside is only told in the legend, and only if it's trace
   figure = encode(current, 0)
   expect dashed_shares(figure, "rival curve") == [32.0, 33.0, 0.0, 0.0]
   expect texts(groups(figure, "legend")[0]).last_items(2)
-    == ["Rival: One shock (nearby is 15 km)", "The rival sets aside L&#39;Aquila"]
+    == ["Rival: One shock (nearby is 15 km)", "The rival sets aside L&#39;Aquila VII"]
   expect figure.count("aside") == 1
 }

@@ -26,7 +26,7 @@ const entries: [(Str, Str)] = [
   ("?", "No report survives. The town is not judged, and is no evidence."),
   ("×", "The report is set aside. It is not judged, and is no evidence."),
   ("[VII]", "The grade of the curve that it's on."),
-  ("⠤⠤ ⠤⠤ ⠤⠤", "No graded town is near this stretch of the curve."),
+  ("⠤⠤ ⠤⠤ ⠤⠤", "This stretch of the curve has no evidence near it."),
 ]
 
 pub fn show(edit state: Desk) {

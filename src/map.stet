@@ -37,18 +37,20 @@ fn visible_pins(state: Desk, page: Sheet) -> List<Pin> {
   pins
 }
 
-// A grade has a clear cell at its far end, or X beside I would read as XI. Only a town that
-// stands out may hide a line, since a gap in a line looks like a dash.
+// A grade has a clear cell at its far end, or X beside I would read as XI. So would × beside I, so
+// there's a blank between those too. Only a town that stands out may hide a line, since a gap in a
+// line looks like a dash.
 fn draw_grade(edit page: Sheet, pin: Pin) {
-  width = pin.grade.size
+  blank = if pin.verdict == :set_aside { " " } else { "" }
+  width = blank.size + pin.grade.size
   for may_hide_lines in [false, pin.stands_out()] {
-    for (column, far_end) in [
-      (pin.column + 1, pin.column + width + 1),
-      (pin.column - width, pin.column - width - 1),
+    for (label, column, far_end) in [
+      (blank + pin.grade, pin.column + 1, pin.column + width + 1),
+      (pin.grade + blank, pin.column - width, pin.column - width - 1),
     ] {
       if page.has_room(column, pin.row, width, may_hide_lines)
           and page.has_room(far_end, pin.row, 1, true) {
-        return page.write(column, pin.row, pin.grade, palette.town_style(pin.verdict))
+        return page.write(column, pin.row, label, palette.town_style(pin.verdict))
       }
     }
   }

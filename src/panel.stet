@@ -86,7 +86,7 @@ fn exception_rows(state: Desk, found: CurveFinding, max_rows: Int) {
 fn curve_details(state: Desk, index: Size) {
   found = state.study.current_findings().curves[index]
   ui.label("Center {earth.place_label(found.center)}")
-  ui.label("{found.percent_unsupported}% has no report in {state.study.current().reach} km")
+  ui.label("{found.percent_unsupported}%: no evidence in {state.study.current().reach} km")
   ui.with_size((_, rows) => exception_rows(state, found, rows - 1))
 }
 

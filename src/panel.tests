@@ -7,7 +7,7 @@ test "the panel counts the towns, and measures the selected curve" {
   expect screen.contains("1 agree, 3 disagree") and screen.contains("1 with no report")
   expect screen.contains("▸ VIII         383 km²    1")
   expect screen.contains("  IV         3,446 km²    2")
-  expect screen.contains("Center 0.00°N 0.02°E") and screen.contains("0% has no report in 15 km")
+  expect screen.contains("Center 0.00°N 0.02°E") and screen.contains("0%: no evidence in 15 km")
   expect screen.contains("Contradicts 1 report") and screen.contains("▼ Posta")
 }
 
@@ -17,7 +17,7 @@ test "Tab shows what the next curve contradicts" {
   expect screen.contains("▲ Terni")
     and screen.contains("▲ Fermo")
     and not screen.contains("▼ Posta")
-  expect screen.contains("100% has no report")
+  expect screen.contains("100%: no evidence")
 }
 
 test "exceptions that don't fit are counted" {

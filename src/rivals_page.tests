@@ -95,7 +95,7 @@ test "each rival can be traced over the map in turn" {
 
 test "the reach of evidence stops at 1 km" {
   var seat = Sitting([circle(7, 10)])
-  expect seat.press("W".repeat(20)).contains("100% has no report in 1 km")
+  expect seat.press("W".repeat(20)).contains("100%: no evidence in 1 km")
 }
 
 const page_up = "\x1b[5~"

@@ -41,7 +41,7 @@ pub fn Sitting.sample(more_towns: Str = "") -> Sitting {
   Sitting.of(Study.of(whole.towns.value, [whole.current()], 0), (120, 40))
 }
 
-fn Sitting.of(take opened: Study, size: (Int, Int)) -> Sitting {
+pub fn Sitting.of(take opened: Study, size: (Int, Int)) -> Sitting {
   var sitting = Sitting { state: Desk(opened), session: ui.Session.new(size) }
   _ = sitting.screen()
   sitting

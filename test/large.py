@@ -11,7 +11,7 @@ for what, keys, expected in [
     ("opening", "", "Rival 0"),
     ("20 steps of the cursor", "lh" * 10 + "d", "Drawing"),
     ("cancelling", "\x1b[27u", "add point"),
-    ("20 steps of a drag", "+++ " + "lh" * 9 + "ll w", "no report in 16 km"),
+    ("20 steps of a drag", "+++ " + "lh" * 9 + "ll w", "no evidence in 16 km"),
     ("listing the towns", "t", "Contradicted by"),
     ("listing the rivals", "tr", "Rival 1"),
 ]:

@@ -168,7 +168,7 @@ def check_large_set_aside():
     aside = [town for town in aside if town["verdict"] == "set aside"]
     assert len(aside) == len(groups(figure, "set_aside")) == count
     assert all(town["report"] for town in aside)
-    names = ", ".join(town["name"] for town in aside[:20])
+    names = ", ".join(f"{town['name']} {town['report']}" for town in aside[:20])
     assert "".join(texts(figure)).endswith(f"Set aside: {names}, and {count - 20} more")
     check_texts(figure)
 

@@ -65,5 +65,5 @@ for stop in [signal.SIGTERM, signal.SIGHUP, signal.SIGINT]:
     desk = open_desk()
     os.write(desk.terminal, b"w" * 400)
     screen = desk.watch(1) + desk.stop(stop)
-    shown = [int(km) for km in re.findall(r"no report in (\d+) km", screen)]
+    shown = [int(km) for km in re.findall(r"no evidence in (\d+) km", screen)]
     assert saved_km() >= max(shown, default=0) > 15, (stop, saved_km(), shown)

@@ -19,7 +19,7 @@ with tempfile.TemporaryDirectory() as folder:
     desk.press("w", "study.json.unsaved-1")
 
     # A bare "17 km" would match the area of 1,717 km², before the key had been read.
-    desk.press("w", "no report in 17 km")
+    desk.press("w", "no evidence in 17 km")
     os.close(desk.terminal)
     os.waitpid(desk.pid, 0)
 
@@ -29,5 +29,5 @@ with tempfile.TemporaryDirectory() as folder:
     assert json.loads(spare.read_text())["interpretations"][0]["evidence_km"] == 17
 
     desk = Desk(str(towns), str(spare))
-    desk.press("", "no report in 17 km")
+    desk.press("", "no evidence in 17 km")
     desk.quit()
