@@ -481,3 +481,27 @@ test "a canceled drag isn't saved, though the keys after Esc were already waitin
   Stdin.after(3s, "\x03")
   expect main() == 130 and saved_text() == regraded
 }
+
+test "a list whose ditto marks would swallow towns is refused, and nothing is written" {
+  run_as_written()
+  rows = each(
+    "Alfa,42.1,13.1,VI,\"\nBeta,42.2,13.2,IX,A letter\nGamma,42.3,13.3,V,\"\n",
+    "Alfa,42.1,13.1,VI,\"\nGamma,42.3,13.3,V,\"\n",
+    "\",42.525,13.097,VIII,A book\n\",42.525,13.097,VII,A letter\n",
+  )
+  Fs.files["towns.csv"] = concat([sample_towns, rows])
+  Fs.files["study.json"] = copy sample_study
+  Stdin.after(1s, "q")
+  expect main() == 1 and has_logged("line 40: ") and has_logged("may be a ditto mark")
+  expect Fs.changes_tried == 0
+}
+
+test "a source may run over two lines" {
+  run_as_written()
+  Fs.files["towns.csv"] =
+    concat([sample_towns, "Alfa,42.1,13.1,VI,\"A letter\nof 1703, in two parts\"\n"])
+  Fs.files["study.json"] = copy sample_study
+  opened = open_study("study.json", load_towns("towns.csv")).desk.study
+  found = opened.current_findings()
+  expect opened.towns.size == 39 and found.count(:agrees) == 29 and found.disagreeing() == 3
+}
