@@ -48,3 +48,56 @@ test "a file with no towns is refused" {
   expect parse(header) fails BadLine { problem: :no_towns, .. }
   expect parse("") fails BadLine { problem: :missing_column, .. }
 }
+
+fn refusal(text: Str) -> Text? {
+  _ = parse(text) catch e {
+    return match e {
+      BadLine(bad) => "{bad.line}: {bad.problem.message}"
+      csv.ParseError(problem) => "{problem}"
+    }
+  }
+
+  none
+}
+
+type Column = Int where 0 <= it <= 4
+
+// How she fills a row's source, or puts a ditto mark in one of its cells.
+type Filling = plain | quoted | several_lines | ditto(Column)
+type Fillings = List<Filling> where 1 <= it.size <= 6
+
+// The columns may begin with any of the five.
+test "a list gives a town for each row that she typed, or is refused for its ditto marks" (
+  fillings: Fillings,
+  first_column: Column,
+  is_italian: Bool,
+) {
+  (between, point, ending) = if is_italian { (";", ",", "\r\n") } else { (",", ".", "\n") }
+  var rows: List<List<Text>> = [["town", "latitude", "longitude", "grade", "source"]]
+  for filling in fillings {
+    var cells: List<Text> = ["Posta", "42{point}5", " 13 ", "VI", "A letter"]
+    match filling {
+      :plain => {}
+      :quoted => cells[4] = `"A ""true"" account` + between + ` of 1703"`
+      :several_lines => cells[4] = "\"A letter{ending}{ending}of 1703{between} in \"\"two\"\"\""
+      :ditto(column) => cells[column] = `"`
+    }
+
+    rows.push(cells)
+  }
+
+  lines = rows.map(cells => (cells[first_column..] + cells[..first_column]).join(between) + ending)
+  text = "\u{feff}{lines.join("")}"
+  first = fillings.find_where(filling => filling is :ditto(_)) else {
+    expect parse(text).size == fillings.size
+    return
+  }
+
+  // If the next row has its place on one line, it's plain what went wrong.
+  if fillings.get(first + 1) is some(:plain | :quoted | :ditto(0 | 3 | 4)) {
+    line = 1 + lines[..first + 1].join("").count("\n")
+    expect refusal(text) is some(why) and why.starts_with("{line}: ") and why.contains("ditto mark")
+  } else {
+    expect refusal(text) is not none
+  }
+}
