@@ -22,15 +22,22 @@ pub table Problem | message: LogLine {
   bad_place       | "expected a latitude from -90 to 90 and a longitude from -180 to 180"
   bad_grade       | "expected a grade from I to XII, a range such as VII-VIII, or ? for no report"
   no_towns        | "there are no towns"
+  ditto_mark      | "a quote opens here and swallows a later town's row, so it may be a ditto mark"
 }
 
 pub data BadLine { line: Size, problem: Problem }
 
 const required_columns: [Str; 4] = ["town", "latitude", "longitude", "grade"]
+const separators: [csv.Separator; 4] = [',', ';', '\t', '|']
 
-// Reads degrees, with a decimal point or an Italian decimal comma.
+// Reads a number with a decimal point or an Italian decimal comma.
+fn parse_number(text: Str) -> F64? {
+  number = try text.replace(",", ".").to_float()
+  if number.is_finite() { number } else { none }
+}
+
 fn parse_units(text: Str) -> Int? {
-  degrees = try text.replace(",", ".").to_float()
+  degrees = try parse_number(text)
   (degrees * F64(plane.units_per_degree)).round().to_int()
 }
 
@@ -56,13 +63,66 @@ fn read_town(reader: csv.Reader) -> Town {
   Town { name, place, report, source: cell(reader, "source") }
 }
 
-pub fn parse(text: Str) -> List<Town> {
-  claim if succeeds { not result.is_empty() }
+// Whether a line has a town's place in it, if its quotes are taken for plain text.
+fn has_place(line: Str, separator: csv.Separator, columns: [Text]) -> Bool {
+  cells = line.split(separator).list()
+  ["latitude", "longitude"].all(name => {
+    at = columns.find_where(column => column == name) else panic("the column is required")
+    cells.get(at) is some(text) and parse_number(unicode.trim(text)) is not none
+  })
+}
 
-  var reader = csv.named_reader(text, csv.guess_separator(text))
+// Two lone quotes, typed for "the same again", are valid CSV: one cell, with every row between them
+// in it. Returns the line of the first quote that runs on into a town's row.
+fn find_ditto_mark(text: Str, separator: csv.Separator, columns: [Text]) -> Size? {
+  var is_quoted = false, opened_on: Size = 0
+  for index, line in text.trim_prefix("\u{feff}").lines() {
+    if is_quoted and has_place(line, separator, columns) { return opened_on }
+    for at, byte in line.bytes {
+      if byte != '"' { continue }
+      if not is_quoted {
+        if at == 0 or line[at - 1] == separator {
+          opened_on = index + 1
+        } else if line[at - 1] != '"' {
+          return none  // It's in the middle of a cell, which the reader refuses.
+        }
+      }
+
+      is_quoted = not is_quoted
+    }
+  }
+
+  none
+}
+
+// A reader that has read the header.
+fn open_list(text: Str, separator: csv.Separator) -> csv.Reader {
+  var reader = csv.named_reader(text, separator)
   reader.rename_columns(name => name.trim().lower_ascii())
   if not required_columns.all(column => reader.names.any(name => name == column)) {
     fail BadLine { line: 1, problem: :missing_column }
+  }
+
+  reader
+}
+
+// The header decides if it can, since a guess goes by the rows too, and a ditto mark misleads it.
+fn find_separator(text: Str) -> csv.Separator {
+  for separator in separators {
+    _ = open_list(text, separator) catch _ { continue }
+    return separator
+  }
+
+  csv.guess_separator(text)
+}
+
+pub fn parse(text: Str) -> List<Town> {
+  claim if succeeds { not result.is_empty() }
+
+  separator = find_separator(text)
+  var reader = open_list(text, separator)
+  if find_ditto_mark(text, separator, reader.names) is some(line) {
+    fail BadLine { line, problem: :ditto_mark }
   }
 
   var towns = List<Town>()

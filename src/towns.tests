@@ -88,16 +88,47 @@ test "a list gives a town for each row that she typed, or is refused for its dit
 
   lines = rows.map(cells => (cells[first_column..] + cells[..first_column]).join(between) + ending)
   text = "\u{feff}{lines.join("")}"
-  first = fillings.find_where(filling => filling is :ditto(_)) else {
+
+  // With the grade first, the source's last line has its own row's place in just those columns.
+  first = fillings.find_where(
+    one => one is :ditto(_) or (one is :several_lines and first_column == 3)
+  ) else {
     expect parse(text).size == fillings.size
     return
   }
 
-  // If the next row has its place on one line, it's plain what went wrong.
-  if fillings.get(first + 1) is some(:plain | :quoted | :ditto(0 | 3 | 4)) {
+  // The mark is named if the next line has its place in the right columns. A separator in a quoted
+  // source shifts those that come after it.
+  next = fillings.get(first + 1)
+  is_plain =
+    next is some(:plain | :ditto(0 | 3 | 4)) or (next is some(:quoted) and first_column <= 1)
+  if is_plain or fillings[first] is :several_lines {
     line = 1 + lines[..first + 1].join("").count("\n")
     expect refusal(text) is some(why) and why.starts_with("{line}: ") and why.contains("ditto mark")
   } else {
     expect refusal(text) is not none
   }
+}
+
+test "the line that's given is where the cell opens, whatever quotes come before or inside it" {
+  rows = "A,1,1,V,\"two\nlines\"\nB,1,1,V,\"one\n\"\" more\nC,1703,-1e3,V,\"\n"
+  expect parse("town,latitude,longitude,grade,source\n{rows}") fails BadLine {
+    line: 4,
+    problem: :ditto_mark,
+  }
+}
+
+test "a cell's later line may have a number in one of the two columns" {
+  later = each("of,1703,Nan", "of,inf,1703", "of,1703", "1703,1704,in")
+  expect parse("town,latitude,longitude,grade,source\nA,1,1,V,\"A letter\n{later}\"").size == 1
+}
+
+test "a stray quote in the middle of a cell isn't called a ditto mark" {
+  expect parse("{header}A 5\" nail,1,1,V\nB,1,1,V") fails csv.ParseError { line: 2, .. }
+}
+
+test "a ditto mark in the first row doesn't hide the separator" {
+  listed =
+    "town,latitude,longitude,grade\nA,1,\",V\nB,1,1,\"V\"\n".replace(",", each(";", "\t", "|"))
+  expect parse(listed) fails BadLine { line: 2, problem: :ditto_mark }
 }
