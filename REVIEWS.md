@@ -1,4 +1,5 @@
 # Reviews
+Both bugs below have since been fixed. So have the overwritten work, the captions and the ditto marks, and "Set aside" now says which report is meant. README.md and NOTES.md say what holds today.
 
 ## 2027-01-07, a second review, at 025bb78
 One new bug was found. The program wasn't changed, so the bug and the questions of the review below are still open.
