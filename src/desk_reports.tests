@@ -218,9 +218,11 @@ test "on the map, no numeral touches a cross, and a blank cell leads to its own"
     }
   }
 
-  // A town that's alone always has room for its grade, on a curve or not.
+  // A town that's alone has room for its grade, on a curve or not. Starting a draft takes away the
+  // points, which could stand on both sides of it.
   var alone = desk_among([Row { ..rows[0], is_aside: true }])
   grade = alone.state.study.towns[0].report.label()
   alone.state.visit_town(0)
+  alone.state.start_curve()
   expect alone.map_text().contains("× {grade}") or alone.map_text().contains("{grade} ×")
 }
