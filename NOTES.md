@@ -2,6 +2,7 @@
 
 ## Open questions about the spec
 - Is opening another interpretation "a change of mine", for the check at quitting? It's taken as one, since it's saved in the study. So if I only look at a rival, and someone then overwrites the file, quitting makes a spare.
+- Should a town's name be allowed to run over two lines? The rule for ditto marks usually refuses one, since its last line has the row's own latitude and longitude in their columns. It's built as the ticket words it, so the same goes for any cell to the left of those columns.
 
 ## Rules that must always hold
 1. My curves never cross or touch, neither each other nor themselves.

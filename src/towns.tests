@@ -132,3 +132,8 @@ test "a ditto mark in the first row doesn't hide the separator" {
     "town,latitude,longitude,grade\nA,1,\",V\nB,1,1,\"V\"\n".replace(",", each(";", "\t", "|"))
   expect parse(listed) fails BadLine { line: 2, problem: :ditto_mark }
 }
+
+test "a name of two lines can't be told from two ditto marks, unless it shifts the columns" {
+  expect parse("{header}\"Monte\nleone\",1,1,V") fails BadLine { line: 2, problem: :ditto_mark }
+  expect parse("{header}\"Monte\nleone, old\",1,1,V")[0].name == "Monte\nleone, old"
+}

@@ -72,7 +72,8 @@ def check_names():
     assert features[-1]["properties"]["verdict"] == "weaker"
     check_texts(figure)
 
-    town = "A\x01B\tC\rD\nE  ]]> \uffff𐌀" + " and so on" * 30
+    # Without its comma, the name's second line would read as a row that a ditto mark has swallowed.
+    town = "A\x01B\tC\rD\nE,  ]]> \uffff𐌀" + " and so on" * 30
     start_from_sample(f'"{town}",42.7,13.1,II,\n')
     figure, features = publish()
     assert features[-1]["properties"]["name"] == town
