@@ -183,6 +183,8 @@ fn finish(path: Path, edit state: State) {
 }
 
 fn run(options: Options) -> ui.Ending {
+  claim if succeeds { finish returned _ }
+
   path = options.study.path()
   var state = open_study(path, load_towns(options.towns.path()))
   (ending, received) = terminal.full_screen(time_to_stop, screen => with ScreenIo = screen.io() {
