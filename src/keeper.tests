@@ -1,59 +1,49 @@
 // These tests run whole copies of the program on one simulated disk.
-import extra/tui
-import server/scenarios {
-  HostProcess, becomes_true, read_file, read_file_bytes, start_command, wait, write_file, main_host,
-}
+import server/scenarios { becomes_true, main_host, read_file, wait, write_file }
 import ./main
+import ./samples
 import ./towns
+import ./window { Window, text_of }
 
 const towns_csv = "town,latitude,longitude,grade\nNorcia,42.8,13.1,IX\nPosta,42.5,12.7,V\n"
 const triangle = "KK LLJJJJ HHHH \r"
 
-fn start_desk() -> HostProcess { start_command("towns.csv study.json", has_terminal: true) }
-
-fn shows(desk: HostProcess, text: Str) -> Bool {
-  var pane = tui.Pane.new(80, 24, 0)
-  _ = pane.push(desk.terminal_output().bytes)
-  pane.frame(0).text().contains(text)
+fn study_in(name: Str) -> Study {
+  study_file.decode(text_of(name), towns.parse(text_of("towns.csv")))
 }
 
 fn saved_grades(name: Str = "study.json") -> List<Int> {
-  bytes = read_file_bytes(name) else panic("the study is missing")
-  saved = study_file.decode(bytes, towns.parse(towns_csv))
-  saved.current().contours.curves.map(curve => Int(curve.grade))
+  study_in(name).current().contours.curves.map(curve => Int(curve.grade))
 }
 
 test "of two desks that change one file at once, one saves there and the other in a spare"
     with scenarios {
   scenarios.run(main.main, autostart: false, files: [("towns.csv", towns_csv)], () => {
-    first = start_desk()
-    wait(1s)
-    second = start_desk()
-    wait(1s)
+    first = Window.open()
+    second = Window.open()
     first.type_text("d{triangle}")
     second.type_text("d>{triangle}")
     wait(5s)
 
     (winner, loser) = if saved_grades() == [6] { (first, second) } else { (second, first) }
     kept = saved_grades()
-    expect kept.size == 1 and shows(loser, "Another program changed")
+    expect kept.size == 1 and loser.shows("Another program changed")
     for desk in [winner, loser] { desk.type_text("q") }
-    expect winner.wait_for_exit(5s) == 0 and loser.wait_for_exit(5s) == 1
+    expect winner.exit_code() == 0 and loser.exit_code() == 1
     expect saved_grades() == kept and saved_grades("study.json.unsaved-1") == [13 - kept[0]]
   })
 }
 
 test "a crash or a bad disk leaves the study as it was before the change, or after" with scenarios {
   scenarios.run(main.main, autostart: false, files: [("towns.csv", towns_csv)], () => {
-    desk = start_desk()
-    expect becomes_true(1s, () => shows(desk, "Norcia"))
-    desk.type_text("d{triangle}")
-    wait(1s)
+    desk = Window.start()
+    expect becomes_true(1s, () => desk.shows("Norcia"))
+    desk.press("d{triangle}")
     expect saved_grades() == [6]
 
     code = simulate(() => {
       desk.type_text(">q")
-      desk.wait_for_exit(1m)
+      desk.exit_code(patience: 1m)
     })
 
     expect saved_grades() == [7] or (saved_grades() == [6] and code != 0)
@@ -63,28 +53,16 @@ test "a crash or a bad disk leaves the study as it was before the change, or aft
 test "a file that's edited by hand during a sitting is kept, whatever she does next"
     with scenarios {
   scenarios.run(main.main, autostart: false, files: [("towns.csv", towns_csv)], () => {
-    desk = start_desk()
-    wait(1s)
-    edited = (read_file("study.json") else panic("the study is missing")).replace("15", "20")
+    desk = Window.open()
+    edited = text_of("study.json").replace("15", "20")
     write_file("study.json", edited)
     for keys in ["d{triangle}", ">", "uu", "q"] {
-      desk.type_text(keys)
-      wait(5s)
+      desk.press(keys, pause: 5s)
       expect read_file("study.json") == edited
     }
 
-    expect desk.wait_for_exit(5s) == 1
+    expect desk.exit_code() == 1
   })
-}
-
-const sample_towns: [u8] = embed "../sample/towns.csv"
-const sample_study: [u8] = embed "../sample/study.json"
-const sample: [(Str, [u8])] = [("towns.csv", sample_towns), ("study.json", sample_study)]
-
-fn text_of(name: Str) -> Text { read_file(name) else panic("{name} is missing") }
-
-fn study_in(name: Str) -> Study {
-  study_file.decode(text_of(name), towns.parse(text_of("towns.csv")))
 }
 
 // The open interpretation of a saved study, and its distance.
@@ -101,22 +79,21 @@ fn study_files() -> List<Text> {
 // Opens a second desk, looks at "Two shocks" there and quits.
 fn look_at_rival(after: Duration = 1s) {
   wait(after)
-  other = start_desk()
-  wait(1s)
+  other = Window.open()
   other.type_text("r\x1b[B\rq")
-  expect other.wait_for_exit(5s) == 0
+  expect other.exit_code() == 0
 }
 
 test "her work survives a second desk's look at a rival, and then a closed terminal"
     with scenarios {
-  scenarios.run(main.main, autostart: false, files: sample, () => {
-    desk = start_desk()
+  scenarios.run(main.main, autostart: false, files: samples.files, () => {
+    desk = Window.start()
     look_at_rival(after: each(1s, 0s))
     left = text_of("study.json")
     desk.type_text("w")
-    expect becomes_true(2s, () => shows(desk, "study.json.unsaved-1"))
-    desk.signal(:hup)
-    _ = desk.wait_for_exit(5s)
+    expect becomes_true(2s, () => desk.shows("study.json.unsaved-1"))
+    desk.process.signal(:hup)
+    _ = desk.exit_code()
 
     expect text_of("study.json") == left
     expect open_in("study.json.unsaved-1") == "One shock at 16 km"
@@ -126,16 +103,15 @@ test "her work survives a second desk's look at a rival, and then a closed termi
 }
 
 test "a spare's name that's taken is passed over, and quitting names the spare" with scenarios {
-  scenarios.run(main.main, autostart: false, files: sample, () => {
+  scenarios.run(main.main, autostart: false, files: samples.files, () => {
     write_file("study.json.unsaved-1", "keep me")
-    desk = start_desk()
+    desk = Window.start()
     look_at_rival()
-    desk.type_text("w")
-    wait(3s)
+    desk.press("w", pause: 3s)
     desk.type_text("wq")
 
-    expect desk.wait_for_exit(5s) == 1 and desk.stderr().contains("study.json.unsaved-2")
-    expect not desk.stdout().contains("area_km2")
+    expect desk.exit_code() == 1 and desk.process.stderr().contains("study.json.unsaved-2")
+    expect not desk.process.stdout().contains("area_km2")
     expect study_files() == ["study.json", "study.json.unsaved-1", "study.json.unsaved-2"]
     expect text_of("study.json.unsaved-1") == "keep me"
     expect open_in("study.json.unsaved-2") == "One shock at 17 km"
@@ -144,17 +120,15 @@ test "a spare's name that's taken is passed over, and quitting names the spare" 
 
 test "a spare that's changed is left too, and she never goes back to the first file"
     with scenarios {
-  scenarios.run(main.main, autostart: false, files: sample, () => {
-    desk = start_desk()
-    wait(1s)
+  scenarios.run(main.main, autostart: false, files: samples.files, () => {
+    desk = Window.open()
     written = text_of("study.json")
     look_at_rival()
     desk.type_text("w")
-    expect becomes_true(2s, () => shows(desk, "study.json.unsaved-1"))
+    expect becomes_true(2s, () => desk.shows("study.json.unsaved-1"))
     write_file("study.json", written)
     write_file("study.json.unsaved-1", "mine")
-    desk.type_text("w")
-    wait(2s)
+    desk.press("w", pause: 2s)
 
     expect text_of("study.json") == written and text_of("study.json.unsaved-1") == "mine"
     expect open_in("study.json.unsaved-2") == "One shock at 17 km"
@@ -162,16 +136,12 @@ test "a spare that's changed is left too, and she never goes back to the first f
 }
 
 test "a run with nothing to save makes no spare" with scenarios {
-  scenarios.run(main.main, autostart: false, files: sample, () => {
-    desk = start_desk()
-    wait(1s)
+  scenarios.run(main.main, autostart: false, files: samples.files, () => {
+    desk = Window.open()
     write_file("study.json", "mine")
-    for keys in ["lj+ l", "\x1b", "q"] {
-      desk.type_text(keys)
-      wait(1s)
-    }
+    for keys in ["lj+ l", "\x1b", "q"] { desk.press(keys) }
 
-    expect desk.wait_for_exit(5s) == 0
+    expect desk.exit_code() == 0
     expect study_files() == ["study.json"] and text_of("study.json") == "mine"
   })
 }
@@ -191,8 +161,7 @@ test "whatever others do to the files, her change is in the one that's named, an
   events: Events,
 ) with scenarios {
   scenarios.run(main.main, autostart: false, files: [("towns.csv", towns_csv)], () => {
-    desk = start_desk()
-    wait(1s)
+    desk = Window.open()
     var files = Map<Text, Text>()
     files["study.json"] = text_of("study.json")
     var hers = 0, is_disturbed = false, reach = 15, page = 0
@@ -228,22 +197,21 @@ test "whatever others do to the files, her change is in the one that's named, an
       wait(1s)
       expect study_files() == files.keys().sorted()
       expect files.all((name, text) => text_of(name) == text)
-      expect shows(desk, "unsaved") == (hers > 0)
-      if hers > 0 { expect shows(desk, name_in(hers)) and shows(desk, "changed") }
+      expect desk.shows("unsaved") == (hers > 0)
+      if hers > 0 { expect desk.shows(name_in(hers)) and desk.shows("changed") }
     }
 
     desk.type_text("q")
-    expect desk.wait_for_exit(5s) == min(hers, 1) and not desk.stdout().contains("evidence_km")
+    expect desk.exit_code() == min(hers, 1) and not desk.process.stdout().contains("evidence_km")
     expect study_files() == files.keys().sorted()
   })
 }
 
 test "a desk isn't taken for the author of the same change made at another" with scenarios {
-  scenarios.run(main.main, autostart: false, files: sample, () => {
-    (first, second) = (start_desk(), start_desk())
+  scenarios.run(main.main, autostart: false, files: samples.files, () => {
+    (first, second) = (Window.start(), Window.start())
     for (desk, keys) in [(first, ""), (first, "w"), (second, "w"), (second, "w")] {
-      desk.type_text(keys)
-      wait(1s)
+      desk.press(keys)
     }
 
     expect study_files() == ["study.json", "study.json.unsaved-1"]
@@ -253,39 +221,36 @@ test "a desk isn't taken for the author of the same change made at another" with
 }
 
 // Returns a desk that has just saved "One shock" at 16 km in its first spare.
-fn desk_on_spare() -> HostProcess {
-  desk = start_desk()
-  wait(1s)
+fn desk_on_spare() -> Window {
+  desk = Window.open()
   write_file("study.json", "mine")
-  desk.type_text("w")
-  wait(1s)
+  desk.press("w")
   desk
 }
 
 test "two desks that need a spare at once each get their own" with scenarios {
-  scenarios.run(main.main, autostart: false, files: sample, () => {
-    desks = [start_desk(), start_desk()]
+  scenarios.run(main.main, autostart: false, files: samples.files, () => {
+    desks = [Window.start(), Window.start()]
     wait(1s)
     write_file("study.json", "mine")
     for desk in desks { desk.type_text("w") }
     wait(1s)
-    desks[0].type_text("w")
-    wait(1s)
+    desks[0].press("w")
 
     spares = ["study.json.unsaved-1", "study.json.unsaved-2"]
     for (desk, km) in [(desks[0], 17), (desks[1], 16)] {
-      named = spares.filter(name => shows(desk, name))
+      named = spares.filter(name => desk.shows(name))
       expect named.size == 1 and open_in(named[0]) == "One shock at {km} km"
     }
   })
 }
 
 test "quitting doesn't send her to a spare that has lost her work" with scenarios {
-  scenarios.run(main.main, autostart: false, files: sample, () => {
+  scenarios.run(main.main, autostart: false, files: samples.files, () => {
     desk = desk_on_spare()
     write_file("study.json.unsaved-1", "mine too")
     desk.type_text("q")
-    expect desk.wait_for_exit(5s) == 1 and desk.stderr().contains("study.json.unsaved-2")
+    expect desk.exit_code() == 1 and desk.process.stderr().contains("study.json.unsaved-2")
     expect text_of("study.json.unsaved-1") == "mine too"
     expect open_in("study.json.unsaved-2") == "One shock at 16 km"
   })
@@ -293,12 +258,12 @@ test "quitting doesn't send her to a spare that has lost her work" with scenario
 
 test "a crash or a bad disk leaves a spare whole, and the other program's file alone"
     with scenarios {
-  scenarios.run(main.main, autostart: false, files: sample, () => {
+  scenarios.run(main.main, autostart: false, files: samples.files, () => {
     desk = desk_on_spare()
     write_file("study.json.unsaved-1", "mine too")
     simulate(() => {
       desk.type_text("wq")
-      _ = desk.wait_for_exit(1m)
+      _ = desk.exit_code(patience: 1m)
     })
 
     expect text_of("study.json") == "mine" and text_of("study.json.unsaved-1") == "mine too"
@@ -309,60 +274,51 @@ test "a crash or a bad disk leaves a spare whole, and the other program's file a
 }
 
 test "a change is saved while a name is being typed" with scenarios {
-  scenarios.run(main.main, autostart: false, files: sample, () => {
-    desk = start_desk()
-    wait(1s)
-    desk.type_text("wrnThree")
-    wait(2s)
-    expect shows(desk, "Three") and open_in("study.json") == "One shock at 16 km"
+  scenarios.run(main.main, autostart: false, files: samples.files, () => {
+    desk = Window.open()
+    desk.press("wrnThree", pause: 2s)
+    expect desk.shows("Three") and open_in("study.json") == "One shock at 16 km"
   })
 }
 
 test "an undo that opens another interpretation says so, and is saved" with scenarios {
-  scenarios.run(main.main, autostart: false, files: sample, () => {
-    desk = start_desk()
-    wait(1s)
-    desk.type_text("wr\x1b[B\ru")
-    wait(1s)
-    expect shows(desk, `Undo opened "One shock"`) and open_in("study.json") == "One shock at 15 km"
-    desk.type_text("U")
-    wait(1s)
-    expect not shows(desk, "opened") and open_in("study.json") == "One shock at 16 km"
+  scenarios.run(main.main, autostart: false, files: samples.files, () => {
+    desk = Window.open()
+    desk.press("wr\x1b[B\ru")
+    expect desk.shows(`Undo opened "One shock"`) and open_in("study.json") == "One shock at 15 km"
+    desk.press("U")
+    expect not desk.shows("opened") and open_in("study.json") == "One shock at 16 km"
   })
 }
 
 test "saved work that's overwritten or removed goes to a spare when she quits" with scenarios {
-  scenarios.run(main.main, autostart: false, files: sample, () => {
-    desk = start_desk()
-    wait(1s)
-    desk.type_text("es")
-    wait(2s)
+  scenarios.run(main.main, autostart: false, files: samples.files, () => {
+    desk = Window.open()
+    desk.press("es", pause: 2s)
     is_removed = each(false, true)
     if is_removed {
       scenarios.remove_file("study.json")
     } else {
-      write_file("study.json", sample_study)
+      write_file("study.json", samples.study_json)
     }
 
     desk.type_text("q")
 
-    expect desk.wait_for_exit(5s) == 1 and desk.stderr().contains("study.json.unsaved-1")
+    expect desk.exit_code() == 1 and desk.process.stderr().contains("study.json.unsaved-1")
     expect study_in("study.json.unsaved-1").current().set_aside.map(doubt => doubt.name)
       == ["Posta"]
-    expect read_file_bytes("study.json") == if is_removed { none } else { some(copy sample_study) }
+    expect read_file("study.json") == if is_removed { none } else { some(copy samples.study_json) }
   })
 }
 
 test "quitting makes no spare if she has changed nothing, or nobody else has" with scenarios {
-  scenarios.run(main.main, autostart: false, files: sample, () => {
-    desk = start_desk()
-    wait(1s)
+  scenarios.run(main.main, autostart: false, files: samples.files, () => {
+    desk = Window.open()
     is_hers = each(false, true)
-    desk.type_text(if is_hers { "es" } else { "lj" })
-    wait(2s)
-    if not is_hers { write_file("study.json", sample_study) }
+    desk.press(if is_hers { "es" } else { "lj" }, pause: 2s)
+    if not is_hers { write_file("study.json", samples.study_json) }
     desk.type_text("q")
-    expect desk.wait_for_exit(5s) == 0 and study_files() == ["study.json"]
+    expect desk.exit_code() == 0 and study_files() == ["study.json"]
   })
 }
 
@@ -377,8 +333,7 @@ test "however a sitting ends, her changes are in the study or in the spare that'
   is_interrupted: Bool,
 ) with scenarios {
   scenarios.run(main.main, autostart: false, files: [("towns.csv", towns_csv)], () => {
-    desk = start_desk()
-    wait(1s)
+    desk = Window.open()
     var theirs = Set<Text>(), reach = 15, has_changed = false
     for (deed, is_hurried) in deeds {
       match deed {
@@ -404,8 +359,9 @@ test "however a sitting ends, her changes are in the study or in the spare that'
     }
 
     desk.type_text(if is_interrupted { "\x03" } else { "q" })
-    code = desk.wait_for_exit(5s)
-    named = study_files().last_where(name => name != "study.json" and desk.stderr().contains(name))
+    code = desk.exit_code()
+    named = study_files()
+      .last_where(name => name != "study.json" and desk.process.stderr().contains(name))
     expect code == if named is not none { 1 } else if is_interrupted { 130 } else { 0 }
     expect theirs.all(name => text_of(name) == "mine")
     if has_changed {

@@ -4,6 +4,7 @@ import sockets { FakeSignals }
 import system { FakeDisk, FakeEnv, FakeLog, FakeStdin, FakeStdout }
 import tasks
 import unix { FakeTerminal }
+import ./samples
 
 const towns_csv = """
   town,latitude,longitude,grade
@@ -393,13 +394,10 @@ test "a study that's in its file isn't printed, though the last save failed" {
   expect main() == 1 and not Stdout.out.contains("area_km2") and saved_grades() == [6]
 }
 
-const sample_towns: [u8] = embed "../sample/towns.csv"
-const sample_study: [u8] = embed "../sample/study.json"
-
 test "the sample opens, and is saved with its exceptions" {
   run_as_written()
-  Fs.files["towns.csv"] = copy sample_towns
-  Fs.files["study.json"] = copy sample_study
+  Fs.files["towns.csv"] = copy samples.towns_csv.bytes
+  Fs.files["study.json"] = copy samples.study_json.bytes
   Stdin.after(1s, "q")
   expect main() == 0 and saved_grades() == [6, 7, 8, 9]
   named = saved_text().lines().filter_map(line => line.trim().strip_prefix(`"town": `))
@@ -427,8 +425,8 @@ fn posta_after(keys: Str, listed: Str) -> (Text, List<Int>) {
 
 test "a report stays set aside when its row is moved, and counts again when it's regraded" {
   run_as_written()
-  Fs.files["study.json"] = copy sample_study
-  listed = sample_towns.utf8() else panic("the sample is text")
+  Fs.files["study.json"] = copy samples.study_json.bytes
+  listed = samples.towns_csv
   expect posta_after("es", listed) == ("set_aside", [])
 
   row = listed.lines().first_where(line => line.starts_with("Posta,")) else panic("it's listed")
@@ -489,8 +487,8 @@ test "a list whose ditto marks would swallow towns is refused, and nothing is wr
     "Alfa,42.1,13.1,VI,\"\nGamma,42.3,13.3,V,\"\n",
     "\",42.525,13.097,VIII,A book\n\",42.525,13.097,VII,A letter\n",
   )
-  Fs.files["towns.csv"] = concat([sample_towns, rows])
-  Fs.files["study.json"] = copy sample_study
+  Fs.files["towns.csv"] = concat([samples.towns_csv, rows])
+  Fs.files["study.json"] = copy samples.study_json.bytes
   Stdin.after(1s, "q")
   expect main() == 1 and has_logged("line 40: ") and has_logged("may be a ditto mark")
   expect Fs.changes_tried == 0
@@ -499,8 +497,8 @@ test "a list whose ditto marks would swallow towns is refused, and nothing is wr
 test "a source may run over two lines" {
   run_as_written()
   Fs.files["towns.csv"] =
-    concat([sample_towns, "Alfa,42.1,13.1,VI,\"A letter\nof 1703, in two parts\"\n"])
-  Fs.files["study.json"] = copy sample_study
+    concat([samples.towns_csv, "Alfa,42.1,13.1,VI,\"A letter\nof 1703, in two parts\"\n"])
+  Fs.files["study.json"] = copy samples.study_json.bytes
   opened = open_study("study.json", load_towns("towns.csv")).desk.study
   found = opened.current_findings()
   expect opened.towns.size == 39 and found.count(:agrees) == 29 and found.disagreeing() == 3

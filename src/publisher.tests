@@ -1,37 +1,10 @@
 // These tests run whole copies of the program on one simulated disk.
-import extra/tui
-import server/scenarios {
-  HostProcess, becomes_true, main_host, read_file, set_disk_fault, start_command, wait, write_file,
-}
+import server/scenarios { becomes_true, main_host, read_file, set_disk_fault, wait, write_file }
 import ./figure
 import ./gis_file
 import ./main
 import ./samples
-
-const sample: [(Str, [u8])] = [
-  ("towns.csv", samples.towns_csv.bytes),
-  ("study.json", samples.study_json.bytes),
-]
-
-fn open_desk(name: Str = "study.json") -> HostProcess {
-  desk = start_command("towns.csv {name}", has_terminal: true)
-  wait(1s)
-  desk
-}
-
-// Types each of these, and returns the status line.
-fn press(desk: HostProcess, keys: [Str]) -> Text {
-  for some_keys in keys {
-    desk.type_text(some_keys)
-    wait(1s)
-  }
-
-  var pane = tui.Pane.new(80, 24, 0)
-  _ = pane.push(desk.terminal_output().bytes)
-  pane.frame(0).text().lines()[22].trim()
-}
-
-fn text_of(name: Str) -> Text { read_file(name) else panic("{name} is missing") }
+import ./window { Window, text_of }
 
 // What follows the study's name in each of the other files' names.
 fn new_files() -> List<Text> {
@@ -43,24 +16,25 @@ fn new_files() -> List<Text> {
 }
 
 test "p writes both files and names them, and the study is as it was" with scenarios {
-  scenarios.run(main.main, autostart: false, files: sample, () => {
-    desk = open_desk()
+  scenarios.run(main.main, autostart: false, files: samples.files, () => {
+    desk = Window.open()
     saved = text_of("study.json")
-    expect press(desk, ["p"]) == "Published study.json.map-1.svg and study.json.map-1.geojson"
+    desk.press("p")
+    expect desk.status_line() == "Published study.json.map-1.svg and study.json.map-1.geojson"
     expect new_files() == ["map-1.geojson", "map-1.svg"] and text_of("study.json") == saved
     expect text_of("study.json.map-1.svg") == figure.encode(samples.study(), none)
     expect text_of("study.json.map-1.geojson") == gis_file.encode(samples.study())
-    expect press(desk, ["u"]) == "There's nothing to undo."
+    desk.press("u")
+    expect desk.status_line() == "There's nothing to undo."
   })
 }
 
 test "the zoom, the selection and the terminal's size make no difference" with scenarios {
-  scenarios.run(main.main, autostart: false, files: sample, () => {
-    desk = open_desk()
-    _ = press(desk, ["p+++\te"])
+  scenarios.run(main.main, autostart: false, files: samples.files, () => {
+    var desk = Window.open()
+    desk.press("p+++\te")
     desk.resize(60, 20)
-    desk.type_text("p")
-    wait(1s)
+    desk.press("p")
     for kind in ["svg", "geojson"] {
       expect text_of("study.json.map-2.{kind}") == text_of("study.json.map-1.{kind}")
     }
@@ -68,8 +42,8 @@ test "the zoom, the selection and the terminal's size make no difference" with s
 }
 
 test "a traced rival is in the figure, and not in the GIS file" with scenarios {
-  scenarios.run(main.main, autostart: false, files: sample, () => {
-    _ = press(open_desk(), ["op"])
+  scenarios.run(main.main, autostart: false, files: samples.files, () => {
+    Window.open().press("op")
     expect text_of("study.json.map-1.svg") == figure.encode(samples.study(), 1)
     expect text_of("study.json.map-1.geojson") == gis_file.encode(samples.study())
   })
@@ -77,17 +51,18 @@ test "a traced rival is in the figure, and not in the GIS file" with scenarios {
 
 test "nothing is published in the middle of a change, and no name that's taken is used"
     with scenarios {
-  scenarios.run(main.main, autostart: false, files: sample, () => {
+  scenarios.run(main.main, autostart: false, files: samples.files, () => {
     write_file("study.json.map-1.geojson", "mine")
     main_host().edit_disk(disk => disk.folders["study.json.map-2.svg"] = true)
-    desk = open_desk()
+    desk = Window.open()
     saved = text_of("study.json")
     (keys, why) = each((". p", "point that's held"), ("d p", "draft"))
-    status = press(desk, [keys])
+    desk.press(keys)
+    status = desk.status_line()
     expect status.contains("Not published") and status.contains(why)
     expect new_files() == ["map-1.geojson"]
 
-    _ = press(desk, ["\x1b", "wpu"])
+    for more in ["\x1b", "wpu"] { desk.press(more) }
     expect new_files() == ["map-1.geojson", "map-3.geojson", "map-3.svg"]
     expect text_of("study.json.map-3.svg").contains("within 16 km")
     expect text_of("study.json.map-1.geojson") == "mine" and text_of("study.json") == saved
@@ -95,49 +70,52 @@ test "nothing is published in the middle of a change, and no name that's taken i
 }
 
 test "p only publishes on the map" with scenarios {
-  scenarios.run(main.main, autostart: false, files: sample, () => {
-    _ = press(open_desk(), [each("tp", "?p", "rp", "rnp\r")])
+  scenarios.run(main.main, autostart: false, files: samples.files, () => {
+    Window.open().press(each("tp", "?p", "rp", "rnp\r"))
     expect new_files().is_empty()
   })
 }
 
 test "a long name is only given once, if twice wouldn't fit" with scenarios {
-  scenarios.run(main.main, autostart: false, files: sample, () => {
-    expect press(open_desk("the-great-earthquake-of-1703.json"), ["p"])
+  scenarios.run(main.main, autostart: false, files: samples.files, () => {
+    desk = Window.open("the-great-earthquake-of-1703.json")
+    desk.press("p")
+    expect desk.status_line()
       == "Published the-great-earthquake-of-1703.json.map-1.svg and .geojson"
   })
 }
 
 test "a disk with no room for both files gets neither, and she's told why" with scenarios {
-  scenarios.run(main.main, autostart: false, files: sample, () => {
-    desk = open_desk()
+  scenarios.run(main.main, autostart: false, files: samples.files, () => {
+    desk = Window.open()
     room = each(0, 100, figure.encode(samples.study(), none).size + 100)
     main_host().edit_disk(disk => disk.free_bytes = room)
-    expect press(desk, ["p"]) == "Not published: the disk is full" and new_files().is_empty()
+    desk.press("p")
+    expect desk.status_line() == "Not published: the disk is full" and new_files().is_empty()
   })
 }
 
 test "two desks that publish at once each get a pair of their own" with scenarios {
-  scenarios.run(main.main, autostart: false, files: sample, () => {
-    desks = [open_desk(), open_desk()]
+  scenarios.run(main.main, autostart: false, files: samples.files, () => {
+    desks = [Window.open(), Window.open()]
     desks[0].type_text("p")
     desks[1].type_text("op")
     wait(1s)
     expect new_files() == ["map-1.geojson", "map-1.svg", "map-2.geojson", "map-2.svg"]
     for index, desk in desks {
-      name = press(desk, [""]).words().list()[1]
+      name = desk.status_line().words().list()[1]
       expect text_of(name).contains("Two shocks") == (index == 1)
     }
   })
 }
 
 test "a crash or a bad disk leaves no published file half written" with scenarios {
-  scenarios.run(main.main, autostart: false, files: sample, () => {
-    desk = open_desk()
+  scenarios.run(main.main, autostart: false, files: samples.files, () => {
+    desk = Window.open()
     saved = text_of("study.json")
     simulate(() => {
       desk.type_text("pq")
-      _ = desk.wait_for_exit(1m)
+      _ = desk.exit_code(patience: 1m)
     })
 
     if read_file("study.json.map-1.svg") is some(text) {
@@ -153,8 +131,8 @@ test "a crash or a bad disk leaves no published file half written" with scenario
 }
 
 test "a change is saved before it's published, so a slow disk doesn't make it late" with scenarios {
-  scenarios.run(main.main, autostart: false, files: sample, () => {
-    desk = open_desk()
+  scenarios.run(main.main, autostart: false, files: samples.files, () => {
+    desk = Window.open()
     set_disk_fault(:slow(600ms))
     desk.type_text("wppp")
     expect becomes_true(2s, () => text_of("study.json").contains(`"evidence_km": 16`))
@@ -163,8 +141,9 @@ test "a change is saved before it's published, so a slow disk doesn't make it la
 
 test "what's set aside is published, and taking it back gives the same files as before"
     with scenarios {
-  scenarios.run(main.main, autostart: false, files: sample, () => {
-    _ = press(open_desk(), ["p", "esp", "sp"])
+  scenarios.run(main.main, autostart: false, files: samples.files, () => {
+    desk = Window.open()
+    for keys in ["p", "esp", "sp"] { desk.press(keys) }
     expect text_of("study.json.map-2.svg") == figure.encode(samples.setting_aside(["Posta"]), none)
     expect text_of("study.json.map-2.geojson") == gis_file.encode(samples.setting_aside(["Posta"]))
     for kind in ["svg", "geojson"] {

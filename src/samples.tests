@@ -7,6 +7,9 @@ import ./towns
 pub const towns_csv: Str = embed "../sample/towns.csv"
 pub const study_json: Str = embed "../sample/study.json"
 
+// Both files, for a simulated disk.
+pub const files: [(Str, [u8])] = [("towns.csv", towns_csv.bytes), ("study.json", study_json.bytes)]
+
 pub const milano: Str = "Milano,45.46,9.19,II,\n"
 
 // The sample, with some more rows in its file of towns.

@@ -1,34 +1,11 @@
 // The map has to stay where it is, whatever comes and goes around it.
-import extra/tui
-import server/scenarios { HostProcess, set_disk_fault, start_command, wait, write_file }
+import server/scenarios { set_disk_fault, wait, write_file }
 import ./main
+import ./samples
 import ./shapes { circle, town }
 import ./sitting { Sitting, escape }
 import ./towns { Town }
-
-const sample_towns: [u8] = embed "../sample/towns.csv"
-const sample_study: [u8] = embed "../sample/study.json"
-const sample: [(Str, [u8])] = [("towns.csv", sample_towns), ("study.json", sample_study)]
-
-data Window { desk: HostProcess, columns: Int, rows: Int }
-
-fn Window.new(columns: Int, rows: Int) -> Window {
-  desk = start_command("towns.csv study.json", has_terminal: true)
-  desk.resize(columns, rows)
-  wait(1s)
-  Window { desk, columns, rows }
-}
-
-fn Window.press(self, keys: Str) {
-  @desk.type_text(keys)
-  wait(3s)
-}
-
-fn Window.screen(self) -> Text {
-  var pane = tui.Pane.new(@columns, @rows, 0)
-  _ = pane.push(@desk.terminal_output().bytes)
-  pane.frame(0).text()
-}
+import ./window { Window }
 
 // The column and the row where a text first appears.
 fn Window.cell_of(self, text: Str) -> (Int, Int) {
@@ -37,12 +14,12 @@ fn Window.cell_of(self, text: Str) -> (Int, Int) {
 }
 
 test "Borgorose stays in its cell as she picks up a point and starts a draft" with scenarios {
-  scenarios.run(main.main, autostart: false, files: sample, () => {
-    window = Window(each(60, 76), 24)
-    cell = window.cell_of("Borgorose")
+  scenarios.run(main.main, autostart: false, files: samples.files, () => {
+    desk = Window.open(size: (each(60, 76), 24))
+    cell = desk.cell_of("Borgorose")
     for key in [".", " ", escape, "d", escape] {
-      window.press(key)
-      expect window.cell_of("Borgorose") == cell
+      desk.press(key, pause: 3s)
+      expect desk.cell_of("Borgorose") == cell
     }
   })
 }
@@ -96,30 +73,30 @@ test "no message about saving moves or hides the map, as it comes or goes" (
   columns: Columns,
   rows: Rows,
 ) with scenarios {
-  scenarios.run(main.main, autostart: false, files: sample, () => {
-    window = Window(columns, rows)
-    before = window.map_cells()
+  scenarios.run(main.main, autostart: false, files: samples.files, () => {
+    desk = Window.open(size: (columns, rows))
+    before = desk.map_cells()
 
     // A new name is a change that doesn't show on the map.
     set_disk_fault(:full)
-    window.press("rnA\r\r")
-    expect window.screen().contains("Not saved") and window.map_cells() == before
+    desk.press("rnA\r\r", pause: 3s)
+    expect desk.shows("Not saved") and desk.map_cells() == before
 
     set_disk_fault(:ok)
     wait(3s)
-    expect not window.screen().contains("Not saved") and window.map_cells() == before
+    expect not desk.shows("Not saved") and desk.map_cells() == before
 
     write_file("study.json", "mine")
-    window.press("rnB\r\r")
-    expect window.map_cells() == before
-    if rows >= 8 { expect window.screen().contains("study.json.unsaved-1") }
+    desk.press("rnB\r\r", pause: 3s)
+    expect desk.map_cells() == before
+    if rows >= 8 { expect desk.shows("study.json.unsaved-1") }
   })
 }
 
 test "each of the sample's curves carries its grade, even on a small screen" with scenarios {
-  scenarios.run(main.main, autostart: false, files: sample, () => {
+  scenarios.run(main.main, autostart: false, files: samples.files, () => {
     (columns, rows) = each((80, 24), (120, 40))
-    screen = Window(columns, rows).screen()
+    screen = Window.open(size: (columns, rows)).screen()
     for grade in ["VI", "VII", "VIII", "IX"] { expect screen.count("[{grade}]") == 1 }
   })
 }
