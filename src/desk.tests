@@ -1,4 +1,6 @@
 import extra/tui
+import ./earth
+import ./samples
 import ./shapes { at, circle, contours_of, diamond, town }
 import ./sitting { Sitting, escape, small_ring }
 import ./study_file
@@ -14,6 +16,25 @@ test "dragging a point past a town changes its verdict at once" {
   expect seat.press("kk").contains("0 disagree")
   _ = seat.press(" k")
   expect points_of(seat, 0)[3] == seat.state.viewport.step(at(0, -10), 0, -3)
+}
+
+test "Shift-Tab selects the next curve outward, . and , go round its points, and Enter drags one" {
+  var seat = Sitting.of(samples.study(), (120, 40))
+  expect seat.press("\x1b[Z").contains("▸ VIII       1,717 km²")
+  for (key, place) in [
+    (".", "42.80°N 13.32°E"),
+    (",", "42.91°N 13.05°E"),
+    (",", "42.82°N 12.87°E"),
+  ] {
+    _ = seat.press(key)
+    expect earth.place_label(seat.state.cursor) == place
+  }
+
+  expect seat.press(".\r").contains("Dragging VIII")
+  expect seat.press("l\r").contains("▸ VIII       1,718 km²") and seat.state.mode is :browsing
+  expect earth.place_label(seat.state.cursor) == "42.91°N 13.07°E"
+  expect points_of(seat, 2).has(seat.state.cursor)
+  expect seat.press("u").contains("▸ VIII       1,717 km²")
 }
 
 test "a point stops short of another curve" {

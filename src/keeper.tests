@@ -372,3 +372,15 @@ test "however a sitting ends, her changes are in the study or in the spare that'
     }
   })
 }
+
+test "opening another interpretation is a change of hers, which quitting keeps" with scenarios {
+  scenarios.run(main.main, autostart: false, files: samples.files, () => {
+    desk = Window.open(size: (120, 40))
+    desk.press("rj\r", pause: 2s)
+    write_file("study.json", samples.study_json)
+    desk.type_text("q")
+    expect desk.exit_code() == 1 and desk.process.stderr().contains("study.json.unsaved-1")
+    expect open_in("study.json.unsaved-1") == "Two shocks at 15 km"
+    expect text_of("study.json") == samples.study_json
+  })
+}

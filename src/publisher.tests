@@ -1,4 +1,6 @@
 // These tests run whole copies of the program on one simulated disk.
+import codec
+import sha256
 import server/scenarios { becomes_true, main_host, read_file, set_disk_fault, wait, write_file }
 import ./figure
 import ./gis_file
@@ -150,5 +152,28 @@ test "what's set aside is published, and taking it back gives the same files as 
       expect text_of("study.json.map-3.{kind}") == text_of("study.json.map-1.{kind}")
       expect not text_of("study.json.map-3.{kind}").contains("aside")
     }
+  })
+}
+
+fn checksum_of(name: Str) -> Text { codec.hex(sha256.sha256(text_of(name))) }
+
+// These two catch any change to what's published. If it's meant, look at the figure before you
+// change a checksum.
+test "the sample's figure is the same to the byte" with scenarios {
+  scenarios.run(main.main, autostart: false, files: samples.files, () => {
+    Window.open(size: (120, 40)).press("p")
+    expect checksum_of("study.json.map-1.svg")
+      == "9d698632f78fbe9f6717c49c95e38444e90a02957de55786949a57152bcdb1b7"
+  })
+}
+
+test "so are both files with a distant city, a report set aside and a traced rival" with scenarios {
+  scenarios.run(main.main, autostart: false, files: samples.files, () => {
+    write_file("towns.csv", samples.towns_csv + samples.milano)
+    Window.open(size: (120, 40)).press("esop")
+    expect checksum_of("study.json.map-1.svg")
+      == "24d1d71baceb2421fdea1dbe8a586dfcb03df0bfc42c6815d20e6a784f6bb669"
+    expect checksum_of("study.json.map-1.geojson")
+      == "44af921cfcd1dd79115c45b5b98624047924c56efd0319d78faa2d086e24d00f"
   })
 }

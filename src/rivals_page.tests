@@ -1,8 +1,13 @@
 import extra/term_ui as ui
+import server/scenarios
 import ./curves { Curve, CurveGrade }
+import ./main
+import ./samples
 import ./shapes { circle, contours_of, town }
 import ./sitting { Sitting, escape }
 import ./study { Interpretation }
+import ./study_file
+import ./window { Window, text_of }
 
 const up = "\x1b[A"
 const down = "\x1b[B"
@@ -223,4 +228,18 @@ test "the page can be drawn at any size, and the dialog keeps its keys" (columns
   var seat = Sitting(islands(3), (Int(columns), Int(rows)))
   _ = seat.press("rc{page_down}{page_up}n{up}\x1b[H")
   expect seat.state.study.open == 1
+}
+
+test "Alt-B in a name closes the dialog, and adds a blank interpretation" with scenarios {
+  scenarios.run(main.main, autostart: false, files: samples.files, () => {
+    desk = Window.open(size: (120, 40))
+    desk.press("rnOld")
+    expect desk.shows("Name of this interpretation")
+    desk.press("{escape}b")
+    expect not desk.shows("Name of this interpretation")
+
+    saved = study_file.decode(text_of("study.json"), samples.study().towns.value)
+    expect saved.rivals.map(rival => rival.name) == ["One shock", "Two shocks", "Interpretation 3"]
+    expect saved.rivals[2].contours.curves.is_empty()
+  })
 }

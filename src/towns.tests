@@ -1,3 +1,8 @@
+import server/scenarios { write_file }
+import ./main
+import ./samples
+import ./window { Window }
+
 const header = "town,latitude,longitude,grade\n"
 
 test "a town has a place, a report and a source" {
@@ -136,4 +141,13 @@ test "a ditto mark in the first row doesn't hide the separator" {
 test "a name of two lines can't be told from two ditto marks, unless it shifts the columns" {
   expect parse("{header}\"Monte\nleone\",1,1,V") fails BadLine { line: 2, problem: :ditto_mark }
   expect parse("{header}\"Monte\nleone, old\",1,1,V")[0].name == "Monte\nleone, old"
+}
+
+test "tabs or bars between the columns give the same first screen as commas" with scenarios {
+  scenarios.run(main.main, autostart: false, files: samples.files, () => {
+    with_commas = Window.open(size: (120, 40)).screen()
+    write_file("towns.csv", samples.towns_csv.replace(",", each("\t", "|")))
+    write_file("study.json", samples.study_json)
+    expect with_commas.contains("Norcia") and Window.open(size: (120, 40)).screen() == with_commas
+  })
 }

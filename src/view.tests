@@ -1,4 +1,5 @@
 import ./plane { Point }
+import ./samples
 import ./shapes { at, circle, town }
 import ./sitting { Sitting, escape, large_ring, small_ring }
 import ./towns { Town }
@@ -26,6 +27,17 @@ test "the map follows the cursor, and f brings the towns back" {
   var desk = Sitting()
   expect not desk.press("+++" + "L".repeat(20)).contains("Norcia")
   expect desk.press("f").contains("Terni")
+}
+
+test "= and the wheel zoom as + and - do" {
+  var desk = Sitting.of(samples.study(), (120, 40))
+  var by_equals = copy desk, by_wheel = copy desk
+  (fitted, closer) = (desk.screen(), desk.press("+"))
+  expect closer != fitted and by_equals.press("=") == closer
+  expect by_wheel.point(:scroll_up, desk.state.cursor) == closer
+
+  farther = desk.press("-")
+  expect farther != closer and by_wheel.point(:scroll_down, desk.state.cursor) == farther
 }
 
 test "f shows all of a draft that goes round the outermost towns" {
@@ -142,6 +154,14 @@ test "an island that holds a stronger curve stays, and she's told why" {
   var desk = Sitting([circle(6, 10), circle(6, 10, x: 25), circle(8, 5)])
   expect desk.press("\tX").contains("Refused: every VIII has to lie inside a VI.")
   expect desk.grades() == [6, 6, 8]
+}
+
+test "an island can't be regraded by itself, and the attempt is no step to undo" {
+  var desk = Sitting.of(samples.study(), (120, 40))
+  expect desk.press("rj\r").contains("▸ X#2")
+  expect desk.press(">").contains("Refused: every XI has to lie inside a X.")
+  expect desk.press("<").contains("Refused: a IX can't lie inside a IX.")
+  expect desk.press("u").contains("There's nothing to undo.")
 }
 
 test "a curve is drawn point by point, and the next is offered a grade stronger" {
