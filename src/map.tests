@@ -1,4 +1,3 @@
-import extra/term_ui as ui
 import ./measures
 import ./samples
 import ./shapes { circle, contours_of, town }
@@ -71,6 +70,30 @@ test "a rival has the same dashes when it's traced as when it's open" (reach: Di
   expect traced == own
 }
 
+// A grade in brackets, and the cells that it takes.
+data Tag { text: Text, cells: List<(Int, Int)> }
+
+fn tags_of(state: Desk) -> List<Tag> {
+  (cells, columns) = (cells_of(state), state.viewport.columns)
+  var tags = List<Tag>()
+  for first, char in cells {
+    if char != '[' { continue }
+    size = (cells[first..].find(']') else panic("a grade is whole")) + 1
+    tags.push(Tag {
+      text: cells[first..first + size].map(letter => "{letter}").join(""),
+      cells: List.filled_by(size, at => (first % columns + at, first / columns)),
+    })
+  }
+
+  tags
+}
+
+// The dots of its cells.
+fn Tag.area(self) -> Area {
+  (column, row) = @cells[0]
+  Area { left: F64(2 * column), top: F64(4 * row), width: F64(2 * @cells.size), height: 4.0 }
+}
+
 type Offset = Int where -35 <= it <= 35
 type Zooms = Int where 0 <= it <= 4
 
@@ -84,42 +107,18 @@ test "a curve's grade is on its line, and hides no town or point" (
   for _ in 0..zooms { state.zoom(true) }
 
   view = state.viewport
-  cells = cells_of(state)
   points = all.map(one => one.place) + drawn.curves.flat_map(curve => curve.points)
-  for first, char in cells {
-    if char != '[' { continue }
-    size = (cells[first..].find(']') else panic("a grade is whole")) + 1
-    covered = List.filled_by(size, at => ((first + at) % view.columns, first / view.columns))
-    expect not points.any(point => covered.has(view.cell_of(point)))
+  for tag in tags_of(state) {
+    expect not points.any(point => tag.cells.has(view.cell_of(point)))
 
-    tag = cells[first..first + size].map(letter => "{letter}").join("")
-    curve = drawn.curves.first_where(one => tag == "[{grades.roman(one.grade)}]")
-      else panic("{tag} is no curve's grade")
+    curve = drawn.curves.first_where(one => tag.text == "[{grades.roman(one.grade)}]")
+      else panic("{tag.text} is no curve's grade")
     var alone = Sheet(view.columns, view.rows)
     draw_outline(edit alone, view, curve.outline, palette.faint)
     expect alone.take_trail().any(((column, row)) => {
-      covered.any(cell => (cell.0 - column).abs() <= 1 and (cell.1 - row).abs() <= 1)
+      tag.cells.any(cell => (cell.0 - column).abs() <= 1 and (cell.1 - row).abs() <= 1)
     })
   }
-}
-
-// A grade in brackets, and the dots that its cells take.
-data Tag { text: Text, area: Area }
-
-fn tags_of(state: Desk) -> List<Tag> {
-  cells = cells_of(state)
-  var tags = List<Tag>()
-  for first, char in cells {
-    if char != '[' { continue }
-    size = (cells[first..].find(']') else panic("a grade is whole")) + 1
-    (column, row) = (first % state.viewport.columns, first / state.viewport.columns)
-    tags.push(Tag {
-      text: cells[first..first + size].map(letter => "{letter}").join(""),
-      area: Area { left: F64(2 * column), top: F64(4 * row), width: F64(2 * size), height: 4.0 },
-    })
-  }
-
-  tags
 }
 
 // Names each grade that covers a cell of a curve of another grade. A curve that only runs along a
@@ -130,7 +129,7 @@ fn misplaced_tags(state: Desk) -> List<Text> {
     for curve in state.contours().curves {
       grade = grades.roman(curve.grade)
       corners = curve.outline.map(corner => state.viewport.dot_of(corner))
-      if tag.text != "[{grade}]" and measures.passes_through(corners, tag.area.grown(-1e-6)) {
+      if tag.text != "[{grade}]" and measures.passes_through(corners, tag.area().grown(-1e-6)) {
         faults.push("{tag.text} is on the {grade}")
       }
     }
@@ -139,20 +138,15 @@ fn misplaced_tags(state: Desk) -> List<Text> {
   faults
 }
 
-fn sample_desk(more_towns: Str, size: (Int, Int)) -> Desk {
-  var desk = Sitting { state: Desk(samples.study(more_towns)), session: ui.Session.new(size) }
-  _ = desk.screen()
-  desk.state
-}
-
 test "the sample shows its four grades" {
-  state = sample_desk("", (120, 40))
+  state = Sitting.of(samples.study(), (120, 40)).state
   expect tags_of(state).map(tag => tag.text).sorted() == ["[IX]", "[VIII]", "[VII]", "[VI]"]
   expect misplaced_tags(state) == []
 }
 
 test "with a distant city, no grade lies across another curve" {
-  expect misplaced_tags(sample_desk(samples.milano, each((120, 40), (80, 24)))) == []
+  seat = Sitting.of(samples.study(samples.milano), each((120, 40), (80, 24)))
+  expect misplaced_tags(seat.state) == []
 }
 
 type Gap = Int where 1 <= it <= 6
