@@ -2,19 +2,14 @@
 """Cancels a drag on the large study, while the desk is seconds behind the keys."""
 import os
 import signal
-from pathlib import Path
 
 import large_study
-from terminal import Desk, wait_until
 
 LEFT, RIGHT = b"\x1b[D", b"\x1b[C"
 
 # With no pause, Esc, O and H would be the Home key.
 for keys in [(b"h", b"h"), (LEFT, LEFT), (b"O", b"H")]:
-    large_study.write()
-    desk = Desk("towns.csv", "study.json")
-    desk.press("+++ ", "Dragging XII")
-    wait_until(lambda: "area_km2" in Path("study.json").read_text(), 40)
+    desk = large_study.open_desk("+++ ", "Dragging XII", columns=120, rows=40)
     for press in range(31):
         os.write(desk.terminal, RIGHT if press % 2 else LEFT)
         desk.watch(1 / 30)

@@ -8,6 +8,8 @@ import math
 import random
 from pathlib import Path
 
+from terminal import Desk, wait_for_first_save
+
 
 def ring(grade):
     radius = (13 - grade) / 4
@@ -34,6 +36,15 @@ def write():
 
     rivals = [{"name": f"Rival {n}", "evidence_km": 15, "curves": curves} for n in range(5)]
     Path("study.json").write_text(json.dumps({"open": 0, "interpretations": rivals}))
+
+
+def open_desk(keys="", expected="Rival 0", columns=200, rows=60):
+    """Writes the study afresh, types the keys into a desk, and returns that once it has saved."""
+    write()
+    desk = Desk("towns.csv", "study.json", columns=columns, rows=rows)
+    desk.press(keys, expected)
+    wait_for_first_save()
+    return desk
 
 
 def set_all_aside():

@@ -5,18 +5,28 @@ import time
 from pathlib import Path
 
 import large_study
-from terminal import Desk, wait_until
+from terminal import SAMPLE, Desk, wait_for_first_save
 
-sample = Path(__file__).resolve().parent.parent / "sample"
+
+def open_large():
+    return large_study.open_desk(expected="Contradicts", columns=120, rows=40)
+
+
+def open_sample():
+    shutil.copy(SAMPLE / "study.json", "study.json")
+    desk = Desk(str(SAMPLE / "towns.csv"), "study.json")
+    desk.press("", "Contradicts")
+    wait_for_first_save()
+    return desk
+
+
 large_study.write()
-shutil.copy(sample / "study.json", "sample.json")
 listed = Path("towns.csv").read_text()
+study = Path("study.json")
 
-for towns, study in [("towns.csv", Path("study.json")), (sample / "towns.csv", Path("sample.json"))]:
+for name, open_desk in [("the large study", open_large), ("the sample", open_sample)]:
     for text, key in [(listed, "q"), ("dXq" * 30_000, "t")]:
-        desk = Desk(str(towns), str(study))
-        desk.press("", "Contradicts")
-        wait_until(lambda: "area_km2" in study.read_text(), 40)
+        desk = open_desk()
         saved = study.read_text()
 
         start = time.monotonic()
@@ -25,5 +35,5 @@ for towns, study in [("towns.csv", Path("study.json")), (sample / "towns.csv", P
             desk.press("t", "Contradicted by")
         desk.quit()
         seconds = time.monotonic() - start
-        print(f"{len(text)} bytes and {key} on {study}: {seconds:.2f} s")
+        print(f"{len(text)} bytes and {key} on {name}: {seconds:.2f} s")
         assert seconds < 2 and study.read_text() == saved

@@ -8,9 +8,8 @@ from pathlib import Path
 from xml.etree import ElementTree
 
 import large_study
-from terminal import Desk, wait_until
+from terminal import SAMPLE, Desk, saved_km, wait_until
 
-SAMPLE = Path(__file__).resolve().parent.parent / "sample"
 SVG = "{http://www.w3.org/2000/svg}"
 
 
@@ -130,17 +129,8 @@ def check_close_curves():
         check_apart(*([points_of(line) for line in curve] for curve in groups(figure, "curve")))
 
 
-def saved_km():
-    return json.loads(Path("study.json").read_text())["interpretations"][0]["evidence_km"]
-
-
 def check_large(keys):
-    large_study.write()
-    size = os.path.getsize("study.json")
-    desk = Desk("towns.csv", "study.json", columns=200, rows=60)
-    desk.press("", "Rival 0")
-    wait_until(lambda: os.path.getsize("study.json") != size, 40)
-
+    desk = large_study.open_desk()
     os.write(desk.terminal, keys.encode())
     desk.watch(2)
     assert saved_km() == 16, keys

@@ -7,23 +7,9 @@ import signal
 from pathlib import Path
 
 import large_study
-from terminal import Desk, wait_until
+from terminal import saved_km
 
-
-def open_desk():
-    large_study.write()
-    size = os.path.getsize("study.json")
-    desk = Desk("towns.csv", "study.json", columns=200, rows=60)
-    desk.press("+++", "Rival 0")
-    wait_until(lambda: os.path.getsize("study.json") != size, 40)
-    return desk
-
-
-def saved_km(name="study.json"):
-    return json.loads(Path(name).read_text())["interpretations"][0]["evidence_km"]
-
-
-desk = open_desk()
+desk = large_study.open_desk("+++")
 os.write(desk.terminal, b"w " + b"lh" * 200)
 desk.watch(3)
 desk.stop(signal.SIGTERM)
@@ -46,14 +32,14 @@ floods = [
 ]
 
 for (keys, is_saved), flood in zip(changes, floods):
-    desk = open_desk()
+    desk = large_study.open_desk("+++")
     os.write(desk.terminal, (keys + flood).encode())
     desk.watch(2)
     desk.stop(signal.SIGKILL)
     assert is_saved(json.loads(Path("study.json").read_text())), (keys, flood[:20])
 
 # The screen has to keep up too, or she wouldn't know where her change had gone.
-desk = open_desk()
+desk = large_study.open_desk("+++")
 Path("study.json").write_text("mine")
 os.write(desk.terminal, ("w" + floods[0]).encode())
 assert "study.json.unsaved-1" in desk.watch(2)
@@ -62,7 +48,7 @@ assert saved_km("study.json.unsaved-1") == 16
 
 # Here every key is a change, so a signal always finds one that's unsaved.
 for stop in [signal.SIGTERM, signal.SIGHUP, signal.SIGINT]:
-    desk = open_desk()
+    desk = large_study.open_desk("+++")
     os.write(desk.terminal, b"w" * 400)
     screen = desk.watch(1) + desk.stop(stop)
     shown = [int(km) for km in re.findall(r"no evidence in (\d+) km", screen)]

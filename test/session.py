@@ -3,9 +3,9 @@
 import json
 from pathlib import Path
 
-from terminal import Desk
+from terminal import SAMPLE, Desk
 
-towns = Path(__file__).resolve().parent.parent / "sample" / "towns.csv"
+towns = SAMPLE / "towns.csv"
 
 desk = Desk(str(towns), "study.json")
 desk.press("", "Norcia")

@@ -1,20 +1,19 @@
 #!/usr/bin/env python3
 """Closes a real terminal on a desk whose study, outside the working folder, has been overwritten."""
-import json
 import os
 import tempfile
 from pathlib import Path
 
-from terminal import Desk, wait_until
+from terminal import SAMPLE, Desk, saved_km, wait_for_first_save
 
-towns = Path(__file__).resolve().parent.parent / "sample" / "towns.csv"
+towns = SAMPLE / "towns.csv"
 
 with tempfile.TemporaryDirectory() as folder:
     study = Path(folder) / "study.json"
-    study.write_bytes(towns.with_name("study.json").read_bytes())
+    study.write_bytes((SAMPLE / "study.json").read_bytes())
     desk = Desk(str(towns), str(study), columns=80, rows=24)
     desk.press("", "One shock")
-    wait_until(lambda: "area_km2" in study.read_text(), 40)
+    wait_for_first_save(study)
     study.write_text("mine")
     desk.press("w", "study.json.unsaved-1")
 
@@ -26,7 +25,7 @@ with tempfile.TemporaryDirectory() as folder:
     assert sorted(os.listdir(folder)) == ["study.json", "study.json.unsaved-1"]
     assert study.read_text() == "mine"
     spare = study.with_name("study.json.unsaved-1")
-    assert json.loads(spare.read_text())["interpretations"][0]["evidence_km"] == 17
+    assert saved_km(spare) == 17
 
     desk = Desk(str(towns), str(spare))
     desk.press("", "no evidence in 17 km")

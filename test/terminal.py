@@ -1,5 +1,6 @@
-"""Runs the built program on a pseudo-terminal, for the scripts beside this file."""
+"""Runs the built program on a pseudo-terminal, and reads what it saves."""
 import fcntl
+import json
 import os
 import pty
 import re
@@ -7,7 +8,9 @@ import select
 import struct
 import termios
 import time
+from pathlib import Path
 
+SAMPLE = Path(__file__).resolve().parent.parent / "sample"
 ESCAPE_SEQUENCE = re.compile(r"\x1b\[[0-9;?<>=]*[ -/]*[@-~]")
 
 
@@ -20,6 +23,15 @@ def wait_until(is_done, seconds):
     while not is_done():
         assert time.monotonic() < deadline, f"it didn't happen within {seconds} s"
         time.sleep(0.02)
+
+
+def saved_km(name="study.json"):
+    return json.loads(Path(name).read_text())["interpretations"][0]["evidence_km"]
+
+
+def wait_for_first_save(name="study.json"):
+    """The sample and the large study have no areas until a desk has opened and saved them."""
+    wait_until(lambda: "area_km2" in Path(name).read_text(), 40)
 
 
 class Desk:
