@@ -4,6 +4,6 @@ stet 55 sha384:26ddffcae810c9e652173bd82c143449b901fbec22662ef3d37be99e9c436ea6b
 limits src/main.stet
   may read $1
   // Spares and published files lie beside $2, in any folder, and no narrower line can say that. The
-  // claims in src/main.stet, src/keeper.stet and src/publisher.stet say which files are written.
+  // claims in main, saving, keeper, publishing and publisher say which files are written.
   may edit anything
   may run nothing

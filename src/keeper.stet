@@ -30,6 +30,10 @@ pub fn file_for(path: Path, spare: Size) -> Path {
   if spare == 0 { path } else { "{path}.unsaved-{spare}" }
 }
 
+pub fn name_of(file: Path) -> Text {
+  "{file.name() else panic("a file beside the study has a name")}"
+}
+
 // A file that's missing gives a new study, and is made by the first save.
 pub fn open(path: Path, take all: List<Town>) -> (Study, Keeper) {
   // There's no keeper, and so no saving, for a file that can't be read as a study.
