@@ -9,26 +9,35 @@ import ./towns { Town }
 // Why a file is left for a spare.
 pub type Cause = changed | unreadable | read_only
 
+pub type SpareNumber = Size where it >= 1
+
+// `cause` is why the study's own file was left, whatever became of the spares before this one.
+pub data Spare { number: SpareNumber, cause: Cause }
+
 pub type Keeper {
-  // The number of the spare that saves go to. It's 0 while they go to the study's own file.
-  pub readonly spare: Size = 0,
-  // Why the study's own file was left, if it was.
-  pub readonly cause: Cause? = none,
+  // Where saves go, once they've left the study's own file.
+  pub readonly spare: Spare? = none,
   // What the file held when it was last read or written.
   known: Frozen<Snapshot>,
   // What the last write would have put there, if it failed. It may have got there even so.
   attempt: Frozen<Snapshot>? = none,
   // Why the last save failed, if it did.
   pub readonly problem: Text? = none,
-  // Until the first save is over.
-  is_opening: Bool = true,
+  // Until a save has ended, whether or not it worked.
+  is_first_save: Bool = true,
 }
-  claim (@cause is not none) == (@spare > 0)
 
-// The only files that are ever written: the study's own, and its spares.
-pub fn file_for(path: Path, spare: Size) -> Path {
-  if spare == 0 { path } else { "{path}.unsaved-{spare}" }
+// The only files that are ever written: the study's own, which is number 0, and its spares.
+pub fn file_for(path: Path, number: Size) -> Path {
+  if number == 0 { path } else { "{path}.unsaved-{number}" }
 }
+
+fn Keeper.file_number(self) -> Size {
+  if @spare is some(spare) { spare.number } else { 0 }
+}
+
+// The file that saves go to. `path` is the study's own, here and below.
+pub fn Keeper.file(self, path: Path) -> Path { file_for(path, @file_number()) }
 
 pub fn name_of(file: Path) -> Text {
   "{file.name() else panic("a file beside the study has a name")}"
@@ -38,7 +47,7 @@ pub fn name_of(file: Path) -> Text {
 pub fn open(path: Path, take all: List<Town>) -> (Study, Keeper) {
   // There's no keeper, and so no saving, for a file that can't be read as a study.
   claim if succeeds {
-    result.1.spare == 0
+    result.1.spare is none
       and result.1.attempt is none
       and any file_changes.snapshot(_, _) returned found { found.bytes == result.1.known.bytes }
   }
@@ -61,66 +70,48 @@ spec fn Keeper.has_seen(self, contents: Snapshot) -> Bool {
 
 // Whether `bytes` may go to `file`, on condition that it holds `expected`.
 spec fn Keeper.may_replace(self, path: Path, file: Path, expected: Snapshot, bytes: [u8]) -> Bool {
-  is_own = @has_seen(expected) or (@is_opening and expected.bytes is some(same) and same == bytes)
-  (is_own and identical(file, file_for(path, @spare)))
-    or (expected.bytes is none
-      and any later: Size { later > @spare and identical(file, file_for(path, later)) })
+  is_own =
+    @has_seen(expected) or (@is_first_save and expected.bytes is some(same) and same == bytes)
+  (is_own and identical(file, @file(path)))
+    or (expected.bytes is none and any later: Size {
+      later > @file_number() and identical(file, file_for(path, later))
+    })
 }
 
-fn Keeper.write(edit self, path: Path, text: Str) {
-  // A write can fail after its file is in place, which mustn't look like someone else's change.
-  found = file_changes.snapshot(path)
-  if @attempt is some(last) and found.bytes == last.bytes { @known = last }
+// Returns false, and writes nothing, if someone else has changed the file or taken its place.
+fn Keeper.write_if_unchanged(edit self, path: Path, text: Str) -> Bool {
+  {
+    // A write can fail after its file is in place, which mustn't look like someone else's change.
+    found = file_changes.snapshot(@file(path))
+    if @attempt is some(last) and found.bytes == last.bytes { @known = last }
 
-  written = Frozen.of(Snapshot { bytes: copy text.bytes })
-  @attempt = written
+    written = Frozen.of(Snapshot { bytes: copy text.bytes })
+    @attempt = written
 
-  // The call below compares too, but calls a changed file `denied` if it's read-only.
-  if found.bytes != @known.bytes { fail io.error(path, :changed) }
-  @known.value.replace_if_unchanged(path, text)
-  @known = written
-  @attempt = none
+    // The call below compares too, but calls a changed file `denied` if it's read-only.
+    if found.bytes != @known.bytes { return false }
+    @known.value.replace_if_unchanged(@file(path), text)
+    @known = written
+    @attempt = none
+  } catch io.Error { reason: :changed | :is_folder | :not_file, .. } {
+    return false
+  }
+
+  true
 }
 
 // Whether the file that saves go to has this study in it now.
 pub fn Keeper.is_in_file(self, path: Path, current: Study) -> Bool {
-  found = file_changes.snapshot(file_for(path, @spare)) catch _ { return false }
+  found = file_changes.snapshot(@file(path)) catch _ { return false }
   found.bytes is some(bytes) and bytes == study_file.encode(current).bytes
 }
 
 fn Keeper.move_to_spare(edit self, path: Path, cause: Cause) {
-  var next = @spare + 1
-  while io.exists(file_for(path, next)) { next += 1 }
-  @spare = next
-  if @cause is none { @cause = cause }
+  var number = @file_number() + 1
+  while io.exists(file_for(path, number)) { number += 1 }
+  @spare = Spare { number, cause: @spare?.cause else cause }
   @known = Frozen.of(Snapshot { bytes: none })
   @attempt = none
-}
-
-// Fails unless the text ends up in some file.
-fn Keeper.write_or_move(edit self, path: Path, text: Str) {
-  loop {
-    invariant if @spare == old @spare {
-      identical(self, old self)
-        or (old @is_opening and not @is_opening and every contents: Snapshot {
-          if @has_seen(contents) {
-            (old self).has_seen(contents) or (contents.bytes is some(bytes) and bytes == text.bytes)
-          }
-        })
-    } else {
-      @spare > old @spare and @known.bytes is none and @attempt is none and not @is_opening
-    }
-
-    @write(file_for(path, @spare), text) catch e {
-      if e.reason is not :changed | :is_folder | :not_file { fail e }
-
-      // Two desks that open together both save the same figures, which a second try accepts.
-      if not replace(edit @is_opening, false) { @move_to_spare(path, :changed) }
-      continue
-    }
-
-    return
-  }
 }
 
 // What keeps saves out of this file, unless the failure is of a kind that passes.
@@ -130,20 +121,53 @@ fn obstacle(file: Path, failure: io.Error) -> Cause? {
   if failure.reason is :denied | :read_only { :read_only } else { none }
 }
 
-fn Keeper.write_past_obstacle(edit self, path: Path, text: Str) {
-  @write_or_move(path, text) catch failure {
-    cause = obstacle(file_for(path, @spare), failure) else fail failure
-    blocked = copy self
-    @move_to_spare(path, cause)
-    @is_opening = false
-    @write_or_move(path, text) catch again {
-      if obstacle(file_for(path, @spare), again) is none { fail again }
+// Goes on from one file to the next, and fails unless the text ends up in one of them.
+fn Keeper.write_somewhere(edit self, path: Path, text: Str) {
+  // The keeper as it was at the first obstacle, and the failure that it met there.
+  var blocked: (Keeper, io.Error)? = none
+  loop {
+    invariant if @file_number() == (old self).file_number() {
+      identical(self, old self) and blocked is none
+    } else {
+      @file_number() > (old self).file_number() and @known.bytes is none and @attempt is none
+    }
 
-      // It's the folder that's at fault, so the file may do again once that's mended.
-      self = blocked
-      fail failure
+    {
+      if @write_if_unchanged(path, text) { return }
+
+      // Two desks that open together both save the same figures. A second try finds there what the
+      // first one meant to write, and so accepts it.
+      if @is_first_save and @spare is none and @write_if_unchanged(path, text) { return }
+
+      @move_to_spare(path, :changed)
+    } catch failure {
+      cause = obstacle(@file(path), failure) else fail failure
+
+      // If a new spare is no better, it's the folder that's at fault. The file that was left may do
+      // again once that's mended.
+      if blocked is some((before, first_failure)) {
+        self = before
+        fail first_failure
+      }
+
+      blocked = (copy self, failure)
+      @move_to_spare(path, cause)
     }
   }
+}
+
+fn Keeper.needs_writing(self, path: Path, current: Study, text: Str) -> Bool {
+  // A write that failed may or may not have reached the disk.
+  if @problem is not none { return true }
+
+  // The study has changed.
+  if not @holds(text) { return true }
+
+  // The file had this very text on opening, and a desk that only looks mustn't make a spare.
+  if @is_first_save { return false }
+
+  // Someone else may have changed the file, though she has nothing new for it.
+  not @is_in_file(path, current)
 }
 
 pub fn Keeper.save(edit self, path: Path, current: Study) {
@@ -156,13 +180,14 @@ pub fn Keeper.save(edit self, path: Path, current: Study) {
   }
 
   // It never goes back to a file, and never comes to take someone else's contents for its own.
-  claim @spare >= old @spare
+  claim @file_number() >= (old self).file_number()
   claim every contents: Snapshot {
-    if @has_seen(contents) and (@spare > old @spare or not (old self).has_seen(contents)) {
+    if @has_seen(contents)
+        and (@file_number() > (old self).file_number() or not (old self).has_seen(contents)) {
       if contents.bytes is some(bytes) {
         bytes == study_file.encode(current).bytes
       } else {
-        @spare > old @spare
+        @file_number() > (old self).file_number()
       }
     }
   }
@@ -179,17 +204,15 @@ pub fn Keeper.save(edit self, path: Path, current: Study) {
   }
 
   // After the first save, no file is taken on trust.
-  claim if @problem is none and not old @is_opening {
+  claim if @problem is none and not old @is_first_save {
     Snapshot.replace_if_unchanged returned _ or Keeper.is_in_file returned true
   }
 
   text = study_file.encode(current)
-
-  // Someone else may have changed the file, even if she has nothing new for it.
-  if @problem is not none or not @holds(text) or not (@is_opening or @is_in_file(path, current)) {
+  if @needs_writing(path, current, text) {
     @problem = none
-    _ = @write_past_obstacle(path, text) catch e { @problem = "{e}" }
+    _ = @write_somewhere(path, text) catch e { @problem = "{e}" }
   }
 
-  @is_opening = false
+  @is_first_save = false
 }

@@ -41,7 +41,7 @@ fn run(options: Options) -> ui.Ending {
     with ScreenIo = OneAtATime {} {
       ui.run(edit state, (edit draft, edit provider) => with ui.View = edit provider {
         saving.autosave(path, edit draft)
-        view.show(edit draft.desk, saving.warning(path, draft.keeper))
+        view.show(edit draft.desk, draft.warning(path))
         if view.asks_to_publish(draft.desk) { draft.desk.notice = publish(path, edit draft) }
       })
     }

@@ -60,23 +60,30 @@ table exit_reason(cause: Cause) -> LogLine {
 }
 
 // What she has to know if her changes aren't reaching the study's own file.
-pub fn warning(path: Path, file: Keeper) -> Text? {
-  why = if file.cause is some(cause) { "{screen_reason(cause)} " } else { "" }
-  if file.problem is some(problem) { return "{why}Not saved: {problem}" }
-  if file.spare == 0 { return none }
-  "{why}Saving to {name_of(keeper.file_for(path, file.spare))}"
+pub fn State.warning(self, path: Path) -> Text? {
+  why = if @keeper.spare is some(spare) { "{screen_reason(spare.cause)} " } else { "" }
+  if @keeper.problem is some(problem) { return "{why}Not saved: {problem}" }
+  if @keeper.spare is none { return none }
+  "{why}Saving to {name_of(@keeper.file(path))}"
+}
+
+// A save also checks that the file still has the study. If she has only looked, there's no work to
+// lose, and whatever someone else has put there stays with no spare beside it.
+fn State.needs_last_save(self) -> Bool {
+  is_owed = not @is_saved()
+  has_work_to_lose = @desk.revision > 0
+  must_name_spare = @keeper.spare is not none
+  is_owed or has_work_to_lose or must_name_spare
 }
 
 // Saves for the last time, and fails unless her work is in the study's own file.
 pub fn finish(path: Path, edit state: State) {
   // If she has changed anything, it only succeeds by a save to that file, made now.
   claim if succeeds and old state.desk.revision > 0 {
-    save called and state.keeper.problem is none and state.keeper.spare == 0
+    save called and state.keeper.problem is none and state.keeper.spare is none
   }
 
-  if not state.is_saved() or state.desk.revision > 0 or state.keeper.spare > 0 {
-    save(path, edit state)
-  }
+  if state.needs_last_save() { save(path, edit state) }
 
   if state.keeper.problem is some(problem) {
     reason = system.unquoted_line(problem)
@@ -88,8 +95,8 @@ pub fn finish(path: Path, edit state: State) {
     fail Failure { message: "can't save the study, so it's printed above: {reason}" }
   }
 
-  if state.keeper.cause is some(cause) {
-    spare = keeper.file_for(path, state.keeper.spare).display()
-    fail Failure { message: "{exit_reason(cause)}, so your work is in {spare}" }
+  if state.keeper.spare is some(spare) {
+    file = state.keeper.file(path).display()
+    fail Failure { message: "{exit_reason(spare.cause)}, so your work is in {file}" }
   }
 }

@@ -138,7 +138,7 @@ test "a folder that can't be written costs no spare, and is retried" {
   var state = unsaved_change()
   file_details.chmod(".", each(0o555, 0o444))
   for _ in 0..3 { save("study.json", edit state) }
-  expect warning("study.json", state.keeper) is some(text) and text.starts_with("Not saved")
+  expect state.warning("study.json") is some(text) and text.starts_with("Not saved")
 
   file_details.chmod("/here", 0o755)
   save("study.json", edit state)
@@ -201,8 +201,7 @@ test "a study that's read-only or unreadable gets one spare, and she's told why"
     state.desk.widen_reach(1)
     save("study.json", edit state)
     expect io.read_text("study.json.unsaved-1") == study_file.encode(state.desk.settled)
-    expect warning("study.json", state.keeper)
-      == "The study is {why}. Saving to study.json.unsaved-1"
+    expect state.warning("study.json") == "The study is {why}. Saving to study.json.unsaved-1"
   }
 
   finish("study.json", edit state) catch failure { Log.line(failure.message) }
@@ -234,7 +233,7 @@ test "a study that has become a loop of links is unreadable too" {
   io.remove("study.json")
   file_details.make_symlink("study.json", "study.json")
   save("study.json", edit state)
-  expect state.keeper.cause == :unreadable and state.is_saved()
+  expect state.keeper.spare?.cause == :unreadable and state.is_saved()
 }
 
 test "a spare that's made read-only is left for the next" {
