@@ -2,8 +2,10 @@
 import markup
 import ./earth
 import ./findings { CurveFinding }
+import ./fonts { Font }
+import ./rectangles { Rect }
 import ./study { Study }
-import ./svg { Area, Font }
+import ./svg
 import ./symbols
 import ./towns { Town }
 import ./verdicts { Verdict }
@@ -77,7 +79,7 @@ pub fn Column.add_legend(edit self, current: Study, traced: Size?) {
   for verdict in Verdict.all {
     if verdict == :set_aside and not is_any_aside { continue }
     (x, y) = marks.sample()
-    marks.explain(symbols.mark(verdict, Area.around(x, y, 2.2, 2.2)), [copy meaning(verdict)])
+    marks.explain(symbols.mark(verdict, Rect.around(x, y, 2.2, 2.2)), [copy meaning(verdict)])
   }
 
   var lines = Column { left: @left + marks.width, width: @width - marks.width, bottom: @bottom }

@@ -1,12 +1,14 @@
 // The open interpretation as an SVG figure, for print.
 import markup
 import ./caption { Column }
+import ./fonts { Font }
 import ./labels
 import ./plane { Point }
 import ./projection { Projection }
+import ./rectangles { Rect }
 import ./strokes
 import ./study { Study }
-import ./svg { Area, Font }
+import ./svg
 import ./symbols { Pen }
 
 const margin = 4.0
@@ -20,7 +22,7 @@ fn places_shown(current: Study, traced: Size?) -> List<Point> {
 
 fn frame_with_degrees(paper: Projection) -> Html {
   frame = paper.frame()
-  var parts: List<Html> = [svg.rect(frame, "none")]
+  var parts: List<Html> = [svg.rectangle(frame, "none")]
   for meridian in paper.meridians() {
     parts.push(svg.rule((meridian.at, frame.bottom()), (meridian.at, frame.bottom() + tick)))
     parts.push(svg.text(meridian.label, :label, meridian.at, frame.bottom() + 1.5 * tick, :middle))
@@ -37,8 +39,11 @@ fn frame_with_degrees(paper: Projection) -> Html {
 
 fn scale_bar(paper: Projection, top: F64) -> Html {
   (km, length) = paper.scale_bar()
-  bar = Area { left: paper.frame().left, top: top + 1.3, width: length, height: 0.8 }
-  svg.group("scale", [svg.rect(bar, "black"), svg.text("{km} km", :note, bar.right() + 1.5, top)])
+  bar = Rect { left: paper.frame().left, top: top + 1.3, width: length, height: 0.8 }
+  svg.group("scale", [
+    svg.rectangle(bar, "black"),
+    svg.text("{km} km", :note, bar.right() + 1.5, top),
+  ])
 }
 
 fn curves_of(current: Study, rival: Size, pen: Pen, paper: Projection) -> List<Html> {
@@ -55,38 +60,38 @@ fn curves_of(current: Study, rival: Size, pen: Pen, paper: Projection) -> List<H
 }
 
 // The square that each town's mark takes. Marks shrink in a crowd, or they'd hide the curves.
-fn mark_areas(current: Study, paper: Projection) -> List<Area> {
+fn mark_rects(current: Study, paper: Projection) -> List<Rect> {
   size = (50.0 / F64(current.towns.size).sqrt()).clamp(1.0, 2.2)
   current.towns.map(town => {
     (x, y) = paper.mm_of(town.place)
-    Area.around(x, y, size, size)
+    Rect.around(x, y, size, size)
   })
 }
 
 // A mark has its town's name as a title, so that it can be told even if it has no label.
-fn marks(current: Study, areas: [Area]) -> List<Html> {
+fn marks(current: Study, rects: [Rect]) -> List<Html> {
   var all = List<Html>()
   for index, found in current.current_findings().towns {
     title: Html = "<title>{svg.holdable(current.towns[index].name)}</title>"
     all.push(svg.group("town {found.verdict.name}", [
       title,
-      symbols.mark(found.verdict, areas[index]),
+      symbols.mark(found.verdict, rects[index]),
     ]))
   }
 
   all
 }
 
-fn map_labels(current: Study, paper: Projection, areas: [Area]) -> List<Html> {
-  placed = labels.place(current, paper, areas)
+fn map_labels(current: Study, paper: Projection, rects: [Rect]) -> List<Html> {
+  placed = labels.place(current, paper, rects)
   lines =
     placed.grades.filter_map(label => label.join) + placed.towns.filter_map(label => label.join)
   [
     svg.group("joins", lines.map(line => symbols.join(line.from, line.to))),
-    svg.group("grades", placed.grades.map(label => symbols.grade_box(label.grade, label.area))),
+    svg.group("grades", placed.grades.map(label => symbols.grade_box(label.grade, label.rect))),
     svg.group(
       "names",
-      placed.towns.map(label => svg.text_in(label.area, label.text, :label, label.anchor)),
+      placed.towns.map(label => svg.text_in(label.rect, label.text, :label, label.anchor)),
     ),
   ]
 }
@@ -102,9 +107,9 @@ pub fn encode(current: Study, traced: Size?) -> Text {
   page.parts.push(frame_with_degrees(paper))
   if traced is some(rival) { page.parts += curves_of(current, rival, :rival, paper) }
   page.parts += curves_of(current, current.open, :open, paper)
-  areas = mark_areas(current, paper)
-  page.parts += marks(current, areas)
-  page.parts += map_labels(current, paper, areas)
+  rects = mark_rects(current, paper)
+  page.parts += marks(current, rects)
+  page.parts += map_labels(current, paper, rects)
 
   page.bottom = paper.frame().bottom() + 7.0
   page.parts.push(scale_bar(paper, page.bottom))

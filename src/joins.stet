@@ -1,7 +1,7 @@
 // Finds the way for a straight line that joins a label to what it names.
 import math { tau }
+import ./rectangles { Rect }
 import ./room { Room }
-import ./svg { Area }
 
 // It runs from the curve or the mark to the label.
 pub data Join { from: (F64, F64), to: (F64, F64) }
@@ -26,12 +26,12 @@ pub fn Ray.at(self, length: F64) -> (F64, F64) {
   (@from.0 + length * @right, @from.1 + length * @down)
 }
 
-// The area that a ray meets squarely at `tip`, in the middle of one side.
-pub fn Ray.area_at(self, tip: (F64, F64), width: F64, height: F64) -> Area {
+// The rectangle that a ray meets squarely at `tip`, in the middle of one side.
+pub fn Ray.rect_at(self, tip: (F64, F64), width: F64, height: F64) -> Rect {
   if @is_level() {
-    Area.around(tip.0 + (width / 2.0).copysign(@right), tip.1, width, height)
+    Rect.around(tip.0 + (width / 2.0).copysign(@right), tip.1, width, height)
   } else {
-    Area.around(tip.0, tip.1 + (height / 2.0).copysign(@down), width, height)
+    Rect.around(tip.0, tip.1 + (height / 2.0).copysign(@down), width, height)
   }
 }
 
@@ -48,7 +48,7 @@ pub fn shortest(
 ) -> (Ray, (F64, F64))? {
   var length = 0.0
   while not rays.is_empty() {
-    rays.retain(ray => free.is_open(Area.square(ray.at(length), needed_width), own))
+    rays.retain(ray => free.is_open(Rect.square(ray.at(length), needed_width), own))
     if length >= least and rays.first_where(ray => fits(ray, ray.at(length))) is some(ray) {
       return (ray, ray.at(length))
     }
@@ -69,5 +69,5 @@ pub fn places_between(a: (F64, F64), b: (F64, F64)) -> List<(F64, F64)> {
 }
 
 pub fn Join.occupy(self, edit free: Room) {
-  for place in places_between(@from, @to) { free.occupy(Area.square(place, kept_width)) }
+  for place in places_between(@from, @to) { free.occupy(Rect.square(place, kept_width)) }
 }

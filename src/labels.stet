@@ -1,20 +1,21 @@
 // Finds room on the figure's map for the curves' grades, and then for the towns' names.
 import ./contours { Contours }
 import ./curves { CurveGrade }
+import ./fonts { Anchor, Font }
 import ./joins { Join, Ray }
 import ./plane { Ring }
 import ./projection { Projection }
+import ./rectangles { Rect }
 import ./room { Room }
 import ./study { Study }
-import ./svg { Anchor, Area, Font }
 import ./symbols
 import ./towns { Town }
 import ./verdicts { Verdict }
 
-pub data GradeLabel { grade: CurveGrade, area: Area, join: Join? = none }
+pub data GradeLabel { grade: CurveGrade, rect: Rect, join: Join? = none }
 
-// The text may well be narrower than its area, so it's anchored on the side of its town.
-pub data TownLabel { text: Text, area: Area, anchor: Anchor, join: Join? = none }
+// The text may well be narrower than its rectangle, so it's anchored on the side of its town.
+pub data TownLabel { text: Text, rect: Rect, anchor: Anchor, join: Join? = none }
 
 pub data Labels { grades: List<GradeLabel>, towns: List<TownLabel> }
 
@@ -27,8 +28,8 @@ const berth = 0.8
 // A grade keeps this far from every mark if it can.
 const clearance = 2.0
 
-// A curve that's this far from an area doesn't touch it, for all the width of its line, and though
-// only some of its places are plotted.
+// A curve that's this far from a rectangle doesn't touch it, for all the width of its line, and
+// though only some of its places are plotted.
 const ink_margin = 0.4
 
 // A shorter joining line would hardly be seen.
@@ -48,7 +49,7 @@ fn places_along(outline: Ring, paper: Projection) -> List<(F64, F64)> {
 }
 
 // The places for a grade on its curve. There are none if it would hide too much of that.
-fn grade_areas(grade: CurveGrade, line: [(F64, F64)]) -> List<Area> {
+fn grade_rects(grade: CurveGrade, line: [(F64, F64)]) -> List<Rect> {
   (width, height) = symbols.grade_size(grade)
   (across, down) = (line.map(place => place.0).sorted(), line.map(place => place.1).sorted())
   last = line.size - 1
@@ -56,15 +57,15 @@ fn grade_areas(grade: CurveGrade, line: [(F64, F64)]) -> List<Area> {
 
   // In a crowd, there may only be room with the line off its middle.
   [(0.0, 0.0), (0.0, -0.4), (0.0, 0.4), (-0.4, 0.0), (0.4, 0.0)].flat_map(((right, below)) => {
-    line.map(((x, y)) => Area.around(x + right * width, y + below * height, width, height))
+    line.map(((x, y)) => Rect.around(x + right * width, y + below * height, width, height))
   })
 }
 
 fn grade_on_curve(free: Room, grade: CurveGrade, own: Size, line: [(F64, F64)]) -> GradeLabel? {
-  best = grade_areas(grade, line)
-    .filter(area => free.is_free(area) and not free.has_curve(area.grown(ink_margin), own))
-    .min_by(area => (free.dash_ends_in(area), not free.is_free(area.grown(clearance))))
-  GradeLabel { grade, area: try best }
+  best = grade_rects(grade, line)
+    .filter(rect => free.is_free(rect) and not free.has_curve(rect.grown(ink_margin), own))
+    .min_by(rect => (free.dash_ends_in(rect), not free.is_free(rect.grown(clearance))))
+  GradeLabel { grade, rect: try best }
 }
 
 // The ways to leave a curve at a clear angle, from some 200 places around it.
@@ -83,27 +84,27 @@ fn rays_off_curve(line: [(F64, F64)]) -> List<Ray> {
 fn joined_grade(free: Room, grade: CurveGrade, own: Size, line: [(F64, F64)]) -> GradeLabel? {
   (width, height) = symbols.grade_size(grade)
   all = rays_off_curve(line)
-    .filter(ray => not free.has_curve(Area.square(ray.from, 2.0 * ink_margin), own))
+    .filter(ray => not free.has_curve(Rect.square(ray.from, 2.0 * ink_margin), own))
   plainest = all.filter(ray => {
-    around = Area.square(ray.from, 2.0 * berth)
+    around = Rect.square(ray.from, 2.0 * berth)
     free.is_open(around) and not free.has_curve(around, own)
   })
 
   for rays in [plainest, all] {
     (ray, tip) = joins.shortest(free, rays, none, min_join, (ray, tip) => {
-      around = ray.area_at(tip, width, height).grown(ink_margin)
+      around = ray.rect_at(tip, width, height).grown(ink_margin)
       free.is_free(around) and not free.has_curve(around)
     }) else continue
 
     join = Join { from: ray.from, to: tip }
-    return GradeLabel { grade, area: ray.area_at(tip, width, height), join }
+    return GradeLabel { grade, rect: ray.rect_at(tip, width, height), join }
   }
 
   none
 }
 
 // The places for a label that touch `around`, from the best to the worst.
-fn label_areas(around: Area, width: F64) -> List<(Area, Anchor)> {
+fn label_rects(around: Rect, width: F64) -> List<(Rect, Anchor)> {
   height = Font.label.height()
   (x, y) = around.middle()
   (right, left) = (around.right(), around.left - width)
@@ -122,7 +123,7 @@ fn label_areas(around: Area, width: F64) -> List<(Area, Anchor)> {
     (right - width, above, :end),
     (right - width, below, :end),
   ]
-  corners.map(((from, top, anchor)) => (Area { left: from, top, width, height }, anchor))
+  corners.map(((from, top, anchor)) => (Rect { left: from, top, width, height }, anchor))
 }
 
 // A label's text, and the most room that it takes. `name_widths` is the least and the most that
@@ -142,35 +143,35 @@ fn Wording.new(town: Town) -> Wording {
   }
 }
 
-// Whether the label fits in an area with no curve through its report, in any typeface. A narrow
+// Whether the label fits in a rectangle with no curve through its report, in any typeface. A narrow
 // name draws the report to the left, unless the text is anchored at its end.
-fn Wording.fits(self, free: Room, area: Area, anchor: Anchor) -> Bool {
-  if not free.is_free(area) { return false }
+fn Wording.fits(self, free: Room, rect: Rect, anchor: Anchor) -> Bool {
+  if not free.is_free(rect) { return false }
   (least, most) = @name_widths else return true
-  report = area.without_left(least + anchor.share * (most - least))
+  report = rect.without_left(least + anchor.share * (most - least))
   not free.has_curve(report.grown(ink_margin))
 }
 
 // Whether a label is plainly nearest to its own mark, however wide its text turns out to be.
-fn TownLabel.is_nearest(self, own: (F64, F64), others: [Area]) -> Bool {
-  reach = svg.least_filled(@area, @text, :label, @anchor).distance_to(own)
-  others.all(other => @area.distance_to(other.middle()) > reach + room.cell_mm)
+fn TownLabel.is_nearest(self, own: (F64, F64), others: [Rect]) -> Bool {
+  reach = fonts.least_filled(@rect, @text, :label, @anchor).distance_to(own)
+  others.all(other => @rect.distance_to(other.middle()) > reach + room.cell_mm)
 }
 
 // `spaces` has all the room that each town's mark takes, and this town's is at `own`.
-fn label_beside(free: Room, town: Town, spaces: [Area], own: Size) -> TownLabel? {
+fn label_beside(free: Room, town: Town, spaces: [Rect], own: Size) -> TownLabel? {
   (wording, space) = (Wording(town), spaces[own])
   choices = [gap, gap + berth]
-    .flat_map(away => label_areas(space.grown(away), wording.width))
-    .filter(((area, anchor)) => wording.fits(free, area, anchor))
+    .flat_map(away => label_rects(space.grown(away), wording.width))
+    .filter(((rect, anchor)) => wording.fits(free, rect, anchor))
   if choices.is_empty() { return none }
 
   // It's best to have no curve run through the name either.
   others = spaces[..own] + spaces[own + 1..]
   choices
-    .map(((area, anchor)) => TownLabel { text: wording.text, area, anchor })
+    .map(((rect, anchor)) => TownLabel { text: wording.text, rect, anchor })
     .filter(label => label.is_nearest(space.middle(), others))
-    .min_by(label => free.ink_in(label.area))
+    .min_by(label => free.ink_in(label.rect))
 }
 
 // A text is anchored where its line comes to it, so that the two meet in any typeface.
@@ -179,14 +180,14 @@ fn anchor_for(ray: Ray) -> Anchor {
 }
 
 // The line doesn't stop on a curve, or it would seem to join the town to that.
-fn joined_label(free: Room, town: Town, mark: Area, own: Size) -> TownLabel? {
+fn joined_label(free: Room, town: Town, mark: Rect, own: Size) -> TownLabel? {
   (wording, height) = (Wording(town), Font.label.height())
   least = mark.width / 2.0 + min_join + text_gap
   (ray, tip) = try joins.shortest(free, joins.rays_from(mark.middle()), own, least, (ray, tip) => {
-    area = ray.area_at(tip, wording.width, height)
-    free.is_free(area.grown(text_gap))
-      and wording.fits(free, area, anchor_for(ray))
-      and not free.has_curve(Area.square(tip, 2.0 * (text_gap + ink_margin)))
+    rect = ray.rect_at(tip, wording.width, height)
+    free.is_free(rect.grown(text_gap))
+      and wording.fits(free, rect, anchor_for(ray))
+      and not free.has_curve(Rect.square(tip, 2.0 * (text_gap + ink_margin)))
   })
 
   // The mark of a lost report is hollow, so its line begins at the edge.
@@ -201,8 +202,8 @@ fn joined_label(free: Room, town: Town, mark: Area, own: Size) -> TownLabel? {
     to: (tip.0 - text_gap * ray.right, tip.1 - text_gap * ray.down),
   }
 
-  area = ray.area_at(tip, wording.width, height)
-  TownLabel { text: wording.text, area, anchor: anchor_for(ray), join }
+  rect = ray.rect_at(tip, wording.width, height)
+  TownLabel { text: wording.text, rect, anchor: anchor_for(ray), join }
 }
 
 // A town with no report and no label could be taken for the one whose label is nearest.
@@ -214,7 +215,7 @@ table turn(verdict: Verdict) -> Int {
 
 // The positions of the towns that have a cell to themselves. No label or line could tell the
 // others apart, and it would be slow to find that out for each of thousands.
-fn told_apart(marks: [Area]) -> List<Size> {
+fn told_apart(marks: [Rect]) -> List<Size> {
   cells = marks.map(mark => (room.cells(mark.middle().0), room.cells(mark.middle().1)))
   var counts = Map<(Int, Int), Int>()
   for cell in cells { counts.increment(cell) }
@@ -231,7 +232,7 @@ fn place_grades(edit free: Room, drawn: Contours, lines: [List<(F64, F64)>]) -> 
     (grade, line) = (drawn.curves[index].grade, lines[index])
     best = grade_on_curve(free, grade, index, line) else joined_grade(free, grade, index, line)
     label = best else continue
-    free.occupy(label.area)
+    free.occupy(label.rect)
     if label.join is some(join) { join.occupy(edit free) }
     placed.push(label)
   }
@@ -239,9 +240,9 @@ fn place_grades(edit free: Room, drawn: Contours, lines: [List<(F64, F64)>]) -> 
   placed
 }
 
-fn place_towns(edit free: Room, current: Study, marks: [Area]) -> List<TownLabel> {
+fn place_towns(edit free: Room, current: Study, marks: [Rect]) -> List<TownLabel> {
   found = current.current_findings()
-  var spaces = List<Area>()
+  var spaces = List<Rect>()
   for index, town in current.towns.value {
     spaces.push(if town.report is :lost { marks[index].grown(berth) } else { marks[index] })
     free.reserve(spaces[index])
@@ -255,7 +256,7 @@ fn place_towns(edit free: Room, current: Study, marks: [Area]) -> List<TownLabel
     var waiting = List<Size>()
     for index in equals {
       if label_beside(free, current.towns[index], spaces, index) is some(label) {
-        free.occupy(label.area)
+        free.occupy(label.rect)
         placed.push(label)
       } else {
         waiting.push(index)
@@ -264,7 +265,7 @@ fn place_towns(edit free: Room, current: Study, marks: [Area]) -> List<TownLabel
 
     for index in waiting {
       label = joined_label(free, current.towns[index], marks[index], index) else continue
-      free.occupy(label.area)
+      free.occupy(label.rect)
       if label.join is some(join) { join.occupy(edit free) }
       placed.push(label)
     }
@@ -273,8 +274,8 @@ fn place_towns(edit free: Room, current: Study, marks: [Area]) -> List<TownLabel
   placed
 }
 
-// `marks` has the area of each town's mark.
-pub fn place(current: Study, paper: Projection, marks: [Area]) -> Labels {
+// `marks` has the rectangle of each town's mark.
+pub fn place(current: Study, paper: Projection, marks: [Rect]) -> Labels {
   (drawn, found) = (current.current().contours, current.current_findings())
   var free = Room(paper.frame())
   for index, mark in marks {

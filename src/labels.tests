@@ -1,18 +1,19 @@
 import random
 import ./curves { Curve }
+import ./measures { gap_between }
 import ./printout { Printout }
 import ./samples
 import ./shapes { circle, contours_of, doubts_of, town }
 import ./study { Interpretation }
 
-data Layout { paper: Projection, marks: List<Area>, placed: Labels }
+data Layout { paper: Projection, marks: List<Rect>, placed: Labels }
 
 // Two more towns mark the map's corners, so that a hundredth of a degree is some 1.3 mm.
 fn Layout.new(middle: [Town], curves: [Curve]) -> Layout {
   all = middle + [town("SW", "V", -50, -50), town("NE", "V", 50, 50)]
   current = Study.of(all, [Interpretation { name: "A", contours: contours_of(curves) }], 0)
   paper = Projection.around(current.landmarks(), 0)
-  marks = all.map(one => paper.mm_of(one.place)).map(((x, y)) => Area.around(x, y, 2.2, 2.2))
+  marks = all.map(one => paper.mm_of(one.place)).map(((x, y)) => Rect.around(x, y, 2.2, 2.2))
   Layout { paper, marks, placed: place(current, paper, marks) }
 }
 
@@ -25,17 +26,17 @@ test "no label covers another or a mark, leaves the frame, or seems to grade a l
 ) {
   all = crowd.map(((name, choice, x, y)) => town(name, reports[choice], x, y))
   layout = Layout(all, [circle(6, 11), circle(7, 10), circle(8, 1)])
-  areas = layout.placed.grades.map(one => one.area) + layout.placed.towns.map(one => one.area)
+  rects = layout.placed.grades.map(one => one.rect) + layout.placed.towns.map(one => one.rect)
   frame = layout.paper.frame()
-  for index, area in areas {
-    expect (areas[..index] + layout.marks).all(other => area.distance(other) > 0.0)
-    expect frame.left < area.left and area.right() < frame.right()
-    expect frame.top < area.top and area.bottom() < frame.bottom()
+  for index, rect in rects {
+    expect (rects[..index] + layout.marks).all(other => gap_between(rect, other) > 0.0)
+    expect frame.left < rect.left and rect.right() < frame.right()
+    expect frame.top < rect.top and rect.bottom() < frame.bottom()
   }
 
   for at, one in all {
     if one.report is :lost {
-      expect layout.placed.towns.all(label => label.area.distance(layout.marks[at]) > gap)
+      expect layout.placed.towns.all(label => gap_between(label.rect, layout.marks[at]) > gap)
     }
   }
 }
@@ -79,7 +80,7 @@ test "a grade is on its own curve, though the next one is close" {
   for label in layout.placed.grades {
     for curve in curves {
       is_on = places_along(curve.outline, layout.paper)
-        .any(((x, y)) => label.area.distance(Area.around(x, y, 0.0, 0.0)) < 0.0)
+        .any(((x, y)) => gap_between(label.rect, Rect.around(x, y, 0.0, 0.0)) < 0.0)
       expect is_on == (curve.grade == label.grade)
     }
   }
@@ -87,7 +88,7 @@ test "a grade is on its own curve, though the next one is close" {
 
 test "a small curve has its grade beside it, even if a town's mark fills it" {
   layout = Layout([town("A", each("X", "?"), 0)], [circle(10, 1)])
-  expect 0.0 < layout.placed.grades[0].area.distance(layout.marks[0]) < 3.0
+  expect 0.0 < gap_between(layout.placed.grades[0].rect, layout.marks[0]) < 3.0
   expect layout.placed.grades[0].join is not none
 }
 

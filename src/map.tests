@@ -1,9 +1,9 @@
 import ./measures
+import ./rectangles { Rect }
 import ./samples
 import ./shapes { circle, contours_of, town }
 import ./sitting { Sitting }
 import ./study { Interpretation, Study }
-import ./svg { Area }
 
 fn labelled(pins: [Pin]) -> Text {
   var page = Sheet(12, 1), frame = Frame.new((12, 1))
@@ -89,9 +89,9 @@ fn tags_of(state: Desk) -> List<Tag> {
 }
 
 // The dots of its cells.
-fn Tag.area(self) -> Area {
+fn Tag.rect(self) -> Rect {
   (column, row) = @cells[0]
-  Area { left: F64(2 * column), top: F64(4 * row), width: F64(2 * @cells.size), height: 4.0 }
+  Rect { left: F64(2 * column), top: F64(4 * row), width: F64(2 * @cells.size), height: 4.0 }
 }
 
 type Offset = Int where -35 <= it <= 35
@@ -129,7 +129,7 @@ fn misplaced_tags(state: Desk) -> List<Text> {
     for curve in state.contours().curves {
       grade = grades.roman(curve.grade)
       corners = curve.outline.map(corner => state.viewport.dot_of(corner))
-      if tag.text != "[{grade}]" and measures.passes_through(corners, tag.area().grown(-1e-6)) {
+      if tag.text != "[{grade}]" and measures.passes_through(corners, tag.rect().grown(-1e-6)) {
         faults.push("{tag.text} is on the {grade}")
       }
     }

@@ -4,8 +4,8 @@
 // Rounding them could make curves touch that are apart.
 import ./earth
 import ./plane { Point }
+import ./rectangles { Rect }
 import ./strokes { Spot }
-import ./svg { Area }
 
 // These are in millimeters. The frame has room for degrees on its left, and labels inside its edge.
 const left = 16
@@ -56,8 +56,8 @@ pub fn Projection.around(places: [Point], top: Int) -> Projection {
   Projection { center, per_x, per_y, top, height }
 }
 
-pub fn Projection.frame(self) -> Area {
-  Area { left: F64(left), top: F64(@top), width: F64(width), height: F64(@height) }
+pub fn Projection.frame(self) -> Rect {
+  Rect { left: F64(left), top: F64(@top), width: F64(width), height: F64(@height) }
 }
 
 // How far a spot is right of and below the frame's corner, in `fine_per_mm`.

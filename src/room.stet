@@ -1,8 +1,8 @@
 // What's already on each part of the figure's map. It's a grid, so that finding room for a label
 // takes no longer among thousands of towns.
-import ./svg { Area }
+import ./rectangles { Rect }
 
-// An area takes every cell that it touches, so two that are closer than two cells may collide.
+// A rectangle takes every cell that it touches, so two that are closer than two cells may collide.
 pub const cell_mm = 0.25
 
 // What passes through a cell. A curve goes by its position, and may begin or end its dashes there.
@@ -12,13 +12,13 @@ type Ink = blank | curve(Size) | dash_end(Size) | several
 // those that hold nothing but its own town's mark.
 type Use = empty | reserved | mark(Size) | filled
 
-pub type Room { frame: Area, columns: Size, rows: Size, used: List<Use>, ink: List<Ink> }
+pub type Room { frame: Rect, columns: Size, rows: Size, used: List<Use>, ink: List<Ink> }
 
 pub fn cells(length: F64) -> Int {
   (length / cell_mm).floor().to_int() else panic("a page is finite")
 }
 
-pub fn Room.new(frame: Area) -> Room {
+pub fn Room.new(frame: Rect) -> Room {
   (columns, rows) = (cells(frame.width), cells(frame.height))
   Room {
     frame,
@@ -29,21 +29,21 @@ pub fn Room.new(frame: Area) -> Room {
   }
 }
 
-// The first and last columns and rows that an area touches.
+// The first and last columns and rows that a rectangle touches.
 data Span { left: Int, right: Int, top: Int, bottom: Int }
 
-fn Room.span(self, area: Area) -> Span {
+fn Room.span(self, rect: Rect) -> Span {
   Span {
-    left: cells(area.left - @frame.left),
-    right: cells(area.right() - @frame.left),
-    top: cells(area.top - @frame.top),
-    bottom: cells(area.bottom() - @frame.top),
+    left: cells(rect.left - @frame.left),
+    right: cells(rect.right() - @frame.left),
+    top: cells(rect.top - @frame.top),
+    bottom: cells(rect.bottom() - @frame.top),
   }
 }
 
-// Whether an area is wholly in the frame, and all its cells pass the test.
-fn Room.allows(self, area: Area, passes: fn(Use) -> Bool) -> Bool {
-  span = @span(area)
+// Whether a rectangle is wholly in the frame, and all its cells pass the test.
+fn Room.allows(self, rect: Rect, passes: fn(Use) -> Bool) -> Bool {
+  span = @span(rect)
   if span.left < 1 or span.right >= @columns - 1 or span.top < 1 or span.bottom >= @rows - 1 {
     return false
   }
@@ -56,30 +56,30 @@ fn Room.allows(self, area: Area, passes: fn(Use) -> Bool) -> Bool {
   true
 }
 
-// Whether a label may take an area.
-pub fn Room.is_free(self, area: Area) -> Bool { @allows(area, cell => cell is :empty) }
+// Whether a label may take a rectangle.
+pub fn Room.is_free(self, rect: Rect) -> Bool { @allows(rect, cell => cell is :empty) }
 
-// Whether a joining line may pass through an area. `own` is the position of its town, if it has
+// Whether a joining line may pass through a rectangle. `own` is the position of its town, if it has
 // one.
-pub fn Room.is_open(self, area: Area, own: Size? = none) -> Bool {
-  @allows(area, cell => cell is :empty | :reserved or (cell is :mark(town) and own == some(town)))
+pub fn Room.is_open(self, rect: Rect, own: Size? = none) -> Bool {
+  @allows(rect, cell => cell is :empty | :reserved or (cell is :mark(town) and own == some(town)))
 }
 
-// Whether any curve passes through an area, leaving out the one at position `own`.
-pub fn Room.has_curve(self, area: Area, own: Size? = none) -> Bool {
-  @count_ink(area, ink => ink is not :blank and not (own is some(index) and ink.is_only(index))) > 0
+// Whether any curve passes through a rectangle, leaving out the one at position `own`.
+pub fn Room.has_curve(self, rect: Rect, own: Size? = none) -> Bool {
+  @count_ink(rect, ink => ink is not :blank and not (own is some(index) and ink.is_only(index))) > 0
 }
 
-pub fn Room.dash_ends_in(self, area: Area) -> Int { @count_ink(area, ink => ink is :dash_end(_)) }
+pub fn Room.dash_ends_in(self, rect: Rect) -> Int { @count_ink(rect, ink => ink is :dash_end(_)) }
 
-// How many of an area's cells have a line in them.
-pub fn Room.ink_in(self, area: Area) -> Int { @count_ink(area, ink => ink is not :blank) }
+// How many of a rectangle's cells have a line in them.
+pub fn Room.ink_in(self, rect: Rect) -> Int { @count_ink(rect, ink => ink is not :blank) }
 
 fn Ink.is_only(self, own: Size) -> Bool { self == :curve(own) or self == :dash_end(own) }
 
-// Some of the area may be outside the frame, where there are no curves.
-fn Room.count_ink(self, area: Area, counts: fn(Ink) -> Bool) -> Int {
-  span = @span(area)
+// Some of the rectangle may be outside the frame, where there are no curves.
+fn Room.count_ink(self, rect: Rect, counts: fn(Ink) -> Bool) -> Int {
+  span = @span(rect)
   (left, right) = (max(span.left, 0), min(span.right + 1, @columns))
   var count = 0
   for row in max(span.top, 0)..min(span.bottom + 1, @rows) {
@@ -89,9 +89,9 @@ fn Room.count_ink(self, area: Area, counts: fn(Ink) -> Bool) -> Int {
   count
 }
 
-// The area has to be in the frame.
-fn Room.change(edit self, area: Area, changed: fn(Use) -> Use) {
-  span = @span(area)
+// The rectangle has to be in the frame.
+fn Room.change(edit self, rect: Rect, changed: fn(Use) -> Use) {
+  span = @span(rect)
   for row in span.top..=span.bottom {
     for column in span.left..=span.right {
       edit cell = @used[row * @columns + column]
@@ -100,16 +100,16 @@ fn Room.change(edit self, area: Area, changed: fn(Use) -> Use) {
   }
 }
 
-// Keeps labels and joining lines out of an area.
-pub fn Room.occupy(edit self, area: Area) { @change(area, _ => :filled) }
+// Keeps labels and joining lines out of a rectangle.
+pub fn Room.occupy(edit self, rect: Rect) { @change(rect, _ => :filled) }
 
-pub fn Room.put_mark(edit self, area: Area, town: Size) {
-  @change(area, cell => if cell is :empty | :reserved { :mark(town) } else { :filled })
+pub fn Room.put_mark(edit self, rect: Rect, town: Size) {
+  @change(rect, cell => if cell is :empty | :reserved { :mark(town) } else { :filled })
 }
 
-// Keeps only labels out of an area.
-pub fn Room.reserve(edit self, area: Area) {
-  @change(area, cell => if cell is :empty { :reserved } else { cell })
+// Keeps only labels out of a rectangle.
+pub fn Room.reserve(edit self, rect: Rect) {
+  @change(rect, cell => if cell is :empty { :reserved } else { cell })
 }
 
 // Notes a place on the curve at position `own`.

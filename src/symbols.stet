@@ -1,8 +1,10 @@
 // How the figure's lines and marks look, on the map and in its legend. None depends on color.
 import markup
 import ./curves { CurveGrade }
+import ./fonts { Font }
 import ./grades
-import ./svg { Area, Font, mm }
+import ./rectangles { Rect }
+import ./svg { mm }
 import ./verdicts { Verdict }
 
 pub table Pen | color: Str | width: F64 {
@@ -22,15 +24,15 @@ pub fn line(points: Str, pen: Pen, has_evidence: Bool) -> Html {
 // The line that joins a label to its curve or its town is thinner than any curve.
 pub fn join(from: (F64, F64), to: (F64, F64)) -> Html { svg.rule(from, to, 0.1) }
 
-fn triangle(area: Area, tip: F64, base: F64) -> Text {
-  "{mm(area.middle().0)},{mm(tip)} {mm(area.right())},{mm(base)} {mm(area.left)},{mm(base)}"
+fn triangle(rect: Rect, tip: F64, base: F64) -> Text {
+  "{mm(rect.middle().0)},{mm(tip)} {mm(rect.right())},{mm(base)} {mm(rect.left)},{mm(base)}"
 }
 
 // It's square, small and heavy, so that it doesn't read as the grade X. The strokes' ends are in
-// the area.
-fn cross(area: Area) -> Html {
-  width = area.width / 5.0
-  ends = area.grown(-width / 2.0)
+// the rectangle.
+fn cross(rect: Rect) -> Html {
+  width = rect.width / 5.0
+  ends = rect.grown(-width / 2.0)
   Html.join([
     svg.rule((ends.left, ends.top), (ends.right(), ends.bottom()), width),
     svg.rule((ends.left, ends.bottom()), (ends.right(), ends.top), width),
@@ -45,18 +47,18 @@ table mark_share(verdict: Verdict) -> F64 {
 }
 
 // The part of its square that a town's mark fills.
-pub fn mark_extent(verdict: Verdict, area: Area) -> Area {
-  Area.square(area.middle(), mark_share(verdict) * area.width)
+pub fn mark_extent(verdict: Verdict, rect: Rect) -> Rect {
+  Rect.square(rect.middle(), mark_share(verdict) * rect.width)
 }
 
 // A town's mark, within a square. A lost report isn't a ring, which on such maps means "not felt".
-pub fn mark(verdict: Verdict, area: Area) -> Html {
-  ((x, y), extent) = (area.middle(), mark_extent(verdict, area))
+pub fn mark(verdict: Verdict, rect: Rect) -> Html {
+  ((x, y), extent) = (rect.middle(), mark_extent(verdict, rect))
   match verdict {
     :agrees => "<circle cx=\"{mm(x)}\" cy=\"{mm(y)}\" r=\"{mm(extent.width / 2.0)}\"/>\n"
-    :stronger => "<polygon points=\"{triangle(area, area.top, area.bottom())}\"/>\n"
-    :weaker => "<polygon points=\"{triangle(area, area.bottom(), area.top)}\"/>\n"
-    :no_report => svg.rect(extent, "none")
+    :stronger => "<polygon points=\"{triangle(rect, rect.top, rect.bottom())}\"/>\n"
+    :weaker => "<polygon points=\"{triangle(rect, rect.bottom(), rect.top)}\"/>\n"
+    :no_report => svg.rectangle(extent, "none")
     :set_aside => cross(extent)
   }
 }
@@ -66,6 +68,6 @@ pub fn grade_size(grade: CurveGrade) -> (F64, F64) {
 }
 
 // A curve's grade is bold and in a box, unlike a town's report.
-pub fn grade_box(grade: CurveGrade, area: Area) -> Html {
-  Html.join([svg.rect(area, "white"), svg.text_in(area, grades.roman(grade), :grade, :middle)])
+pub fn grade_box(grade: CurveGrade, rect: Rect) -> Html {
+  Html.join([svg.rectangle(rect, "white"), svg.text_in(rect, grades.roman(grade), :grade, :middle)])
 }
