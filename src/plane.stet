@@ -18,6 +18,21 @@ pub fn point_at(x: Int, y: Int) -> Point? {
   Point { x: try Longitude.of(x), y: try Latitude.of(y) }
 }
 
+pub data Bounds { west: Longitude, east: Longitude, south: Latitude, north: Latitude }
+
+// How far these places reach each way.
+pub fn bounds_of(places: [Point]) -> Bounds {
+  require not places.is_empty()
+
+  var west = places[0].x, east = west, south = places[0].y, north = south
+  for place in places {
+    (west, east) = (min(west, place.x), max(east, place.x))
+    (south, north) = (min(south, place.y), max(north, place.y))
+  }
+
+  Bounds { west, east, south, north }
+}
+
 // A closed line of straight edges, whose last point is its first again.
 pub type Ring = List<Point> where it.size >= 5 and it[0] == it[it.size - 1]
 

@@ -3,7 +3,7 @@
 // A place's coordinates are only multiplied by whole numbers and shifted, and are written in full.
 // Rounding them could make curves touch that are apart.
 import ./earth
-import ./plane { Point }
+import ./plane { Bounds, Point }
 import ./rectangles { Rect }
 import ./strokes { Spot }
 
@@ -33,11 +33,7 @@ pub type Projection {
 pub fn Projection.around(places: [Point], top: Int) -> Projection {
   require not places.is_empty()
 
-  var west = places[0].x, east = west, south = places[0].y, north = south
-  for place in places {
-    (west, east) = (min(west, place.x), max(east, place.x))
-    (south, north) = (min(south, place.y), max(north, place.y))
-  }
+  Bounds { west, east, south, north } = plane.bounds_of(places)
 
   // At a pole itself, the map would have no width.
   limit = plane.max_y - min_reach

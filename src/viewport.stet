@@ -1,6 +1,6 @@
 // The part of the map that's on the screen. A cell has 2 by 4 braille dots, which are square.
 import ./earth
-import ./plane { Point }
+import ./plane { Bounds, Point }
 
 pub const dots_across = 2
 pub const dots_down = 4
@@ -21,12 +21,7 @@ pub data Viewport {
 pub fn Viewport.around(places: [Point], columns: Size, rows: Size) -> Viewport {
   require not places.is_empty()
 
-  var west = places[0].x, east = west, south = places[0].y, north = south
-  for place in places {
-    (west, east) = (min(west, place.x), max(east, place.x))
-    (south, north) = (min(south, place.y), max(north, place.y))
-  }
-
+  Bounds { west, east, south, north } = plane.bounds_of(places)
   center = Point { x: (west + east) / 2, y: (south + north) / 2 }
 
   // Meridians meet at a pole, so a map there is stretched no more than one at 87°.
