@@ -11,6 +11,9 @@ pub data Ray { from: (F64, F64), right: F64, down: F64 }
 
 const directions = 48
 
+// A shorter joining line would hardly be seen.
+pub const min_length = 1.5
+
 // The room that a line needs, and the room that it then keeps to itself.
 const needed_width = 0.5
 const kept_width = 0.7
@@ -35,7 +38,13 @@ pub fn Ray.rect_at(self, tip: (F64, F64), width: F64, height: F64) -> Rect {
   }
 }
 
-pub fn Ray.is_level(self) -> Bool { @right.abs() > 0.6 }
+// A ray is level up to some 53° from the horizontal. That takes in the diagonals, since a wide
+// label that was centered on a slanting ray's tip would reach back over its start. No ray has this
+// very slope, so rounding never treats two that mirror each other differently.
+const min_level_share = 0.6
+
+// Whether the ray meets a label at its left or right end, and not at its top or bottom.
+pub fn Ray.is_level(self) -> Bool { @right.abs() > min_level_share }
 
 // Lengthens all the rays together until `fits` accepts a label at the tip of one. A ray stops at
 // the frame, a label, another line, and any mark but that of the town at position `own`.
@@ -68,6 +77,9 @@ pub fn places_between(a: (F64, F64), b: (F64, F64)) -> List<(F64, F64)> {
   })
 }
 
-pub fn Join.occupy(self, edit free: Room) {
-  for place in places_between(@from, @to) { free.occupy(Rect.square(place, kept_width)) }
+// Keeps later labels and lines away from a label, and from its own line if it has one.
+pub fn take_room(edit free: Room, label: Rect, join: Join?) {
+  free.occupy(label)
+  line = join else return
+  for place in places_between(line.from, line.to) { free.occupy(Rect.square(place, kept_width)) }
 }

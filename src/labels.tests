@@ -5,6 +5,7 @@ import ./printout { Printout }
 import ./samples
 import ./shapes { circle, contours_of, doubts_of, town }
 import ./study { Interpretation }
+import ./towns { Town }
 
 data Layout { paper: Projection, marks: List<Rect>, placed: Labels }
 
@@ -21,6 +22,9 @@ type Offset = Int where -12 <= it <= 12
 type Choice = Int where 0 <= it <= 3
 const reports: [Str; 4] = ["IV", "IX-X", "VII", "?"]
 
+// How near a label stands to its own mark, in millimeters.
+const own_label_gap = 0.55
+
 test "no label covers another or a mark, leaves the frame, or seems to grade a lost report" (
   crowd: List<(Text, Choice, Offset, Offset)>,
 ) {
@@ -36,7 +40,9 @@ test "no label covers another or a mark, leaves the frame, or seems to grade a l
 
   for at, one in all {
     if one.report is :lost {
-      expect layout.placed.towns.all(label => gap_between(label.rect, layout.marks[at]) > gap)
+      expect layout.placed.towns.all(
+        label => gap_between(label.rect, layout.marks[at]) > own_label_gap
+      )
     }
   }
 }

@@ -5,6 +5,10 @@ import ./rectangles { Rect }
 // A rectangle takes every cell that it touches, so two that are closer than two cells may collide.
 pub const cell_mm = 0.25
 
+// A curve that's this far from a rectangle doesn't touch it, for all the width of its line, and
+// though only some of its places are plotted.
+pub const ink_margin = 0.4
+
 // What passes through a cell. A curve goes by its position, and may begin or end its dashes there.
 type Ink = blank | curve(Size) | dash_end(Size) | several
 
