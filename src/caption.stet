@@ -74,16 +74,16 @@ table meaning(verdict: Verdict) -> Str {
 }
 
 pub fn Column.add_legend(edit self, current: Study, traced: Size?) {
-  is_any_aside = current.current_findings().count(:set_aside) > 0
+  is_any_set_aside = current.current_findings().count(:set_aside) > 0
   var marks = Column { left: @left, width: 0.45 * @width, bottom: @bottom }
   for verdict in Verdict.all {
-    if verdict == :set_aside and not is_any_aside { continue }
+    if verdict == :set_aside and not is_any_set_aside { continue }
     (x, y) = marks.sample()
     marks.explain(symbols.mark(verdict, Rect.around(x, y, 2.2, 2.2)), [copy meaning(verdict)])
   }
 
   var lines = Column { left: @left + marks.width, width: @width - marks.width, bottom: @bottom }
-  evidence = if is_any_aside { "counted report" } else { "graded town" }
+  evidence = if is_any_set_aside { "counted report" } else { "graded town" }
   nearby = "{evidence} within {current.current().reach} km"
   lines.explain_line(:open, true, ["Evidence: a {nearby}"])
   lines.explain_line(:open, false, ["No {nearby}"])

@@ -4,9 +4,9 @@ part desk_points, desk_reports, desk_rivals
 import unicode
 import ./contours { Contours }
 import ./curves { Curve, CurveGrade, Fault }
-import ./doubts
 import ./evidence { Reach }
 import ./plane { Point }
+import ./setting_aside
 import ./study { Interpretation, Study, keeps_rivals, lacks_open }
 import ./towns { Town }
 import ./verdicts { Verdict }

@@ -1,7 +1,7 @@
 // Setting a town's report aside, and taking it back.
 part of desk
 
-pub fn Desk.toggle_report(edit self, town: Size) {
+pub fn Desk.toggle_set_aside(edit self, town: Size) {
   require @mode is :browsing
 
   // It moves no curve, and changes nothing else about the interpretation.
@@ -10,21 +10,21 @@ pub fn Desk.toggle_report(edit self, town: Size) {
 
   // It affects just the rows that are alike in name, place and grades, and none with no report.
   claim every other in @study.towns.value {
-    (doubts.is_set_aside(other, @study.current().set_aside)
-        != doubts.is_set_aside(other, (old @study).current().set_aside))
+    (setting_aside.is_set_aside(other, @study.current().set_aside)
+        != setting_aside.is_set_aside(other, (old @study).current().set_aside))
       == (other.report is not :lost
         and Town { ..other, source: @study.towns[town].source } == @study.towns[town])
   }
 
-  doubt = doubts.doubt_of(@study.towns[town])
+  id = setting_aside.report_id(@study.towns[town])
     else return @notice.add("There's no report to set aside for {@study.towns[town].name}.")
-  set_aside = doubts.toggled(@study.current().set_aside, doubt)
+  set_aside = setting_aside.toggled(@study.current().set_aside, id)
   @study.revise(Interpretation { ..@study.current(), set_aside })
   @settle()
 }
 
 // Acts on the town that the status line describes.
-pub fn Desk.toggle_report_at_cursor(edit self) {
+pub fn Desk.toggle_set_aside_at_cursor(edit self) {
   claim @contours() == (old self).contours()
   claim if old @mode is not :browsing { identical(@study, old @study) and @mode == old @mode }
 
@@ -39,5 +39,5 @@ pub fn Desk.toggle_report_at_cursor(edit self) {
 
   // She goes to the town, or its new verdict could give the cell, and the next key, to another.
   if town.report is not :lost { (@cursor, @visited) = (town.place, index) }
-  @toggle_report(index)
+  @toggle_set_aside(index)
 }

@@ -99,7 +99,7 @@ test "in a crowded cell, s acts on the town that's described, and another s take
 
 test "a town that's set aside isn't hidden by a curve's point, or by one that agrees" {
   var seat = Sitting.among([town("A", "VII", 10), town("B", "V", 10)], [circle(7, 10)])
-  seat.state.toggle_report(1)
+  seat.state.toggle_set_aside(1)
   expect seat.map_text().contains("× V") and seat.state.cursor != at(10, 0)
 }
 
@@ -112,7 +112,7 @@ test "a rival keeps its own verdicts, a copy takes along what's set aside, and a
 }
 
 fn Sitting.toggle(edit self, name: Str) {
-  @state.toggle_report(
+  @state.toggle_set_aside(
     @state.study.towns.find_where(one => one.name == name) else panic("it's listed")
   )
 }
@@ -148,7 +148,7 @@ test "Penne's cross isn't read as an X, and the figure says which of Posta's rep
 type Grade = Int where 1 <= it <= 12
 type Offset = Int where -30 <= it <= 30
 
-data Row { is_posta: Bool, grades: (Grade, Grade), place: (Offset, Offset), is_aside: Bool }
+data Row { is_posta: Bool, grades: (Grade, Grade), place: (Offset, Offset), is_set_aside: Bool }
 
 type Rows = List<Row> where 1 <= it.size <= 6
 
@@ -166,23 +166,23 @@ fn desk_among(rows: Rows) -> Sitting {
 
   var seat = Sitting.among(all, [circle(6, 20), circle(8, 10)])
   for index, row in rows {
-    if row.is_aside { seat.state.toggle_report(index) }
+    if row.is_set_aside { seat.state.toggle_set_aside(index) }
   }
 
   seat
 }
 
 // Each report that's set aside, as she would write it.
-fn reports_aside(seat: Sitting) -> List<Text> {
+fn reports_set_aside(seat: Sitting) -> List<Text> {
   shown = seat.state.study
   shown.towns
-    .filter(one => doubts.is_set_aside(one, shown.current().set_aside))
+    .filter(one => setting_aside.is_set_aside(one, shown.current().set_aside))
     .map(one => "{one.name} {one.report.label()}")
 }
 
 test "the figure gives every report that's set aside, whether it's open or traced" (rows: Rows) {
   var seat = desk_among(rows)
-  named = reports_aside(seat).join(", ")
+  named = reports_set_aside(seat).join(", ")
   expect texts(seat.figure()).join("").ends_with("Set aside: {named}") == (named != "")
   _ = seat.press("rb\ro")
   legend = texts(groups(seat.figure(), "legend")[0]).join("")
@@ -193,9 +193,9 @@ test "dashes are put down to a lack of evidence, which stays true when a report 
   rows: Rows,
 ) {
   var seat = desk_among(rows)
-  is_any_aside = not reports_aside(seat).is_empty()
+  is_any_set_aside = not reports_set_aside(seat).is_empty()
   legend = texts(groups(seat.figure(), "legend")[0]).filter(line => line.contains(" km"))
-  nearby = if is_any_aside { "counted report" } else { "graded town" }
+  nearby = if is_any_set_aside { "counted report" } else { "graded town" }
   expect legend == ["Evidence: a {nearby} within 15 km", "No {nearby} within 15 km"]
 
   for page in ["", "t", "tr", "r?"] {
@@ -220,7 +220,7 @@ test "on the map, no numeral touches a cross, and a blank cell leads to its own"
 
   // A town that's alone has room for its grade, on a curve or not. Starting a draft takes away the
   // points, which could stand on both sides of it.
-  var alone = desk_among([Row { ..rows[0], is_aside: true }])
+  var alone = desk_among([Row { ..rows[0], is_set_aside: true }])
   grade = alone.state.study.towns[0].report.label()
   alone.state.visit_town(0)
   alone.state.start_curve()

@@ -1,7 +1,8 @@
-// Which stretches of an outline have a graded town nearby, and which are guesswork.
-import ./doubts { Doubt, is_set_aside }
+// Which stretches of an outline have evidence nearby, and which are guesswork. Evidence is a report
+// that survives and isn't set aside.
 import ./earth
 import ./plane { Point, Ring }
+import ./setting_aside { ReportId, is_set_aside }
 import ./towns { Town }
 
 // How near a town has to be to count as evidence, in kilometers.
@@ -19,27 +20,27 @@ pub data Stretch { edge: Size, part: Part, from: Point, to: Point, km: F64, has_
 // The places that can support a curve. Only `Witnesses.new` makes one.
 pub type Witnesses { places: List<Point> }
 
-pub spec fn counted_places(all: [Town], aside: [Doubt]) -> [Point] {
+pub spec fn counted_places(all: [Town], set_aside: [ReportId]) -> [Point] {
   all
-    .filter(town => town.report is not :lost and not is_set_aside(town, aside))
+    .filter(town => town.report is not :lost and not is_set_aside(town, set_aside))
     .map(town => town.place)
 }
 
-pub fn Witnesses.new(all: [Town], aside: [Doubt] = []) -> Witnesses {
-  claim result.places == counted_places(all, aside)
+pub fn Witnesses.new(all: [Town], set_aside: [ReportId]) -> Witnesses {
+  claim result.places == counted_places(all, set_aside)
 
   // A town with no report is no evidence, nor is one that's set aside, and every other town is.
   claim every place in result.places {
     any town in all {
-      town.place == place and town.report is not :lost and not is_set_aside(town, aside)
+      town.place == place and town.report is not :lost and not is_set_aside(town, set_aside)
     }
   }
 
   claim every town in all {
-    town.report is :lost or is_set_aside(town, aside) or result.places.has(town.place)
+    town.report is :lost or is_set_aside(town, set_aside) or result.places.has(town.place)
   }
 
-  counted = all.filter(town => town.report is :graded(_) and not is_set_aside(town, aside))
+  counted = all.filter(town => town.report is :graded(_) and not is_set_aside(town, set_aside))
   Witnesses { places: counted.map(town => town.place) }
 }
 
@@ -84,7 +85,7 @@ fn stretch(outline: Ring, edge: Size, length: F64, part: Part, has_evidence: Boo
 
 // Cuts the outline wherever it comes into or goes out of reach of the witnesses.
 pub fn stretches(outline: Ring, witnesses: Witnesses, reach: Reach) -> List<Stretch> {
-  // With no graded town at all, nothing is drawn solid.
+  // With no evidence at all, nothing is drawn solid.
   claim if witnesses.places.is_empty() {
     every piece in result { not piece.has_evidence }
   }

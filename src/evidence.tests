@@ -3,7 +3,7 @@ import ./shapes { at, circle, town }
 fn square() -> Ring { [at(0, 0), at(100, 0), at(100, 100), at(0, 100), at(0, 0)] }
 
 fn unsupported(all: [Town], reach: Reach) -> Int {
-  percent_unsupported(stretches(square(), Witnesses(all), reach))
+  percent_unsupported(stretches(square(), Witnesses(all, []), reach))
 }
 
 // The great-circle distance, by the haversine formula.
@@ -16,7 +16,7 @@ fn distance_km(a: Point, b: Point) -> F64 {
 }
 
 test "a town supports just the part of a long edge that's near it" {
-  pieces = stretches(square(), Witnesses([town("A", "VI", 50, 8)]), 15)
+  pieces = stretches(square(), Witnesses([town("A", "VI", 50, 8)], []), 15)
   [near] = pieces.filter(piece => piece.has_evidence) else panic("expected one stretch")
 
   // The town is 8.9 km from the edge, so its reach covers 12.1 km each way.
@@ -40,7 +40,7 @@ test "a stretch has evidence just if a town is in reach, to within 100 m" (
   all = places.map(((x, y)) => town("A", "VI", 1300 + x, 4200 + y))
   outline = circle(6, 40, 1300, 4200).outline
   var end = outline[0]
-  for piece in stretches(outline, Witnesses(all), 15) {
+  for piece in stretches(outline, Witnesses(all, []), 15) {
     expect piece.from == end
     end = piece.to
     place = between(piece.from, piece.to, 0.5)

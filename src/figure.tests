@@ -2,7 +2,7 @@ import ./samples
 import ./study { Interpretation }
 import ./svg_reading { attribute, elements, groups, number, points_of, texts }
 import ./towns { Town }
-import ./shapes { circle, contours_of, doubts_of, town }
+import ./shapes { circle, contours_of, report_ids, town }
 
 fn is_dashed(line: Str) -> Bool { attribute(line, "stroke-dasharray") != "none" }
 
@@ -145,16 +145,16 @@ test "towns that are set aside have crosses and their reports, and are named ben
 
 test "twenty towns that are set aside are named, even with no curves, and the rest are counted" {
   all = List.filled_by(23, index => town("Town {index}", "IV", 0))
-  doubting = Interpretation { name: "A", set_aside: doubts_of(all) }
+  rival = Interpretation { name: "A", set_aside: report_ids(all) }
   names = all.first_items(20).map(one => "{one.name} IV").join(", ")
-  expect texts(encode(Study.of(all, [doubting], 0), none))
+  expect texts(encode(Study.of(all, [rival], 0), none))
     .join("")
     .ends_with("Set aside: {names}, and 3 more")
 }
 
 test "a report that's set aside but no longer in her list isn't mentioned" {
   all = [town("Posta", "VII", 0)]
-  stale = Interpretation { name: "A", set_aside: doubts_of([town("Posta", "VI", 0)]) }
+  stale = Interpretation { name: "A", set_aside: report_ids([town("Posta", "VI", 0)]) }
   expect encode(Study.of(all, [stale], 0), none)
     == encode(Study.of(all, [Interpretation { name: "A" }], 0), none)
 }

@@ -2,11 +2,11 @@
 // exceptions.
 import ./contours { Contours }
 import ./curves { Curve }
-import ./doubts { Doubt, is_set_aside }
 import ./earth
 import ./evidence { Reach, Stretch, Witnesses }
 import ./grades { Range }
 import ./plane { Point }
+import ./setting_aside { ReportId, is_set_aside }
 import ./towns { Town }
 import ./verdicts { Verdict }
 
@@ -24,9 +24,9 @@ pub data CurveFinding {
 // The lists are in the order of the towns and the curves that they're about.
 pub data Findings { towns: List<TownFinding>, curves: List<CurveFinding> }
 
-fn assess_town(town: Town, drawn: Contours, aside: [Doubt]) -> TownFinding {
+fn assess_town(town: Town, drawn: Contours, set_aside: [ReportId]) -> TownFinding {
   band = verdicts.band_at(drawn, town.place)
-  if is_set_aside(town, aside) { return TownFinding { band, verdict: :set_aside } }
+  if is_set_aside(town, set_aside) { return TownFinding { band, verdict: :set_aside } }
   TownFinding { band, verdict: verdicts.judge(town.report, band) }
 }
 
@@ -57,12 +57,12 @@ spec fn measures(found: CurveFinding, curve: Curve, witnesses: Witnesses, reach:
     and found.percent_unsupported == evidence.percent_unsupported(found.stretches)
 }
 
-pub fn assess(all: [Town], drawn: Contours, reach: Reach, aside: [Doubt] = []) -> Findings {
+pub fn assess(all: [Town], drawn: Contours, reach: Reach, set_aside: [ReportId]) -> Findings {
   claim result.towns.size == all.size and result.curves.size == drawn.curves.size
   claim every index, town in all {
     result.towns[index].band == verdicts.band_at(drawn, town.place)
       and result.towns[index].verdict
-        == if is_set_aside(town, aside) {
+        == if is_set_aside(town, set_aside) {
           :set_aside
         } else {
           verdicts.judge(town.report, result.towns[index].band)
@@ -74,21 +74,21 @@ pub fn assess(all: [Town], drawn: Contours, reach: Reach, aside: [Doubt] = []) -
   }
 
   claim every index, curve in drawn.curves {
-    measures(result.curves[index], curve, Witnesses(all, aside), reach)
+    measures(result.curves[index], curve, Witnesses(all, set_aside), reach)
   }
 
   // A report that's set aside never passes for a lost one, and no curve has it as an exception.
   claim every index, town in all {
     (result.towns[index].verdict == :no_report) == (town.report is :lost)
-      and (result.towns[index].verdict == :set_aside) == is_set_aside(town, aside)
+      and (result.towns[index].verdict == :set_aside) == is_set_aside(town, set_aside)
   }
 
   claim every curve in result.curves {
-    every index in curve.exceptions { not is_set_aside(all[index], aside) }
+    every index in curve.exceptions { not is_set_aside(all[index], set_aside) }
   }
 
-  judged = all.map(town => assess_town(town, drawn, aside))
-  witnesses = Witnesses(all, aside)
+  judged = all.map(town => assess_town(town, drawn, set_aside))
+  witnesses = Witnesses(all, set_aside)
   measured = drawn.curves.map(curve => {
     stretches = evidence.stretches(curve.outline, witnesses, reach)
     CurveFinding {
@@ -107,16 +107,17 @@ pub fn assess(all: [Town], drawn: Contours, reach: Reach, aside: [Doubt] = []) -
 // what's dashed.
 pub proof fn dashes_ignore_uncounted_reports(
   all: [Town],
-  aside: [Doubt],
+  set_aside: [ReportId],
   others: [Town],
-  others_aside: [Doubt],
+  others_set_aside: [ReportId],
   drawn: Contours,
   reach: Reach,
 ) {
-  require evidence.counted_places(all, aside) == evidence.counted_places(others, others_aside)
+  require evidence.counted_places(all, set_aside)
+    == evidence.counted_places(others, others_set_aside)
 
-  claim if assess(all, drawn, reach, aside) returns found
-      and assess(others, drawn, reach, others_aside) returns again {
+  claim if assess(all, drawn, reach, set_aside) returns found
+      and assess(others, drawn, reach, others_set_aside) returns again {
     every index, curve in found.curves {
       identical(curve.stretches, again.curves[index].stretches)
         and curve.percent_unsupported == again.curves[index].percent_unsupported
@@ -130,8 +131,8 @@ pub proof fn taking_back_restores(
   all: [Town],
   drawn: Contours,
   reach: Reach,
-  before: [Doubt],
-  after: [Doubt],
+  before: [ReportId],
+  after: [ReportId],
 ) {
   require every town in all { is_set_aside(town, before) == is_set_aside(town, after) }
 

@@ -305,8 +305,7 @@ test "saved work that's overwritten or removed goes to a spare when she quits" w
     desk.type_text("q")
 
     expect desk.exit_code() == 1 and desk.process.stderr().contains("study.json.unsaved-1")
-    expect study_in("study.json.unsaved-1").current().set_aside.map(doubt => doubt.name)
-      == ["Posta"]
+    expect study_in("study.json.unsaved-1").current().set_aside.map(id => id.name) == ["Posta"]
     expect read_file("study.json") == if is_removed { none } else { some(copy samples.study_json) }
   })
 }

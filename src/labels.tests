@@ -3,7 +3,7 @@ import ./curves { Curve }
 import ./measures { gap_between }
 import ./printout { Printout }
 import ./samples
-import ./shapes { circle, contours_of, doubts_of, town }
+import ./shapes { circle, contours_of, report_ids, town }
 import ./study { Interpretation }
 import ./towns { Town }
 
@@ -148,7 +148,7 @@ test "no label misleads, however close the curves and the towns are" (
   count: Count,
   city: (Far, Far),
   seed: u16,
-  doubted: Count,
+  set_aside_count: Count,
 ) {
   var rng = random.new(seed), radius = 8
   var curves: List<Curve> = [circle(10, 2, -4), circle(10, 3, 3)]
@@ -158,7 +158,7 @@ test "no label misleads, however close the curves and the towns are" (
   }
 
   all = scattered(count, radius + 10, edit rng) + [town("City", "II", city.0, city.1)]
-  set_aside = doubts_of(all.first_items(doubted))
+  set_aside = report_ids(all.first_items(set_aside_count))
   drawn = Interpretation { name: "A", contours: contours_of(curves), set_aside }
   expect Printout(Study.of(all, [drawn], 0)).faults() == []
 }

@@ -92,12 +92,12 @@ fn curve_details(state: Desk, index: Size) {
 
 fn open_interpretation(state: Desk) {
   found = state.study.current_findings()
-  aside = set_aside_tally(found)
+  set_aside = set_aside_tally(found)
   ui.with_size((_, rows) => ui.column(height: :fill, () => {
     ui.label(state.study.current().name, style: palette.strong)
     ui.label(tally(found))
     ui.label("{found.count(:no_report)} with no report", style: palette.muted)
-    if aside is some(text) { ui.label(text) }
+    if set_aside is some(text) { ui.label(text) }
     ui.separator()
     if state.selected is some(index) {
       curve_rows(state, index, max(rows / 3, 1))
@@ -112,7 +112,7 @@ fn open_interpretation(state: Desk) {
 
     ui.label("● agrees    ? no report", style: palette.muted)
     ui.label("▲ stronger  ▼ weaker", style: palette.muted)
-    if aside is not none { ui.label("× set aside", style: palette.muted) }
+    if set_aside is not none { ui.label("× set aside", style: palette.muted) }
   }))
 }
 

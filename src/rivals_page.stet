@@ -46,7 +46,7 @@ fn title_row(shown: Study, index: Size) {
   rival = shown.rivals[index]
   mark = if index == shown.open { "▸" } else { " " }
   var counts = panel.tally(shown.findings[index])
-  if panel.set_aside_tally(shown.findings[index]) is some(aside) { counts.add(", {aside}") }
+  if panel.set_aside_tally(shown.findings[index]) is some(tally) { counts.add(", {tally}") }
   summary = "{counts} · evidence within {rival.reach} km"
   ui.label("{mark} {rival.name} · {summary}", style: palette.strong)
 }

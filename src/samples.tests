@@ -20,7 +20,7 @@ pub fn study(more_towns: Str = "") -> Study {
 // The sample, with these towns' reports set aside in its open interpretation, in this order.
 pub fn setting_aside(names: [Str]) -> Study {
   var current = study()
-  doubted = names.flat_map(name => current.towns.filter(town => town.name == name))
-  current.revise(Interpretation { ..current.current(), set_aside: shapes.doubts_of(doubted) })
+  chosen = names.flat_map(name => current.towns.filter(town => town.name == name))
+  current.revise(Interpretation { ..current.current(), set_aside: shapes.report_ids(chosen) })
   current
 }

@@ -2,9 +2,9 @@
 // are counted from where the equator meets the prime meridian.
 import ./contours { Contours }
 import ./curves { Curve, CurveGrade }
-import ./doubts { Doubt }
 import ./grades
 import ./plane { Point }
+import ./setting_aside { ReportId }
 import ./towns { Town }
 
 pub fn at(x: Int, y: Int) -> Point { Point { x: x * 1000, y: y * 1000 } }
@@ -32,4 +32,6 @@ pub fn town(name: Str, grade: Str, x: Int, y: Int = 0) -> Town {
 }
 
 // What sets aside the reports of those of these towns that have one.
-pub fn doubts_of(all: [Town]) -> List<Doubt> { all.filter_map(one => doubts.doubt_of(one)) }
+pub fn report_ids(all: [Town]) -> List<ReportId> {
+  all.filter_map(one => setting_aside.report_id(one))
+}

@@ -6,7 +6,7 @@ import ./towns { Town }
 fn square() -> Ring { [at(0, 0), at(100, 0), at(100, 100), at(0, 100), at(0, 0)] }
 
 fn strokes_of(outline: Ring, all: [Town]) -> List<Stroke> {
-  join(outline, evidence.stretches(outline, Witnesses(all), 15))
+  join(outline, evidence.stretches(outline, Witnesses(all, []), 15))
 }
 
 test "an outline with no evidence is one closed line" {
@@ -56,7 +56,7 @@ test "solid and dashed lines take turns round the very outline, at their measure
     }
   }
 
-  pieces = evidence.stretches(outline, Witnesses(all), 15)
+  pieces = evidence.stretches(outline, Witnesses(all, []), 15)
   for kind in [false, true] {
     drawn = strokes.filter(one => one.has_evidence == kind).sum(one => km_along(one.spots))
     measured = pieces.filter(one => one.has_evidence == kind).sum(one => one.km)

@@ -1,9 +1,9 @@
 // The towns and the rival interpretations of them, one of which is open for changes.
 import ./contours { Contours }
-import ./doubts { Doubt }
 import ./evidence { Reach }
 import ./findings { Findings }
 import ./plane { Point }
+import ./setting_aside { ReportId }
 import ./towns { Town }
 
 // What the archivist decides. Everything else is worked out from it.
@@ -12,7 +12,7 @@ pub data Interpretation {
   reach: Reach = evidence.usual_reach,
   contours: Contours = Contours.new(),
   // Some of these may match no town, if her list has changed.
-  set_aside: List<Doubt> = [],
+  set_aside: List<ReportId> = [],
 }
 
 pub fn Interpretation.corners(self) -> List<Point> {
@@ -45,8 +45,13 @@ pub spec fn lacks_open(larger: Study, smaller: Study) -> Bool {
   smaller.rivals == larger.rivals[..larger.open] + larger.rivals[larger.open + 1..]
 }
 
-fn findings_for(all: [Town], drawn: Contours, reach: Reach, aside: [Doubt]) -> Frozen<Findings> {
-  Frozen.of(findings.assess(all, drawn, reach, aside))
+fn findings_for(
+  all: [Town],
+  drawn: Contours,
+  reach: Reach,
+  set_aside: [ReportId],
+) -> Frozen<Findings> {
+  Frozen.of(findings.assess(all, drawn, reach, set_aside))
 }
 
 pub fn Study.of(take all: List<Town>, take rivals: List<Interpretation>, open: Size) -> Study {

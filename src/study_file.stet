@@ -5,11 +5,11 @@ part proofs/study_file
 import json { Json }
 import ./contours { Contours }
 import ./curves { Curve, CurveGrade, Fault }
-import ./doubts { Doubt }
 import ./evidence { Reach }
 import ./findings { CurveFinding, Findings, TownFinding }
 import ./grades { Grade, Range }
 import ./plane { Point }
+import ./setting_aside { ReportId }
 import ./study { Interpretation, Study }
 import ./towns { Town }
 
@@ -29,7 +29,7 @@ data SavedCurve {
   points: List<SavedPlace>,
 }
 
-data SavedDoubt { town: Text, place: SavedPlace, low: Grade, high: Grade }
+data SavedReportId { town: Text, place: SavedPlace, low: Grade, high: Grade }
   where low <= high, "low can't be above high",
     plane.point_at(place.longitude.units, place.latitude.units) is not none,
     "the place is off the map"
@@ -38,7 +38,7 @@ data SavedInterpretation {
   name: Text,
   evidence_km: Reach,
   // It's left out if there are none, so that opening an older study doesn't rewrite it.
-  set_aside: List<SavedDoubt>? = none,
+  set_aside: List<SavedReportId>? = none,
   curves: List<SavedCurve>,
 }
 
@@ -86,14 +86,14 @@ fn saved_curve(
   }
 }
 
-fn saved_doubt(doubt: Doubt) -> SavedDoubt {
-  claim names_report(result, doubt)
+fn saved_report_id(id: ReportId) -> SavedReportId {
+  claim names_report(result, id)
 
-  SavedDoubt {
-    town: doubt.name,
-    place: saved_place(doubt.place),
-    low: doubt.range.low,
-    high: doubt.range.high,
+  SavedReportId {
+    town: id.name,
+    place: saved_place(id.place),
+    low: id.range.low,
+    high: id.range.high,
   }
 }
 
@@ -105,7 +105,7 @@ fn saved_interpretation(
   claim draws(result, rival) and has_findings(result, found, all)
 
   var saved = SavedInterpretation { name: rival.name, evidence_km: rival.reach, curves: [] }
-  if not rival.set_aside.is_empty() { saved.set_aside = rival.set_aside.map(saved_doubt) }
+  if not rival.set_aside.is_empty() { saved.set_aside = rival.set_aside.map(saved_report_id) }
   for index, curve in rival.contours.curves {
     saved.curves.push(saved_curve(curve, found.curves[index], all, found.towns))
   }
@@ -145,11 +145,11 @@ fn read_curve(saved: SavedCurve) -> Frozen<Curve> {
   Frozen.of(Curve(saved.grade, points))
 }
 
-fn read_doubt(saved: SavedDoubt) -> Doubt {
+fn read_report_id(saved: SavedReportId) -> ReportId {
   claim names_report(saved, result)
 
   place = Point { x: saved.place.longitude.units, y: saved.place.latitude.units }
-  Doubt { name: saved.town, place, range: Range { low: saved.low, high: saved.high } }
+  ReportId { name: saved.town, place, range: Range { low: saved.low, high: saved.high } }
 }
 
 fn read_interpretation(saved: SavedInterpretation) -> Interpretation {
@@ -162,7 +162,7 @@ fn read_interpretation(saved: SavedInterpretation) -> Interpretation {
     fail BadCurves { interpretation: saved.name, fault }
   }
 
-  set_aside = (saved.set_aside else []).map(read_doubt)
+  set_aside = (saved.set_aside else []).map(read_report_id)
   Interpretation { name: saved.name, reach: saved.evidence_km, contours: drawn, set_aside }
 }
 

@@ -1,4 +1,4 @@
-import ./shapes { at, circle, contours_of, doubts_of, town }
+import ./shapes { at, circle, contours_of, report_ids, town }
 
 fn reports() -> List<Town> { [town("Posta", "V-VI", 0), town("Lost", "?", 2)] }
 
@@ -76,7 +76,7 @@ test "a study reads back as it was" (
   name: Text,
   reach: Reach,
   points: List<Point>,
-  set_aside: List<Doubt>,
+  set_aside: List<ReportId>,
 ) {
   var current = study_of(contours_of([circle(7, 10), circle(6, 20)]))
   var rival = Interpretation { name, reach, set_aside }
@@ -119,7 +119,7 @@ test "a file with a wrong number or an unknown field is refused" {
 
 fn without_posta() -> Study {
   var current = study_of(contours_of([circle(7, 10)]))
-  current.revise(Interpretation { ..current.current(), set_aside: doubts_of(reports()) })
+  current.revise(Interpretation { ..current.current(), set_aside: report_ids(reports()) })
   current
 }
 

@@ -66,7 +66,7 @@ pub fn show(edit state: Desk, row: Size) {
   if ui.is_pressed(:char('j')) { state.page = :towns(min(chosen + 1, listed.size - 1)) }
   if ui.is_pressed(:enter, help: "go to the town") { state.visit_town(town) }
   if ui.is_pressed(:char('s'), help: "set aside") {
-    state.toggle_report(town)
+    state.toggle_set_aside(town)
     select(edit state, town)
   }
 

@@ -77,7 +77,7 @@ fn map_page(edit state: Desk, warning: Text?, screen_columns: Size) {
   status_line(state)
   ui.column(height: :fixed(key_rows(screen_columns)), () => ui.key_help())
   movement_keys(edit state)
-  if ui.is_pressed(:char('s')) { state.toggle_report_at_cursor() }
+  if ui.is_pressed(:char('s')) { state.toggle_set_aside_at_cursor() }
   match state.mode {
     :browsing => browsing_keys(edit state)
     :drawing(_) => drawing_keys(edit state)

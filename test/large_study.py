@@ -50,18 +50,18 @@ def open_desk(keys="", expected="Rival 0", columns=200, rows=60):
 def set_all_aside():
     """Sets aside every report in every interpretation, and returns how many there are."""
     ranges = {"IV": (4, 4), "V-VI": (5, 6), "VII": (7, 7), "VIII-X": (8, 10)}
-    doubts = []
+    set_aside = []
     for row in csv.DictReader(Path("towns.csv").read_text().splitlines()):
         if row["grade"] != "?":
             low, high = ranges[row["grade"]]
             place = {name: float(row[name]) for name in ["latitude", "longitude"]}
-            doubts.append({"town": row["town"], "place": place, "low": low, "high": high})
+            set_aside.append({"town": row["town"], "place": place, "low": low, "high": high})
 
     study = json.loads(Path("study.json").read_text())
     for rival in study["interpretations"]:
-        rival["set_aside"] = doubts
+        rival["set_aside"] = set_aside
     Path("study.json").write_text(json.dumps(study))
-    return len(doubts)
+    return len(set_aside)
 
 
 def moved_grades(name="study.json"):

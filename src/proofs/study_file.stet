@@ -12,18 +12,19 @@ spec fn draws_curve(saved: SavedCurve, curve: Curve) -> Bool {
     and every index, point in curve.points { is_at(saved.points[index], point) }
 }
 
-spec fn names_report(saved: SavedDoubt, doubt: Doubt) -> Bool {
-  saved.town == doubt.name
-    and is_at(saved.place, doubt.place)
-    and saved.low == doubt.range.low
-    and saved.high == doubt.range.high
+spec fn names_report(saved: SavedReportId, id: ReportId) -> Bool {
+  saved.town == id.name
+    and is_at(saved.place, id.place)
+    and saved.low == id.range.low
+    and saved.high == id.range.high
 }
 
-spec fn sets_aside(saved: SavedInterpretation, aside: [Doubt]) -> Bool {
+spec fn sets_aside(saved: SavedInterpretation, set_aside: [ReportId]) -> Bool {
   if saved.set_aside is some(listed) {
-    listed.size == aside.size and every index, doubt in aside { names_report(listed[index], doubt) }
+    listed.size == set_aside.size
+      and every index, id in set_aside { names_report(listed[index], id) }
   } else {
-    aside.is_empty()
+    set_aside.is_empty()
   }
 }
 

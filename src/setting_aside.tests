@@ -1,10 +1,10 @@
-import ./shapes { at, doubts_of, town }
+import ./shapes { at, report_ids, town }
 
 test "a report is known by its town's name, place and grades, whatever its source" {
   posta = town("Posta", "VI", 3)
-  aside = doubts_of([town("Trevi", "VIII", 9), posta])
-  expect is_set_aside(posta, aside) and not is_set_aside(posta, [])
-  expect is_set_aside(Town { ..town("Posta", "6", 3), source: "A parish book" }, aside)
+  set_aside = report_ids([town("Trevi", "VIII", 9), posta])
+  expect is_set_aside(posta, set_aside) and not is_set_aside(posta, [])
+  expect is_set_aside(Town { ..town("Posta", "6", 3), source: "A parish book" }, set_aside)
 
   other = each(
     town("posta", "VI", 3),
@@ -14,5 +14,5 @@ test "a report is known by its town's name, place and grades, whatever its sourc
     town("Posta", "?", 3),
     town("Posta", "VIII", 9),
   )
-  expect not is_set_aside(other, aside)
+  expect not is_set_aside(other, set_aside)
 }
