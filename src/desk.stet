@@ -6,10 +6,10 @@ import ./contours { Contours }
 import ./curves { Curve, CurveGrade, Fault }
 import ./evidence { Reach }
 import ./plane { Point }
+import ./prominence
 import ./setting_aside
 import ./study { Interpretation, Study, keeps_rivals, lacks_open }
 import ./towns { Town }
-import ./verdicts { Verdict }
 import ./viewport { Viewport }
 
 // A curve that's being drawn. It's no part of the study until it's closed and accepted.
@@ -267,18 +267,11 @@ pub fn Desk.move_by(edit self, right: Int, down: Int) {
   @move_to(@viewport.step(@cursor, right, down))
 }
 
-table urgency(verdict: Verdict) -> Int {
-  :stronger or :weaker => 1
-  :set_aside           => 2
-  :agrees              => 3
-  :no_report           => 4
-}
-
 // Where towns crowd together, the lowest gets the room, and in a tie the first in the file. A town
 // that she has gone to comes first for as long as the cursor is on it.
 pub fn Desk.precedence(self, town: Size) -> Int {
   if @visited == some(town) and @study.towns[town].place == @cursor { return 0 }
-  urgency(@study.current_findings().towns[town].verdict)
+  prominence.rank_on_screen(@study.current_findings().towns[town].verdict)
 }
 
 // The position of the town that's shown in the cursor's cell.

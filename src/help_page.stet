@@ -1,9 +1,9 @@
 // The page that explains the keys and the marks.
 import extra/term_ui as ui
 import ./desk { Desk }
-import ./palette
+import ./palette { mark }
 
-const entries: [(Str, Str)] = [
+const entries: List<(Text, Text)> = [
   ("arrows, hjkl", "Move the cursor, or the point that's held. With Shift, take a stride."),
   ("+ - f", "Zoom in, zoom out, and fit everything. Zoom in for finer steps."),
   ("d", "Draw a curve: Space places a point, < and > set the grade, and Enter closes it."),
@@ -21,10 +21,13 @@ const entries: [(Str, Str)] = [
   ("u U", "Undo and redo. Every change is saved as you make it."),
   ("mouse", "Click to place a point, drag to move one, and scroll to zoom."),
   ("", ""),
-  ("●", "The report agrees: some grade in its range is in the town's band."),
-  ("▲ ▼", "The report is stronger, or weaker, than every grade in the band."),
-  ("?", "No report survives. The town is not judged, and is no evidence."),
-  ("×", "The report is set aside. It is not judged, and is no evidence."),
+  (mark(:agrees), "The report agrees: some grade in its range is in the town's band."),
+  (
+    "{mark(:stronger)} {mark(:weaker)}",
+    "The report is stronger, or weaker, than every grade in the band.",
+  ),
+  (mark(:no_report), "No report survives. The town is not judged, and is no evidence."),
+  (mark(:set_aside), "The report is set aside. It is not judged, and is no evidence."),
   ("[VII]", "The grade of the curve that it's on."),
   ("⠤⠤ ⠤⠤ ⠤⠤", "This stretch of the curve has no evidence near it."),
 ]

@@ -7,15 +7,13 @@ import ./evidence { Stretch }
 import ./grades
 import ./palette
 import ./plane { Point }
+import ./prominence { stands_out_on_screen }
 import ./sheet { Sheet }
 import ./verdicts { Verdict }
 import ./viewport { Viewport }
 
 // A town that's on the screen.
 data Pin { column: Int, row: Int, name: Text, grade: Text, verdict: Verdict }
-
-// A report that she has set aside is as easy to find as one that disagrees.
-fn Pin.stands_out(self) -> Bool { @verdict.disagrees or @verdict == :set_aside }
 
 // A cell has one pin, or a hidden town's name and grade would stand beside another's mark. Those
 // that come first get the room for their labels.
@@ -43,7 +41,7 @@ fn visible_pins(state: Desk, page: Sheet) -> List<Pin> {
 fn draw_grade(edit page: Sheet, pin: Pin) {
   blank = if pin.verdict == :set_aside { " " } else { "" }
   width = blank.size + pin.grade.size
-  for may_hide_lines in [false, pin.stands_out()] {
+  for may_hide_lines in [false, stands_out_on_screen(pin.verdict)] {
     for (label, column, far_end) in [
       (blank + pin.grade, pin.column + 1, pin.column + width + 1),
       (pin.grade + blank, pin.column - width, pin.column - width - 1),
@@ -206,7 +204,7 @@ pub fn draw(edit frame: Frame, state: Desk) {
   for pin in pins { draw_mark(edit page, pin) }
   draw_active_points(edit page, state)
   for pin in pins {
-    if pin.stands_out() { draw_mark(edit page, pin) }
+    if stands_out_on_screen(pin.verdict) { draw_mark(edit page, pin) }
   }
 
   for pin in pins { draw_grade(edit page, pin) }

@@ -5,7 +5,7 @@ import ./contours { Contours }
 import ./desk { Desk }
 import ./earth
 import ./findings { CurveFinding, Findings }
-import ./palette
+import ./palette { mark }
 
 pub const width = 30
 
@@ -62,7 +62,7 @@ fn curve_rows(state: Desk, selected: Size, max_rows: Size) {
   var widths = Widths {}
   widths.fit(state.contours(), state.study.current_findings())
   widths.area = max(widths.area, 21 - widths.chip)  // The areas take any room that's left.
-  ui.label(" {widths.heading()}   ▲▼", style: palette.muted)
+  ui.label(" {widths.heading()}   {mark(:stronger)}{mark(:weaker)}", style: palette.muted)
   for index in order[first..].first_items(max_rows) { curve_row(state, index, widths) }
 }
 
@@ -74,7 +74,7 @@ fn exception_rows(state: Desk, found: CurveFinding, max_rows: Int) {
     (town, verdict) =
       (state.study.towns[index], state.study.current_findings().towns[index].verdict)
     ui.row(gap: 1, () => {
-      ui.label(palette.mark(verdict), style: palette.town_style(verdict))
+      ui.label(mark(verdict), style: palette.town_style(verdict))
       ui.label(town.name, width: :fill)
       ui.label(town.report.label())
     })
@@ -110,9 +110,11 @@ fn open_interpretation(state: Desk) {
       ui.spacer()
     }
 
-    ui.label("● agrees    ? no report", style: palette.muted)
-    ui.label("▲ stronger  ▼ weaker", style: palette.muted)
-    if set_aside is not none { ui.label("× set aside", style: palette.muted) }
+    ui.label("{mark(:agrees)} agrees    {mark(:no_report)} no report", style: palette.muted)
+    ui.label("{mark(:stronger)} stronger  {mark(:weaker)} weaker", style: palette.muted)
+    if set_aside is not none {
+      ui.label("{mark(:set_aside)} set aside", style: palette.muted)
+    }
   }))
 }
 

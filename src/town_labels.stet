@@ -2,12 +2,12 @@
 // by a line.
 import ./fonts { Anchor, Font }
 import ./joins { Join, Ray }
+import ./prominence { rank_in_figure }
 import ./rectangles { Rect }
 import ./room { Room, ink_margin }
 import ./study { Study }
 import ./symbols
 import ./towns { Town }
-import ./verdicts { Verdict }
 
 // The text may well be narrower than its rectangle, so it's anchored on the side of its town.
 pub data TownLabel { text: Text, rect: Rect, anchor: Anchor, join: Join? = none }
@@ -124,13 +124,6 @@ fn joined_label(free: Room, town: Town, mark: Rect, own: Size) -> TownLabel? {
   TownLabel { text: wording.text, rect, anchor: anchor_for(ray), join }
 }
 
-// A town with no report and no label could be taken for the one whose label is nearest.
-table turn(verdict: Verdict) -> Int {
-  :stronger or :weaker or :set_aside => 1
-  :no_report                         => 2
-  :agrees                            => 3
-}
-
 // The positions of the towns that have a cell to themselves. No label or line could tell the
 // others apart, and it would be slow to find that out for each of thousands.
 fn told_apart(marks: [Rect]) -> List<Size> {
@@ -152,9 +145,9 @@ pub fn place(edit free: Room, current: Study, marks: [Rect]) -> List<TownLabel> 
 
   var placed = List<TownLabel>()
 
-  // A line could take the room beside another town, so in each turn the lines come last.
-  order = told_apart(marks).sorted_by(index => turn(found.towns[index].verdict))
-  for equals in order.chunks_by(index => turn(found.towns[index].verdict)) {
+  // A line could take the room beside another town, so in each rank the lines come last.
+  order = told_apart(marks).sorted_by(index => rank_in_figure(found.towns[index].verdict))
+  for equals in order.chunks_by(index => rank_in_figure(found.towns[index].verdict)) {
     var waiting = List<Size>()
     for index in equals {
       if label_beside(free, current.towns[index], spaces, index) is some(label) {
