@@ -8,7 +8,7 @@ import ./grades
 import ./palette
 import ./plane { Point }
 import ./prominence { stands_out_on_screen }
-import ./sheet { Sheet }
+import ./sheet { Cells, MayHide, Sheet, Trail }
 import ./verdicts { Verdict }
 import ./viewport { Viewport }
 
@@ -38,16 +38,17 @@ fn visible_pins(state: Desk, page: Sheet) -> List<Pin> {
 // A grade has a clear cell at its far end, or X beside I would read as XI. So would × beside I, so
 // there's a blank between those too. Only a town that stands out may hide a line, since a gap in a
 // line looks like a dash.
-fn draw_grade(edit page: Sheet, pin: Pin) {
+fn draw_town_grade(edit page: Sheet, pin: Pin) {
   blank = if pin.verdict == :set_aside { " " } else { "" }
   width = blank.size + pin.grade.size
-  for may_hide_lines in [false, stands_out_on_screen(pin.verdict)] {
+  at_most: MayHide = if stands_out_on_screen(pin.verdict) { :lines } else { :nothing }
+  for may_hide in [MayHide.nothing, at_most] {
     for (label, column, far_end) in [
       (blank + pin.grade, pin.column + 1, pin.column + width + 1),
       (pin.grade + blank, pin.column - width, pin.column - width - 1),
     ] {
-      if page.has_room(column, pin.row, width, may_hide_lines)
-          and page.has_room(far_end, pin.row, 1, true) {
+      if page.has_room(column, pin.row, width, may_hide)
+          and page.has_room(far_end, pin.row, 1, may_hide: :lines) {
         return page.write(column, pin.row, label, palette.town_style(pin.verdict))
       }
     }
@@ -55,12 +56,14 @@ fn draw_grade(edit page: Sheet, pin: Pin) {
 }
 
 // A name goes wherever it has a clear cell at each end, and is left out if there's no such place.
-fn draw_name(edit page: Sheet, pin: Pin) {
+fn draw_town_name(edit page: Sheet, pin: Pin) {
   width = tui.display_width(pin.name)
   style = Style { color: if pin.verdict.disagrees { palette.bright } else { palette.faint } }
   for (right, down) in [(0, 1), (0, -1), (1 - width, 1), (1 - width, -1)] {
     (column, row) = (pin.column + right, pin.row + down)
-    if page.has_room(column - 1, row, width + 2) { return page.write(column, row, pin.name, style) }
+    if page.has_room(column - 1, row, width + 2, may_hide: :nothing) {
+      return page.write(column, row, pin.name, style)
+    }
   }
 }
 
@@ -74,57 +77,64 @@ fn draw_scale(edit page: Sheet, view: Viewport) {
   }
 }
 
+// Returns the cells that it's drawn in, gaps included.
 fn draw_stretches(
   edit page: Sheet,
   view: Viewport,
   pieces: [Stretch],
   solid: Color,
   dashes: Color,
-) {
-  var travelled = 0.0
+) -> Cells {
+  var trail = Trail {}
   for piece in pieces {
     (from, to) = (view.dot_of(piece.from), view.dot_of(piece.to))
     ink = if piece.has_evidence { solid } else { dashes }
-    page.line(from, to, ink, not piece.has_evidence, edit travelled)
+    page.line(from, to, ink, is_dashed: not piece.has_evidence, trail: edit trail)
   }
+
+  trail.cells
 }
 
-// The cells that a curve is drawn in, and all those that it passes through.
-data Trail { grade: CurveGrade, drawn: Set<(Int, Int)>, crossed: Set<(Int, Int)> }
+// The cells that a curve is in. Its own grade stands where it's `drawn`, with a dot or a gap. Other
+// grades keep out of all that it has `crossed`, where it may only cut a corner.
+data Footprint { grade: CurveGrade, drawn: Cells, crossed: Cells }
 
-fn draw_curves(edit page: Sheet, state: Desk) -> List<Trail> {
-  var trails = List<Trail>()
+fn draw_curves(edit page: Sheet, state: Desk) -> List<Footprint> {
+  var footprints = List<Footprint>()
   (view, drawn) = (state.viewport, state.contours())
   for index in drawn.weakest_first() {
     curve = drawn.curves[index]
     corners = curve.outline.map(corner => view.dot_of(corner))
     page.fill(corners, palette.shade(curve.grade))
     pieces = state.study.current_findings().curves[index].stretches
-    draw_stretches(edit page, view, pieces, palette.line(curve.grade), palette.dashes(curve.grade))
-    cells = page.take_trail()
+    (solid, dashes) = (palette.line(curve.grade), palette.dashes(curve.grade))
+    cells = draw_stretches(edit page, view, pieces, solid, dashes)
     crossed = page.cells_along(corners).union(cells)
-    trails.push(Trail { grade: curve.grade, drawn: cells, crossed })
+    footprints.push(Footprint { grade: curve.grade, drawn: cells, crossed })
   }
 
-  trails
+  footprints
 }
 
 // Writes a curve's grade on its line. It never covers a curve of another grade, nor another island
 // if that can be helped. The brackets and a clear cell at each end keep it from reading as a town's
 // report, even with no color.
-fn draw_curve_grade(edit page: Sheet, trails: [Trail], own: Size, points: Set<(Int, Int)>) {
-  grade = trails[own].grade
+fn draw_curve_grade(edit page: Sheet, footprints: [Footprint], own: Size, points: Cells) {
+  grade = footprints[own].grade
   tag = "[{grades.roman(grade)}]"
   indents = List.filled_by(tag.size, indent => indent).sorted_by(at => (at - tag.size / 2).abs())
   for may_hide_islands in [false, true] {
     for indent in indents {
-      for (column, row) in trails[own].drawn {
+      for (column, row) in footprints[own].drawn {
         first = column - indent
-        if not page.has_room(first - 1, row, tag.size + 2, true) { continue }
+        if not page.has_room(first - 1, row, tag.size + 2, may_hide: :lines) { continue }
         covered = Set.of(List.filled_by(tag.size, offset => (first + offset, row)))
         if points.has_any(covered) { continue }
-        if trails.any(trail => trail.grade != grade and trail.crossed.has_any(covered)) { continue }
-        if may_hide_islands or trails.count(trail => trail.crossed.has_any(covered)) == 1 {
+        if footprints.any(other => other.grade != grade and other.crossed.has_any(covered)) {
+          continue
+        }
+
+        if may_hide_islands or footprints.count(curve => curve.crossed.has_any(covered)) == 1 {
           return page.write(first, row, tag, palette.chip(grade))
         }
       }
@@ -134,27 +144,31 @@ fn draw_curve_grade(edit page: Sheet, trails: [Trail], own: Size, points: Set<(I
 
 // The grades keep off the points that aren't shown too, so that they stay put as she selects a
 // curve. The strongest curves are the shortest, and choose first.
-fn draw_curve_grades(edit page: Sheet, state: Desk, trails: [Trail]) {
+fn draw_curve_grades(edit page: Sheet, state: Desk, footprints: [Footprint]) {
   places = state.contours().curves.flat_map(curve => curve.points)
   points = Set.of(places.map(place => state.viewport.cell_of(place)))
-  for own in reverse 0..trails.size { draw_curve_grade(edit page, trails, own, points) }
+  for own in reverse 0..footprints.size { draw_curve_grade(edit page, footprints, own, points) }
 }
 
 fn draw_outline(edit page: Sheet, view: Viewport, outline: [Point], ink: Color) {
-  var travelled = 0.0
+  var trail = Trail {}
   for i in 1..outline.size {
-    page.line(view.dot_of(outline[i - 1]), view.dot_of(outline[i]), ink, false, edit travelled)
+    (from, to) = (view.dot_of(outline[i - 1]), view.dot_of(outline[i]))
+    page.line(from, to, ink, is_dashed: false, trail: edit trail)
   }
 }
 
-// Draws a rival's curves in gray, under those of the open interpretation.
-fn draw_traced(edit page: Sheet, state: Desk, rival: Size) {
+// Draws a rival's curves in gray, under those of the open interpretation. It keeps out of their
+// gaps too, or it would fill in the dashes.
+fn draw_traced(edit page: Sheet, state: Desk, rival: Size, footprints: [Footprint]) {
   var tracing = Sheet(page.columns, page.rows)
   for found in state.study.findings[rival].curves {
-    draw_stretches(edit tracing, state.viewport, found.stretches, palette.faint, palette.faint)
+    _ = draw_stretches(edit tracing, state.viewport, found.stretches, palette.faint, palette.faint)
   }
 
-  page.underlay(tracing)
+  var kept: Cells = Set()
+  for curve in footprints { kept.add_all(curve.drawn) }
+  page.underlay(tracing, kept)
   page.write(1, 0, "Gray: {state.study.rivals[rival].name}", Style { color: palette.faint })
 }
 
@@ -188,28 +202,28 @@ fn draw_active_points(edit page: Sheet, state: Desk) {
   }
 }
 
-fn draw_mark(edit page: Sheet, pin: Pin) {
+fn draw_town_mark(edit page: Sheet, pin: Pin) {
   page.write(pin.column, pin.row, palette.mark(pin.verdict), palette.town_style(pin.verdict))
 }
 
 pub fn draw(edit frame: Frame, state: Desk) {
   var page = Sheet(frame.columns, frame.rows)
-  trails = draw_curves(edit page, state)
-  if state.traced is some(rival) { draw_traced(edit page, state, rival) }
+  footprints = draw_curves(edit page, state)
+  if state.traced is some(rival) { draw_traced(edit page, state, rival, footprints) }
   if state.mode is :drawing(draft) { draw_draft(edit page, state, draft) }
   draw_scale(edit page, state.viewport)
 
   // A curve's point may hide a town, but not one that stands out.
   pins = visible_pins(state, page)
-  for pin in pins { draw_mark(edit page, pin) }
+  for pin in pins { draw_town_mark(edit page, pin) }
   draw_active_points(edit page, state)
   for pin in pins {
-    if stands_out_on_screen(pin.verdict) { draw_mark(edit page, pin) }
+    if stands_out_on_screen(pin.verdict) { draw_town_mark(edit page, pin) }
   }
 
-  for pin in pins { draw_grade(edit page, pin) }
-  for pin in pins { draw_name(edit page, pin) }
-  draw_curve_grades(edit page, state, trails)
+  for pin in pins { draw_town_grade(edit page, pin) }
+  for pin in pins { draw_town_name(edit page, pin) }
+  draw_curve_grades(edit page, state, footprints)
 
   (column, row) = state.viewport.cell_of(state.cursor)
   under = pins.first_where(pin => (pin.column, pin.row) == (column, row))

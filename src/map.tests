@@ -7,8 +7,8 @@ import ./study { Interpretation, Study }
 
 fn labelled(pins: [Pin]) -> Text {
   var page = Sheet(12, 1), frame = Frame.new((12, 1))
-  for pin in pins { draw_mark(edit page, pin) }
-  for pin in pins { draw_grade(edit page, pin) }
+  for pin in pins { draw_town_mark(edit page, pin) }
+  for pin in pins { draw_town_grade(edit page, pin) }
   page.paint(edit frame)
   frame.text().trim()
 }
@@ -113,9 +113,13 @@ test "a curve's grade is on its line, and hides no town or point" (
 
     curve = drawn.curves.first_where(one => tag.text == "[{grades.roman(one.grade)}]")
       else panic("{tag.text} is no curve's grade")
-    var alone = Sheet(view.columns, view.rows)
-    draw_outline(edit alone, view, curve.outline, palette.faint)
-    expect alone.take_trail().any(((column, row)) => {
+    var alone = Sheet(view.columns, view.rows), trail = Trail {}
+    corners = curve.outline.map(corner => view.dot_of(corner))
+    for i in 1..corners.size {
+      alone.line(corners[i - 1], corners[i], :red, false, edit trail)
+    }
+
+    expect trail.cells.any(((column, row)) => {
       tag.cells.any(cell => (cell.0 - column).abs() <= 1 and (cell.1 - row).abs() <= 1)
     })
   }

@@ -9,8 +9,6 @@ data Cell {
   // The bits of a braille pattern. All of a cell's dots have the color of the last to be drawn.
   dots: u8 = 0,
   ink: Color = :usual,
-  // Whether a line passes through it, even if only with the gap between two dashes.
-  is_on_line: Bool = false,
   has_text: Bool = false,
 }
 
@@ -22,12 +20,21 @@ const dash_dots = 3.0
 
 data Label { column: Int, row: Int, text: Text, style: Style }
 
+// Each is a column and a row.
+pub type Cells = Set<(Int, Int)>
+
+// What has been drawn of one outline so far: each cell that has had a dot or a gap, in order, and
+// its length in dots, so that the dashes carry on from one line to the next.
+pub data Trail { cells: Cells = Set(), length: F64 = 0.0 }
+
+// What a text may be written over.
+pub type MayHide = nothing | lines
+
 pub type Sheet {
   pub readonly columns: Size,
   pub readonly rows: Size,
   cells: List<Cell>,
   labels: List<Label>,
-  trail: Set<(Int, Int)> = Set(),
 }
 
 pub fn Sheet.new(columns: Size, rows: Size) -> Sheet {
@@ -42,16 +49,10 @@ pub fn Sheet.has_cell(self, column: Int, row: Int) -> Bool { @index_of(column, r
 
 // Whether these cells are all on the sheet, with no text in them, and no line unless that may be
 // hidden.
-pub fn Sheet.has_room(
-  self,
-  column: Int,
-  row: Int,
-  width: Size,
-  may_hide_lines: Bool = false,
-) -> Bool {
+pub fn Sheet.has_room(self, column: Int, row: Int, width: Size, may_hide: MayHide) -> Bool {
   for offset in 0..width {
     index = @index_of(column + offset, row) else return false
-    if @cells[index].has_text or (@cells[index].dots != 0 and not may_hide_lines) { return false }
+    if @cells[index].has_text or (@cells[index].dots != 0 and may_hide is :nothing) { return false }
   }
 
   true
@@ -86,27 +87,25 @@ pub fn Sheet.fill(edit self, corners: [(F64, F64)], shade: Color) {
   }
 }
 
-fn Sheet.plot(edit self, x: F64, y: F64, ink: Color, is_gap: Bool) {
+fn Sheet.plot(edit self, x: F64, y: F64, ink: Color, is_gap: Bool, edit trail: Trail) {
   across = x.floor().to_int(0, Size.largest()) else return
   down = y.floor().to_int(0, Size.largest()) else return
   index = @index_of(across / dots_across, down / dots_down) else return
-  edit cell = @cells[index]
-  cell.is_on_line = true
-  @trail.add((across / dots_across, down / dots_down))
+  trail.cells.add((across / dots_across, down / dots_down))
   if is_gap { return }
+  edit cell = @cells[index]
   cell.dots |= dot_bits[down % dots_down][across % dots_across]
   cell.ink = ink
 }
 
-// Draws a line between two dots, which may be far off the sheet. `travelled` is the length of the
-// outline so far, so that the dashes carry on from one line to the next.
+// Draws a line between two dots, which may be far off the sheet, and adds it to its trail.
 pub fn Sheet.line(
   edit self,
   from: (F64, F64),
   to: (F64, F64),
   ink: Color,
   is_dashed: Bool,
-  edit travelled: F64,
+  edit trail: Trail,
 ) {
   (run, rise) = (to.0 - from.0, to.1 - from.1)
   length = (run * run + rise * rise).sqrt()
@@ -122,20 +121,17 @@ pub fn Sheet.line(
   last = max(start, end).round().to_int_clamped(0, limit)
   for step in first..last {
     t = (F64(step) + 0.5 - start) / (end - start)
-    is_gap = is_dashed and (travelled + t * length) % (2.0 * dash_dots) >= dash_dots
-    @plot(from.0 + t * run, from.1 + t * rise, ink, is_gap)
+    is_gap = is_dashed and (trail.length + t * length) % (2.0 * dash_dots) >= dash_dots
+    @plot(from.0 + t * run, from.1 + t * rise, ink, is_gap, edit trail)
   }
 
-  travelled += length
+  trail.length += length
 }
 
-// The column and the row of each cell that a line has had a dot or a gap in since the last call.
-pub fn Sheet.take_trail(edit self) -> Set<(Int, Int)> { replace(edit @trail, Set()) }
-
 // Each cell that a line passes through, even if it cuts too little off a corner to get a dot there.
-pub fn Sheet.cells_along(self, corners: [(F64, F64)]) -> Set<(Int, Int)> {
+pub fn Sheet.cells_along(self, corners: [(F64, F64)]) -> Cells {
   places = corners.map(((x, y)) => (x / F64(dots_across), y / F64(dots_down)))
-  var cells = Set<(Int, Int)>()
+  var cells: Cells = Set()
   for i in 1..places.size {
     (a, b) = (places[i - 1], places[i])
     (upper, lower) = if a.1 <= b.1 { (a, b) } else { (b, a) }
@@ -162,14 +158,15 @@ fn cells_between(low: F64, high: F64, count: Size) -> (Int, Int) {
   (low.floor().to_int_clamped(0, count), (high.floor() + 1.0).to_int_clamped(0, count))
 }
 
-// Adds the lines of another sheet, except in the cells that this one's lines pass through, where
-// they would fill in the dashes.
-pub fn Sheet.underlay(edit self, below: Sheet) {
+// Adds the lines of another sheet, except in the cells that are `kept`. Those have to include all
+// that this one has lines in.
+pub fn Sheet.underlay(edit self, below: Sheet, kept: Cells) {
   require below.columns == @columns, below.rows == @rows
 
   for index, under in below.cells {
+    if under.dots == 0 or kept.has((index % @columns, index / @columns)) { continue }
     edit cell = @cells[index]
-    if not cell.is_on_line { (cell.dots, cell.ink) = (under.dots, under.ink) }
+    (cell.dots, cell.ink) = (under.dots, under.ink)
   }
 }
 

@@ -1,6 +1,6 @@
 fn drawn_line(from: (F64, F64), to: (F64, F64), is_dashed: Bool) -> Text {
-  var page = Sheet(8, 1), frame = Frame.new((8, 1)), travelled = 0.0
-  page.line(from, to, :red, is_dashed, edit travelled)
+  var page = Sheet(8, 1), frame = Frame.new((8, 1)), trail = Trail {}
+  page.line(from, to, :red, is_dashed, edit trail)
   page.paint(edit frame)
   frame.text().trim()
 }
