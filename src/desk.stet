@@ -20,6 +20,14 @@ pub data Grip { curve: Size, point: Size }
 
 pub type Mode = browsing | drawing(Draft) | dragging(Grip)
 
+// What she has to do before anything that needs a finished study, if she's in the middle of a
+// change.
+pub table unfinished_work(mode: Mode) -> Str? {
+  :browsing    => none
+  :drawing(_)  => "close or cancel the draft"
+  :dragging(_) => "drop the point that's held"
+}
+
 // The first row that the rivals page shows. Unless she has scrolled since the desk's last revision,
 // it follows the open interpretation.
 pub data Scroll { top: Size = 0, scrolled_at: Int? = none }
@@ -161,43 +169,16 @@ fn opens_another(open: Size, from: Study, to: Study) -> Bool {
   to.open != if open > from.open { open - 1 } else { open }
 }
 
-// A way to a study that's settled already.
-type Move = back | forward | to_rival(Size)
-
-// The history and the study move in one method, since the desk's claims tie them together.
-fn Desk.restore(edit self, move: Move) {
-  before = (@study.open, @study.rivals.size, @contours().curves.size)
-  match move {
-    :back => {
-      step = @past.pop() else return @notice.add("There's nothing to undo.")
-      if opens_another(@study.open, step.after, step.before) {
-        @notice = "Undo opened \"{step.before.current().name}\"."
-      }
-
-      @settled = step.before
-      @future.push(step)
-    }
-    :forward => {
-      step = @future.pop() else return @notice.add("There's nothing to redo.")
-      if opens_another(@study.open, step.before, step.after) {
-        @notice = "Redo opened \"{step.after.current().name}\"."
-      }
-
-      @settled = step.after
-      @past.push(step)
-    }
-    :to_rival(index) => {
-      var switched = @settled.value
-      switched.switch_to(index)
-      @settled = Frozen.of(switched)
-    }
-  }
-
-  @study = @settled.value
+// Ends a jump from `left` to a study that was settled already. The traced rival and the selected
+// curve go by their positions, which may now mean others.
+fn Desk.arrive_from(edit self, left: Study) {
   @mode = :browsing
   @revision += 1
-  if (@study.open, @study.rivals.size) != (before.0, before.1) { @traced = none }
-  if (@study.open, @contours().curves.size) != (before.0, before.2) { @select_strongest() }
+  is_other_open = @study.open != left.open
+  if is_other_open or @study.rivals.size != left.rivals.size { @traced = none }
+  if is_other_open or @contours().curves.size != left.current().contours.curves.size {
+    @select_strongest()
+  }
 }
 
 pub fn Desk.undo(edit self) {
@@ -206,7 +187,15 @@ pub fn Desk.undo(edit self) {
     identical(@study, step.before.value) and identical(@future, old @future + [step])
   }
 
-  @restore(:back)
+  step = @past.pop() else return @notice.add("There's nothing to undo.")
+  if opens_another(@study.open, step.after, step.before) {
+    @notice = "Undo opened \"{step.before.current().name}\"."
+  }
+
+  @settled = step.before
+  @future.push(step)
+  left = replace(edit @study, @settled.value)
+  @arrive_from(left)
 }
 
 pub fn Desk.redo(edit self) {
@@ -215,7 +204,15 @@ pub fn Desk.redo(edit self) {
     identical(@study, step.after.value) and identical(@past, old @past + [step])
   }
 
-  @restore(:forward)
+  step = @future.pop() else return @notice.add("There's nothing to redo.")
+  if opens_another(@study.open, step.before, step.after) {
+    @notice = "Redo opened \"{step.after.current().name}\"."
+  }
+
+  @settled = step.after
+  @past.push(step)
+  left = replace(edit @study, @settled.value)
+  @arrive_from(left)
 }
 
 pub fn Desk.fit(edit self) {

@@ -1,4 +1,4 @@
-// Setting a town's report aside, and taking it back.
+// Choosing which reports count: setting one aside, taking it back, and how near they have to be.
 part of desk
 
 pub fn Desk.toggle_set_aside(edit self, town: Size) {
@@ -28,11 +28,7 @@ pub fn Desk.toggle_set_aside_at_cursor(edit self) {
   claim @contours() == (old self).contours()
   claim if old @mode is not :browsing { identical(@study, old @study) and @mode == old @mode }
 
-  match @mode {
-    :dragging(_) => return @notice.add("Not set aside: drop the point that's held first.")
-    :drawing(_) => return @notice.add("Not set aside: close or cancel the draft first.")
-    :browsing => {}
-  }
+  if unfinished_work(@mode) is some(work) { return @notice.add("Not set aside: {work} first.") }
 
   index = @town_at_cursor() else return @notice.add("There's no town here to set aside.")
   town = @study.towns[index]
@@ -40,4 +36,11 @@ pub fn Desk.toggle_set_aside_at_cursor(edit self) {
   // She goes to the town, or its new verdict could give the cell, and the next key, to another.
   if town.report is not :lost { (@cursor, @visited) = (town.place, index) }
   @toggle_set_aside(index)
+}
+
+// Changes how near a town has to be to count as evidence.
+pub fn Desk.widen_reach(edit self, km: Int) {
+  reach = Reach.of(@study.current().reach.checked_add(km) else return) else return
+  @study.revise(Interpretation { ..@study.current(), reach })
+  @settle()
 }

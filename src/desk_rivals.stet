@@ -5,7 +5,12 @@ part of desk
 pub fn Desk.open_rival(edit self, index: Size) {
   claim @study.open == index and @settled.rivals == old @settled.rivals
 
-  if index != @study.open { @restore(:to_rival(index)) }
+  if index == @study.open { return }
+  var switched = @settled.value
+  switched.switch_to(index)
+  @settled = Frozen.of(switched)
+  left = replace(edit @study, @settled.value)
+  @arrive_from(left)
 }
 
 // Adds an interpretation, which is either blank or a copy of the open one.
@@ -46,13 +51,6 @@ pub fn Desk.rename(edit self) {
   name = unicode.trim(typed)
   if name.is_empty() { return }
   @study.revise(Interpretation { ..@study.current(), name })
-  @settle()
-}
-
-// Changes how near a town has to be to count as evidence.
-pub fn Desk.widen_reach(edit self, km: Int) {
-  reach = Reach.of(@study.current().reach.checked_add(km) else return) else return
-  @study.revise(Interpretation { ..@study.current(), reach })
   @settle()
 }
 

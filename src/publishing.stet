@@ -1,4 +1,5 @@
 // Decides whether the desk can publish, and says how that went. The publisher writes the files.
+import ./desk
 import ./figure
 import ./gis_file
 import ./keeper { name_of }
@@ -19,11 +20,7 @@ pub fn publish(path: Path, edit state: State) -> Text {
   // No change waits for it to be saved.
   claim before publisher.write(_, _, _) { (old state).is_saved() or save called }
 
-  match state.desk.mode {
-    :dragging(_) => return "Not published: drop the point that's held first."
-    :drawing(_) => return "Not published: close or cancel the draft first."
-    :browsing => {}
-  }
+  if desk.unfinished_work(state.desk.mode) is some(work) { return "Not published: {work} first." }
 
   // The timer that saves can't run until this is over.
   if not state.is_saved() { save(path, edit state) }

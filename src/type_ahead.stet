@@ -1,7 +1,12 @@
-// The event loop acts on all the input that one read gives it before it saves, draws or heeds a
-// signal. So keys that are typed ahead wait here, and it's given them one at a time.
+// Stands between the terminal and the event loop. It decides where each key, click or paste ends,
+// and hands them on one at a time.
 //
-// Its own option `leaves_type_ahead` would leave them for the shell to run after a signal.
+// - Esc is always a key of its own. Alt with a character is sent as Esc and that character, so it's
+//   taken as those two keys.
+// - A paste is read to its end before it's handed on, so none of its text can act as keys.
+// - Keys that are typed ahead wait here, since the event loop acts on all that one read gives it
+//   before it saves, draws or heeds a signal. Its own option `leaves_type_ahead` would leave them
+//   for the shell to run after a signal.
 import screen_io { ScreenIo }
 import tasks
 import extra/term_ui as ui
@@ -11,6 +16,10 @@ pub shared port Waiting = Backlog { add, flush, is_empty, next, patience }
 
 // Esc as kitty's protocol sends it, which can't be read as the start of whatever follows.
 const escape = "\x1b[27u"
+
+// Long enough to read what the terminal has sent already, and too short to hold up the keys that
+// are waiting. A limit of 0s would cancel the read without looking.
+const glance = 100us
 
 // The parser lasts from one read to the next, since a key or a paste can be split between them.
 // `events` has the bytes of each whole one.
@@ -31,7 +40,7 @@ pub fn Backlog.is_empty(self) -> Bool { @events.is_empty() }
 // How long to wait for more input. Only the pause after Esc shows that it isn't the start of a
 // longer key, so the terminal is read between any two events, however many are waiting.
 pub fn Backlog.patience(self) -> Duration {
-  @parser.next_timeout() else if @is_empty() { forever } else { 100us }
+  @parser.next_timeout() else if @is_empty() { forever } else { glance }
 }
 
 // Takes the start of a key for all of it.
