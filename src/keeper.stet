@@ -33,6 +33,8 @@ pub fn file_for(path: Path, number: Size) -> Path {
 }
 
 fn Keeper.file_number(self) -> Size {
+  claim (result > 0) == (@spare is not none)
+
   if @spare is some(spare) { spare.number } else { 0 }
 }
 
@@ -72,7 +74,7 @@ spec fn Keeper.has_seen(self, contents: Snapshot) -> Bool {
 spec fn Keeper.may_replace(self, path: Path, file: Path, expected: Snapshot, bytes: [u8]) -> Bool {
   is_own =
     @has_seen(expected) or (@is_first_save and expected.bytes is some(same) and same == bytes)
-  (is_own and identical(file, @file(path)))
+  (is_own and identical(file, file_for(path, @file_number())))
     or (expected.bytes is none and any later: Size {
       later > @file_number() and identical(file, file_for(path, later))
     })
