@@ -41,19 +41,27 @@
 - On the rivals page, the wheel scrolls too. When the rows don't all fit, its status line names the keys that scroll. Its columns, and the panel's, widen to keep long names and areas in line.
 
 ### Saving
+- The study is a JSON file. Each curve has its points, area, center, share without evidence and exceptions. An interpretation that sets reports aside lists them in `set_aside`, each with its `town`, `place`, and `low` and `high` grades.
 - A change of mine is any finished one, even if I've undone it. Opening another interpretation is one too. Opening a study works its figures out again and saves them if they differ, which is no change of mine.
 - A change's two seconds run from when it takes effect, however many keys are waiting. A signal keeps it, but drops the keys that haven't been acted on. Ctrl-Z saves before it suspends.
-- Any save, even that of new figures on opening, goes on to the next spare if the file in use has been changed or removed, or is unreadable or read-only. The exceptions are a folder that can't be written either, and two desks that open together and save the same figures. Any later change by another desk counts, even if it's the same as mine. A spare's number only goes up, and anything with its name takes that number, even a folder or a broken link.
+- Any save, even that of new figures on opening, goes on to the next spare if the file in use has been changed or removed, or is unreadable or read-only. The exceptions are a folder that can't be written either, and two desks that open together and save the same figures. Any later change by another desk counts, even if it's the same as mine. The whole study is saved there from then on, and the screen says why its own file was left. A spare takes the first higher number that's free, and anything with its name takes a number, even a folder or a broken link.
 - If a save fails for any other reason, the screen says so and it's tried again. If it still fails at the end, the exit code is 1, and the study is printed unless its last state is in the file.
-- Quitting, Ctrl-C and a signal all check the file after a change of mine, and also whenever saves go to a spare.
+- Quitting, Ctrl-C and a signal all check the file after a change of mine, and also whenever saves go to a spare. Otherwise they leave someone else's file as it is, with no spare.
 
 ### Publishing
-- `p` saves any change first, and later keys wait until it has published. While a point is held or a draft is open, it says why it writes nothing.
+- `p` saves any change first, and later keys wait until it has published. The status line names the files, or says why there are none.
 - The files are named after the study's own file, even when saves go to a spare, and anything with either name takes that number. If the GIS file can't be written, the new figure is removed again. If both names don't fit the status line, the second is just `.geojson`.
-- The figure is the same whatever the zoom, selection or terminal size. Its marks are smaller when there are many towns. Its frame takes in a traced rival, which alters no verdict and doesn't count in placing any label.
+- The figure is the same whatever the zoom, selection or terminal size. North is up, proportions are true at its middle latitude, and its text stays text. Its marks are smaller when there are many towns. Its frame takes in a traced rival, which alters no verdict and doesn't count in placing any label.
 - The legend explains dashes by "counted report" if the open interpretation sets aside any row of the list, and otherwise by "graded town". It names any reports that a traced rival sets aside, since its dashes depend on them.
-- A list of exceptions, or of towns set aside, is in their file's order. In the figure it has at most twenty names, and then says how many more there are. Names are published as written, but a character that SVG can't hold becomes a space there.
+- Beneath the curves' figures come the towns that are set aside, each with its report, as in "Posta VI". A list of exceptions, or of towns set aside, is in their file's order. In the figure it has at most twenty names, and then says how many more there are. Names are published as written, but a character that SVG can't hold becomes a space there.
 - No label covers another or a town's mark. Grades get the room first, then towns that disagree or are set aside, then those with no report, which could else be taken for a neighbor.
-- A grade's box touches no curve but its own, not even an island of the same grade, and is joined by a line if it would hide too much of a small curve. A town's label needs a line unless it's strictly nearest to its own mark, from the edge of the text to the middle of a mark. A curve may cross its name, and isn't blanked out there, but even a gap between dashes may not cross its report.
+- A curve's grade is in a box that stands on that curve and touches no other, not even an island of the same grade. If there's no such place, or the box would hide too much of a small curve, a line joins the two. A town's label needs a line unless it's strictly nearest to its own mark, from the edge of the text to the middle of a mark. A curve may cross its name, and isn't blanked out there, but even a gap between dashes may not cross its report.
 - A joining line is straight, solid, 0.1 mm wide and as short as there's room for. It may cross curves, but no label, other town's mark or other joining line. A grade's line ends clear of all other curves. No line leaves a mark whose middle is under another, and towns at all but the same place get no labels.
 - A published dash begins and ends exactly on the outline, to the nearest millionth of an edge, so those places have more than five decimals. A curve with no evidence at all is one closed dashed line.
+- The GIS file is a feature collection, whose features come in this order:
+
+| `kind` | Geometry | Other properties |
+|-|-|-|
+| `curve`, weakest first | A polygon of every corner of the measured outline, counterclockwise | `grade`, `area_km2`, `center`, `percent_without_evidence`, and `exceptions` as a list of names |
+| `dashed` | A line for each unbroken stretch without evidence | its curve's `grade` |
+| `town`, in their file's order | A point | `name`, `source`, `report`, `low`, `high`, `band`, and a `verdict` of `agrees`, `stronger`, `weaker`, `set aside` or `no report`. For the last, `report`, `low` and `high` are null |

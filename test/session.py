@@ -1,5 +1,5 @@
 #!/usr/bin/env python3
-"""Types a short session into the built program."""
+"""Types the first map of README.md into the built program."""
 import json
 from pathlib import Path
 
@@ -9,12 +9,16 @@ towns = SAMPLE / "towns.csv"
 
 desk = Desk(str(towns), "study.json")
 desk.press("", "Norcia")
-desk.press("d>>KKK LLLJJJ HHHJJJ HHHKKK \r", "Contradicts")
+desk.press("d>>KKK LLLJJJ HHHJJJ HHHKKK \r", "2,653 km²")
+desk.press("e", "Posta VI · band")
+desk.press("e", "Trevi VIII · band")
+desk.press(" \x1b[C u", "2,653 km²")
+desk.press("p", "study.json.map-1.svg and study.json.map-1.geojson")
 desk.quit()
 
 [curve] = json.loads(Path("study.json").read_text())["interpretations"][0]["curves"]
 assert curve["grade"] == 8 and len(curve["points"]) == 4 and curve["area_km2"] > 1000, curve
-assert "Posta" in [exception["town"] for exception in curve["exceptions"]], curve
+assert [exception["town"] for exception in curve["exceptions"]] == ["Posta", "Trevi"], curve
 
 desk = Desk(str(towns), "study.json")
 desk.press("", f"{round(curve['area_km2']):,} km²")
